@@ -1,0 +1,41 @@
+# Notes
+
+## Open questions
+The brief leaves these open. Each says what the app does today.
+
+1. **Whose true claims does a player score?** Their own: one point for each, after every round in which it stands true.
+2. **Is the order the same in every round?** No, the lead moves on by one seat. Whoever writes last in a round has the final word before it's scored, and in a fixed order that player won all of 400 simulated games. So two players go Ann, Bo, and then Bo, Ann.
+3. **Can the opening digits be an "existing pair"?** No. They're counted, but they claim nothing, so 3 2 may be written on a line that begins 3 2. The pairs 3 2 and 2 3 are different.
+4. **When does a game end?** After the number of rounds that the host chose. The most points wins, and a tie is a shared win.
+
+## Rules that must always hold
+### The line
+- A claim is true only when its count matches every occurrence of its digit in the whole line, including the opening digits and the claim itself.
+- Nobody repeats a pair that's already on the line.
+- A move that was written against an older line is refused.
+- Only the player whose turn it is can add a pair, and they add just one.
+- Once a game has begun, nothing on its line is changed or taken back, its players and settings stay as they are, and it's never deleted.
+- After each round, each player collects one point for each of their claims that's true. Nobody loses a point that they've collected.
+- Nobody loses their turn before their time is up, unless they've resigned.
+- Nobody can resign for someone else.
+- Nothing more is played in a game that's over.
+
+### Who may see and do what
+- **A visitor** can read the rules, practice against the computer, and create an account.
+- **Anyone who's signed in** can host a game. Nobody is in charge of the site.
+- **Someone with a game's invitation** sees its name, its settings and who's seated, until it begins. They can take a free seat. Nobody is seated by someone else, or twice.
+- **A player** sees the whole game. They can leave before it begins, and afterward can write on their turn, skip a player whose time is up, resign, and ask for a rematch once it's over.
+- **The host** is a player who chooses the opening digits. Only they can begin the game, and until then remove a player or call it off.
+- **Anyone else** sees nothing of a game, not even that it exists.
+- Nobody sees another person's email address.
+
+## Other rules that a player would notice
+- A game has 2 to 6 players, 1 to 6 opening digits and 1 to 10 rounds. A claim's count is one digit, from 0 to 9.
+- A false claim may be written, since it may come true later.
+- The host leads the first round, and the others follow in the order that they sat down.
+- The host chooses how long a turn lasts: two minutes, an hour or a day. A late player can still write, until another player chooses to skip them.
+- A player who resigns sits out their turns and can't win. Their claims stay on the line and go on scoring. If just one player is left, that player wins at once, and an unfinished round isn't scored.
+- Someone whom the host has removed can't come back to that game.
+- A rematch is a new game with the same settings and fresh opening digits. Whoever asks first hosts it, and the others are offered its invitation.
+- Nobody can host more than 10 games that are waiting to begin.
+- A practice game isn't saved, and doesn't count toward anyone's record.
