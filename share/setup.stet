@@ -1,0 +1,17 @@
+// What the host chooses for a game. A form shows the message that follows each `where`.
+
+pub type Title = Text
+  where not it.is_blank() and it.char_count() <= 60, "Name the game, in up to 60 characters."
+
+pub type Digit = Int where 0 <= it <= 9, "Choose a digit from 0 to 9."
+pub type Opening = List<Digit> where 1 <= it.size <= 6, "Begin the line with 1 to 6 digits."
+pub type Rounds = Int where 1 <= it <= 10, "Choose from 1 to 10 rounds."
+
+// How long a player has for a turn before the others may skip them.
+pub table Pace | limit: Duration | label: Str {
+  brisk        | 2m              | "Two minutes"
+  steady       | 1h              | "An hour"
+  leisurely    | 24h             | "A day"
+}
+
+pub data Setup { title: Title, opening: Opening, rounds: Rounds, pace: Pace }

@@ -1,0 +1,13 @@
+// The first screen, which lists a player's games.
+import ../../src/games
+import ./layout { Shell }
+
+view HomeScreen() at "/" in Shell {
+  live my_games = await Server.games.mine()
+
+  <h1>"Your games"</h1>
+  if @my_games.is_empty() { <p class="empty">"You have no games yet."</p> }
+  <ul class="list">
+    for game in @my_games { <li>{game.setup.title}</li> }
+  </ul>
+}
