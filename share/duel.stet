@@ -1,0 +1,108 @@
+// A game in play: whose turn it is, and which moves are allowed. Players are known by their seats,
+// which count from 0.
+import ./line { Line, Pair }
+import ./setup { Opening, Rounds }
+
+pub const max_seats = 6
+
+pub type Seats = Int where 2 <= it <= max_seats
+
+// A turn is `skipped` if its time ran out, and `sat_out` if its player had resigned.
+pub type Turn = wrote(Pair) | skipped | sat_out
+
+// The line and the scores aren't stored. They're worked out from the turns, so can't disagree.
+pub data Duel {
+  opening: Opening,
+  seats: Seats,
+  rounds: Rounds,
+  turns: List<Turn> = [],
+  resigned: List<Int> = [],
+}
+
+pub type Refusal = game_over | older_line | not_your_turn | repeated_pair | already_resigned
+
+pub fn Turn.pair(self) -> Pair? {
+  if self is :wrote(pair) { pair } else { none }
+}
+
+// The line as it was after this many turns.
+pub fn Duel.line_after(self, turn_count: Size) -> Line {
+  require turn_count <= @turns.size
+
+  Line { opening: @opening, pairs: @turns[..turn_count].filter_map(turn => turn.pair()) }
+}
+
+pub fn Duel.line(self) -> Line { @line_after(@turns.size) }
+
+pub fn Duel.has_pair(self, pair: Pair) -> Bool { @turns.has(:wrote(pair)) }
+
+// Whoever writes last in a round has a great advantage, so the lead moves on by a seat each round.
+pub fn Duel.seat_at(self, turn: Size) -> Int {
+  claim 0 <= result < @seats
+
+  (turn / @seats + turn % @seats) % @seats
+}
+
+pub fn Duel.is_over(self) -> Bool {
+  @turns.size >= @seats * @rounds or @resigned.size >= @seats - 1
+}
+
+pub fn Duel.seat_to_move(self) -> Int? {
+  if @is_over() { none } else { @seat_at(@turns.size) }
+}
+
+// `turns_seen` is how many turns the writer's screen showed. The line only grows, so that says
+// which line they wrote against.
+pub fn Duel.write(edit self, seat: Int, turns_seen: Int, pair: Pair) {
+  spec was = old self
+  claim succeeds
+    == (was.seat_to_move() == seat and turns_seen == was.turns.size and not was.has_pair(pair))
+  claim if fails { identical(self, was) } else { @follows(was, :wrote(pair)) }
+
+  @check_up_to_date(turns_seen)
+  if @seat_to_move() != seat { fail Refusal.not_your_turn }
+  if @has_pair(pair) { fail Refusal.repeated_pair }
+  @end_turn(:wrote(pair))
+}
+
+// Passes over the player who is to move. The caller decides whether their time is up.
+pub fn Duel.skip(edit self, turns_seen: Int) {
+  spec was = old self
+  claim succeeds == (not was.is_over() and turns_seen == was.turns.size)
+  claim if fails { identical(self, was) } else { @follows(was, :skipped) }
+
+  @check_up_to_date(turns_seen)
+  @end_turn(:skipped)
+}
+
+pub fn Duel.resign(edit self, seat: Int) {
+  if @is_over() { fail Refusal.game_over }
+  if @resigned.has(seat) { fail Refusal.already_resigned }
+  @resigned.push(seat)
+  @pass_resigned_players()
+}
+
+pub fn Duel.check_up_to_date(self, turns_seen: Int) {
+  if @is_over() { fail Refusal.game_over }
+  if turns_seen != @turns.size { fail Refusal.older_line }
+}
+
+fn Duel.end_turn(edit self, turn: Turn) {
+  @turns.push(turn)
+  @pass_resigned_players()
+}
+
+fn Duel.pass_resigned_players(edit self) {
+  while @seat_to_move() is some(seat) and @resigned.has(seat) { @turns.push(:sat_out) }
+}
+
+// Whether this is `was` with one more turn, and then only those that resigned players sit out.
+spec fn Duel.follows(self, was: Duel, turn: Turn) -> Bool {
+  identical(self, Duel { ..was, turns: @turns })
+    and @turns.size > was.turns.size
+    and (every i in 0..was.turns.size { @turns[i] == was.turns[i] })
+    and @turns[was.turns.size] == turn
+    and every i in was.turns.size + 1..@turns.size {
+      @turns[i] is :sat_out and @resigned.has(@seat_at(i))
+    }
+}
