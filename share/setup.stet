@@ -15,3 +15,21 @@ pub table Pace | limit: Duration | label: Str {
 }
 
 pub data Setup { title: Title, opening: Opening, rounds: Rounds, pace: Pace }
+
+// Reads digits as someone would type them, with or without spaces.
+pub fn parse_opening(typed: Str) -> Opening? {
+  var digits = List<Digit>()
+  for character in typed.chars {
+    if character.is_space() { continue }
+    digits.push(try Digit.of(try character.to_digit(10)))
+  }
+
+  Opening.of(digits)
+}
+
+expect parse_opening(" 0 27") == some([0, 2, 7])
+expect parse_opening(each("", " ", "1234567", "-1", "2a", "٣")) is none
+
+pub fn spell(digits: [Digit]) -> Text { digits.map(digit => "{digit}").join("") }
+
+pub fn random_opening() -> Opening { List.filled_by(4, _ => Digit(Random.below(9) + 1)) }

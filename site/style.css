@@ -21,3 +21,6 @@
 .sign-in-again > .row { order: -1 }
 .sign-in-again::backdrop { background: var(--background) }
 fieldset[name=code] { display: contents }
+
+h1, .name { overflow-wrap: anywhere }
+.room { width: 100%; max-width: 36rem; margin-inline: auto; --gap: 1.25rem }

@@ -1,6 +1,8 @@
 import server/access_test { Customer }
 import server/scenarios
+import ../share/setup { Setup }
 import ./account { joined }
+import ./lobby { friday }
 import ./main { play }
 
 // This fails if a user can see or change what's another's. It finds each export by itself.
@@ -16,5 +18,6 @@ test "each route keeps users apart" with scenarios {
 fn set_up_users(name: Str) -> Customer {
   (user, signed_out) = (joined(name), joined("old-{name}"))
   expect signed_out.post("/_calls/sign_out", "").status() == 204
+  _ = user.send(Server.lobby.host(Setup { ..friday, title: "{name}'s game" }))
   Customer { people: [user], refused: [(signed_out, "/_calls/account/my_name")] }
 }

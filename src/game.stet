@@ -1,5 +1,16 @@
-// A game as it's saved.
+// A game as it's saved. It waits for players until it has a `play`.
+import ../share/duel { Duel, max_seats }
 import ../share/setup { Setup }
 
-// `players` has user ids, in the order of their seats. The first is the host's.
-pub data Game { setup: Setup, players: List<Text> }
+pub data Play { duel: Duel, turn_began: Moment }
+
+pub data Game {
+  setup: Setup,
+  code: Text,           // Whoever has this can take a seat.
+  players: List<Text>,  // These are user ids, in the order of their seats. The host's is first.
+  play: Play? = none,
+} where 1 <= players.size <= max_seats
+
+pub fn Game.has_begun(self) -> Bool { @play is not none }
+
+pub fn Game.is_hosted_by(self, user_id: Str) -> Bool { @players[0] == user_id }

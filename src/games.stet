@@ -1,20 +1,41 @@
 // What players are shown of their games.
 import server/backend { User }
+import ../share/duel { Duel }
 import ../share/setup { Setup }
 import ./access
 import ./account
+import ./game { Game }
 import ./state { State }
 
-pub data GameView { key id: Text, setup: Setup, names: List<Text> }
+pub data Player { key id: Text, name: Text }
 
-// Gives the newest game first.
+// The page works out the colors and the scores from `duel`, which is none until the game begins.
+pub data GameView {
+  key id: Text,
+  setup: Setup,
+  code: Text,
+  players: List<Player>,
+  my_seat: Int,
+  is_host: Bool,
+  duel: Duel?,
+}
+
+export query one(user: User, db: State, id: Text) -> GameView {
+  shown(db, user, id, access.own_game(db, user.id, id))
+}
+
 export query mine(user: User, db: State) -> List<GameView> {
-  var views = List<GameView>()
-  for row in db.games.all_with_key(it => it.player, user.id).reversed() {
-    game = access.as_player(row.value(), user.id) else continue
-    names = game.players.map(player => account.name_of(db, player))
-    views.push(GameView { id: row.key(), setup: game.setup, names })
-  }
+  access.own_games(db, user.id).map(((id, game)) => shown(db, user, id, game))
+}
 
-  views
+fn shown(db: State, user: User, id: Str, game: Game) -> GameView {
+  GameView {
+    id,
+    setup: game.setup,
+    code: game.code,
+    players: game.players.map(player => Player { id: player, name: account.name_of(db, player) }),
+    my_seat: game.players.find(user.id) else panic("only players are given a game"),
+    is_host: game.is_hosted_by(user.id),
+    duel: game.play?.duel,
+  }
 }

@@ -8,11 +8,12 @@ import ./game { Game }
 pub type UserName = Text
   where not it.is_blank() and it.char_count() <= 30, "Enter a name of up to 30 characters."
 
-pub data GameIndexes { player: store.Index<Text> }
+pub data GameIndexes { player: store.Index<Text>, code: store.Index<Text> }
 
 pub GameIndexes is store.Indexes<Text, Private<Game>> {
   fn add_keys(edit self, _id: Text, stored: Private<Game>) {
     for player in stored.read_for_index(@player).players { @player.add(player) }
+    @code.add_unique(stored.read_for_index(@code).code)
   }
 }
 

@@ -1,8 +1,6 @@
 // These tests break each rule in `State.rules` on purpose. The mutations never do, so nothing else
 // would notice if a rule were weakened or removed.
-import ../share/setup { Setup }
-
-const friday = Setup { title: "Friday", opening: [2, 7], rounds: 2, pace: :brisk }
+import ./lobby { friday }
 
 fn is_allowed(user_id: Str, make_edit: fn(edit State)) -> Bool {
   before = State {}
@@ -18,9 +16,15 @@ test "nobody can set someone else's name" {
 }
 
 test "a new game seats only its host" {
-  expect is_allowed("ann", db => db.save_game("1", Game { setup: friday, players: ["ann"] }))
+  expect is_allowed("ann", db => db.save_game("1", Game {
+    setup: friday,
+    code: "C",
+    players: ["ann"],
+  }))
+
   expect not is_allowed("ann", db => db.save_game("1", Game {
     setup: friday,
+    code: "C",
     players: ["ann", "bo"],
   }))
 }

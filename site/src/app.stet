@@ -3,7 +3,9 @@ import calls { CallError }
 import site
 import ./layout { VisitorShell }
 import ./account_screen
+import ./game_screen
 import ./home_screen
+import ./new_game_screen
 import ./reset_screens
 import ./sign_in { SignInForm }
 

@@ -5,9 +5,12 @@ import ./layout { Shell }
 view HomeScreen() at "/" in Shell {
   live my_games = await Server.games.mine()
 
-  <h1>"Your games"</h1>
+  <header>
+    <h1>"Your games"</h1>
+    <a class="button primary" href="/new">"New game"</a>
+  </header>
   if @my_games.is_empty() { <p class="empty">"You have no games yet."</p> }
   <ul class="list">
-    for game in @my_games { <li>{game.setup.title}</li> }
+    for game in @my_games { <li><a href="/games/{game.id}">{game.setup.title}</a></li> }
   </ul>
 }
