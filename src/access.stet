@@ -3,6 +3,7 @@
 import calls
 import server/private_rows { Private }
 import ./game { Game }
+import ./invite_code
 import ./state { State }
 
 // Returns none unless this user has a seat in the game.
@@ -11,6 +12,14 @@ pub fn as_player(stored: Private<Game>, user_id: Str) -> Game? {
 
   game = try stored.read(private_rows.read_as(stored.owner))
   if game.players.has(user_id) { game } else { none }
+}
+
+// Returns none unless this is the game's code, and it's still waiting for players.
+pub fn as_guest(stored: Private<Game>, code: Str) -> Game? {
+  claim if result is some(game) { game.code == code and game.play is none }
+
+  game = try stored.read(private_rows.read_as(stored.owner))
+  if game.code == code and not game.has_begun() { game } else { none }
 }
 
 // A stranger gets the same answer as for a game that doesn't exist.
@@ -27,4 +36,31 @@ pub fn own_games(db: State, user_id: Str) -> List<(Text, Game)> {
   }
 
   found
+}
+
+// A game of this user's that hasn't begun.
+pub fn waiting_game(db: State, user_id: Str, id: Str) -> Game {
+  game = own_game(db, user_id, id)
+  if game.has_begun() { fail calls.invalid("The game has already begun.") }
+  game
+}
+
+pub fn waiting_game_as_host(db: State, user_id: Str, id: Str) -> Game {
+  game = waiting_game(db, user_id, id)
+  if not game.is_hosted_by(user_id) { fail calls.forbidden("Only the host can do that.") }
+  game
+}
+
+// The game that a code leads to, with its id. A player's code goes on working once it has begun.
+pub fn invited_game(db: State, user_id: Str, typed_code: Str) -> (Text, Game) {
+  code = invite_code.normalized(typed_code)
+  if db.games.find(it => it.code, code) is some((id, stored)) {
+    if as_player(stored, user_id) is some(game) { return (id, game) }
+    if as_guest(stored, code) is some(game) {
+      if game.removed.has(user_id) { fail calls.forbidden("The host removed you from that game.") }
+      return (id, game)
+    }
+  }
+
+  fail calls.not_found("No game is waiting with that code. It may have begun, or been called off.")
 }

@@ -11,6 +11,10 @@ test "each route keeps users apart" with scenarios {
   access_test.run(play, set_up_users, [
     :shared("/_calls/account/join"),
     :shared("/_calls/reset/*"),
+
+    // An invitation works for whoever has its code.
+    :shared_input("POST /_calls/lobby/invitation", "code"),
+    :shared_input("POST /_calls/lobby/take_seat", "code"),
   ])
 }
 

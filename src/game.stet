@@ -6,8 +6,9 @@ pub data Play { duel: Duel, turn_began: Moment }
 
 pub data Game {
   setup: Setup,
-  code: Text,           // Whoever has this can take a seat.
+  code: Text,  // Whoever has this can take a seat.
   players: List<Text>,  // These are user ids, in the order of their seats. The host's is first.
+  removed: List<Text> = [],  // The host has sent these users away, so they can't come back.
   play: Play? = none,
 } where 1 <= players.size <= max_seats
 

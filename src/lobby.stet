@@ -1,8 +1,10 @@
 // Hosting a game, and gathering its players.
 import calls
 import server/backend { After, Tx, User }
+import ../share/duel { max_seats }
 import ../share/setup { Setup }
 import ./access
+import ./account
 import ./game { Game }
 import ./invite_code
 import ./state { State }
@@ -32,4 +34,46 @@ pub fn add_game(edit db: State, edit tx: Tx, chosen: Setup, code: Str) -> Text {
   id = tx.new_id()
   db.save_game(id, Game { setup: chosen, code, players: [tx.user_id] })
   id
+}
+
+// `game_id` is only given to someone who already has a seat.
+pub data Invitation { setup: Setup, names: List<Text>, game_id: Text? }
+
+export query invitation(user: User, db: State, code: Text) -> Invitation {
+  (id, game) = access.invited_game(db, user.id, code)
+  Invitation {
+    setup: game.setup,
+    names: game.players.map(player => account.name_of(db, player)),
+    game_id: if game.players.has(user.id) { id } else { none },
+  }
+}
+
+// Returns the game's id.
+export mutation take_seat(user: User, edit db: State, code: Text) -> Text {
+  (id, found) = access.invited_game(db, user.id, code)
+  if found.players.has(user.id) { return id }
+  if found.players.size >= max_seats { fail calls.invalid("All {max_seats} seats are taken.") }
+  db.save_game(id, Game { ..found, players: found.players + [user.id] })
+  id
+}
+
+export mutation leave(user: User, edit db: State, id: Text) {
+  game = access.waiting_game(db, user.id, id)
+  if game.is_hosted_by(user.id) { fail calls.invalid(host_stays) }
+  db.save_game(id, Game { ..game, players: game.players.filter(player => player != user.id) })
+}
+
+export mutation remove_player(user: User, edit db: State, id: Text, player_id: Text) {
+  game = access.waiting_game_as_host(db, user.id, id)
+  if game.is_hosted_by(player_id) { fail calls.invalid(host_stays) }
+  if not game.players.has(player_id) { fail calls.invalid("They've already left.") }
+  players = game.players.filter(player => player != player_id)
+  db.save_game(id, Game { ..game, players, removed: game.removed + [player_id] })
+}
+
+const host_stays = "The host can't leave, but can call the game off."
+
+export mutation call_off(user: User, edit db: State, id: Text) {
+  _ = access.waiting_game_as_host(db, user.id, id)
+  db.games.remove(id)
 }

@@ -1,12 +1,29 @@
-import test_tabs { css }
-import server/scenarios
-import ./account { joined }
+import tasks
+import test_tabs { css, open_tab }
+import server/scenarios { TestClient, becomes_true }
+import ./account { join_by_form, joined }
 import ./main { play }
 import ./games
 
 with scenarios
 
 pub const friday = Setup { title: "Friday", opening: [2, 7, 2], rounds: 3, pace: :brisk }
+
+// Has the first of these people host a game and the rest take seats, and returns its id.
+pub fn gathered(people: [TestClient], chosen: Setup = friday) -> Text {
+  id = people[0].send(Server.lobby.host(chosen))
+  for guest in people[1..] {
+    _ = guest.send(Server.lobby.take_seat(code_of(people[0], id)))
+  }
+
+  id
+}
+
+pub fn code_of(player: TestClient, id: Str) -> Text { player.send(Server.games.one(id)).code }
+
+fn player_id(player: TestClient, id: Str, seat: Int) -> Text {
+  player.send(Server.games.one(id)).players[seat].id
+}
 
 test "a host chooses the opening digits, and is told if they won't do" with test_tabs {
   play(() => {
@@ -35,5 +52,74 @@ test "nobody hosts more than ten games that are waiting" {
     for _ in 0..10 { _ = ann.send(Server.lobby.host(friday)) }
     expect ann.send(Server.lobby.host(friday)) fails e and e.message.contains("10 games waiting")
     _ = joined("bo").send(Server.lobby.host(friday))
+  })
+}
+
+test "a friend follows the link, creates an account, takes a seat and leaves" with test_tabs {
+  play(() => {
+    ann = joined("ann")
+    id = gathered([copy ann])
+    host = ann.open_tab("/games/{id}")
+    host.click("Copy link")
+    expect host.copied() is some(link) and link.ends_with("/join/{code_of(ann, id)}")
+
+    guest = open_tab("/join/{code_of(ann, id)}")
+    join_by_form(guest, "bo")
+    expect guest.is_visible("ann invites you to play")
+    guest.click("Take a seat")
+    expect guest.address() == "/games/{id}" and not guest.is_visible("Call off")
+    expect becomes_true(5s, () => host.texts(css(".seats .name")) == ["ann", "bo"])
+    guest.click("Leave")
+    expect becomes_true(5s, () => host.texts(css(".seats .name")) == ["ann"])
+  })
+}
+
+test "a code can be typed in any case, and someone who's removed can't come back" with test_tabs {
+  play(() => {
+    (ann, bo) = (joined("ann"), joined("bo"))
+    id = gathered([copy ann])
+    (host, guest) = (ann.open_tab("/games/{id}"), bo.open_tab("/"))
+    guest.type("Game code", code_of(ann, id).lower_ascii().replace("-", " "))
+    guest.click("Find game")
+    guest.click("Take a seat")
+    expect becomes_true(5s, () => host.is_visible("Remove bo"))
+    host.click("Remove bo")
+    host.click("Remove them")
+    expect becomes_true(5s, () => guest.has_text(css("main"), "You aren't in that game."))
+    expect bo.send(Server.lobby.take_seat(code_of(ann, id))) fails e
+      and e.message == "The host removed you from that game."
+  })
+}
+
+test "only the host removes a player or calls the game off" with test_tabs {
+  play(() => {
+    (ann, bo) = (joined("ann"), joined("bo"))
+    id = gathered([copy ann, copy bo, joined("cy")])
+    (code, ann_id, cy_id) = (code_of(ann, id), player_id(ann, id, 0), player_id(ann, id, 2))
+    expect bo.send(Server.lobby.remove_player(id, cy_id)) fails e and e.kind is :forbidden
+    expect bo.send(Server.lobby.call_off(id)) fails e and e.kind is :forbidden
+    expect ann.send(Server.lobby.leave(id)) fails e and e.message == host_stays
+    expect ann.send(Server.lobby.remove_player(id, ann_id)) fails e and e.message == host_stays
+
+    host = ann.open_tab("/games/{id}")
+    host.click("Call off")
+    host.click("Call it off")
+    expect host.address() == "/" and bo.send(Server.games.mine()).is_empty()
+    expect bo.send(Server.lobby.invitation(code)) fails e and e.kind is :not_found
+  })
+}
+
+test "seven friends race for five seats, and nobody gets two" {
+  play(() => {
+    simulate(only: [], () => {
+      ann = joined("ann")
+      id = gathered([copy ann])
+      sitting = Server.lobby.take_seat(code_of(ann, id))
+      friends = List.filled_by(7, i => joined("friend{i}"))
+      replies = tasks.map_index(14, i => friends[i / 2].post_call(sitting))
+      expect replies.count(reply => reply.status() == 200) == 10
+      expect replies.count(reply => reply.contains("All 6 seats are taken.")) == 4
+      expect Set.of(ann.send(Server.games.one(id)).players.map(player => player.name)).size == 6
+    })
   })
 }

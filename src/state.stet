@@ -4,6 +4,7 @@ import server/private_rows { Private }
 import server/saved_state
 import server/store
 import ./game { Game }
+import ./game_rules
 
 pub type UserName = Text
   where not it.is_blank() and it.char_count() <= 30, "Enter a name of up to 30 characters."
@@ -47,11 +48,17 @@ pub State is saved_state.Stored {
     only_own_name = names.all_changes(before.names, (member_id, _, _) => member_id == tx.user_id)
     tx.guard_rule("nobody can set someone else's name", only_own_name)
 
-    hosts_alone = games.all_changes(before.games, (_, was, now) => {
-      was is not none or inside(now)?.players == [tx.user_id]
+    seats_are_chosen = games.all_changes(before.games, (_, was, now) => {
+      game_rules.seats_are_chosen(inside(was), inside(now), tx.user_id)
     })
 
-    tx.guard_rule("a new game seats only its host", hosts_alone)
+    tx.guard_rule("nobody is seated by someone else, or twice", seats_are_chosen)
+
+    host_decides = games.all_changes(before.games, (_, was, now) => {
+      game_rules.host_decides(inside(was), inside(now), tx.user_id)
+    })
+
+    tx.guard_rule("only the host begins a game, removes a player or calls it off", host_decides)
   }
 }
 

@@ -5,6 +5,7 @@ import ./layout { VisitorShell }
 import ./account_screen
 import ./game_screen
 import ./home_screen
+import ./invitation_screen
 import ./new_game_screen
 import ./reset_screens
 import ./sign_in { SignInForm }

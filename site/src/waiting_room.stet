@@ -1,21 +1,44 @@
 // A game that hasn't begun, where the players gather.
 import avatar { Avatar }
+import browser
+import icons { Icon }
+import router
+import widgets/dialog
+import widgets/toasts
 import ../../share/setup { Setup }
-import ../../src/games { GameView }
+import ../../src/games { GameView, Player }
+import ../../src/lobby
 import ./digits { OpeningDigits }
 
 pub view WaitingRoom(game: GameView) {
+  fn leave() {
+    await Server.lobby.leave(game.id)
+    router.replace("/")
+  }
+
+  fn call_off() {
+    question = "Call off {game.setup.title}?"
+    if await dialog.confirm(question, accept: "Call it off", is_destructive: true) {
+      await Server.lobby.call_off(game.id)
+      router.replace("/")
+    }
+  }
+
   <div class="card stack room">
+    <p class="eyebrow">"Waiting for players"</p>
     <GameSummary chosen={game.setup}/>
-    <ul class="list seats" aria-label="Players">
-      for seat, player in game.players {
-        <li>
-          <Avatar name={player.name}/>
-          <span class="name">{player.name}</span>
-          if seat == 0 { <span class="badge">"Host"</span> }
-        </li>
-      }
+    <InviteBox code={game.code}/>
+    <ul class="list seats" aria-label="Players" tabindex="-1">
+      for seat, player in game.players { <SeatRow game={game} seat={seat} player={player}/> }
     </ul>
+    <div class="row">
+      if game.is_host {
+        <button class="ghost end" on.click={await call_off()}>"Call off"</button>
+      } else {
+        <p class="muted">"{game.players[0].name} will begin the game."</p>
+        <button class="ghost end" on.click={await leave()}>"Leave"</button>
+      }
+    </div>
   </div>
 }
 
@@ -25,4 +48,46 @@ pub view GameSummary(chosen: Setup) {
     <p>"{chosen.rounds.with_noun("round", "rounds")} · {chosen.pace.label} for a turn"</p>
   </hgroup>
   <OpeningDigits digits={chosen.opening}/>
+}
+
+view InviteBox(code: Str) {
+  fn copy_link() {
+    if await Clipboard.write("{window.origin}/join/{code}") {
+      toasts.show("Link copied. Send it to your friends.", kind: :success)
+    } else {
+      toasts.show("The link couldn't be copied. Give your friends the code.", kind: :error)
+    }
+  }
+
+  <div class="row invite">
+    <div>
+      <small class="muted">"Invite friends with this game code"</small><strong>{code}</strong>
+    </div>
+    <button class="end" on.click={await copy_link()}><Icon name={icons.link}/>"Copy link"</button>
+  </div>
+}
+
+view SeatRow(game: GameView, seat: Int, player: Player) {
+  fn remove() {
+    is_sure = await dialog.confirm(
+      "Remove {player.name}?",
+      detail: "They won't be able to come back to this game.",
+      accept: "Remove them",
+      is_destructive: true,
+    )
+
+    if is_sure { await Server.lobby.remove_player(game.id, player.id) }
+  }
+
+  <li>
+    <Avatar name={player.name}/>
+    <span class="name">{player.name}</span>
+    if seat == 0 {
+      <span class="badge">"Host"</span>
+    } else if game.is_host {
+      <button class="ghost small" aria-label="Remove {player.name}" on.click={await remove()}>
+        "Remove"
+      </button>
+    }
+  </li>
 }
