@@ -1,8 +1,9 @@
 import server/access_test { Customer }
-import server/scenarios
+import server/scenarios { TestClient }
 import ../share/setup { Setup }
 import ./account { joined }
-import ./lobby { friday }
+import ./lobby { code_of, friday, gathered }
+import ./moves { begun, writing }
 import ./main { play }
 
 // This fails if a user can see or change what's another's. It finds each export by itself.
@@ -22,6 +23,16 @@ test "each route keeps users apart" with scenarios {
 fn set_up_users(name: Str) -> Customer {
   (user, signed_out) = (joined(name), joined("old-{name}"))
   expect signed_out.post("/_calls/sign_out", "").status() == 204
-  _ = user.send(Server.lobby.host(Setup { ..friday, title: "{name}'s game" }))
-  Customer { people: [user], refused: [(signed_out, "/_calls/account/my_name")] }
+  (friend, chosen) = (joined("friend-{name}"), Setup { ..friday, title: "{name}'s game" })
+  set_up_games(user, friend, chosen)
+  Customer { people: [user, friend], refused: [(signed_out, "/_calls/account/my_name")] }
+}
+
+// The test learns how to call each export from these.
+fn set_up_games(host: TestClient, friend: TestClient, chosen: Setup) {
+  waiting = gathered([copy host, copy friend], chosen)
+  friend.send(Server.lobby.leave(waiting))
+  _ = friend.send(Server.lobby.take_seat(code_of(host, waiting)))
+  playing = begun([copy host, copy friend], chosen)
+  host.send(writing(playing, 0, 32))
 }

@@ -10,8 +10,12 @@ pub data Game {
   players: List<Text>,  // These are user ids, in the order of their seats. The host's is first.
   removed: List<Text> = [],  // The host has sent these users away, so they can't come back.
   play: Play? = none,
-} where 1 <= players.size <= max_seats
+} where 1 <= players.size <= max_seats and (play?.duel.seats else players.size) == players.size
 
 pub fn Game.has_begun(self) -> Bool { @play is not none }
 
 pub fn Game.is_hosted_by(self, user_id: Str) -> Bool { @players[0] == user_id }
+
+pub fn Game.seat_of(self, user_id: Str) -> Int {
+  @players.find(user_id) else panic("only its players are given a game")
+}

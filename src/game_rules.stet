@@ -1,5 +1,6 @@
 // How a saved game may change, whichever mutation changes it. Each rule is given the game as it
 // `was` and as it is `now`, which is none before it's created and after it's deleted.
+import ../share/duel { Duel }
 import ./game { Game }
 
 pub fn seats_are_chosen(was: Game?, now: Game?, user_id: Str) -> Bool {
@@ -18,4 +19,37 @@ pub fn host_decides(was: Game?, now: Game?, user_id: Str) -> Bool {
   after == Game { ..before, players: after.players }
     and after.players[0] == before.players[0]
     and before.players.all(player => after.players.has(player) or player == user_id)
+}
+
+// A game begins with just its opening digits, and after that its turns are only added to.
+pub fn line_only_grows(was: Game?, now: Game?) -> Bool {
+  before = was else return true
+  earlier = before.play?.duel else return now?.play is none or begins_cleanly(now)
+  after = now else return false
+  later = after.play?.duel else return false
+  after.players == before.players
+    and after.setup == before.setup
+    and (later.opening, later.rounds) == (earlier.opening, earlier.rounds)
+    and later.turns.starts_with(earlier.turns)
+    and (later == earlier or not earlier.is_over())
+}
+
+fn begins_cleanly(now: Game?) -> Bool {
+  game = now else return false
+  first = game.play?.duel else return false
+  first == Duel { opening: game.setup.opening, seats: first.seats, rounds: game.setup.rounds }
+}
+
+// A change adds at most one pair. It's a new one, and it's by the player whose turn it was.
+pub fn pairs_are_fair(was: Game?, now: Game?, user_id: Str) -> Bool {
+  before = was else return true
+  earlier = before.play?.duel else return true
+  later = now?.play?.duel else return true
+  for turn in earlier.turns.size..later.turns.size {
+    pair = later.turns[turn].pair() else continue
+    if turn != earlier.turns.size or earlier.has_pair(pair) { return false }
+    if before.players[earlier.seat_at(turn)] != user_id { return false }
+  }
+
+  true
 }

@@ -34,7 +34,7 @@ fn shown(db: State, user: User, id: Str, game: Game) -> GameView {
     setup: game.setup,
     code: game.code,
     players: game.players.map(player => Player { id: player, name: account.name_of(db, player) }),
-    my_seat: game.players.find(user.id) else panic("only players are given a game"),
+    my_seat: game.seat_of(user.id),
     is_host: game.is_hosted_by(user.id),
     duel: game.play?.duel,
   }

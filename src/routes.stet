@@ -5,6 +5,7 @@ import ./account
 import ./account_mail
 import ./games
 import ./lobby
+import ./moves
 import ./reset
 import ./state { database }
 
@@ -20,6 +21,7 @@ pub fn add(edit router: backend.Router) {
   account.add_routes(edit router)
   games.add_routes(edit router)
   lobby.add_routes(edit router)
+  moves.add_routes(edit router)
   reset.add_routes(edit router)
   backend.add_sign_out(edit router, database)
   router.background(() => account_mail.send_codes(database))

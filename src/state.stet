@@ -59,6 +59,18 @@ pub State is saved_state.Stored {
     })
 
     tx.guard_rule("only the host begins a game, removes a player or calls it off", host_decides)
+
+    line_only_grows = games.all_changes(before.games, (_, was, now) => {
+      game_rules.line_only_grows(inside(was), inside(now))
+    })
+
+    tx.guard_rule("nothing that has been played is changed or deleted", line_only_grows)
+
+    pairs_are_fair = games.all_changes(before.games, (_, was, now) => {
+      game_rules.pairs_are_fair(inside(was), inside(now), tx.user_id)
+    })
+
+    tx.guard_rule("a pair is new, and written by the player whose turn it is", pairs_are_fair)
   }
 }
 

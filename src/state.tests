@@ -1,5 +1,8 @@
 // These tests break each rule in `State.rules` on purpose. The mutations never do, so nothing else
 // would notice if a rule were weakened or removed.
+import ../share/duel { Duel, Turn }
+import ../share/line { pair }
+import ./game { Play }
 import ./lobby { friday }
 
 // Ann is the host.
@@ -16,6 +19,14 @@ fn broken_rule(user_id: Str, was: Game?, now: Game?, at: Moment = Moment.epoch()
 }
 
 fn seating(players: List<Text>) -> Game { Game { ..waiting, players } }
+
+// The game after these turns. They go Ann, Bo, Cy, and then Bo, Cy, Ann.
+fn after_turns(turns: List<Turn>) -> Game {
+  current = Duel { opening: friday.opening, seats: 3, rounds: friday.rounds, turns }
+  Game { ..waiting, play: Play { duel: current, turn_began: Moment.epoch() } }
+}
+
+fn after_pairs(pairs: [Int]) -> Game { after_turns(pairs.map(it => Turn.wrote(pair(it)))) }
 
 test "nobody can set someone else's name" {
   user_id = each("ann", "bo")
@@ -34,11 +45,38 @@ test "nobody is seated by someone else, or twice" {
   expect broken_rule("bo", waiting, seating(["ann", "bo", "cy", "bo"])) == rule
 }
 
-test "only the host removes a player or calls a game off" {
+test "only the host begins a game, removes a player or calls it off" {
   rule = "only the host begins a game, removes a player or calls it off"
   expect broken_rule(each("ann", "cy"), waiting, seating(["ann", "bo"])) is none
   expect broken_rule("bo", waiting, seating(["ann", "bo"])) == rule
   expect broken_rule("bo", waiting, seating(["bo", "ann", "cy"])) == rule
+  expect broken_rule("ann", waiting, after_pairs([])) is none
+  expect broken_rule("bo", waiting, after_pairs([])) == rule
   expect broken_rule("ann", waiting, none) is none
   expect broken_rule("bo", waiting, none) == rule
+}
+
+test "nothing that has been played is changed or deleted" {
+  rule = "nothing that has been played is changed or deleted"
+  game = after_pairs([32])
+  expect broken_rule("ann", waiting, game) == rule
+  expect broken_rule("ann", game, each(after_pairs([]), after_pairs([42]), waiting)) == rule
+  expect broken_rule("ann", game, none) == rule
+  expect broken_rule("ann", game, Game { ..game, players: ["bo", "ann", "cy"] }) == rule
+
+  var reopened = copy game
+  if edit reopened.play is some(current) { current.duel.opening = [9] }
+  expect broken_rule("ann", game, reopened) == rule
+
+  whole_game: List<Int> = [11, 12, 13, 14, 15, 16, 17, 18, 19]
+  expect broken_rule("ann", after_pairs(whole_game), after_pairs(whole_game + [21])) == rule
+}
+
+test "a pair is new, and written by the player whose turn it is" {
+  rule = "a pair is new, and written by the player whose turn it is"
+  game = after_pairs([32])
+  expect broken_rule("bo", game, after_pairs([32, 17])) is none
+  expect broken_rule(each("ann", "di"), game, after_pairs([32, 17])) == rule
+  expect broken_rule("bo", game, after_pairs([32, 32])) == rule
+  expect broken_rule("bo", game, after_pairs([32, 17, 44])) == rule
 }

@@ -1,0 +1,115 @@
+import calls { ExportCall }
+import tasks
+import server/scenarios { TestClient, anonymous, kill, start }
+import ../share/line { pair }
+import ../share/setup { Setup }
+import ./account { joined }
+import ./games
+import ./lobby { code_of, friday, gathered }
+import ./main { play }
+
+with scenarios
+
+// Begins a game between these people, of whom the first is the host, and returns its id.
+pub fn begun(people: [TestClient], chosen: Setup = friday) -> Text {
+  id = gathered(people, chosen)
+  people[0].send(beginning(people[0], id))
+  id
+}
+
+fn beginning(viewer: TestClient, id: Str) -> ExportCall<()> {
+  Server.moves.begin(id, viewer.send(Server.games.one(id)).players.map(player => player.id))
+}
+
+pub fn writing(id: Str, turns_seen: Int, written: Int) -> ExportCall<()> {
+  Server.moves.write(id, turns_seen, pair(written))
+}
+
+pub fn duel_of(player: TestClient, id: Str) -> Duel {
+  player.send(Server.games.one(id)).duel else panic("the game hasn't begun")
+}
+
+// Has whoever is to move write each of these pairs.
+pub fn write_all(people: [TestClient], id: Str, pairs: [Int]) {
+  for written in pairs {
+    current = duel_of(people[0], id)
+    seat = current.seat_to_move() else panic("the game is over")
+    people[seat].send(writing(id, current.turns.size, written))
+  }
+}
+
+test "only the host begins, with two players or more, and only those whom they saw" {
+  play(() => {
+    (ann, bo) = (joined("ann"), joined("bo"))
+    id = gathered([copy ann])
+    alone = beginning(ann, id)
+    expect ann.send(alone) fails e and e.message == "A game needs at least two players."
+    _ = bo.send(Server.lobby.take_seat(code_of(ann, id)))
+    expect ann.send(alone) fails e and e.message.starts_with("Someone has just come or gone.")
+    expect ann.send(writing(id, 0, 32)) fails e and e.message == "The game hasn't begun yet."
+    expect bo.send(beginning(bo, id)) fails e and e.kind is :forbidden
+    ann.send(beginning(ann, id))
+    expect duel_of(bo, id) == Duel { opening: [2, 7, 2], seats: 2, rounds: 3 }
+  })
+}
+
+test "once a game has begun, nobody comes or goes, and it can't be restarted or called off" {
+  play(() => {
+    (ann, bo, cy) = (joined("ann"), joined("bo"), joined("cy"))
+    id = begun([copy ann, copy bo])
+    game = bo.send(Server.games.one(id))
+    removing = Server.lobby.remove_player(id, game.players[1].id)
+    for call in [beginning(ann, id), Server.lobby.call_off(id), removing] {
+      expect ann.send(call) fails e and e.message == "The game has already begun."
+    }
+
+    expect bo.send(Server.lobby.leave(id)) fails e and e.message == "The game has already begun."
+    expect cy.send(Server.lobby.take_seat(game.code)) fails e and e.kind is :not_found
+    expect bo.send(Server.lobby.invitation(game.code)).game_id == id
+  })
+}
+
+test "each bad move is refused with its reason, and leaves the line as it was" {
+  play(() => {
+    (ann, bo) = (joined("ann"), joined("bo"))
+    id = begun([copy ann, copy bo], Setup { ..friday, rounds: 1 })
+    ann.send(writing(id, 0, 32))
+    expect ann.send(writing(id, 1, 17)) fails e and e.message == "It isn't your turn."
+    expect bo.send(writing(id, 0, 17)) fails e and e.message.starts_with("The game has moved on")
+    expect bo.send(writing(id, 1, 32)) fails e and e.message.starts_with("That pair is already")
+    expect joined("mal").send(writing(id, 1, 17)) fails e and e.kind is :not_found
+    expect anonymous().send(writing(id, 1, 17)) fails e and e.kind is :signed_out
+    bo.send(writing(id, 1, 17))
+    expect bo.send(writing(id, 2, 44)) fails e and e.message == "The game is over."
+    expect duel_of(ann, id).line().pairs == [pair(32), pair(17)]
+  })
+}
+
+// Bo ends the first round and leads the second, so it's still his turn after the first one lands.
+test "of several moves that are sent at once against one line, just one is written" {
+  play(() => {
+    simulate(only: [], () => {
+      (ann, bo) = (joined("ann"), joined("bo"))
+      id = begun([copy ann, copy bo])
+      ann.send(writing(id, 0, 32))
+      senders = [copy bo, copy ann, copy bo, copy bo]
+      replies = tasks.map_index(4, i => senders[i].post_call(writing(id, 1, 41 + i)))
+      [written] = List.filled_by(4, i => i).filter(i => replies[i].status() == 200)
+        else panic("just one move is accepted")
+      expect written != 1 and duel_of(ann, id).line().pairs == [pair(32), pair(41 + written)]
+    })
+  })
+}
+
+test "a move is written once, even if the server crashes or its disk fails" {
+  play(() => {
+    (ann, bo) = (joined("ann"), joined("bo"))
+    id = begun([copy ann, copy bo])
+    same_call = ann.with_header("idempotency-key", "first-move")
+    _ = simulate(() => same_call.post_call(writing(id, 0, 32)))
+    same_call.send(writing(id, 0, 32))
+    kill()
+    start([])
+    expect duel_of(bo, id).line().pairs == [pair(32)]
+  })
+}
