@@ -64,3 +64,11 @@ pub fn invited_game(db: State, user_id: Str, typed_code: Str) -> (Text, Game) {
 
   fail calls.not_found("No game is waiting with that code. It may have begun, or been called off.")
 }
+
+// Only a rival who is still in the game may skip the player to move.
+pub fn check_may_skip(game: Game, user_id: Str) {
+  current = game.play?.duel else return
+  seat = game.seat_of(user_id)
+  if current.resigned.has(seat) { fail calls.forbidden("You've resigned from this game.") }
+  if current.seat_to_move() == seat { fail calls.forbidden("You can't skip your own turn.") }
+}

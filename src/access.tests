@@ -1,5 +1,5 @@
 import server/access_test { Customer }
-import server/scenarios { TestClient }
+import server/scenarios { TestClient, wait }
 import ../share/setup { Setup }
 import ./account { joined }
 import ./lobby { code_of, friday, gathered }
@@ -35,4 +35,6 @@ fn set_up_games(host: TestClient, friend: TestClient, chosen: Setup) {
   _ = friend.send(Server.lobby.take_seat(code_of(host, waiting)))
   playing = begun([copy host, copy friend], chosen)
   host.send(writing(playing, 0, 32))
+  wait(3m)
+  host.send(Server.moves.skip(playing, 1))
 }

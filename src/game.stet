@@ -19,3 +19,9 @@ pub fn Game.is_hosted_by(self, user_id: Str) -> Bool { @players[0] == user_id }
 pub fn Game.seat_of(self, user_id: Str) -> Int {
   @players.find(user_id) else panic("only its players are given a game")
 }
+
+// How long the player to move has before they may be skipped.
+pub fn Game.time_left(self, now: Moment) -> Duration {
+  current = @play else return @setup.pace.limit
+  max(0s, current.turn_began + @setup.pace.limit - now)
+}

@@ -1,7 +1,7 @@
 // How a saved game may change, whichever mutation changes it. Each rule is given the game as it
 // `was` and as it is `now`, which is none before it's created and after it's deleted.
 import ../share/duel { Duel }
-import ./game { Game }
+import ./game { Game, Play }
 
 pub fn seats_are_chosen(was: Game?, now: Game?, user_id: Str) -> Bool {
   after = now else return true
@@ -52,4 +52,39 @@ pub fn pairs_are_fair(was: Game?, now: Game?, user_id: Str) -> Bool {
   }
 
   true
+}
+
+// A turn passes without a pair only if its time ran out, or if its player has resigned.
+pub fn turns_are_kept(was: Game?, now: Game?, time: Moment) -> Bool {
+  before = was else return true
+  Play { duel: earlier, turn_began } = before.play else return true
+  later = now?.play?.duel else return true
+  is_time_up = time >= turn_began + before.setup.pace.limit
+  for turn in earlier.turns.size..later.turns.size {
+    is_fair = match later.turns[turn] {
+      :wrote(_) => true
+      :skipped => turn == earlier.turns.size and is_time_up
+      :sat_out => later.resigned.has(later.seat_at(turn))
+    }
+
+    if not is_fair { return false }
+  }
+
+  true
+}
+
+// A turn's clock starts when the turn does, and nothing else moves it.
+pub fn clock_is_honest(was: Game?, now: Game?, time: Moment) -> Bool {
+  later = now?.play else return true
+  earlier = was?.play else return later.turn_began == time
+  is_same_turn = later.duel.turns.size == earlier.duel.turns.size
+  later.turn_began == if is_same_turn { earlier.turn_began } else { time }
+}
+
+pub fn resigns_for_self(was: Game?, now: Game?, user_id: Str) -> Bool {
+  before = was else return true
+  earlier = before.play?.duel else return true
+  later = now?.play?.duel else return true
+  later.resigned == earlier.resigned
+    or (before.players.find(user_id) is some(seat) and later.resigned == earlier.resigned + [seat])
 }

@@ -1,5 +1,6 @@
 // What players are shown of their games.
-import server/backend { User }
+import time
+import server/backend { Now, User }
 import ../share/duel { Duel }
 import ../share/setup { Setup }
 import ./access
@@ -18,17 +19,20 @@ pub data GameView {
   my_seat: Int,
   is_host: Bool,
   duel: Duel?,
+
+  // This isn't a deadline, since a player's clock may not agree with the server's.
+  time_left: time.Milliseconds,
 }
 
-export query one(user: User, db: State, id: Text) -> GameView {
-  shown(db, user, id, access.own_game(db, user.id, id))
+export query one(user: User, db: State, now: Now, id: Text) -> GameView {
+  shown(db, user, now, id, access.own_game(db, user.id, id))
 }
 
-export query mine(user: User, db: State) -> List<GameView> {
-  access.own_games(db, user.id).map(((id, game)) => shown(db, user, id, game))
+export query mine(user: User, db: State, now: Now) -> List<GameView> {
+  access.own_games(db, user.id).map(((id, game)) => shown(db, user, now, id, game))
 }
 
-fn shown(db: State, user: User, id: Str, game: Game) -> GameView {
+fn shown(db: State, user: User, now: Moment, id: Str, game: Game) -> GameView {
   GameView {
     id,
     setup: game.setup,
@@ -37,5 +41,6 @@ fn shown(db: State, user: User, id: Str, game: Game) -> GameView {
     my_seat: game.seat_of(user.id),
     is_host: game.is_hosted_by(user.id),
     duel: game.play?.duel,
+    time_left: game.time_left(now),
   }
 }

@@ -37,6 +37,24 @@ export mutation write(
   save_duel(edit db, tx, id, game, current)
 }
 
+// Passes over another player whose time is up, so that nobody can hold up a game for good.
+export mutation skip(user: User, edit db: State, edit tx: Tx, id: Text, turns_seen: Int) {
+  game = access.own_game(db, user.id, id)
+  var current = play_of(game).duel
+  current.check_up_to_date(turns_seen) catch why { fail refused(why) }
+  access.check_may_skip(game, user.id)
+  if game.time_left(tx.now) > 0s { fail calls.invalid("Their time isn't up yet.") }
+  current.skip(turns_seen) catch why { fail refused(why) }
+  save_duel(edit db, tx, id, game, current)
+}
+
+export mutation resign(user: User, edit db: State, edit tx: Tx, id: Text) {
+  game = access.own_game(db, user.id, id)
+  var current = play_of(game).duel
+  current.resign(game.seat_of(user.id)) catch why { fail refused(why) }
+  save_duel(edit db, tx, id, game, current)
+}
+
 fn play_of(game: Game) -> Play {
   game.play else fail calls.invalid("The game hasn't begun yet.")
 }

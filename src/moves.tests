@@ -1,6 +1,6 @@
 import calls { ExportCall }
 import tasks
-import server/scenarios { TestClient, anonymous, kill, start }
+import server/scenarios { TestClient, anonymous, kill, start, wait }
 import ../share/line { pair }
 import ../share/setup { Setup }
 import ./account { joined }
@@ -111,5 +111,51 @@ test "a move is written once, even if the server crashes or its disk fails" {
     kill()
     start([])
     expect duel_of(bo, id).line().pairs == [pair(32)]
+  })
+}
+
+test "a rival may skip a player once their time is up, even after a restart" {
+  play(() => {
+    people = ["ann", "bo", "cy"].map(name => joined(name))
+    (id, ann, bo, cy) = (begun(people), people[0], people[1], people[2])
+    wait(110s)
+    expect bo.send(Server.moves.skip(id, 0)) fails e and e.message == "Their time isn't up yet."
+    kill()
+    start([])
+    wait(11s)
+    expect ann.send(Server.moves.skip(id, 0)) fails e and e.kind is :forbidden
+    cy.send(Server.moves.skip(id, 0))
+
+    // Neither a second press nor a fresh one skips Bo, and Ann's late move is refused.
+    expect cy.send(Server.moves.skip(id, 0)) fails e and e.message.starts_with("The game has moved")
+    expect cy.send(Server.moves.skip(id, 1)) fails e and e.message == "Their time isn't up yet."
+    expect ann.send(writing(id, 0, 32)) fails e and e.message.starts_with("The game has moved")
+    expect duel_of(ann, id).turns == [:skipped]
+  })
+}
+
+test "a late player who writes before being skipped keeps their turn" {
+  play(() => {
+    (ann, bo) = (joined("ann"), joined("bo"))
+    id = begun([copy ann, copy bo])
+    wait(48h)
+    ann.send(writing(id, 0, 32))
+    expect bo.send(Server.moves.skip(id, 0)) fails e and e.message.starts_with("The game has moved")
+    expect duel_of(ann, id).turns == [:wrote(pair(32))]
+  })
+}
+
+test "a player who resigns is out, and doesn't give the player to move more time" {
+  play(() => {
+    people = ["ann", "bo", "cy"].map(name => joined(name))
+    (id, ann, bo, cy) = (begun(people), people[0], people[1], people[2])
+    wait(3m)
+    bo.send(Server.moves.resign(id))
+    expect bo.send(Server.moves.resign(id)) fails e and e.message == "You've already resigned."
+    expect bo.send(Server.moves.skip(id, 0)) fails e and e.kind is :forbidden
+    cy.send(Server.moves.skip(id, 0))
+    expect bo.send(writing(id, 2, 32)) fails e and e.message == "It isn't your turn."
+    ann.send(Server.moves.resign(id))
+    expect cy.send(Server.moves.resign(id)) fails e and e.message == "The game is over."
   })
 }

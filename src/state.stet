@@ -71,6 +71,19 @@ pub State is saved_state.Stored {
     })
 
     tx.guard_rule("a pair is new, and written by the player whose turn it is", pairs_are_fair)
+
+    turns_are_kept = games.all_changes(before.games, (_, was, now) => {
+      game_rules.turns_are_kept(inside(was), inside(now), tx.now)
+        and game_rules.clock_is_honest(inside(was), inside(now), tx.now)
+    })
+
+    tx.guard_rule("nobody loses their turn before their time is up", turns_are_kept)
+
+    resigns_for_self = games.all_changes(before.games, (_, was, now) => {
+      game_rules.resigns_for_self(inside(was), inside(now), tx.user_id)
+    })
+
+    tx.guard_rule("nobody resigns for someone else", resigns_for_self)
   }
 }
 

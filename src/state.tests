@@ -21,9 +21,9 @@ fn broken_rule(user_id: Str, was: Game?, now: Game?, at: Moment = Moment.epoch()
 fn seating(players: List<Text>) -> Game { Game { ..waiting, players } }
 
 // The game after these turns. They go Ann, Bo, Cy, and then Bo, Cy, Ann.
-fn after_turns(turns: List<Turn>) -> Game {
-  current = Duel { opening: friday.opening, seats: 3, rounds: friday.rounds, turns }
-  Game { ..waiting, play: Play { duel: current, turn_began: Moment.epoch() } }
+fn after_turns(turns: List<Turn>, resigned: List<Int> = [], at: Moment = Moment.epoch()) -> Game {
+  current = Duel { opening: friday.opening, seats: 3, rounds: friday.rounds, turns, resigned }
+  Game { ..waiting, play: Play { duel: current, turn_began: at } }
 }
 
 fn after_pairs(pairs: [Int]) -> Game { after_turns(pairs.map(it => Turn.wrote(pair(it)))) }
@@ -79,4 +79,24 @@ test "a pair is new, and written by the player whose turn it is" {
   expect broken_rule(each("ann", "di"), game, after_pairs([32, 17])) == rule
   expect broken_rule("bo", game, after_pairs([32, 32])) == rule
   expect broken_rule("bo", game, after_pairs([32, 17, 44])) == rule
+}
+
+test "nobody loses their turn before their time is up" {
+  rule = "nobody loses their turn before their time is up"
+  (game, early, due) = (after_turns([]), Moment.epoch() + 119s, Moment.epoch() + 2m)
+  expect broken_rule("bo", game, after_turns([:skipped], at: due), at: due) is none
+  expect broken_rule("bo", game, after_turns([:skipped], at: early), at: early) == rule
+  expect broken_rule("bo", game, after_turns([:skipped, :skipped], at: due), at: due) == rule
+  expect broken_rule("bo", game, after_turns([:sat_out])) == rule
+
+  // Here the next player's clock is left running from the last turn.
+  expect broken_rule("bo", game, after_turns([:skipped]), at: due) == rule
+}
+
+test "nobody resigns for someone else" {
+  rule = "nobody resigns for someone else"
+  (game, without_bo) = (after_turns([]), after_turns([], resigned: [1]))
+  expect broken_rule("bo", game, without_bo) is none
+  expect broken_rule(each("ann", "di"), game, without_bo) == rule
+  expect broken_rule("bo", without_bo, game) == rule
 }
