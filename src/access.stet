@@ -54,7 +54,7 @@ pub fn waiting_game_as_host(db: State, user_id: Str, id: Str) -> Game {
 // The game that a code leads to, with its id. A player's code goes on working once it has begun.
 pub fn invited_game(db: State, user_id: Str, typed_code: Str) -> (Text, Game) {
   code = invite_code.normalized(typed_code)
-  if db.games.find(it => it.code, code) is some((id, stored)) {
+  if db.games.find(it => it.code, code) is some((id, _)) and db.games.get(id) is some(stored) {
     if as_player(stored, user_id) is some(game) { return (id, game) }
     if as_guest(stored, code) is some(game) {
       if game.removed.has(user_id) { fail calls.forbidden("The host removed you from that game.") }

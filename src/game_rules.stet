@@ -3,12 +3,13 @@
 import ../share/duel { Duel }
 import ./game { Game, Play }
 
+// The players stay as they were, or one leaves, or this user takes the next seat.
 pub fn seats_are_chosen(was: Game?, now: Game?, user_id: Str) -> Bool {
   after = now else return true
   before = was else return after.players == [user_id]
-  times_seated = after.players.count(player => player == user_id)
-  after.players.all(player => before.players.has(player) or player == user_id)
-    and times_seated <= max(1, before.players.count(player => player == user_id))
+  if after.players == before.players + [user_id] { return not before.players.has(user_id) }
+  after.players == before.players
+    or before.players.any(leaver => after.players == before.players.filter(it => it != leaver))
 }
 
 // All that anyone else can do to a waiting game is come and go.

@@ -20,11 +20,11 @@ data NewGame { setup: Setup, code: Text }
 
 NewGame is backend.Change {
   fn save(self, _user: User, edit db: State, edit tx: Tx) -> Text {
-    add_game(edit db, edit tx, @setup, @code)
+    open_game(edit db, edit tx, @setup, @code)
   }
 }
 
-pub fn add_game(edit db: State, edit tx: Tx, chosen: Setup, code: Str) -> Text {
+pub fn open_game(edit db: State, edit tx: Tx, chosen: Setup, code: Str) -> Text {
   waiting = access.own_games(db, tx.user_id)
     .count(((_, game)) => game.is_hosted_by(tx.user_id) and not game.has_begun())
   if waiting >= max_waiting_games {
@@ -32,7 +32,7 @@ pub fn add_game(edit db: State, edit tx: Tx, chosen: Setup, code: Str) -> Text {
   }
 
   id = tx.new_id()
-  db.save_game(id, Game { setup: chosen, code, players: [tx.user_id] })
+  db.add_game(id, Game { setup: chosen, code, players: [tx.user_id] })
   id
 }
 

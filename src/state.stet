@@ -28,6 +28,7 @@ pub type State {
 
 pub State is store.Tables
 
+pub fn State.add_game(edit self, id: Str, take game: Game) { @games.insert(id, Private(id, game)) }
 pub fn State.save_game(edit self, id: Str, take game: Game) { @games.put(id, Private(id, game)) }
 
 pub const database = saved_state.Database<State>.new()
@@ -41,53 +42,68 @@ pub State is saved_state.Stored {
   keeps_members = true
   keeps_jobs = true
 
-  // This runs after every change. If a rule is broken, nothing is saved.
+  // This runs after every change, and if a rule is broken, nothing is saved. Each is also proved
+  // for every mutation, including any that's added later.
   fn rules(before: State, after: State, edit tx: saved_state.Tx) {
-    State { names, games } = after
+    State { names, games: _ } = after
+    (user_id, time) = (copy tx.user_id, tx.now)
 
-    only_own_name = names.all_changes(before.names, (member_id, _, _) => member_id == tx.user_id)
-    tx.guard_rule("nobody can set someone else's name", only_own_name)
+    own_name = tx.keeps_rule(
+      "nobody can set someone else's name",
+      names.all_changes(before.names, (member_id, _, _) => member_id == user_id),
+    )
+    proved require own_name
 
-    seats_are_chosen = games.all_changes(before.games, (_, was, now) => {
-      game_rules.seats_are_chosen(inside(was), inside(now), tx.user_id)
-    })
+    own_seat = tx.keeps_rule(
+      "nobody is seated by someone else, or twice",
+      all_games(before, after, (was, now) => game_rules.seats_are_chosen(was, now, user_id)),
+    )
+    proved require own_seat
 
-    tx.guard_rule("nobody is seated by someone else, or twice", seats_are_chosen)
+    only_host = tx.keeps_rule(
+      "only the host begins a game, removes a player or calls it off",
+      all_games(before, after, (was, now) => game_rules.host_decides(was, now, user_id)),
+    )
+    proved require only_host
 
-    host_decides = games.all_changes(before.games, (_, was, now) => {
-      game_rules.host_decides(inside(was), inside(now), tx.user_id)
-    })
+    lasting_line = tx.keeps_rule(
+      "nothing that has been played is changed or deleted",
+      all_games(before, after, (was, now) => game_rules.line_only_grows(was, now)),
+    )
+    proved require lasting_line
 
-    tx.guard_rule("only the host begins a game, removes a player or calls it off", host_decides)
+    fair_pairs = tx.keeps_rule(
+      "a pair is new, and written by the player whose turn it is",
+      all_games(before, after, (was, now) => game_rules.pairs_are_fair(was, now, user_id)),
+    )
+    proved require fair_pairs
 
-    line_only_grows = games.all_changes(before.games, (_, was, now) => {
-      game_rules.line_only_grows(inside(was), inside(now))
-    })
+    kept_turns = tx.keeps_rule(
+      "nobody loses their turn before their time is up",
+      all_games(before, after, (was, now) => game_rules.turns_are_kept(was, now, time)),
+    )
+    proved require kept_turns
 
-    tx.guard_rule("nothing that has been played is changed or deleted", line_only_grows)
+    honest_clock = tx.keeps_rule(
+      "a turn's clock starts when the turn does",
+      all_games(before, after, (was, now) => game_rules.clock_is_honest(was, now, time)),
+    )
+    proved require honest_clock
 
-    pairs_are_fair = games.all_changes(before.games, (_, was, now) => {
-      game_rules.pairs_are_fair(inside(was), inside(now), tx.user_id)
-    })
-
-    tx.guard_rule("a pair is new, and written by the player whose turn it is", pairs_are_fair)
-
-    turns_are_kept = games.all_changes(before.games, (_, was, now) => {
-      game_rules.turns_are_kept(inside(was), inside(now), tx.now)
-        and game_rules.clock_is_honest(inside(was), inside(now), tx.now)
-    })
-
-    tx.guard_rule("nobody loses their turn before their time is up", turns_are_kept)
-
-    resigns_for_self = games.all_changes(before.games, (_, was, now) => {
-      game_rules.resigns_for_self(inside(was), inside(now), tx.user_id)
-    })
-
-    tx.guard_rule("nobody resigns for someone else", resigns_for_self)
+    own_resignation = tx.keeps_rule(
+      "nobody resigns for someone else",
+      all_games(before, after, (was, now) => game_rules.resigns_for_self(was, now, user_id)),
+    )
+    proved require own_resignation
   }
 }
 
-// Only `State.rules` may call this, as main.stet claims.
+// Whether every game that changed obeys this rule. Only `State.rules` may call it, as main.stet
+// claims.
+fn all_games(before: State, after: State, rule: fn(Game?, Game?) -> Bool) -> Bool {
+  after.games.all_changes(before.games, (_, was, now) => rule(inside(was), inside(now)))
+}
+
 fn inside(stored: Private<Game>?) -> Game? {
   row = try stored
   row.read(private_rows.read_as(row.owner))

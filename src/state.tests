@@ -4,6 +4,7 @@ import ../share/duel { Duel, Turn }
 import ../share/line { pair }
 import ./game { Play }
 import ./lobby { friday }
+import ../share/setup { Setup }
 
 // Ann is the host.
 const waiting = Game { setup: friday, code: "CODE", players: ["ann", "bo", "cy"] }
@@ -43,13 +44,15 @@ test "nobody is seated by someone else, or twice" {
   expect broken_rule("ann", none, waiting) == rule
   expect broken_rule("ann", waiting, seating(["ann", "bo", "cy", "di"])) == rule
   expect broken_rule("bo", waiting, seating(["ann", "bo", "cy", "bo"])) == rule
+  expect broken_rule("ann", waiting, seating(each(["ann", "bo", "bo"], ["bo", "ann", "cy"])))
+    == rule
 }
 
 test "only the host begins a game, removes a player or calls it off" {
   rule = "only the host begins a game, removes a player or calls it off"
   expect broken_rule(each("ann", "cy"), waiting, seating(["ann", "bo"])) is none
   expect broken_rule("bo", waiting, seating(["ann", "bo"])) == rule
-  expect broken_rule("bo", waiting, seating(["bo", "ann", "cy"])) == rule
+  expect broken_rule("bo", waiting, seating(["bo", "cy"])) == rule
   expect broken_rule("ann", waiting, after_pairs([])) is none
   expect broken_rule("bo", waiting, after_pairs([])) == rule
   expect broken_rule("ann", waiting, none) is none
@@ -62,7 +65,8 @@ test "nothing that has been played is changed or deleted" {
   expect broken_rule("ann", waiting, game) == rule
   expect broken_rule("ann", game, each(after_pairs([]), after_pairs([42]), waiting)) == rule
   expect broken_rule("ann", game, none) == rule
-  expect broken_rule("ann", game, Game { ..game, players: ["bo", "ann", "cy"] }) == rule
+  expect broken_rule("ann", game, Game { ..game, setup: Setup { ..friday, pace: :steady } }) == rule
+  expect broken_rule("ann", game, Game { ..game, players: ["bo", "ann", "cy"] }) is not none
 
   var reopened = copy game
   if edit reopened.play is some(current) { current.duel.opening = [9] }
@@ -88,9 +92,14 @@ test "nobody loses their turn before their time is up" {
   expect broken_rule("bo", game, after_turns([:skipped], at: early), at: early) == rule
   expect broken_rule("bo", game, after_turns([:skipped, :skipped], at: due), at: due) == rule
   expect broken_rule("bo", game, after_turns([:sat_out])) == rule
+}
 
-  // Here the next player's clock is left running from the last turn.
-  expect broken_rule("bo", game, after_turns([:skipped]), at: due) == rule
+test "a turn's clock starts when the turn does" {
+  rule = "a turn's clock starts when the turn does"
+  (game, later) = (after_turns([]), Moment.epoch() + 2m)
+  expect broken_rule("ann", waiting, game, at: later) == rule
+  expect broken_rule("bo", game, after_turns([:skipped]), at: later) == rule
+  expect broken_rule("ann", game, after_turns([], at: later), at: later) == rule
 }
 
 test "nobody resigns for someone else" {

@@ -9,7 +9,13 @@ import ./layout { Field, Shell }
 
 view NewGameScreen() at "/new" in Shell {
   live name = await Server.account.my_name()
-  var digits = setup.spell(setup.random_opening())
+  var digits = ""
+
+  fn shuffle() { @digits = setup.spell(setup.random_opening()) }
+
+  task suggest_digits {
+    if @digits.is_empty() { shuffle() }
+  }
 
   action create(title: Title, rounds: Rounds, pace: Pace) {
     skip if running
@@ -33,7 +39,7 @@ view NewGameScreen() at "/new" in Shell {
         value={edit @digits}
         required
       />
-      <button type="button" on.click={@digits = setup.spell(setup.random_opening())}>
+      <button type="button" on.click={shuffle()}>
         <Icon name={icons.dices}/>
         "Shuffle"
       </button>
