@@ -1,11 +1,19 @@
 // One game, for its players.
 import ../../src/games
+import ./game_board { GameBoard }
 import ./layout { Shell }
+import ./seating { Seating }
 import ./waiting_room { WaitingRoom }
 
 view GameScreen(id: Text) at "/games/{id}" in Shell {
   live game = await Server.games.one(id)
+  live seats = Seating.of(@game)
 
-  <title>{@game.setup.title}</title>
-  <WaitingRoom game={@game}/>
+  if @game.duel is some(current) {
+    <title>"{@seats.headline(current)} · {@game.setup.title}"</title>
+    <GameBoard title={@game.setup.title} game={current} seats={@seats}/>
+  } else {
+    <title>{@game.setup.title}</title>
+    <WaitingRoom game={@game}/>
+  }
 }

@@ -8,6 +8,7 @@ import widgets/toasts
 import ../../share/setup { Setup }
 import ../../src/games { GameView, Player }
 import ../../src/lobby
+import ../../src/moves
 import ./digits { OpeningDigits }
 
 pub view WaitingRoom(game: GameView) {
@@ -33,6 +34,14 @@ pub view WaitingRoom(game: GameView) {
     </ul>
     <div class="row">
       if game.is_host {
+        <button
+          class="primary"
+          disabled={game.players.size < 2}
+          on.click={await Server.moves.begin(game.id, game.players.map(player => player.id))}
+        >
+          "Begin the game"
+        </button>
+        if game.players.size < 2 { <p class="muted">"It takes at least two."</p> }
         <button class="ghost end" on.click={await call_off()}>"Call off"</button>
       } else {
         <p class="muted">"{game.players[0].name} will begin the game."</p>

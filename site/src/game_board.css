@@ -1,0 +1,8 @@
+.game { display: grid; grid-template-columns: minmax(0, 1fr) 19rem; gap: 1rem; align-items: start }
+.game > header { grid-column: 1 / -1; display: flex; flex-wrap: wrap; align-items: end; justify-content: space-between; gap: 0.75rem }
+.game > .stack { --gap: 1rem }
+h1 { font-size: 2rem }
+
+@media (max-width: 56rem) {
+  .game { grid-template-columns: minmax(0, 1fr) }
+}

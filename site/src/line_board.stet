@@ -1,0 +1,57 @@
+// The line, with each claim colored as it stands, and a tally of its digits.
+import ../../share/duel { Duel }
+import ../../share/setup { Digit }
+import ./claims
+import ./digits { ClaimTile, EmptyTile, OpeningDigits }
+import ./seating { Seating }
+
+pub view LineBoard(game: Duel, seats: Seating) {
+  live current = game.line()
+  var lit: Digit? = none
+
+  fn toggle(digit: Digit) {
+    @lit = if @lit == digit { none } else { digit }
+  }
+
+  <section class="card stack board" aria-label="The line">
+    <div class="line">
+      <OpeningDigits digits={game.opening} lit={@lit}/>
+      for shown in claims.claims_of(game) {
+        <ClaimTile
+          shown={shown}
+          writer={seats.who(shown.seat)}
+          lit={@lit}
+          on.click={toggle(shown.pair.digit)}
+        />
+      }
+      for turn in turns_to_come(game) key turn {
+        <EmptyTile writer={seats.who(game.seat_at(turn))} is_next={turn == game.turns.size}/>
+      }
+    </div>
+    <div class="tally" role="group" aria-label="How many of each digit">
+      for digit in 0..=9 {
+        count = @current.count_of(digit)
+        <button
+          class="plain"
+          class.absent={count == 0}
+          aria-label="The digit {digit} appears {count.with_noun("time", "times")}"
+          aria-pressed={@lit == digit}
+          on.click={toggle(digit)}
+        >
+          <b>"{digit}"</b>
+          <span>"×{count}"</span>
+        </button>
+      }
+    </div>
+    <p class="muted hint">"Press a claim or a digit to see what's being counted."</p>
+  </section>
+}
+
+// The turns that are left in this round, apart from those of players who have resigned.
+fn turns_to_come(game: Duel) -> List<Int> {
+  if game.is_over() { return [] }
+  left = game.seats - game.turns.size % game.seats
+  List
+    .filled_by(left, i => game.turns.size + i)
+    .filter(turn => not game.resigned.has(game.seat_at(turn)))
+}

@@ -1,0 +1,46 @@
+// Who is playing, and what to call them.
+import ../../share/duel { Duel }
+import ../../share/scoring
+import ../../src/games { GameView }
+
+pub data Seating { names: List<Text>, my_seat: Int }
+
+// Players who share a name are told apart by their seats.
+pub fn Seating.of(game: GameView) -> Seating {
+  names = List.filled_by(game.players.size, seat => {
+    name = game.players[seat].name
+    is_shared = game.players.count(player => player.name == name) > 1
+    if is_shared { "{name} ({seat + 1})" } else { name }
+  })
+
+  Seating { names, my_seat: game.my_seat }
+}
+
+pub fn Seating.who(self, seat: Int) -> Text {
+  if seat == @my_seat { "You" } else { @names[seat] }
+}
+
+pub fn Seating.whose(self, seat: Int) -> Text {
+  if seat == @my_seat { "your" } else { "{@names[seat]}'s" }
+}
+
+// Says whose turn it is, or who won.
+pub fn Seating.headline(self, game: Duel) -> Text {
+  if game.seat_to_move() is some(seat) {
+    return if seat == @my_seat { "Your turn" } else { "{@names[seat]}'s turn" }
+  }
+
+  match scoring.winners(game) {
+    [winner] => if winner == @my_seat { "You won" } else { "{@names[winner]} won" }
+    tied => "{listed(tied.map(seat => @who(seat)))} tied"
+  }
+}
+
+// Joins items as in "Ann, Bo and Cy".
+pub fn listed(items: [Text]) -> Text {
+  if items.size <= 1 { return items.join("") }
+  "{items[..items.size - 1].join(", ")} and {items[items.size - 1]}"
+}
+
+// The round that's being played, counting from 1.
+pub fn round_number(game: Duel) -> Int { min(scoring.rounds_scored(game) + 1, game.rounds) }

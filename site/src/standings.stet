@@ -1,0 +1,40 @@
+// Each player's score, and how many of their claims are true just now.
+import avatar { Avatar }
+import icons { Icon }
+import ../../share/duel { Duel }
+import ../../share/scoring
+import ./claims
+import ./seating { Seating }
+
+pub view Standings(game: Duel, seats: Seating) {
+  live true_claims = claims.claims_of(game).filter(it => it.standing is :exact)
+
+  <section class="card standings" aria-label="Scores">
+    <ul>
+      for seat, name in seats.names key seat {
+        <li class.to-move={game.seat_to_move() == seat}>
+          <Avatar name={name}/>
+          <div>
+            <span class="name">
+              if seat == seats.my_seat { "{name} (you)" } else { {name} }
+            </span>
+            <small class="muted">
+              if game.resigned.has(seat) {
+                "Resigned"
+              } else {
+                {@true_claims.count(it => it.seat == seat).with_noun("true claim", "true claims")}
+              }
+            </small>
+          </div>
+          if scoring.has_won(game, seat) {
+            <span class="trophy" role="img" aria-label="{name} won">
+              <Icon name={icons.trophy}/>
+            </span>
+          }
+          <b class="score">"{scoring.score(game, seat)}"</b>
+          <span class="sr-only">"points"</span>
+        </li>
+      }
+    </ul>
+  </section>
+}
