@@ -26,3 +26,7 @@ h1, .name { overflow-wrap: anywhere }
 .room { width: 100%; max-width: 36rem; margin-inline: auto; --gap: 1.25rem }
 .seats .name { flex: 1 }
 .eyebrow { font-size: 0.75rem; font-weight: 600; letter-spacing: 0.08em; text-transform: uppercase; color: var(--primary-text) }
+
+.badge.tone-exact { background: var(--success-soft); color: var(--success) }
+.badge.tone-short { background: var(--warning-soft); color: var(--warning) }
+.badge.tone-over { background: var(--destructive-soft); color: var(--destructive) }

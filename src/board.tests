@@ -1,10 +1,10 @@
 // Scenes that read back what the game's screen shows. Every line here begins 2 7 2.
 import test_tabs { BrowserTab, css }
-import server/scenarios { becomes_true }
+import server/scenarios { becomes_true, wait }
 import ./account { joined }
 import ./lobby { gathered }
 import ./main { play }
-import ./moves { begun, write_all }
+import ./moves { begun, duel_of, write_all }
 
 with scenarios
 
@@ -15,6 +15,13 @@ pub fn colored(tab: BrowserTab, standing: Str) -> List<Text> {
 
 pub fn headline(tab: BrowserTab) -> Text { tab.texts(css("h1")).join("") }
 pub fn scores(tab: BrowserTab) -> List<Text> { tab.texts(css(".score")) }
+
+pub fn choose(tab: BrowserTab, written: Int) {
+  tab.click("Count {written / 10}")
+  tab.click("Digit {written % 10}")
+}
+
+fn preview(tab: BrowserTab) -> Text { tab.texts(css(".preview p")).join(" / ") }
 
 test "the host begins once a friend has come, and both see the line" with test_tabs {
   play(() => {
@@ -66,5 +73,73 @@ test "pressing a claim lights up every digit that it counts" with test_tabs {
     expect tab.texts(css(".lit")) == ["2", "2", "2", "2"]
     tab.click("The digit 7 appears 2 times")
     expect tab.texts(css(".lit")) == ["7", "7"]
+  })
+}
+
+test "a player sees what a pair would do, and can't repeat one or write early" with test_tabs {
+  play(() => {
+    people = [joined("ann"), joined("bo")]
+    id = begun(people)
+    write_all(people, id, [32, 37])
+    (ann, bo) = (people[0].open_tab("/games/{id}"), people[1].open_tab("/games/{id}"))
+    choose(ann, 27)
+    expect ann.is_disabled("Write it")
+
+    choose(bo, 32)
+    expect bo.is_disabled("Write it") and preview(bo).starts_with("3 2 is already on the line.")
+    choose(bo, 27)
+    expect preview(bo)
+      == "“The line has exactly two sevens.” 1 over / With this pair it would have 3. Ruins ann's 3 2. Makes your 3 7 true."
+    bo.click("Write it")
+    expect colored(bo, "exact") == ["37"] and colored(bo, "over") == ["32", "27"]
+    expect preview(bo).starts_with("Plan your next claim")
+
+    // Bo has taken the pair that Ann was planning.
+    expect becomes_true(5s, () => headline(ann) == "Your turn") and ann.is_disabled("Write it")
+  })
+}
+
+test "two digits and Enter write a pair" with test_tabs {
+  play(() => {
+    people = [joined("ann"), joined("bo")]
+    tab = people[0].open_tab("/games/{begun(people)}")
+    for key in ["9", "9", "x", "3", "2"] {
+      tab.press(key)
+      wait(100ms)
+    }
+
+    tab.press("enter")
+    expect colored(tab, "exact") == ["32"]
+  })
+}
+
+// Bo ends the first round and leads the second, so only the older line tells these moves apart.
+test "a move that's overtaken by one from another device is refused" with test_tabs {
+  play(() => {
+    people = [joined("ann"), joined("bo")]
+    id = begun(people)
+    write_all(people, id, [32])
+    phone = people[1].open_tab("/games/{id}")
+    choose(phone, 19)
+    phone.set_network(:late_request(2s))
+    phone.click("Write it")
+    write_all(people, id, [27])
+    expect becomes_true(10s, () => phone.has_text(css("body"), "The game has moved on"))
+    expect duel_of(people[0], id).turns.size == 2
+  })
+}
+
+test "a pair is written once, whatever the network does" with test_tabs {
+  play(() => {
+    people = [joined("ann"), joined("bo")]
+    id = begun(people)
+    write_all(people, id, [32])
+    tab = people[1].open_tab("/games/{id}")
+    choose(tab, 27)
+    tab.set_network(each(:lost_request(1), :lost_reply(1), :repeat(5s)))
+    tab.click("Write it")
+    wait(45s)
+    expect duel_of(people[0], id).turns.size == 2 and colored(tab, "exact") == ["27"]
+    expect not tab.has_text(css("body"), "moved on") and preview(tab).starts_with("Make a claim")
   })
 }

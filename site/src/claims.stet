@@ -1,6 +1,6 @@
 // A game's claims as the page shows them, and the words for them.
 import ../../share/duel { Duel }
-import ../../share/line { Pair, Standing }
+import ../../share/line { Line, Pair, Standing }
 import ../../share/setup { Digit }
 
 // `found` is how many of its digit the line has.
@@ -11,11 +11,14 @@ pub fn claims_of(game: Duel) -> List<Claim> {
   var claims = List<Claim>()
   for turn, played in game.turns {
     pair = played.pair() else continue
-    (standing, found) = (current.standing(pair), current.count_of(pair.digit))
-    claims.push(Claim { turn, seat: game.seat_at(turn), pair, standing, found })
+    claims.push(claim_on(current, turn, game.seat_at(turn), pair))
   }
 
   claims
+}
+
+fn claim_on(current: Line, turn: Int, seat: Int, pair: Pair) -> Claim {
+  Claim { turn, seat, pair, standing: current.standing(pair), found: current.count_of(pair.digit) }
 }
 
 pub fn Claim.verdict(self) -> Text {
@@ -23,6 +26,20 @@ pub fn Claim.verdict(self) -> Text {
     :exact => "true"
     :short => "{@pair.count - @found} short"
     :over => "{@found - @pair.count} over"
+  }
+}
+
+// What the next pair would do: how it would stand itself, and which claims it would change.
+pub data Effect { added: Claim, ruined: List<Claim>, fulfilled: List<Claim> }
+
+pub fn effect_of(game: Duel, pair: Pair) -> Effect {
+  before = claims_of(game)
+  after = game.line().followed_by(pair)
+  turn = game.turns.size
+  Effect {
+    added: claim_on(after, turn, game.seat_at(turn), pair),
+    ruined: before.filter(it => it.standing is :exact and not after.is_true(it.pair)),
+    fulfilled: before.filter(it => it.standing is not :exact and after.is_true(it.pair)),
   }
 }
 

@@ -1,11 +1,32 @@
 // A game that has begun.
 import ../../share/duel { Duel }
+import ../../share/line { Pair }
+import ../../share/setup { Digit }
+import ./composer { Choice, Composer }
 import ./line_board { LineBoard }
 import ./seating { Seating }
 import ./standings { Standings }
 
-pub view GameBoard(title: Str, game: Duel, seats: Seating) {
-  <div class="game">
+pub view GameBoard(title: Str, game: Duel, seats: Seating, on.write: Pair) {
+  live is_playing = not game.is_over() and not game.resigned.has(seats.my_seat)
+  var choice = Choice {}
+
+  // Two digits and then Enter write a pair.
+  action type_digit(typed: Digit) {
+    restart if running
+
+    @choice.type_digit(typed)
+    await next_draw()
+    if @choice.pair() is not none { Window.focus("write") }
+  }
+
+  <div
+    class="game"
+    on.keydown={
+      if event.in_text_field or event.ctrl or event.meta or event.alt { return }
+      if Digit.of(event.key.to_int() else return) is some(typed) { type_digit(typed) }
+    }
+  >
     <header>
       <hgroup>
         <p class="eyebrow">
@@ -19,7 +40,10 @@ pub view GameBoard(title: Str, game: Duel, seats: Seating) {
       </hgroup>
     </header>
     <div class="stack play">
-      <LineBoard game={game} seats={seats}/>
+      <LineBoard game={game} seats={seats} choice={@choice}/>
+      if @is_playing {
+        <Composer game={game} seats={seats} choice={edit @choice} on.write={await on.write(value)}/>
+      }
     </div>
     <aside class="stack">
       <Standings game={game} seats={seats}/>

@@ -1,5 +1,6 @@
 // One game, for its players.
 import ../../src/games
+import ../../src/moves
 import ./game_board { GameBoard }
 import ./layout { Shell }
 import ./seating { Seating }
@@ -11,7 +12,12 @@ view GameScreen(id: Text) at "/games/{id}" in Shell {
 
   if @game.duel is some(current) {
     <title>"{@seats.headline(current)} · {@game.setup.title}"</title>
-    <GameBoard title={@game.setup.title} game={current} seats={@seats}/>
+    <GameBoard
+      title={@game.setup.title}
+      game={current}
+      seats={@seats}
+      on.write={await Server.moves.write(id, current.turns.size, value)}
+    />
   } else {
     <title>{@game.setup.title}</title>
     <WaitingRoom game={@game}/>

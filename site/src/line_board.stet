@@ -2,10 +2,11 @@
 import ../../share/duel { Duel }
 import ../../share/setup { Digit }
 import ./claims
+import ./composer { Choice }
 import ./digits { ClaimTile, EmptyTile, OpeningDigits }
 import ./seating { Seating }
 
-pub view LineBoard(game: Duel, seats: Seating) {
+pub view LineBoard(game: Duel, seats: Seating, choice: Choice = Choice {}) {
   live current = game.line()
   var lit: Digit? = none
 
@@ -25,7 +26,13 @@ pub view LineBoard(game: Duel, seats: Seating) {
         />
       }
       for turn in turns_to_come(game) key turn {
-        <EmptyTile writer={seats.who(game.seat_at(turn))} is_next={turn == game.turns.size}/>
+        seat = game.seat_at(turn)
+        <EmptyTile
+          writer={seats.who(seat)}
+          is_next={turn == game.turns.size}
+          count={if seat == seats.my_seat { choice.count } else { none }}
+          digit={if seat == seats.my_seat { choice.digit } else { none }}
+        />
       }
     </div>
     <div class="tally" role="group" aria-label="How many of each digit">

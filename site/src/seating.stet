@@ -2,6 +2,7 @@
 import ../../share/duel { Duel }
 import ../../share/scoring
 import ../../src/games { GameView }
+import ./claims { Claim, Effect }
 
 pub data Seating { names: List<Text>, my_seat: Int }
 
@@ -20,8 +21,23 @@ pub fn Seating.who(self, seat: Int) -> Text {
   if seat == @my_seat { "You" } else { @names[seat] }
 }
 
-pub fn Seating.whose(self, seat: Int) -> Text {
+fn Seating.whose(self, seat: Int) -> Text {
   if seat == @my_seat { "your" } else { "{@names[seat]}'s" }
+}
+
+// Says which claims a pair changes, as in "Ruins Bo's 3 2. Makes your 3 7 true."
+pub fn Seating.consequences(self, effect: Effect) -> Text {
+  var sentences = List<Text>()
+  if not effect.ruined.is_empty() { sentences.push("Ruins {@list_claims(effect.ruined)}.") }
+  if not effect.fulfilled.is_empty() {
+    sentences.push("Makes {@list_claims(effect.fulfilled)} true.")
+  }
+
+  sentences.join(" ")
+}
+
+fn Seating.list_claims(self, changed: [Claim]) -> Text {
+  listed(changed.map(it => "{@whose(it.seat)} {claims.written(it.pair)}"))
 }
 
 // Says whose turn it is, or who won.

@@ -1,0 +1,19 @@
+.composer { gap: 0.6rem }
+.composer.my-turn { border-color: var(--ring); box-shadow: 0 0 0 3px var(--selected) }
+
+.keys { display: grid; grid-template-columns: 6.5rem repeat(10, minmax(0, 1fr)); gap: 0.3rem; align-items: center }
+.keys button { min-width: 0; height: 2.75rem; padding: 0; font: 700 1.25rem var(--font-digits) }
+.keys [aria-pressed=true] { border-color: var(--primary); background: var(--primary); color: var(--primary-foreground) }
+
+.outcome { display: flex; align-items: center; gap: 1rem; margin-top: 0.4rem }
+.outcome > button { flex: none; height: 2.75rem; padding-inline: 1.5rem }
+.preview { flex: 1; min-height: 3rem }
+.preview p { margin: 0 }
+
+/* A finger needs wider keys, so a phone gets two rows of five. */
+@media (max-width: 40rem) {
+  .keys { grid-template-columns: repeat(5, 1fr) }
+  .keys > span { grid-column: 1 / -1 }
+  .keys button { height: 2.5rem }
+  .outcome { flex-direction: column; align-items: stretch; gap: 0.5rem }
+}

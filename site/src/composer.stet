@@ -1,0 +1,86 @@
+// Where a player chooses a pair, and sees what it would do before they write it.
+import ../../share/duel { Duel }
+import ../../share/line { Pair }
+import ../../share/setup { Digit }
+import ./claims
+import ./seating { Seating }
+
+// A pair that's being chosen.
+pub data Choice { count: Digit? = none, digit: Digit? = none }
+
+pub fn Choice.pair(self) -> Pair? { Pair { count: try @count, digit: try @digit } }
+
+// Typing fills the pair from the left, and starts over once it's full.
+pub fn Choice.type_digit(edit self, typed: Digit) {
+  if @count is not none and @digit is none {
+    @digit = typed
+  } else {
+    self = Choice { count: typed }
+  }
+}
+
+// A player can try out pairs while they wait, but can only write on their turn.
+pub view Composer(game: Duel, seats: Seating, edit choice: Choice, on.write: Pair) {
+  live is_my_turn = game.seat_to_move() == seats.my_seat
+  live chosen = @choice.pair()
+  live is_ready = @is_my_turn and @chosen is some(pair) and not game.has_pair(pair)
+
+  fn write() {
+    pair = @chosen else return
+    await on.write(pair)
+    @choice = Choice {}
+  }
+
+  <form class="card composer" class.my-turn={@is_my_turn} on.submit={await write()}>
+    <DigitKeys label="How many" name="Count" chosen={edit @choice.count}/>
+    <DigitKeys label="Of which digit" name="Digit" chosen={edit @choice.digit}/>
+    <div class="outcome">
+      <div class="preview" role="status">
+        if @chosen is some(pair) {
+          <Preview game={game} seats={seats} pair={pair}/>
+        } else {
+          <p>
+            <b>
+              if @is_my_turn { "Make a claim" } else { "Plan your next claim" }
+            </b>
+          </p>
+          <p class="muted">"Pick a count and a digit, or type them, to see what they'd do."</p>
+        }
+      </div>
+      <button id="write" class="primary" disabled={not @is_ready}>"Write it"</button>
+    </div>
+  </form>
+}
+
+view DigitKeys(label: Str, name: Str, edit chosen: Digit?) {
+  <div class="keys" role="group" aria-label={label}>
+    <span class="muted">{label}</span>
+    for digit in 0..=9 {
+      <button
+        type="button"
+        aria-label="{name} {digit}"
+        aria-pressed={@chosen == digit}
+        on.click={@chosen = digit}
+      >
+        "{digit}"
+      </button>
+    }
+  </div>
+}
+
+view Preview(game: Duel, seats: Seating, pair: Pair) {
+  if game.has_pair(pair) {
+    <p><b>"{claims.written(pair)} is already on the line."</b></p>
+    <p class="muted">"Nobody may repeat a pair."</p>
+  } else {
+    effect = claims.effect_of(game, pair)
+    <p>
+      <b>"“The line has exactly {claims.spoken(pair)}.” "</b>
+      <span class="badge tone-{effect.added.standing.name}">{effect.added.verdict()}</span>
+    </p>
+    <p class="muted">
+      "With this pair it would have {effect.added.found}. "
+      {seats.consequences(effect)}
+    </p>
+  }
+}
