@@ -143,3 +143,32 @@ test "a pair is written once, whatever the network does" with test_tabs {
     expect not tab.has_text(css("body"), "moved on") and preview(tab).starts_with("Make a claim")
   })
 }
+
+test "the clock counts down, and then a rival can skip the late player" with test_tabs {
+  play(() => {
+    people = [joined("ann"), joined("bo")]
+    id = begun(people)
+    (ann, bo) = (people[0].open_tab("/games/{id}"), people[1].open_tab("/games/{id}"))
+    expect becomes_true(1m, () => bo.is_visible("1:30 left")) and not bo.is_visible("Skip ann")
+    wait(88s)
+    expect not bo.is_visible("Skip ann")
+    wait(4s)
+    expect ann.is_visible("Time's up") and not ann.has_text(css("main"), "Skip")
+    bo.click("Skip ann")
+    expect headline(bo) == "Your turn" and bo.is_visible("2:00 left")
+  })
+}
+
+test "a player resigns, and the last one left wins" with test_tabs {
+  play(() => {
+    people = ["ann", "bo", "cy"].map(name => joined(name))
+    id = begun(people)
+    tab = people[1].open_tab("/games/{id}")
+    tab.click("Resign")
+    tab.click("Yes, resign")
+    expect tab.texts(css(".standings small"))[1] == "Resigned" and not tab.is_visible("Write it")
+    expect tab.texts(css(".slot .caption")) == ["ann", "cy"] and not tab.is_visible("Resign")
+    people[0].send(Server.moves.resign(id))
+    expect becomes_true(5s, () => headline(tab) == "cy won") and tab.count(css(".clock")) == 0
+  })
+}

@@ -7,7 +7,8 @@ import ./line_board { LineBoard }
 import ./seating { Seating }
 import ./standings { Standings }
 
-pub view GameBoard(title: Str, game: Duel, seats: Seating, on.write: Pair) {
+// `children` are the controls beside the headline.
+pub view GameBoard(title: Str, game: Duel, seats: Seating, on.write: Pair, children: view()) {
   live is_playing = not game.is_over() and not game.resigned.has(seats.my_seat)
   var choice = Choice {}
 
@@ -38,6 +39,7 @@ pub view GameBoard(title: Str, game: Duel, seats: Seating, on.write: Pair) {
         </p>
         <h1 aria-live="polite">{seats.headline(game)}</h1>
       </hgroup>
+      <div class="row">children()</div>
     </header>
     <div class="stack play">
       <LineBoard game={game} seats={seats} choice={@choice}/>

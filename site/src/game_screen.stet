@@ -4,6 +4,7 @@ import ../../src/moves
 import ./game_board { GameBoard }
 import ./layout { Shell }
 import ./seating { Seating }
+import ./turn_controls { TurnControls }
 import ./waiting_room { WaitingRoom }
 
 view GameScreen(id: Text) at "/games/{id}" in Shell {
@@ -17,7 +18,11 @@ view GameScreen(id: Text) at "/games/{id}" in Shell {
       game={current}
       seats={@seats}
       on.write={await Server.moves.write(id, current.turns.size, value)}
-    />
+    >
+      if not current.is_over() {
+        <TurnControls key={id} game={@game} current={current} seats={@seats}/>
+      }
+    </GameBoard>
   } else {
     <title>{@game.setup.title}</title>
     <WaitingRoom game={@game}/>
