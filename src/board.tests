@@ -172,3 +172,38 @@ test "a player resigns, and the last one left wins" with test_tabs {
     expect becomes_true(5s, () => headline(tab) == "cy won") and tab.count(css(".clock")) == 0
   })
 }
+
+test "the moves and the score sheet tell how each point came about" with test_tabs {
+  play(() => {
+    people = [joined("ann"), joined("bo")]
+    id = begun(people)
+    write_all(people, id, [32, 37, 27, 52, 19])
+    tab = people[0].open_tab("/games/{id}")
+    expect tab.texts(css(".history .round")) == ["Round 2: You +1, bo +1", "Round 1: You +1"]
+    expect tab.texts(css(".history .turn p")) == [
+      "You wrote 1 9 true",
+      "You wrote 5 2 true",
+      "bo wrote 2 7 1 over",
+      "bo wrote 3 7 1 short",
+      "You wrote 3 2 true",
+    ]
+    expect tab.is_visible("Ruins your 3 2. Makes bo's 3 7 true.")
+    expect tab.texts(css(".sheet tbody tr > *")).join(" ") == "You 1 1 · 2 bo 0 1 · 1"
+  })
+}
+
+test "a finished game can be replayed a turn at a time" with test_tabs {
+  play(() => {
+    people = [joined("ann"), joined("bo")]
+    id = begun(people)
+    write_all(people, id, [32, 27, 37, 52, 19, 23])
+    tab = people[0].open_tab("/games/{id}")
+    tab.type("Turns shown", "2")
+    expect colored(tab, "exact") == ["27"] and scores(tab) == ["0", "1"]
+    tab.click("Previous turn")
+    expect colored(tab, "exact") == ["32"] and tab.is_visible("Turn 1 of 6")
+    for _ in 0..6 { tab.click("Next turn") }
+    expect colored(tab, "exact") == ["37", "19"] and scores(tab) == ["2", "3"]
+    expect tab.is_visible("Turn 6 of 6") and headline(tab) == "bo won"
+  })
+}

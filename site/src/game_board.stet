@@ -3,7 +3,10 @@ import ../../share/duel { Duel }
 import ../../share/line { Pair }
 import ../../share/setup { Digit }
 import ./composer { Choice, Composer }
+import ./history { History }
 import ./line_board { LineBoard }
+import ./replay { Replay }
+import ./score_sheet { ScoreSheet }
 import ./seating { Seating }
 import ./standings { Standings }
 
@@ -11,6 +14,8 @@ import ./standings { Standings }
 pub view GameBoard(title: Str, game: Duel, seats: Seating, on.write: Pair, children: view()) {
   live is_playing = not game.is_over() and not game.resigned.has(seats.my_seat)
   var choice = Choice {}
+  var replayed_turns: Size? = none
+  live shown = history.as_it_was(game, @replayed_turns else game.turns.size)
 
   // Two digits and then Enter write a pair.
   action type_digit(typed: Digit) {
@@ -42,13 +47,23 @@ pub view GameBoard(title: Str, game: Duel, seats: Seating, on.write: Pair, child
       <div class="row">children()</div>
     </header>
     <div class="stack play">
-      <LineBoard game={game} seats={seats} choice={@choice}/>
+      // This is above the line, so that it stays under the pointer as the line grows and shrinks.
+      if game.is_over() and not game.turns.is_empty() {
+        <Replay turn_count={game.turns.size} shown={edit @replayed_turns}/>
+      }
+      <LineBoard
+        game={@shown}
+        seats={seats}
+        choice={if @is_playing { @choice } else { Choice {} }}
+      />
       if @is_playing {
         <Composer game={game} seats={seats} choice={edit @choice} on.write={await on.write(value)}/>
       }
+      <ScoreSheet game={@shown} seats={seats}/>
     </div>
     <aside class="stack">
-      <Standings game={game} seats={seats}/>
+      <Standings game={@shown} seats={seats}/>
+      <History game={@shown} seats={seats}/>
     </aside>
   </div>
 }

@@ -1,0 +1,56 @@
+// What each turn did, newest first, with the points that each round gave.
+import ../../share/duel { Duel }
+import ../../share/scoring
+import ./claims
+import ./seating { Seating }
+
+pub view History(game: Duel, seats: Seating) {
+  <section class="card history" aria-label="Moves" tabindex="0">
+    <h2>"Moves"</h2>
+    if game.turns.is_empty() { <p class="muted">"Nothing has been written yet."</p> }
+    <ol reversed>
+      for turn in reverse 0..game.turns.size {
+        if (turn + 1) % game.seats == 0 {
+          <li class="round">{round_summary(game, seats, turn / game.seats)}</li>
+        }
+        <li class="turn"><TurnReport game={game} seats={seats} turn={turn}/></li>
+      }
+    </ol>
+  </section>
+}
+
+view TurnReport(game: Duel, seats: Seating, turn: Size) {
+  live who = seats.who(game.seat_at(turn))
+
+  match game.turns[turn] {
+    :wrote(pair) => {
+      effect = claims.effect_of(as_it_was(game, turn), pair)
+      <p>
+        "{@who} wrote "
+        <b>{claims.written(pair)}</b>
+        " "
+        <span class="badge tone-{effect.added.standing.name}">{effect.added.verdict()}</span>
+      </p>
+      <small class="muted">{seats.consequences(effect)}</small>
+    }
+    :skipped => <p class="muted">"{@who} ran out of time"</p>
+    :sat_out => <p class="muted">"{@who} sat out"</p>
+  }
+}
+
+fn round_summary(game: Duel, seats: Seating, round: Size) -> Text {
+  var gains = List<Text>()
+  for seat in 0..game.seats {
+    points = scoring.round_points(game, seat, round)
+    if points > 0 { gains.push("{seats.who(seat)} +{points}") }
+  }
+
+  "Round {round + 1}: {if gains.is_empty() { "no points" } else { gains.join(", ") }}"
+}
+
+// The game after this many turns. It isn't known when a player resigned, so only the end shows
+// that.
+pub fn as_it_was(game: Duel, turn_count: Size) -> Duel {
+  if turn_count >= game.turns.size { return game }
+  Duel { ..game, turns: game.turns[..turn_count], resigned: [] }
+}
