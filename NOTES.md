@@ -36,6 +36,6 @@ The brief leaves these open. Each says what the app does today.
 - The host chooses how long a turn lasts: two minutes, an hour or a day. A late player can still write, until another player chooses to skip them.
 - A player who resigns sits out their turns and can't win. Their claims stay on the line and go on scoring. If just one player is left, that player wins at once, and an unfinished round isn't scored.
 - Someone whom the host has removed can't come back to that game.
-- A rematch is a new game with the same settings and fresh opening digits. Whoever asks first hosts it, and the others are offered its invitation.
+- A rematch is a new game with the same settings and fresh opening digits. Whoever asks first hosts it, and the others can join it from the finished game until it begins.
 - Nobody can host more than 10 games that are waiting to begin.
 - A practice game isn't saved, and doesn't count toward anyone's record.

@@ -5,6 +5,7 @@ import ./account { joined }
 import ./lobby { code_of, friday, gathered }
 import ./moves { begun, writing }
 import ./main { play }
+import ./rematch
 
 // This fails if a user can see or change what's another's. It finds each export by itself.
 test "each route keeps users apart" with scenarios {
@@ -37,4 +38,7 @@ fn set_up_games(host: TestClient, friend: TestClient, chosen: Setup) {
   host.send(writing(playing, 0, 32))
   wait(3m)
   host.send(Server.moves.skip(playing, 1))
+  finished = begun([copy host, copy friend], chosen)
+  friend.send(Server.moves.resign(finished))
+  _ = host.send(Server.rematch.ask(finished))
 }

@@ -10,6 +10,7 @@ pub data Game {
   players: List<Text>,  // These are user ids, in the order of their seats. The host's is first.
   removed: List<Text> = [],  // The host has sent these users away, so they can't come back.
   play: Play? = none,
+  rematch_code: Text? = none,
 } where 1 <= players.size <= max_seats and (play?.duel.seats else players.size) == players.size
 
 pub fn Game.has_begun(self) -> Bool { @play is not none }

@@ -6,6 +6,7 @@ import ../share/setup { Setup }
 import ./access
 import ./account
 import ./game { Game }
+import ./rematch
 import ./state { State }
 
 pub data Player { key id: Text, name: Text }
@@ -19,6 +20,7 @@ pub data GameView {
   my_seat: Int,
   is_host: Bool,
   duel: Duel?,
+  has_rematch: Bool,
 
   // This isn't a deadline, since a player's clock may not agree with the server's.
   time_left: time.Milliseconds,
@@ -41,6 +43,7 @@ fn shown(db: State, user: User, now: Moment, id: Str, game: Game) -> GameView {
     my_seat: game.seat_of(user.id),
     is_host: game.is_hosted_by(user.id),
     duel: game.play?.duel,
+    has_rematch: rematch.offered_code(db, game) is not none,
     time_left: game.time_left(now),
   }
 }

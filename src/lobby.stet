@@ -50,10 +50,14 @@ export query invitation(user: User, db: State, code: Text) -> Invitation {
 
 // Returns the game's id.
 export mutation take_seat(user: User, edit db: State, code: Text) -> Text {
-  (id, found) = access.invited_game(db, user.id, code)
-  if found.players.has(user.id) { return id }
+  seat(edit db, user.id, code)
+}
+
+pub fn seat(edit db: State, user_id: Str, code: Str) -> Text {
+  (id, found) = access.invited_game(db, user_id, code)
+  if found.players.has(user_id) { return id }
   if found.players.size >= max_seats { fail calls.invalid("All {max_seats} seats are taken.") }
-  db.save_game(id, Game { ..found, players: found.players + [user.id] })
+  db.save_game(id, Game { ..found, players: found.players + [Text(user_id)] })
   id
 }
 

@@ -6,6 +6,7 @@ import ./account_mail
 import ./games
 import ./lobby
 import ./moves
+import ./rematch
 import ./reset
 import ./state { database }
 
@@ -22,6 +23,7 @@ pub fn add(edit router: backend.Router) {
   games.add_routes(edit router)
   lobby.add_routes(edit router)
   moves.add_routes(edit router)
+  rematch.add_routes(edit router)
   reset.add_routes(edit router)
   backend.add_sign_out(edit router, database)
   router.background(() => account_mail.send_codes(database))

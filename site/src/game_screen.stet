@@ -1,6 +1,9 @@
 // One game, for its players.
+import icons { Icon }
+import router
 import ../../src/games
 import ../../src/moves
+import ../../src/rematch
 import ./game_board { GameBoard }
 import ./layout { Shell }
 import ./seating { Seating }
@@ -11,6 +14,11 @@ view GameScreen(id: Text) at "/games/{id}" in Shell {
   live game = await Server.games.one(id)
   live seats = Seating.of(@game)
 
+  fn play_again() {
+    new_id = await Server.rematch.ask(id)
+    router.push("/games/{new_id}")
+  }
+
   if @game.duel is some(current) {
     <title>"{@seats.headline(current)} · {@game.setup.title}"</title>
     <GameBoard
@@ -19,7 +27,12 @@ view GameScreen(id: Text) at "/games/{id}" in Shell {
       seats={@seats}
       on.write={await Server.moves.write(id, current.turns.size, value)}
     >
-      if not current.is_over() {
+      if current.is_over() {
+        <button class="primary" on.click={await play_again()}>
+          <Icon name={icons.repeat}/>
+          if @game.has_rematch { "Join the rematch" } else { "Rematch" }
+        </button>
+      } else {
         <TurnControls key={id} game={@game} current={current} seats={@seats}/>
       }
     </GameBoard>

@@ -1,0 +1,43 @@
+// Playing again with the same friends. Each of them has to ask, so nobody is seated against their
+// will.
+import calls
+import server/backend { After, Tx, User }
+import ../share/setup { Opening, Setup }
+import ./access
+import ./game { Game }
+import ./invite_code
+import ./lobby
+import ./state { State }
+
+// The first to ask hosts the rematch, and the others join it. Returns its id.
+export mutation ask(_user: User, id: Text) -> After<Request, Text> {
+  After(Request { id, code: invite_code.random(), opening: setup.random_opening() })
+}
+
+data Request { id: Text, code: Text, opening: Opening }
+
+Request is backend.Change {
+  fn save(self, user: User, edit db: State, edit tx: Tx) -> Text {
+    finished = access.own_game(db, user.id, @id)
+    if finished.play?.duel.is_over() != true { fail calls.invalid("This game isn't over yet.") }
+    if offered_code(db, finished) is some(code) { return join(edit db, user.id, code) }
+
+    chosen = Setup { ..finished.setup, opening: @opening }
+    new_id = lobby.open_game(edit db, edit tx, chosen, @code)
+    db.save_game(@id, Game { ..finished, rematch_code: @code })
+    new_id
+  }
+}
+
+fn join(edit db: State, user_id: Str, code: Str) -> Text {
+  lobby.seat(edit db, user_id, code) catch error {
+    if error.kind is :not_found { fail calls.invalid("The rematch has begun without you.") }
+    fail error
+  }
+}
+
+// This is none again if the rematch is called off, so that someone else can ask.
+pub fn offered_code(db: State, finished: Game) -> Text? {
+  code = try finished.rematch_code
+  if db.games.count_by(it => it.code, code) > 0 { code } else { none }
+}

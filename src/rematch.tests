@@ -1,0 +1,65 @@
+import tasks
+import test_tabs
+import server/scenarios { TestClient, becomes_true }
+import ./account { joined }
+import ./games
+import ./lobby { friday }
+import ./main { play }
+import ./moves { begun }
+
+with scenarios
+
+// Returns the id of a game that everyone but its host has resigned from.
+fn finished_game(people: [TestClient]) -> Text {
+  id = begun(people)
+  for guest in people[1..] { guest.send(Server.moves.resign(id)) }
+  id
+}
+
+fn names_in(player: TestClient, id: Str) -> List<Text> {
+  player.send(Server.games.one(id)).players.map(it => it.name)
+}
+
+test "one player asks for a rematch, and the other is offered a seat in it" with test_tabs {
+  play(() => {
+    people = [joined("ann"), joined("bo")]
+    id = finished_game(people)
+    (ann, bo) = (people[0].open_tab("/games/{id}"), people[1].open_tab("/games/{id}"))
+    bo.click("Rematch")
+    again = copy people[1].send(Server.games.mine())[0]
+    expect bo.address() == "/games/{again.id}" and names_in(people[1], again.id) == ["bo"]
+    expect Setup { ..again.setup, opening: friday.opening } == friday
+
+    expect becomes_true(5s, () => ann.is_visible("Join the rematch"))
+    ann.click("Join the rematch")
+    expect ann.address() == bo.address() and names_in(people[0], again.id) == ["bo", "ann"]
+  })
+}
+
+test "three players who ask at once end up in the same rematch" {
+  play(() => {
+    simulate(only: [], () => {
+      people = ["ann", "bo", "cy"].map(name => joined(name))
+      asking = Server.rematch.ask(finished_game(people))
+      ids = tasks.map_index(3, i => people[i].send(asking))
+      expect Set.of(ids).size == 1 and names_in(people[0], ids[0]).sorted() == ["ann", "bo", "cy"]
+    })
+  })
+}
+
+test "a rematch waits for the game to end, can be asked for anew, and can't be joined late" {
+  play(() => {
+    people = ["ann", "bo", "cy"].map(name => joined(name))
+    (ann, bo, cy) = (people[0], people[1], people[2])
+    expect ann.send(Server.rematch.ask(begun(people))) fails e
+      and e.message == "This game isn't over yet."
+
+    asking = Server.rematch.ask(finished_game(people))
+    expect joined("mal").send(asking) fails e and e.kind is :not_found
+    ann.send(Server.lobby.call_off(ann.send(asking)))
+    again = bo.send(asking)
+    expect ann.send(asking) == again
+    bo.send(Server.moves.begin(again, bo.send(Server.games.one(again)).players.map(it => it.id)))
+    expect cy.send(asking) fails e and e.message == "The rematch has begun without you."
+  })
+}
