@@ -27,6 +27,6 @@ h1, .name { overflow-wrap: anywhere }
 .seats .name { flex: 1 }
 .eyebrow { font-size: 0.75rem; font-weight: 600; letter-spacing: 0.08em; text-transform: uppercase; color: var(--primary-text) }
 
-.badge.tone-exact { background: var(--success-soft); color: var(--success) }
-.badge.tone-short { background: var(--warning-soft); color: var(--warning) }
-.badge.tone-over { background: var(--destructive-soft); color: var(--destructive) }
+.tone-exact { background: var(--success-soft); color: var(--success) }
+.tone-short { background: var(--warning-soft); color: var(--warning) }
+.tone-over { background: var(--destructive-soft); color: var(--destructive) }

@@ -15,6 +15,8 @@ pub data Game {
 
 pub fn Game.has_begun(self) -> Bool { @play is not none }
 
+pub fn Game.is_over(self) -> Bool { @play?.duel.is_over() else false }
+
 pub fn Game.is_hosted_by(self, user_id: Str) -> Bool { @players[0] == user_id }
 
 pub fn Game.seat_of(self, user_id: Str) -> Int {

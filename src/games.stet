@@ -2,10 +2,11 @@
 import time
 import server/backend { Now, User }
 import ../share/duel { Duel }
+import ../share/scoring
 import ../share/setup { Setup }
 import ./access
 import ./account
-import ./game { Game }
+import ./game { Game, Play }
 import ./rematch
 import ./state { State }
 
@@ -30,8 +31,11 @@ export query one(user: User, db: State, now: Now, id: Text) -> GameView {
   shown(db, user, now, id, access.own_game(db, user.id, id))
 }
 
+// The games that are waiting or in play, newest first.
 export query mine(user: User, db: State, now: Now) -> List<GameView> {
-  access.own_games(db, user.id).map(((id, game)) => shown(db, user, now, id, game))
+  access.own_games(db, user.id)
+    .filter(((_, game)) => not game.is_over())
+    .map(((id, game)) => shown(db, user, now, id, game))
 }
 
 fn shown(db: State, user: User, now: Moment, id: Str, game: Game) -> GameView {
@@ -46,4 +50,40 @@ fn shown(db: State, user: User, now: Moment, id: Str, game: Game) -> GameView {
     has_rematch: rematch.offered_code(db, game) is not none,
     time_left: game.time_left(now),
   }
+}
+
+pub type Outcome = won | tied | lost | resigned
+
+pub data PastGame {
+  id: Text,
+  title: Text,
+  rivals: List<Text>,
+  outcome: Outcome,
+  points: Int,
+  last_turn: Moment,
+}
+
+export query finished(user: User, db: State) -> List<PastGame> {
+  var past = List<PastGame>()
+  for (id, game) in access.own_games(db, user.id) {
+    Play { duel: played, turn_began } = game.play else continue
+    if not played.is_over() { continue }
+    seat = game.seat_of(user.id)
+    past.push(PastGame {
+      id,
+      title: game.setup.title,
+      rivals: game.players.filter(it => it != user.id).map(it => account.name_of(db, it)),
+      outcome: outcome_for(played, seat),
+      points: scoring.score(played, seat),
+      last_turn: turn_began,
+    })
+  }
+
+  past
+}
+
+fn outcome_for(played: Duel, seat: Int) -> Outcome {
+  if played.resigned.has(seat) { return :resigned }
+  winners = scoring.winners(played)
+  if not winners.has(seat) { :lost } else if winners.size > 1 { :tied } else { :won }
 }

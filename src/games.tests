@@ -1,7 +1,10 @@
-import test_tabs { open_tab }
-import server/scenarios { anonymous }
-import ./account { join_by_form }
+import test_tabs { css, open_tab }
+import server/scenarios { anonymous, wait }
+import ../share/setup { Setup }
+import ./account { join_by_form, joined }
+import ./lobby { friday, gathered }
 import ./main { play }
+import ./moves { begun, write_all }
 
 test "a newcomer has no games, and a sign-out clears every tab" with scenarios, test_tabs {
   play(() => {
@@ -11,5 +14,48 @@ test "a newcomer has no games, and a sign-out clears every tab" with scenarios, 
     open_tab("/").click("Sign out")
     expect tab.is_visible("Sign in") and not tab.is_visible("Your games")
     expect anonymous().send(Server.games.mine()) fails e and e.kind is :signed_out
+  })
+}
+
+fn named(title: Str, rounds: Int = 3) -> Setup { Setup { ..friday, title, rounds } }
+
+test "the games in which it's your turn come first" with scenarios, test_tabs {
+  play(() => {
+    people = [joined("ann"), joined("bo")]
+    write_all(people, begun(people, named("Mine")), [32, 27, 37])
+    write_all(people, begun(people, named("Theirs")), [32])
+    _ = gathered(people, named("Waiting"))
+    _ = gathered([copy people[1]], named("Without Ann"))
+
+    tab = people[0].open_tab("/")
+    expect tab.title() == "(1) Your turn"
+    expect tab.texts(css(".game-card h2")) == ["Mine", "Waiting", "Theirs"]
+    expect tab.texts(css(".game-card .badge")) == ["Your turn", "Waiting for players", "bo's turn"]
+    expect tab.texts(css(".progress"))
+      == ["Round 2 of 3 · You 0, bo 1", "You and bo", "Round 1 of 3 · You 0, bo 0"]
+    expect tab.texts(css(".small-line .tone-exact")) == ["37", "32"]
+  })
+}
+
+test "finished games are listed with their results, the latest first" with scenarios, test_tabs {
+  play(() => {
+    people = [joined("ann"), joined("bo")]
+    long_game = begun(people, named("Long"))
+    write_all(people, begun(people, named("Won", 1)), [32, 88])
+    wait(1m)
+    write_all(people, begun(people, named("Tied", 1)), [32, 19])
+    wait(1m)
+    people[0].send(Server.moves.resign(begun(people, named("Quit"))))
+    wait(1m)
+    write_all(people, long_game, [32, 27, 37, 52, 19, 23])
+    _ = begun(people, named("Unfinished"))
+
+    tab = people[0].open_tab("/")
+    expect tab.texts(css(".game-card h2")) == ["Unfinished"]
+    expect tab.texts(css(".stats dd")) == ["4", "2", "2"]
+    expect tab.texts(css("tbody .row-link")) == ["Long", "Quit", "Tied", "Won"]
+    expect tab.texts(css("tbody .badge")) == ["Lost", "Resigned", "Shared win", "Won"]
+    expect tab.texts(css("tbody tr > :nth-child(2)")) == ["bo", "bo", "bo", "bo"]
+    expect tab.texts(css("tbody tr > :nth-child(4)")) == ["2", "0", "1", "1"]
   })
 }

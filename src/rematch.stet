@@ -19,7 +19,7 @@ data Request { id: Text, code: Text, opening: Opening }
 Request is backend.Change {
   fn save(self, user: User, edit db: State, edit tx: Tx) -> Text {
     finished = access.own_game(db, user.id, @id)
-    if finished.play?.duel.is_over() != true { fail calls.invalid("This game isn't over yet.") }
+    if not finished.is_over() { fail calls.invalid("This game isn't over yet.") }
     if offered_code(db, finished) is some(code) { return join(edit db, user.id, code) }
 
     chosen = Setup { ..finished.setup, opening: @opening }

@@ -1,20 +1,37 @@
 // The first screen, which lists a player's games.
+import icons { Icon }
 import router
 import ../../src/games
+import ./game_card { GameCard }
 import ./layout { Shell }
+import ./past_games { PastGames }
 
 view HomeScreen() at "/" in Shell {
-  live my_games = await Server.games.mine()
+  live open_games = await Server.games.mine()
+  live past = await Server.games.finished()
+  live my_turns = @open_games.count(game => game_card.is_my_turn(game))
 
+  if @my_turns > 0 { <title>"({@my_turns}) Your turn"</title> }
   <header>
     <h1>"Your games"</h1>
     <JoinByCode/>
-    <a class="button primary" href="/new">"New game"</a>
+    <a class="button primary" href="/new"><Icon name={icons.plus}/>"New game"</a>
   </header>
-  if @my_games.is_empty() { <p class="empty">"You have no games yet."</p> }
-  <ul class="list">
-    for game in @my_games { <li><a href="/games/{game.id}">{game.setup.title}</a></li> }
-  </ul>
+  if @open_games.is_empty() {
+    <div class="empty">
+      <b>
+        if @past.is_empty() { "You have no games yet." } else { "You have no games going." }
+      </b>
+      <p>"Begin a line and send your friends its link, or enter a code that you've been given."</p>
+    </div>
+  } else {
+    <ul class="cards">
+      for game in @open_games.sorted_by(it => not game_card.is_my_turn(it)) {
+        <GameCard game={game}/>
+      }
+    </ul>
+  }
+  if not @past.is_empty() { <PastGames past={@past}/> }
 }
 
 view JoinByCode() {
