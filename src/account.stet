@@ -9,6 +9,11 @@ pub fn name_of(db: State, user_id: Str) -> Text { db.names.get(user_id) else "" 
 
 export query my_name(user: User, db: State) -> Text { name_of(db, user.id) }
 
+// This is for the header, which visitors see too.
+export query signed_in_as(user: User?, db: State) -> Text? by anyone {
+  user.map(it => name_of(db, it.id))
+}
+
 // The page calls this twice: the first call mails a code, and the second brings it. Without that, a
 // stranger could take someone's address. The function that's passed last runs in the transaction
 // that adds the user.

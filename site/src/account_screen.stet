@@ -1,12 +1,13 @@
 // A user's own account.
 import ../../src/account
-import ./layout { Field, Shell }
+import ./layout { Field, Layout }
 
-view AccountScreen() at "/account" in Shell {
+view AccountScreen() at "/account" in Layout {
+  live name = await Server.account.my_name()
   var is_changed = false
 
   <title>"Your account"</title>
-  <h1>"Your account"</h1>
+  <hgroup><h1>"Your account"</h1><p>"Your friends see you as {@name}."</p></hgroup>
   <form
     class="card slim"
     on.submit={

@@ -1,12 +1,13 @@
 // The page. Each screen is a view with an address. Its file has to be imported here.
 import calls { CallError }
 import site
-import ./layout { VisitorShell }
+import ./layout { Layout }
 import ./account_screen
 import ./game_screen
 import ./home_screen
 import ./invitation_screen
 import ./new_game_screen
+import ./practice_screen
 import ./reset_screens
 import ./sign_in { SignInForm }
 
@@ -14,7 +15,7 @@ const config = site.Config {}
 
 // This takes a screen's place if there's no such address, or if a query that the screen awaits is
 // refused.
-view ErrorPage(error: CallError) at else in VisitorShell {
+view ErrorPage(error: CallError) at else in Layout {
   // If a session has just ended, the layout is already offering a sign-in.
   if error.kind is :signed_out and not Server.session_ended {
     <SignInForm/>

@@ -5,12 +5,12 @@ import ../../src/games
 import ../../src/moves
 import ../../src/rematch
 import ./game_board { GameBoard }
-import ./layout { Shell }
+import ./layout { LiveLayout }
 import ./seating { Seating }
 import ./turn_controls { TurnControls }
 import ./waiting_room { WaitingRoom }
 
-view GameScreen(id: Text) at "/games/{id}" in Shell {
+view GameScreen(id: Text) at "/games/{id}" in LiveLayout {
   live game = await Server.games.one(id)
   live seats = Seating.of(@game)
 

@@ -3,10 +3,10 @@ import icons { Icon }
 import router
 import ../../src/games
 import ./game_card { GameCard }
-import ./layout { Shell }
+import ./layout { LiveLayout }
 import ./past_games { PastGames }
 
-view HomeScreen() at "/" in Shell {
+view HomeScreen() at "/" in LiveLayout {
   live open_games = await Server.games.mine()
   live past = await Server.games.finished()
   live my_turns = @open_games.count(game => game_card.is_my_turn(game))

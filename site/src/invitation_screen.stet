@@ -3,10 +3,10 @@ import avatar { Avatar }
 import router
 import ../../share/duel { max_seats }
 import ../../src/lobby
-import ./layout { Shell }
+import ./layout { LiveLayout }
 import ./waiting_room { GameSummary }
 
-view InvitationScreen(code: Text) at "/join/{code}" in Shell {
+view InvitationScreen(code: Text) at "/join/{code}" in LiveLayout {
   live invitation = await Server.lobby.invitation(code)
 
   <title>"Join {@invitation.setup.title}"</title>

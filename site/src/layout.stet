@@ -7,13 +7,21 @@ import widgets/toasts
 import ../../src/account
 import ./sign_in { SignInAgain }
 
-// Goes around every screen.
+// Goes around every screen, including the sign-in form.
 pub view Layout(children: view()) {
+  live name = await Server.account.signed_in_as()
+
   <title>"The Line Describes Itself"</title>
   if Server.session_ended { <SignInAgain/> }
 
   // An invisible screen keeps its typing and its scroll position.
-  <div class="shell" class.signed-out={Server.session_ended}>children()</div>
+  <div class="shell" class.signed-out={Server.session_ended}>
+    <header>
+      <Navigation/>
+      if @name is some(known) { <AccountLinks name={known}/> }
+    </header>
+    <main class="flow">children()</main>
+  </div>
   <dialog.ConfirmDialog/>
   <toasts.ToastList/>
 
@@ -21,26 +29,11 @@ pub view Layout(children: view()) {
   if Server.session_ended { <title>"Sign in again"</title> }
 }
 
-// Goes around the screens that need an account.
-pub view Shell(children: view()) in Layout {
-  live name = await Server.account.my_name()
-
+// Goes around the screens that follow what other players do.
+pub view LiveLayout(children: view()) in Layout {
   task live { await Server.follow_changes() }
 
-  <header>
-    <Navigation/>
-    <div class="row account">
-      <a href="/account" aria-label="Your account"><Avatar name={@name}/></a>
-      <button class="ghost small" on.click={Server.sign_out("/")}>"Sign out"</button>
-    </div>
-  </header>
-  <main class="flow">children()</main>
-}
-
-// Goes around the screens that anyone may see.
-pub view VisitorShell(children: view()) in Layout {
-  <header><Navigation/></header>
-  <main class="flow">children()</main>
+  children()
 }
 
 view Navigation() {
@@ -51,7 +44,18 @@ view Navigation() {
     <a href="/" aria-current={if @section == "" { "page" }}>
       <Icon name={icons.swords}/>"Games"
     </a>
+    <a href="/practice" aria-current={if @section == "practice" { "page" }}>
+      <Icon name={icons.bot}/>
+      "Practice"
+    </a>
   </nav>
+}
+
+view AccountLinks(name: Str) {
+  <div class="row account">
+    <a href="/account" aria-label="Your account"><Avatar name={name}/></a>
+    <button class="ghost small" on.click={Server.sign_out("/")}>"Sign out"</button>
+  </div>
 }
 
 // An input and its label. If what's typed is refused, Stet puts the reason after the label, inside

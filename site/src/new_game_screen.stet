@@ -5,9 +5,9 @@ import router
 import ../../share/setup { Pace, Rounds, Setup, Title }
 import ../../src/account
 import ../../src/lobby
-import ./layout { Field, Shell }
+import ./layout { Field, Layout }
 
-view NewGameScreen() at "/new" in Shell {
+view NewGameScreen() at "/new" in Layout {
   live name = await Server.account.my_name()
   var digits = ""
 

@@ -1,9 +1,9 @@
 // A form that asks for a link by email, and the form that the link opens.
 import router
 import ../../src/reset
-import ./layout { Field, VisitorShell }
+import ./layout { Field, Layout }
 
-view ForgotPassword() at "/forgot-password" in VisitorShell {
+view ForgotPassword() at "/forgot-password" in Layout {
   var is_sent = false
 
   <title>"Forgot your password?"</title>
@@ -28,7 +28,7 @@ view ForgotPassword() at "/forgot-password" in VisitorShell {
 }
 
 // The mailed link is /reset#CODE. Opening a second one in the same tab changes only the code.
-view ChoosePassword() at "/reset" in VisitorShell {
+view ChoosePassword() at "/reset" in Layout {
   var is_set = false
 
   <title>"Choose a password"</title>

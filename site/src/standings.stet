@@ -15,9 +15,7 @@ pub view Standings(game: Duel, seats: Seating) {
         <li class.to-move={game.seat_to_move() == seat}>
           <Avatar name={name}/>
           <div>
-            <span class="name">
-              if seat == seats.my_seat { "{name} (you)" } else { {name} }
-            </span>
+            <span class="name">{seats.who(seat)}</span>
             <small class="muted">
               if game.resigned.has(seat) {
                 "Resigned"

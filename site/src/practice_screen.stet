@@ -1,0 +1,52 @@
+// A game against the computer. It's played in the page, so it needs no account and isn't saved.
+import icons { Icon }
+import ../../share/duel { Duel }
+import ../../share/line { Pair }
+import ../../share/setup { Opening }
+import ./computer { Level }
+import ./game_board { GameBoard }
+import ./layout { Layout }
+import ./seating { Seating }
+
+const you_and_computer = Seating { names: ["You", "Quine"], my_seat: 0 }
+const computer_seat = 1
+
+fn new_game(opening: Opening) -> Duel { Duel { opening, seats: 2, rounds: 6 } }
+
+// These outlast the screen, so that a look at the rules doesn't end the game.
+var game = new_game([2, 7, 2])
+var level = Level.gentle
+
+view PracticeScreen() at "/practice" in Layout {
+  task take_computers_turns {
+    restart on @game
+
+    if @game.seat_to_move() != computer_seat { return }
+    await sleep(1200ms)
+    pairs = computer.best_pairs(@game, @level)
+    write(computer_seat, pairs[Random.below(pairs.size)])
+  }
+
+  fn write(seat: Int, pair: Pair) {
+    @game.write(seat, @game.turns.size, pair) catch _ { panic("only allowed moves are offered") }
+  }
+
+  <title>"Practice"</title>
+  <GameBoard
+    key={setup.spell(@game.opening)}
+    title="Practice"
+    game={@game}
+    seats={you_and_computer}
+    on.write={write(you_and_computer.my_seat, value)}
+  >
+    <div class="segmented" role="group" aria-label="How well Quine plays">
+      for choice in Level.all {
+        <button aria-pressed={@level == choice} on.click={@level = choice}>{choice.label}</button>
+      }
+    </div>
+    <button class.primary={@game.is_over()} on.click={@game = new_game(setup.random_opening())}>
+      <Icon name={icons.repeat}/>
+      "New line"
+    </button>
+  </GameBoard>
+}

@@ -1,0 +1,22 @@
+import test_tabs { css, open_tab }
+import server/scenarios { becomes_true }
+import ./board { choose, colored, headline }
+import ./main { play }
+
+test "a visitor plays a whole game against the computer" with scenarios, test_tabs {
+  play(() => {
+    tab = open_tab("/practice")
+    tab.click(each("Gentle", "Sharp"))
+
+    // The computer never writes these, since they can't be true.
+    for written in 1..=6 {
+      expect becomes_true(5s, () => headline(tab) == "Your turn")
+      choose(tab, written)
+      tab.click("Write it")
+    }
+
+    expect headline(tab) == "Quine won" and tab.count(css(".claim")) == 12
+    tab.click("New line")
+    expect headline(tab) == "Your turn" and colored(tab, "over").is_empty()
+  })
+}
