@@ -30,3 +30,5 @@ h1, .name { overflow-wrap: anywhere }
 .tone-exact { background: var(--success-soft); color: var(--success) }
 .tone-short { background: var(--warning-soft); color: var(--warning) }
 .tone-over { background: var(--destructive-soft); color: var(--destructive) }
+.lede { font-size: 1.15rem; color: var(--muted-foreground) }
+.problem { font-size: 1.4rem }

@@ -9,7 +9,8 @@ import ./invitation_screen
 import ./new_game_screen
 import ./practice_screen
 import ./reset_screens
-import ./sign_in { SignInForm }
+import ./rules_screen
+import ./welcome { Welcome }
 
 const config = site.Config {}
 
@@ -18,9 +19,11 @@ const config = site.Config {}
 view ErrorPage(error: CallError) at else in Layout {
   // If a session has just ended, the layout is already offering a sign-in.
   if error.kind is :signed_out and not Server.session_ended {
-    <SignInForm/>
+    <Welcome/>
   } else {
-    <h1>{error.message}</h1>
-    <a href="/">"Go to your games"</a>
+    <div class="card stack room">
+      <h1 class="problem">{error.message}</h1>
+      <a href="/">"Go to your games"</a>
+    </div>
   }
 }

@@ -23,6 +23,12 @@ view HomeScreen() at "/" in LiveLayout {
         if @past.is_empty() { "You have no games yet." } else { "You have no games going." }
       </b>
       <p>"Begin a line and send your friends its link, or enter a code that you've been given."</p>
+      <p>
+        "New to it? "
+        <a href="/rules">"Read how to play"</a>
+        ", or "
+        <a href="/practice">"practice first"</a> "."
+      </p>
     </div>
   } else {
     <ul class="cards">

@@ -48,6 +48,10 @@ view Navigation() {
       <Icon name={icons.bot}/>
       "Practice"
     </a>
+    <a href="/rules" aria-current={if @section == "rules" { "page" }}>
+      <Icon name={icons.book_open}/>
+      "How to play"
+    </a>
   </nav>
 }
 

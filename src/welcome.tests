@@ -1,0 +1,34 @@
+import test_tabs { css, open_tab }
+import server/scenarios { anonymous, becomes_true, checkpoint }
+import ./account { joined, mailed_code, sign_in_by_form }
+import ./board { colored }
+import ./main { play }
+import ./reset
+
+with scenarios
+
+test "the example's colors agree with its story" with test_tabs {
+  play(() => {
+    tab = open_tab(each("/", "/rules"))
+    expect colored(tab, "exact") == ["32"] and tab.texts(css(".lit")) == ["2", "2", "2"]
+    tab.click("Next move")
+    expect colored(tab, "exact") == ["32"] and colored(tab, "short") == ["37"]
+    tab.click("Next move")
+    expect colored(tab, "exact") == ["37"] and colored(tab, "over") == ["32", "27"]
+    tab.click("Next move")
+    expect colored(tab, "exact") == ["37", "52"]
+    expect tab.texts(css(".claim .caption")) == ["Ann", "Bo", "Bo", "Ann"]
+  })
+}
+
+test "someone whose session has ended is asked to sign in again" with test_tabs {
+  play(() => {
+    (tab, since) = (joined("ann").open_tab("/"), checkpoint())
+    anonymous().send(Server.reset.send_link("ann@example.com"))
+    anonymous().send(Server.reset.set_password(mailed_code("ann", since), "another-password"))
+    if each(false, true) { tab.reload() }
+    expect becomes_true(1m, () => tab.is_visible("Sign in"))
+    sign_in_by_form(tab, "ann", "another-password")
+    expect becomes_true(5s, () => tab.is_visible("You have no games yet."))
+  })
+}
