@@ -30,7 +30,7 @@ The brief leaves these open. Each says what the app does today.
 - Nobody sees another person's email address.
 
 ## Other rules that a player would notice
-- A game has 2 to 6 players, 1 to 6 opening digits and 1 to 10 rounds. A claim's count is one digit, from 0 to 9.
+- A game has 2 to 6 players, 1 to 6 opening digits and 1 to 10 rounds. A claim's count is one digit, from 0 to 9, so no claim is true of a digit that appears ten times.
 - A false claim may be written, since it may come true later.
 - The host leads the first round, and the others follow in the order that they sat down.
 - The host chooses how long a turn lasts: two minutes, an hour or a day. A late player can still write, until another player chooses to skip them.

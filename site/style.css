@@ -24,6 +24,7 @@ fieldset[name=code] { display: contents }
 
 h1, .name { overflow-wrap: anywhere }
 .room { width: 100%; max-width: 36rem; margin-inline: auto; --gap: 1.25rem }
+.seats > li { align-items: center; gap: 0.75rem }
 .seats .name { flex: 1 }
 .eyebrow { font-size: 0.75rem; font-weight: 600; letter-spacing: 0.08em; text-transform: uppercase; color: var(--primary-text) }
 
@@ -31,4 +32,5 @@ h1, .name { overflow-wrap: anywhere }
 .tone-short { background: var(--warning-soft); color: var(--warning) }
 .tone-over { background: var(--destructive-soft); color: var(--destructive) }
 .lede { font-size: 1.15rem; color: var(--muted-foreground) }
+.stats { grid-template-columns: repeat(3, 1fr) }
 .problem { font-size: 1.4rem }

@@ -7,14 +7,15 @@ import ./main { play }
 
 // `Server.FILE.NAME(…)` makes the call that the page would. A client's `send` sends it and returns
 // the result, or fails as it would on the page. `post_call` returns the whole reply.
-pub fn joined(name: Str) -> TestClient {
+pub fn joined(mailbox: Str, name: Str? = none) -> TestClient {
   since = checkpoint()
-  _ = post_join(name, none)
-  as_user(name).with_login(post_join(name, mailed_code(name, since)))
+  _ = post_join(mailbox, none)
+  as_user(mailbox).with_login(post_join(mailbox, mailed_code(mailbox, since), name: name))
 }
 
-fn post_join(name: Str, code: Text?) -> Reply {
-  anonymous().post_call(Server.account.join(name, "{name}@example.com", "a-password", code))
+fn post_join(mailbox: Str, code: Text?, name: Str? = none) -> Reply {
+  joining = Server.account.join(name else mailbox, "{mailbox}@example.com", "a-password", code)
+  anonymous().post_call(joining)
 }
 
 // Returns the code in the newest mail to them, which starts with that or with a link that ends in

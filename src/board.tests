@@ -207,3 +207,14 @@ test "a finished game can be replayed a turn at a time" with test_tabs {
     expect tab.is_visible("Turn 6 of 6") and headline(tab) == "bo won"
   })
 }
+
+test "players who share a name are told apart, and your own claims are marked" with test_tabs {
+  play(() => {
+    people = [joined("ann"), joined("sam"), joined("other", name: "sam"), joined("You")]
+    id = begun(people)
+    write_all(people, id, [32, 19])
+    tab = people[0].open_tab("/games/{id}")
+    expect tab.texts(css(".standings .name")) == ["You", "sam (2)", "sam (3)", "You (4)"]
+    expect headline(tab) == "sam (3)'s turn" and tab.texts(css(".mine .digits")) == ["3 2"]
+  })
+}

@@ -23,8 +23,9 @@
 .caption { width: 0; min-width: 100%; overflow: hidden; text-overflow: ellipsis; white-space: nowrap; text-align: center }
 .caption { font-size: 0.75rem; line-height: 1.25; color: var(--muted-foreground) }
 .opening .caption { width: auto }
+.mine .caption { border-radius: 1rem; background: var(--primary); color: var(--primary-foreground); font-weight: 600 }
 
-.claim, .slot { min-width: calc(var(--digit-size, 2.25rem) * 1.5 + 1.4rem) }
+.claim, .slot { min-width: calc(var(--digit-size, 2.25rem) * 1.1 + 2.7rem) }
 .exact { background: var(--success-soft); color: var(--success); border-color: var(--success-mark) }
 .short { background: var(--warning-soft); color: var(--warning) }
 .over { background: var(--destructive-soft); color: var(--destructive) }
@@ -32,6 +33,13 @@
 
 .slot { border: 2px dashed var(--border); background: none; color: var(--muted-foreground) }
 .slot.next { border-color: var(--ring); color: var(--primary-text) }
+
+/* Five pairs fit across a phone. */
+@media (max-width: 40rem) {
+  .tile { --digit-size: 1.4rem; padding-inline: 0.2rem }
+  .claim, .slot { width: 3.85rem; min-width: 0; padding-inline: 0.1rem }
+  .verdict { gap: 0.05rem; font-size: 0.7rem }
+}
 
 @media (prefers-reduced-motion: no-preference) {
   .claim { animation: land 0.35s ease-out }

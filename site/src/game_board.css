@@ -5,4 +5,8 @@ h1 { font-size: 2rem }
 
 @media (max-width: 56rem) {
   .game { grid-template-columns: minmax(0, 1fr) }
+
+  /* In one column, the scores come before the details. */
+  .game > .stack { display: contents }
+  .game :global(.sheet), .game :global(.history) { order: 1 }
 }

@@ -29,7 +29,7 @@ pub view GameBoard(title: Str, game: Duel, seats: Seating, on.write: Pair, child
   <div
     class="game"
     on.keydown={
-      if event.in_text_field or event.ctrl or event.meta or event.alt { return }
+      if not @is_playing or event.ctrl or event.meta or event.alt { return }
       if Digit.of(event.key.to_int() else return) is some(typed) { type_digit(typed) }
     }
   >
@@ -46,7 +46,7 @@ pub view GameBoard(title: Str, game: Duel, seats: Seating, on.write: Pair, child
       </hgroup>
       <div class="row">children()</div>
     </header>
-    <div class="stack play">
+    <div class="stack">
       // This is above the line, so that it stays under the pointer as the line grows and shrinks.
       if game.is_over() and not game.turns.is_empty() {
         <Replay turn_count={game.turns.size} shown={edit @replayed_turns}/>

@@ -7,7 +7,13 @@ import ./seating { Seating }
 pub view History(game: Duel, seats: Seating) {
   <section class="card history" aria-label="Moves" tabindex="0">
     <h2>"Moves"</h2>
-    if game.turns.is_empty() { <p class="muted">"Nothing has been written yet."</p> }
+    <p class="muted note">
+      if game.turns.is_empty() {
+        "Nothing has been written yet."
+      } else {
+        "Each as it stood when it was written"
+      }
+    </p>
     <ol reversed>
       for turn in reverse 0..game.turns.size {
         if (turn + 1) % game.seats == 0 {

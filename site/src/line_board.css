@@ -1,5 +1,6 @@
 .board { --gap: 1rem }
 .line { display: flex; flex-wrap: wrap; gap: 0.5rem }
+.line.long { --digit-size: 1.5rem; gap: 0.3rem }
 
 .tally { display: grid; grid-template-columns: repeat(10, 1fr); gap: 0.25rem; padding-top: 1rem; border-top: 1px solid var(--border) }
 .tally button { display: grid; justify-items: center; gap: 0; min-width: 0; padding: 0.25rem 0; border-radius: 0.5rem; background: var(--muted) }
@@ -11,5 +12,6 @@
 .hint { margin-top: -0.5rem; font-size: 0.8rem }
 
 @media (max-width: 40rem) {
-  .line { --digit-size: 1.5rem; gap: 0.3rem }
+  .board { padding: 0.75rem }
+  .line, .line.long { gap: 0.25rem }
 }

@@ -15,12 +15,13 @@ pub view LineBoard(game: Duel, seats: Seating, choice: Choice = Choice {}) {
   }
 
   <section class="card stack board" aria-label="The line">
-    <div class="line">
+    <div class="line" class.long={game.turns.size > 20}>
       <OpeningDigits digits={game.opening} lit={@lit}/>
       for shown in claims.claims_of(game) {
         <ClaimTile
           shown={shown}
           writer={seats.who(shown.seat)}
+          class.mine={shown.seat == seats.my_seat}
           lit={@lit}
           on.click={toggle(shown.pair.digit)}
         />

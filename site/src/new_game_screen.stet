@@ -55,7 +55,7 @@ view NewGameScreen() at "/new" in Layout {
       </label>
     </div>
     <p class="muted">
-      "Six rounds give two, three or six players the last word equally often. Once a player's time is up, the others may skip their turn."
+      "Six rounds suit most groups. A large one that plays more may run out of true claims, since no count is over nine. Once a player's time is up, the others may skip their turn."
     </p>
     <footer>
       <button class="primary">"Create the game"</button>

@@ -35,7 +35,7 @@ fn columns(rounds: Size) -> List<Column> {
     data_table.column("{round}", "R{round + 1}", numeric: true, has_data: false)
   })
 
-  [data_table.column("player", "Points by round", sortable: false)]
+  [data_table.column("player", "Points by round", sortable: false, width: 130)]
     + by_round
     + [data_table.column("total", "Total")]
 }

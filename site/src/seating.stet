@@ -6,11 +6,11 @@ import ./claims { Claim, Effect }
 
 pub data Seating { names: List<Text>, my_seat: Int }
 
-// Players who share a name are told apart by their seats.
+// Players who share a name are told apart by their seats, as is anyone who calls themselves You.
 pub fn Seating.of(game: GameView) -> Seating {
   names = List.filled_by(game.players.size, seat => {
     name = game.players[seat].name
-    is_shared = game.players.count(player => player.name == name) > 1
+    is_shared = name == "You" or game.players.count(player => player.name == name) > 1
     if is_shared { "{name} ({seat + 1})" } else { name }
   })
 

@@ -12,7 +12,7 @@ pub view Standings(game: Duel, seats: Seating) {
   <section class="card standings" aria-label="Scores">
     <ul>
       for seat, name in seats.names key seat {
-        <li class.to-move={game.seat_to_move() == seat}>
+        <li class.to-move={game.seat_to_move() == seat} class.winner={scoring.has_won(game, seat)}>
           <Avatar name={name}/>
           <div>
             <span class="name">{seats.who(seat)}</span>
