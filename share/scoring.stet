@@ -34,6 +34,24 @@ spec fn true_claims(game: Duel, seat: Int, among: Size, as_of: Size) -> Int {
   true_claims(game, seat, turn, as_of) + (if counts { 1 } else { 0 })
 }
 
+// Nothing that's played later changes the points that a round gave.
+pub proof fn points_are_kept(earlier: Duel, later: Duel, seat: Int, round: Size) {
+  require later.opening == earlier.opening and later.seats == earlier.seats
+  require later.turns.starts_with(earlier.turns) and round < rounds_scored(earlier)
+  claim round_points(later, seat, round) == round_points(earlier, seat, round) >= 0
+
+  round_end = (round + 1) * earlier.seats
+  same_true_claims(earlier, later, seat, round_end, round_end)
+}
+
+proof fn same_true_claims(earlier: Duel, later: Duel, seat: Int, among: Size, as_of: Size) {
+  require later.opening == earlier.opening and later.seats == earlier.seats
+  require later.turns.starts_with(earlier.turns) and among <= as_of <= earlier.turns.size
+  claim true_claims(later, seat, among, as_of) == true_claims(earlier, seat, among, as_of)
+
+  if among > 0 { same_true_claims(earlier, later, seat, among - 1, as_of) }
+}
+
 pub fn points_by_round(game: Duel, seat: Int) -> List<Int> {
   List.filled_by(rounds_scored(game), round => round_points(game, seat, round))
 }
