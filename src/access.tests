@@ -1,11 +1,16 @@
+import test_tabs
 import server/access_test { Customer }
-import server/scenarios { TestClient, wait }
+import server/request_search
+import server/scenarios { Reply, TestClient, anonymous, wait }
+import server/two_worlds
 import ../share/setup { Setup }
 import ./account { joined }
 import ./lobby { code_of, friday, gathered }
 import ./moves { begun, writing }
 import ./main { play }
 import ./rematch
+import ./games
+import ./reset
 
 // This fails if a user can see or change what's another's. It finds each export by itself.
 test "each route keeps users apart" with scenarios {
@@ -18,6 +23,66 @@ test "each route keeps users apart" with scenarios {
     :shared_input("POST /_calls/lobby/invitation", "code"),
     :shared_input("POST /_calls/lobby/take_seat", "code"),
   ])
+}
+
+// This sends thousands of generated requests, and fails if one breaks a rule or gets a 500.
+test "no request breaks a rule" (seed: request_search.Seed) with scenarios {
+  set_time_limit(5m)
+  request_search.run(play, seed, set_up_users)
+}
+
+// This plays a scene with the secret and without it, and fails if an outsider is sent anything
+// different by any route.
+test "a stranger can't tell what's played in a game, even with its code" with scenarios {
+  set_time_limit(5m)
+  two_worlds.run(play, worlds => {
+    (ann, bo, mal) = (joined("ann"), joined("bo"), joined("mal"))
+    id = begun([copy ann, bo])
+    expect mal.send(Server.lobby.invitation(code_of(ann, id))) fails e and e.kind is :not_found
+    _ = worlds.secretly(
+      owner: ann,
+      outsiders: [mal, anonymous()],
+      () => ann.post_call(writing(id, 0, 32)),
+    )
+
+    _ = calls_about(mal, id)
+    _ = mal.post_call(Server.reset.set_password(id, "a-password"))
+  })
+}
+
+test "a stranger gets the same answer for a game as for one that doesn't exist" with scenarios {
+  play(() => {
+    (ann, mal) = (joined("ann"), joined("mal"))
+    id = if each(false, true) { begun([ann, joined("bo")]) } else { gathered([ann]) }
+    for i, call in calls_about(mal, id) {
+      expect call.status() == 404 and call.body == calls_about(mal, "nothing")[i].body
+    }
+  })
+}
+
+fn calls_about(caller: TestClient, id: Str) -> List<Reply> {
+  [
+    caller.post_call(Server.games.one(id)),
+    caller.post_call(Server.lobby.leave(id)),
+    caller.post_call(Server.lobby.remove_player(id, "")),
+    caller.post_call(Server.lobby.call_off(id)),
+    caller.post_call(Server.moves.begin(id, [])),
+    caller.post_call(writing(id, 0, 32)),
+    caller.post_call(Server.moves.skip(id, 0)),
+    caller.post_call(Server.moves.resign(id)),
+    caller.post_call(Server.rematch.ask(id)),
+  ]
+}
+
+test "a player isn't sent a rival's email address" with scenarios, test_tabs {
+  play(() => {
+    (ann, bo) = (joined("ann"), joined("secret-mailbox", name: "bo"))
+    id = begun([bo, copy ann])
+    tab = ann.open_tab("/games/{id}")
+    ann.send(Server.moves.resign(id))
+    tab.click("Games")
+    expect tab.is_visible("Resigned") and not tab.received_text().contains("secret-mailbox")
+  })
 }
 
 // This is called for each of two users, on one server.
