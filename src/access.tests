@@ -9,6 +9,7 @@ import ./lobby { code_of, friday, gathered }
 import ./moves { begun, writing }
 import ./main { play }
 import ./rematch
+import ./reset { reset_password }
 import ./games
 import ./reset
 
@@ -46,7 +47,7 @@ test "a stranger can't tell what's played in a game, even with its code" with sc
     )
 
     _ = calls_about(mal, id)
-    _ = mal.post_call(Server.reset.set_password(id, "a-password"))
+    reset_password("bo", "another-password")
   })
 }
 
@@ -89,6 +90,7 @@ test "a player isn't sent a rival's email address" with scenarios, test_tabs {
 fn set_up_users(name: Str) -> Customer {
   (user, signed_out) = (joined(name), joined("old-{name}"))
   expect signed_out.post("/_calls/sign_out", "").status() == 204
+  reset_password("old-{name}", "another-password")
   (friend, chosen) = (joined("friend-{name}"), Setup { ..friday, title: "{name}'s game" })
   set_up_games(user, friend, chosen)
   Customer { people: [user, friend], refused: [(signed_out, "/_calls/account/my_name")] }

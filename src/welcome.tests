@@ -1,9 +1,9 @@
 import test_tabs { css, open_tab }
-import server/scenarios { anonymous, becomes_true, checkpoint }
-import ./account { joined, mailed_code, sign_in_by_form }
+import server/scenarios { becomes_true }
+import ./account { joined, sign_in_by_form }
 import ./board { colored }
 import ./main { play }
-import ./reset
+import ./reset { reset_password }
 
 with scenarios
 
@@ -23,9 +23,8 @@ test "the example's colors agree with its story" with test_tabs {
 
 test "someone whose session has ended is asked to sign in again" with test_tabs {
   play(() => {
-    (tab, since) = (joined("ann").open_tab("/"), checkpoint())
-    anonymous().send(Server.reset.send_link("ann@example.com"))
-    anonymous().send(Server.reset.set_password(mailed_code("ann", since), "another-password"))
+    tab = joined("ann").open_tab("/")
+    reset_password("ann", "another-password")
     if each(false, true) { tab.reload() }
     expect becomes_true(1m, () => tab.is_visible("Sign in"))
     sign_in_by_form(tab, "ann", "another-password")
