@@ -1,8 +1,9 @@
 // Scenes that read back what the game's screen shows. Every line here begins 2 7 2.
 import test_tabs { BrowserTab, css }
 import server/scenarios { becomes_true, wait }
+import ../share/setup { Setup }
 import ./account { joined }
-import ./lobby { gathered }
+import ./lobby { friday, gathered }
 import ./main { play }
 import ./moves { begun, duel_of, write_all }
 
@@ -90,6 +91,7 @@ test "a player sees what a pair would do, and can't repeat one or write early" w
     choose(bo, 27)
     expect preview(bo)
       == "“The line has exactly two sevens.” 1 over / With this pair it would have 3. Ruins ann's 3 2. Makes your 3 7 true."
+    expect bo.texts(css(".slot .digits")) == ["2 7", "· ·"]
     bo.click("Write it")
     expect colored(bo, "exact") == ["37"] and colored(bo, "over") == ["32", "27"]
     expect preview(bo).starts_with("Plan your next claim")
@@ -156,6 +158,7 @@ test "the clock counts down, and then a rival can skip the late player" with tes
     expect ann.is_visible("Time's up") and not ann.has_text(css("main"), "Skip")
     bo.click("Skip ann")
     expect headline(bo) == "Your turn" and bo.is_visible("2:00 left")
+    expect bo.texts(css(".history .turn")) == ["ann ran out of time"]
   })
 }
 
@@ -187,7 +190,8 @@ test "the moves and the score sheet tell how each point came about" with test_ta
       "bo wrote 3 7 1 short",
       "You wrote 3 2 true",
     ]
-    expect tab.is_visible("Ruins your 3 2. Makes bo's 3 7 true.")
+    expect tab.texts(css(".history small")).filter(text => not text.is_empty())
+      == ["Ruins your 3 2. Makes bo's 3 7 true."]
     expect tab.texts(css(".sheet tbody tr > *")).join(" ") == "You 1 1 · 2 bo 0 1 · 1"
   })
 }
@@ -216,5 +220,15 @@ test "players who share a name are told apart, and your own claims are marked" w
     tab = people[0].open_tab("/games/{id}")
     expect tab.texts(css(".standings .name")) == ["You", "sam (2)", "sam (3)", "You (4)"]
     expect headline(tab) == "sam (3)'s turn" and tab.texts(css(".mine .digits")) == ["3 2"]
+  })
+}
+
+test "the headline tells a winner that they won, and names those who tied" with test_tabs {
+  play(() => {
+    people = ["ann", "bo", "cy"].map(name => joined(name))
+    id = begun(people, Setup { ..friday, rounds: 1 })
+    (last_pair, expected) = each((88, "You won"), (19, "You and cy tied"))
+    write_all(people, id, [32, 66, last_pair])
+    expect headline(people[0].open_tab("/games/{id}")) == expected
   })
 }

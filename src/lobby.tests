@@ -3,6 +3,7 @@ import test_tabs { css, open_tab }
 import server/scenarios { TestClient, becomes_true }
 import ./account { join_by_form, joined }
 import ./main { play }
+import ./moves { begun }
 import ./games
 
 with scenarios
@@ -42,23 +43,26 @@ test "a host chooses the opening digits, and is told if they won't do" with test
     [game] = ann.send(Server.games.mine()) else panic("one game was made")
     expect game.setup == friday and tab.address() == "/games/{game.id}"
     expect tab.texts(css(".opening .digit")) == ["2", "7", "2"]
-    expect tab.texts(css(".seats .name")) == ["ann"]
+    expect tab.texts(css(".seats .name")) == ["ann"] and tab.is_visible(game.code)
   })
 }
 
 test "nobody hosts more than ten games that are waiting" {
   play(() => {
-    ann = joined("ann")
+    (ann, bo) = (joined("ann"), joined("bo"))
+
+    // Neither a game that has begun nor someone else's counts toward the limit.
+    _ = (begun([copy ann, copy bo]), gathered([copy bo, copy ann]))
     for _ in 0..10 { _ = ann.send(Server.lobby.host(friday)) }
     expect ann.send(Server.lobby.host(friday)) fails e and e.message.contains("10 games waiting")
-    _ = joined("bo").send(Server.lobby.host(friday))
+    _ = bo.send(Server.lobby.host(friday))
   })
 }
 
 test "a friend follows the link, creates an account, takes a seat and leaves" with test_tabs {
   play(() => {
     ann = joined("ann")
-    id = gathered([copy ann])
+    id = gathered([copy ann], Setup { ..friday, rounds: 5 })
     host = ann.open_tab("/games/{id}")
     host.click("Copy link")
     expect host.copied() is some(link) and link.ends_with("/join/{code_of(ann, id)}")
@@ -66,6 +70,7 @@ test "a friend follows the link, creates an account, takes a seat and leaves" wi
     guest = open_tab("/join/{code_of(ann, id)}")
     join_by_form(guest, "bo")
     expect guest.is_visible("ann invites you to play")
+    expect guest.is_visible("5 rounds · Two minutes for a turn")
     guest.click("Take a seat")
     expect guest.address() == "/games/{id}" and not guest.is_visible("Call off")
     expect becomes_true(5s, () => host.texts(css(".seats .name")) == ["ann", "bo"])
@@ -121,5 +126,13 @@ test "seven friends race for five seats, and nobody gets two" {
       expect replies.count(reply => reply.contains("All 6 seats are taken.")) == 4
       expect Set.of(ann.send(Server.games.one(id)).players.map(player => player.name)).size == 6
     })
+  })
+}
+
+test "a full game's invitation says so, and offers no seat" with test_tabs {
+  play(() => {
+    people = List.filled_by(6, i => joined("friend{i}"))
+    tab = joined("late").open_tab("/join/{code_of(people[0], gathered(people))}")
+    expect tab.is_visible("All 6 seats are taken.") and not tab.is_visible("Take a seat")
   })
 }
