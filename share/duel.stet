@@ -1,7 +1,7 @@
 // A game in play: whose turn it is, and which moves are allowed. Players are known by their seats,
 // which count from 0.
 import ./line { Line, Pair }
-import ./setup { Opening, Rounds }
+import ./setup { Digit, Opening, Rounds }
 
 pub const max_seats = 6
 
@@ -25,14 +25,30 @@ pub fn Turn.pair(self) -> Pair? {
   if self is :wrote(pair) { pair } else { none }
 }
 
+// What a player would read off after this many turns: the opening digits, and then each pair in the
+// order that it was written. Claims about points and colors count these, and not what the code built.
+pub spec fn Duel.digits_after(self, turn_count: Size) -> [Digit] {
+  require turn_count <= @turns.size
+
+  @opening
+    + @turns[..turn_count].flat_map(turn => {
+      if turn is :wrote(pair) { [pair.count, pair.digit] } else { [] }
+    })
+}
+
 // The line as it was after this many turns.
 pub fn Duel.line_after(self, turn_count: Size) -> Line {
   require turn_count <= @turns.size
+  claim result.spelled_out() == @digits_after(turn_count)
 
   Line { opening: @opening, pairs: @turns[..turn_count].filter_map(turn => turn.pair()) }
 }
 
-pub fn Duel.line(self) -> Line { @line_after(@turns.size) }
+pub fn Duel.line(self) -> Line {
+  claim result.spelled_out() == @digits_after(@turns.size)
+
+  @line_after(@turns.size)
+}
 
 pub fn Duel.has_pair(self, pair: Pair) -> Bool { @turns.has(:wrote(pair)) }
 

@@ -10,7 +10,7 @@ pub data Line { opening: Opening, pairs: List<Pair> = [] }
 pub type Standing = exact | short | over
 
 // Every digit of the line, from left to right, as a player would read them off.
-spec fn Line.spelled_out(self) -> [Digit] {
+pub spec fn Line.spelled_out(self) -> [Digit] {
   @opening + @pairs.flat_map(pair => [pair.count, pair.digit])
 }
 

@@ -30,7 +30,7 @@ spec fn true_claims(game: Duel, seat: Int, among: Size, as_of: Size) -> Int {
   turn = among - 1
   counts = game.seat_at(turn) == seat
     and game.turns[turn] is :wrote(pair)
-    and game.line_after(as_of).count_of(pair.digit) == pair.count
+    and game.digits_after(as_of).count(it => it == pair.digit) == pair.count
   true_claims(game, seat, turn, as_of) + (if counts { 1 } else { 0 })
 }
 
