@@ -26,14 +26,14 @@ pub fn Turn.pair(self) -> Pair? {
 }
 
 // What a player would read off after this many turns: the opening digits, and then each pair in the
-// order that it was written. Claims about points and colors count these, and not what the code built.
+// order that it was written. Claims about points and colors count these, and not what the code
+// built.
 pub spec fn Duel.digits_after(self, turn_count: Size) -> [Digit] {
   require turn_count <= @turns.size
 
-  @opening
-    + @turns[..turn_count].flat_map(turn => {
-      if turn is :wrote(pair) { [pair.count, pair.digit] } else { [] }
-    })
+  @opening + @turns[..turn_count].flat_map(turn => {
+    if turn is :wrote(pair) { [pair.count, pair.digit] } else { [] }
+  })
 }
 
 // The line as it was after this many turns.
@@ -59,8 +59,61 @@ pub fn Duel.seat_at(self, turn: Size) -> Int {
   (turn / @seats + turn % @seats) % @seats
 }
 
+// The host leads the first round, the others follow by seat, and the next seat leads the next
+// round.
+pub proof fn turns_go_by_seat(game: Duel, round: u32, place: u8) {
+  require place < game.seats
+
+  spec turn = Int(round) * game.seats + place
+  claim game.seat_at(0) == 0
+  claim if place > 0 {
+    game.seat_at(turn) == (game.seat_at(turn - 1) + 1) % game.seats
+  }
+
+  claim if place == 0 {
+    game.seat_at(turn + game.seats) == (game.seat_at(turn) + 1) % game.seats
+  }
+}
+
+// A round has as many turns as seats, so if nobody has two of them, everybody has one.
+pub proof fn nobody_has_two_turns_in_a_round(game: Duel, first: Size, second: Size) {
+  require first != second and first / game.seats == second / game.seats
+  claim game.seat_at(first) != game.seat_at(second)
+}
+
+// Whether the resignations are by different players. `State.rules` keeps that true of saved games.
+pub spec fn Duel.resignations_are_distinct(self) -> Bool {
+  @resigned.all_distinct(seat => seat) and every seat in @resigned { 0 <= seat < @seats }
+}
+
+pub spec fn Duel.players_left(self) -> Int {
+  range_list(0, @seats).count(seat => not @resigned.has(seat))
+}
+
 pub fn Duel.is_over(self) -> Bool {
+  claim if @resignations_are_distinct() {
+    result == (@turns.size / @seats >= @rounds or @players_left() <= 1)
+  } by {
+    each_resignation_frees_a_seat(@resigned, @seats)
+  }
+
   @turns.size >= @seats * @rounds or @resigned.size >= @seats - 1
+}
+
+proof fn each_resignation_frees_a_seat(resigned: [Int], seats: Seats) {
+  require resigned.all_distinct(seat => seat) and every seat in resigned { 0 <= seat < seats }
+  claim range_list(0, seats).count(seat => not resigned.has(seat)) == seats - resigned.size
+
+  if resigned.last() is some(last) {
+    others = resigned[..resigned.size - 1]
+    each_resignation_frees_a_seat(others, seats)
+    count_differs_at(
+      range_list(0, seats),
+      last,
+      seat => not resigned.has(seat),
+      seat => not others.has(seat),
+    )
+  }
 }
 
 pub fn Duel.seat_to_move(self) -> Int? {
@@ -71,8 +124,7 @@ pub fn Duel.seat_to_move(self) -> Int? {
 // which line they wrote against.
 pub fn Duel.write(edit self, seat: Int, turns_seen: Int, pair: Pair) {
   spec was = old self
-  claim succeeds
-    == (was.seat_to_move() == seat and turns_seen == was.turns.size and not was.has_pair(pair))
+  claim succeeds == was.allows(seat, turns_seen, pair)
   claim if fails { identical(self, was) } else { @follows(was, :wrote(pair)) }
 
   @check_up_to_date(turns_seen)
@@ -92,6 +144,15 @@ pub fn Duel.skip(edit self, turns_seen: Int) {
 }
 
 pub fn Duel.resign(edit self, seat: Int) {
+  require 0 <= seat < @seats
+  spec was = old self
+  claim succeeds == (not was.is_over() and not was.resigned.has(seat))
+  claim if fails {
+    identical(self, was)
+  } else {
+    @passes_resigned_players(Duel { ..was, resigned: was.resigned + [seat] })
+  }
+
   if @is_over() { fail Refusal.game_over }
   if @resigned.has(seat) { fail Refusal.already_resigned }
   @resigned.push(seat)
@@ -112,13 +173,27 @@ fn Duel.pass_resigned_players(edit self) {
   while @seat_to_move() is some(seat) and @resigned.has(seat) { @turns.push(:sat_out) }
 }
 
+// Whether the rules let this seat write this pair, having seen this many turns.
+pub spec fn Duel.allows(self, seat: Int, turns_seen: Int, pair: Pair) -> Bool {
+  not @is_over()
+    and @seat_at(@turns.size) == seat
+    and turns_seen == @turns.size
+    and not @turns.has(:wrote(pair))
+}
+
 // Whether this is `was` with one more turn, and then only those that resigned players sit out.
-spec fn Duel.follows(self, was: Duel, turn: Turn) -> Bool {
+pub spec fn Duel.follows(self, was: Duel, turn: Turn) -> Bool {
+  @passes_resigned_players(Duel { ..was, turns: was.turns + [turn] })
+}
+
+// Whether this is `was` with just the turns that resigned players sit out, which go up to the next
+// player who is still in, or to the end of the game.
+pub spec fn Duel.passes_resigned_players(self, was: Duel) -> Bool {
   identical(self, Duel { ..was, turns: @turns })
-    and @turns.size > was.turns.size
-    and (every i in 0..was.turns.size { @turns[i] == was.turns[i] })
-    and @turns[was.turns.size] == turn
-    and every i in was.turns.size + 1..@turns.size {
+    and @turns.starts_with(was.turns)
+    and (every i in was.turns.size..@turns.size {
       @turns[i] is :sat_out and @resigned.has(@seat_at(i))
-    }
+    })
+    and (@turns.size == was.turns.size or (not was.is_over() and @turns.size <= @seats * @rounds))
+    and (@is_over() or not @resigned.has(@seat_at(@turns.size)))
 }

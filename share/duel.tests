@@ -55,3 +55,16 @@ test "a game is over once a single player is left" {
   duel.resign(1)
   expect duel.is_over() and duel.seat_to_move() is none
 }
+
+test "nobody sits out a turn once the game is over" {
+  var last_round = played([32, 17], seats: 3, rounds: 1)
+  last_round.resign(0)
+  last_round.resign(2)
+  expect last_round.turns.size == 2
+
+  // Seat 1 would lead a second round, if there were one.
+  var finished = played([32, 17], seats: 3, rounds: 1)
+  finished.resign(1)
+  finished.write(2, 2, pair(44))
+  expect finished.turns.size == 3
+}
