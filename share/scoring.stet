@@ -53,13 +53,48 @@ proof fn same_true_claims(earlier: Duel, later: Duel, seat: Int, among: Size, as
 }
 
 pub fn points_by_round(game: Duel, seat: Int) -> List<Int> {
+  claim result.size == game.turns.size / game.seats
+  claim every round, points in result {
+    points == true_claims(game, seat, (round + 1) * game.seats, (round + 1) * game.seats)
+  }
+
   List.filled_by(rounds_scored(game), round => round_points(game, seat, round))
 }
 
-pub fn score(game: Duel, seat: Int) -> Int { points_by_round(game, seat).sum() }
+// A point for each of this player's claims that was true at the end of each of the first rounds.
+spec fn points_in_first(game: Duel, seat: Int, rounds: Size) -> Int {
+  require rounds <= game.turns.size / game.seats
+  claim result >= 0
+
+  if rounds == 0 { return 0 }
+  round_end = rounds * game.seats
+  points_in_first(game, seat, rounds - 1) + true_claims(game, seat, round_end, round_end)
+}
+
+// Only a round in which every turn has been played gives points.
+pub spec fn points_collected(game: Duel, seat: Int) -> Int {
+  points_in_first(game, seat, game.turns.size / game.seats)
+}
+
+pub fn score(game: Duel, seat: Int) -> Int {
+  claim result == points_collected(game, seat)
+
+  points_by_round(game, seat).sum()
+}
+
+// The game is over, this player is still in it, and nobody else who is has more points.
+pub spec fn is_winner(game: Duel, seat: Int) -> Bool {
+  game.is_over()
+    and not game.resigned.has(seat)
+    and every rival in 0..game.seats {
+      game.resigned.has(rival) or points_collected(game, rival) <= points_collected(game, seat)
+    }
+}
 
 // Several players win if they tie.
 pub fn has_won(game: Duel, seat: Int) -> Bool {
+  claim result == is_winner(game, seat)
+
   if not game.is_over() or game.resigned.has(seat) { return false }
   for rival in 0..game.seats {
     if not game.resigned.has(rival) and score(game, rival) > score(game, seat) { return false }
@@ -69,5 +104,38 @@ pub fn has_won(game: Duel, seat: Int) -> Bool {
 }
 
 pub fn winners(game: Duel) -> List<Int> {
+  claim every seat in result { 0 <= seat < game.seats and is_winner(game, seat) }
+  claim every seat in 0..game.seats { if is_winner(game, seat) { result.has(seat) } }
+  claim result.all_distinct(seat => seat)
+
   List.filled_by(game.seats, seat => seat).filter(seat => has_won(game, seat))
+}
+
+// Nobody loses a point that they've collected.
+pub proof fn scores_never_fall(earlier: Duel, later: Duel, seat: Int) {
+  require later.opening == earlier.opening and later.seats == earlier.seats
+  require later.turns.starts_with(earlier.turns)
+  claim points_collected(later, seat) >= points_collected(earlier, seat)
+}
+
+// However a game ends, someone wins it.
+pub proof fn someone_wins(game: Duel) {
+  require game.is_over() and game.players_left() > 0
+  claim any seat in 0..game.seats { is_winner(game, seat) }
+
+  prove is_winner(game, leader_among(game, game.seats))
+}
+
+// Of the first seats, the one that's still in with the most points. It's -1 if all have resigned.
+spec fn leader_among(game: Duel, seats: Size) -> Int {
+  claim result == -1 or (0 <= result < seats and not game.resigned.has(result))
+  claim every seat in 0..seats {
+    game.resigned.has(seat)
+      or (result >= 0 and points_collected(game, seat) <= points_collected(game, result))
+  }
+
+  if seats == 0 { return -1 }
+  (last, leader) = (seats - 1, leader_among(game, seats - 1))
+  is_ahead = leader == -1 or points_collected(game, last) > points_collected(game, leader)
+  if is_ahead and not game.resigned.has(last) { last } else { leader }
 }

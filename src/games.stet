@@ -83,6 +83,16 @@ export query finished(user: User, db: State) -> List<PastGame> {
 }
 
 fn outcome_for(played: Duel, seat: Int) -> Outcome {
+  require 0 <= seat < played.seats
+  spec is_winner = scoring.is_winner(played, seat)
+  spec is_shared = any rival in 0..played.seats {
+    rival != seat and scoring.is_winner(played, rival)
+  }
+
+  claim (result is :resigned) == played.resigned.has(seat)
+  claim (result is :won) == (is_winner and not is_shared)
+  claim (result is :tied) == (is_winner and is_shared)
+
   if played.resigned.has(seat) { return :resigned }
   winners = scoring.winners(played)
   if not winners.has(seat) { :lost } else if winners.size > 1 { :tied } else { :won }
