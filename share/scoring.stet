@@ -84,11 +84,9 @@ pub fn score(game: Duel, seat: Int) -> Int {
 
 // The game is over, this player is still in it, and nobody else who is has more points.
 pub spec fn is_winner(game: Duel, seat: Int) -> Bool {
-  game.is_over()
-    and not game.resigned.has(seat)
-    and every rival in 0..game.seats {
-      game.resigned.has(rival) or points_collected(game, rival) <= points_collected(game, seat)
-    }
+  game.is_over() and not game.resigned.has(seat) and every rival in 0..game.seats {
+    game.resigned.has(rival) or points_collected(game, rival) <= points_collected(game, seat)
+  }
 }
 
 // Several players win if they tie.
@@ -105,7 +103,10 @@ pub fn has_won(game: Duel, seat: Int) -> Bool {
 
 pub fn winners(game: Duel) -> List<Int> {
   claim every seat in result { 0 <= seat < game.seats and is_winner(game, seat) }
-  claim every seat in 0..game.seats { if is_winner(game, seat) { result.has(seat) } }
+  claim every seat in 0..game.seats {
+    if is_winner(game, seat) { result.has(seat) }
+  }
+
   claim result.all_distinct(seat => seat)
 
   List.filled_by(game.seats, seat => seat).filter(seat => has_won(game, seat))

@@ -1,5 +1,5 @@
 import ./duel { Seats, played }
-import ./line { Pair }
+import ./paper { Paper, play_both }
 import ./setup { Opening, Rounds }
 
 // The line is 272 32 27 | 37 52 | 19 23. Seat 0 wrote 32, 52 and 19.
@@ -31,40 +31,21 @@ test "a player who resigns can't win, even from the lead" {
   expect score(game, 0) == 1 and winners(game) == [1]
 }
 
-type Step = write(Pair) | skip | resign(Seats)
-
-// This keeps the line as text and the scores as running totals, as friends with a pencil would.
-test "the scores match a game that's played on paper" (
+test "a whole game matches one that's played on paper" (
   opening: Opening,
   seats: Seats,
   rounds: Rounds,
-  steps: List<Step>,
 ) {
-  var game = Duel { opening, seats, rounds }
-  var paper = opening.map(digit => "{digit}").join("")
-  var claims = List<(Int, Pair)>(), totals = List.filled(seats, 0)
-  for step in steps {
-    seat = game.seat_to_move() else break
-    turns_before = game.turns.size
-    match step {
-      :skip => game.skip(turns_before)
-      :resign(number) => game.resign(number % seats) catch :already_resigned {}
-      :write(pair) => {
-        if claims.any(it => it.1 == pair) { continue }
-        game.write(seat, turns_before, pair)
-        paper.add("{pair.count}{pair.digit}")
-        claims.push((seat, pair))
-      }
-    }
-
-    for turn_count in turns_before + 1..=game.turns.size {
-      if turn_count % seats != 0 { continue }
-      for (writer, pair) in claims {
-        if paper.split_text("{pair.digit}").list().size - 1 == pair.count { totals[writer] += 1 }
-      }
-    }
-
-    expect List.filled_by(seats, it => score(game, it)) == totals
-    expect winners(game).is_empty() != game.is_over()
+  var game = Duel { opening, seats, rounds }, on_paper = Paper(opening, seats, rounds)
+  while not on_paper.is_over() {
+    play_both(edit game, edit on_paper, on_paper.likely_step())
+    expect (game.turns.size, game.seat_to_move()) == (on_paper.turns, on_paper.to_move())
+    expect List.filled_by(seats, seat => score(game, seat)) == on_paper.totals
+    expect winners(game) == on_paper.winners()
   }
+
+  expect not winners(game).is_empty()
+  finished = copy game
+  play_both(edit game, edit on_paper, on_paper.likely_step())
+  expect game == finished
 }

@@ -1,0 +1,129 @@
+// A game as friends would keep it with a pencil: the line as text, a queue of who is next, and
+// running totals. It's written from NOTES.md, and calls none of the code that it's compared with.
+import sim
+import ./duel { Duel, Refusal, Seats }
+import ./line { Pair }
+import ./setup { Digit, Opening, Rounds }
+
+pub data PaperClaim { writer: Int, pair: Pair }
+
+pub data Paper {
+  line: Text,
+  claims: List<PaperClaim> = [],
+  totals: List<Int>,
+  still_in: List<Int>,
+  order: List<Int>,  // The seats, in this round's order.
+  queue: List<Int>,  // Those of them who haven't had their turn.
+  rounds_left: Int,
+  turns: Int = 0,
+}
+
+pub fn Paper.new(opening: [Digit], seats: Size, rounds: Int) -> Paper {
+  everyone = List.filled_by(seats, seat => seat)
+  Paper {
+    line: opening.map(digit => "{digit}").join(""),
+    totals: List.filled(seats, 0),
+    still_in: everyone,
+    order: everyone,
+    queue: everyone,
+    rounds_left: rounds,
+  }
+}
+
+pub fn Paper.is_over(self) -> Bool { @rounds_left == 0 or @still_in.size == 1 }
+
+pub fn Paper.to_move(self) -> Int? {
+  if @is_over() { none } else { @queue[0] }
+}
+
+pub fn Paper.count(self, digit: Int) -> Int { @line.split_text("{digit}").list().size - 1 }
+
+pub fn Paper.is_true(self, pair: Pair) -> Bool { @count(pair.digit) == pair.count }
+
+pub fn Paper.has(self, pair: Pair) -> Bool { @claims.any(it => it.pair == pair) }
+
+pub fn Paper.winners(self) -> List<Int> {
+  if not @is_over() { return [] }
+  best = @still_in.map(seat => @totals[seat]).max()
+  @still_in.filter(seat => @totals[seat] == best)
+}
+
+// Each step says how many turns its player had seen.
+pub type Step = write(seat: Int, seen: Int, pair: Pair) | skip(seen: Int) | resign(seat: Int)
+
+// Takes the step, or else returns why it's refused.
+pub fn Paper.play(edit self, step: Step) -> Refusal? {
+  if @is_over() { return :game_over }
+  match step {
+    :write(seat, seen, pair) => {
+      if seen != @turns { return :older_line }
+      if seat != @queue[0] { return :not_your_turn }
+      if @has(pair) { return :repeated_pair }
+      @line.add("{pair.count}{pair.digit}")
+      @claims.push(PaperClaim { writer: seat, pair })
+      @end_turn()
+    }
+    :skip(seen) => {
+      if seen != @turns { return :older_line }
+      @end_turn()
+    }
+    :resign(seat) => {
+      if not @still_in.has(seat) { return :already_resigned }
+      @still_in.retain(it => it != seat)
+    }
+  }
+
+  while not @is_over() and not @still_in.has(@queue[0]) { @end_turn() }
+  none
+}
+
+fn Paper.end_turn(edit self) {
+  @turns += 1
+  @queue.remove(0)
+  if not @queue.is_empty() { return }
+  for made in @claims {
+    if @is_true(made.pair) { @totals[made.writer] += 1 }
+  }
+
+  @rounds_left -= 1
+  @order = @order[1..] + [@order[0]]
+  @queue = @order
+}
+
+// Most pairs that are drawn blindly are false for good, and then every game is tied at no points.
+pub fn Paper.likely_pair(self) -> Pair {
+  digit = Sim.below(10)
+  count = if Sim.below(5) == 0 { Sim.below(10) } else { min(9, @count(digit) + Sim.below(4)) }
+  Pair { count, digit }
+}
+
+// This is mostly a fair move, so that games reach their last round.
+pub fn Paper.likely_step(self) -> Step {
+  (anyone, mover) = (Sim.below(@totals.size), @queue[0])
+  match Sim.below(20) {
+    0 => :resign(anyone)
+    1 | 2 => :skip(@turns)
+    3 => :skip(@turns + Sim.below(3) - 1)
+    4 => :write(anyone, @turns, @likely_pair())
+    5 => :write(mover, @turns + Sim.below(3) - 1, @likely_pair())
+    6 if not @claims.is_empty() => :write(mover, @turns, @claims[Sim.below(@claims.size)].pair)
+    else => :write(mover, @turns, @likely_pair())
+  }
+}
+
+// Takes the step in the real game and on paper, which have to agree on whether it's refused.
+pub fn play_both(edit game: Duel, edit paper: Paper, step: Step) {
+  expect refusal_of(edit game, step) == paper.play(step)
+}
+
+fn refusal_of(edit game: Duel, step: Step) -> Refusal? {
+  {
+    match step {
+      :write(seat, seen, pair) => game.write(seat, seen, pair)
+      :skip(seen) => game.skip(seen)
+      :resign(seat) => game.resign(seat)
+    }
+  } catch why { return why }
+
+  none
+}
