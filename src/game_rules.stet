@@ -22,7 +22,7 @@ pub fn host_decides(was: Game?, now: Game?, user_id: Str) -> Bool {
     and before.players.all(player => after.players.has(player) or player == user_id)
 }
 
-// A game begins with just its opening digits, and after that its turns are only added to.
+// A game begins with just its opening digits, and its turns are then added to until it's over.
 pub fn line_only_grows(was: Game?, now: Game?) -> Bool {
   before = was else return true
   earlier = before.play?.duel else return now?.play is none or begins_cleanly(now)
@@ -33,6 +33,12 @@ pub fn line_only_grows(was: Game?, now: Game?) -> Bool {
     and (later.opening, later.rounds) == (earlier.opening, earlier.rounds)
     and later.turns.starts_with(earlier.turns)
     and (later == earlier or not earlier.is_over())
+    and (later.turns.size == earlier.turns.size or is_last_turn_in_play(later))
+}
+
+// A change can end the game and then add turns, so it isn't enough that it wasn't over before.
+fn is_last_turn_in_play(duel: Duel) -> Bool {
+  duel.turns.size <= duel.seats * duel.rounds and duel.seats - duel.resigned.size >= 2
 }
 
 fn begins_cleanly(now: Game?) -> Bool {
@@ -82,10 +88,19 @@ pub fn clock_is_honest(was: Game?, now: Game?, time: Moment) -> Bool {
   later.turn_began == if is_same_turn { earlier.turn_began } else { time }
 }
 
+// `Duel.is_over` counts resignations, so a second one by the same player could end the game.
 pub fn resigns_for_self(was: Game?, now: Game?, user_id: Str) -> Bool {
   before = was else return true
   earlier = before.play?.duel else return true
   later = now?.play?.duel else return true
-  later.resigned == earlier.resigned
-    or (before.players.find(user_id) is some(seat) and later.resigned == earlier.resigned + [seat])
+  if later.resigned == earlier.resigned { return true }
+  seat = before.players.find(user_id) else return false
+  later.resigned == earlier.resigned + [seat] and not earlier.resigned.has(seat)
+}
+
+// Otherwise a player who had resigned could write again, or hold up the others.
+pub fn resigned_sit_out(was: Game?, now: Game?) -> Bool {
+  earlier = was?.play?.duel else return true
+  later = now?.play?.duel else return true
+  later == earlier or later.is_over() or not later.resigned.has(later.seat_at(later.turns.size))
 }

@@ -91,10 +91,16 @@ pub State is saved_state.Stored {
     proved require honest_clock
 
     own_resignation = tx.keeps_rule(
-      "nobody resigns for someone else",
+      "nobody resigns for someone else, or twice",
       all_games(before, after, (was, now) => game_rules.resigns_for_self(was, now, user_id)),
     )
     proved require own_resignation
+
+    no_waiting = tx.keeps_rule(
+      "a game never waits for a player who has resigned",
+      all_games(before, after, (was, now) => game_rules.resigned_sit_out(was, now)),
+    )
+    proved require no_waiting
   }
 }
 

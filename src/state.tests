@@ -76,6 +76,22 @@ test "nothing that has been played is changed or deleted" {
   expect broken_rule("ann", after_pairs(whole_game), after_pairs(whole_game + [21])) == rule
 }
 
+test "nobody sits out a turn past the end of the game" {
+  rule = "nothing that has been played is changed or deleted"
+
+  // Bo has the last turn. Ann has resigned, and would lead a fourth round.
+  (eight, last) = (List.filled(8, Turn.skipped), Turn.wrote(pair(32)))
+  last_turn = after_turns(eight, resigned: [0])
+  expect broken_rule("bo", last_turn, after_turns(eight + [last], resigned: [0])) is none
+  expect broken_rule("bo", last_turn, after_turns(eight + [last, :sat_out], resigned: [0])) == rule
+
+  // Cy's resignation ends the game, so sitting out that turn would score an unfinished round.
+  two: List<Turn> = [last, :sat_out]
+  two_left = after_turns(two, resigned: [1])
+  expect broken_rule("cy", two_left, after_turns(two, resigned: [1, 2])) is none
+  expect broken_rule("cy", two_left, after_turns(two + [:sat_out], resigned: [1, 2])) == rule
+}
+
 test "a pair is new, and written by the player whose turn it is" {
   rule = "a pair is new, and written by the player whose turn it is"
   game = after_pairs([32])
@@ -102,10 +118,21 @@ test "a turn's clock starts when the turn does" {
   expect broken_rule("ann", game, after_turns([], at: later), at: later) == rule
 }
 
-test "nobody resigns for someone else" {
-  rule = "nobody resigns for someone else"
+test "nobody resigns for someone else, or twice" {
+  rule = "nobody resigns for someone else, or twice"
   (game, without_bo) = (after_turns([]), after_turns([], resigned: [1]))
   expect broken_rule("bo", game, without_bo) is none
   expect broken_rule(each("ann", "di"), game, without_bo) == rule
   expect broken_rule("bo", without_bo, game) == rule
+  expect broken_rule("bo", without_bo, after_turns([], resigned: [1, 1])) == rule
+}
+
+test "a game never waits for a player who has resigned" {
+  rule = "a game never waits for a player who has resigned"
+  (game, without_bo, first) =
+    (after_turns([]), after_turns([], resigned: [1]), Turn.wrote(pair(32)))
+  expect broken_rule("ann", game, after_turns([:sat_out], resigned: [0])) is none
+  expect broken_rule("ann", game, after_turns([], resigned: [0])) == rule
+  expect broken_rule("ann", without_bo, after_turns([first, :sat_out], resigned: [1])) is none
+  expect broken_rule("ann", without_bo, after_turns([first], resigned: [1])) == rule
 }
