@@ -147,11 +147,7 @@ pub fn Duel.resign(edit self, seat: Int) {
   require 0 <= seat < @seats
   spec was = old self
   claim succeeds == (not was.is_over() and not was.resigned.has(seat))
-  claim if fails {
-    identical(self, was)
-  } else {
-    @passes_resigned_players(Duel { ..was, resigned: was.resigned + [seat] })
-  }
+  claim if fails { identical(self, was) } else { @follows_resignation(was, seat) }
 
   if @is_over() { fail Refusal.game_over }
   if @resigned.has(seat) { fail Refusal.already_resigned }
@@ -183,17 +179,25 @@ pub spec fn Duel.allows(self, seat: Int, turns_seen: Int, pair: Pair) -> Bool {
 
 // Whether this is `was` with one more turn, and then only those that resigned players sit out.
 pub spec fn Duel.follows(self, was: Duel, turn: Turn) -> Bool {
-  @passes_resigned_players(Duel { ..was, turns: was.turns + [turn] })
+  identical(self, Duel { ..was, turns: @turns })
+    and @turns.size > was.turns.size
+    and (every i in 0..was.turns.size { @turns[i] == was.turns[i] })
+    and @turns[was.turns.size] == turn
+    and @is_sat_out_from(was.turns.size + 1)
 }
 
-// Whether this is `was` with just the turns that resigned players sit out, which go up to the next
-// player who is still in, or to the end of the game.
-pub spec fn Duel.passes_resigned_players(self, was: Duel) -> Bool {
-  identical(self, Duel { ..was, turns: @turns })
+// Whether this is `was` with one more player out, and then only the turns that are sat out.
+pub spec fn Duel.follows_resignation(self, was: Duel, seat: Int) -> Bool {
+  identical(self, Duel { ..was, turns: @turns, resigned: @resigned })
+    and @resigned == was.resigned + [seat]
     and @turns.starts_with(was.turns)
-    and (every i in was.turns.size..@turns.size {
-      @turns[i] is :sat_out and @resigned.has(@seat_at(i))
-    })
-    and (@turns.size == was.turns.size or (not was.is_over() and @turns.size <= @seats * @rounds))
+    and @is_sat_out_from(was.turns.size)
+}
+
+// Whether resigned players sat out the turns from `first` on, up to the next player who is still in
+// or to the end of the game, and no further.
+spec fn Duel.is_sat_out_from(self, first: Size) -> Bool {
+  (every i in first..@turns.size { @turns[i] is :sat_out and @resigned.has(@seat_at(i)) })
+    and (@turns.size == first or (@turns.size <= @seats * @rounds and @seats - @resigned.size >= 2))
     and (@is_over() or not @resigned.has(@seat_at(@turns.size)))
 }

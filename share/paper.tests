@@ -123,7 +123,9 @@ fn refusal_of(edit game: Duel, step: Step) -> Refusal? {
       :skip(seen) => game.skip(seen)
       :resign(seat) => game.resign(seat)
     }
-  } catch why { return why }
+  } catch why {
+    return why
+  }
 
   none
 }

@@ -24,6 +24,9 @@ pub fn as_guest(stored: Private<Game>, code: Str) -> Game? {
 
 // A stranger gets the same answer as for a game that doesn't exist.
 pub fn own_game(db: State, user_id: Str, id: Str) -> Game {
+  claim succeeds == (db.game(id) is some(saved) and saved.players.has(user_id))
+  claim if succeeds { db.game(id) is some(saved) and identical(result, saved) }
+
   if db.games.get(id) is some(stored) and as_player(stored, user_id) is some(game) { return game }
   fail calls.not_found("You aren't in that game. It may have been called off.")
 }
@@ -53,6 +56,16 @@ pub fn waiting_game_as_host(db: State, user_id: Str, id: Str) -> Game {
 
 // The game that a code leads to, with its id. A player's code goes on working once it has begun.
 pub fn invited_game(db: State, user_id: Str, typed_code: Str) -> (Text, Game) {
+  claim if succeeds {
+    db.game(result.0) is some(saved) and identical(result.1, saved)
+  }
+
+  claim if succeeds and not result.1.players.has(user_id) {
+    result.1.code == invite_code.normalized(typed_code)
+      and result.1.play is none
+      and not result.1.removed.has(user_id)
+  }
+
   code = invite_code.normalized(typed_code)
   if db.games.find(it => it.code, code) is some((id, _)) and db.games.get(id) is some(stored) {
     if as_player(stored, user_id) is some(game) { return (id, game) }

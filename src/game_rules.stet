@@ -22,6 +22,22 @@ pub fn host_decides(was: Game?, now: Game?, user_id: Str) -> Bool {
     and before.players.all(player => after.players.has(player) or player == user_id)
 }
 
+// Whoever is unseated by someone else is listed as removed for good, and gets no seat after that.
+pub fn removed_stay_out(was: Game?, now: Game?, user_id: Str) -> Bool {
+  before = was else return true
+  after = now else return true
+  after.removed.starts_with(before.removed)
+    and before.players.all(it => after.players.has(it) or it == user_id or after.removed.has(it))
+    and after.players.all(it => before.players.has(it) or not after.removed.has(it))
+}
+
+// The host's powers go with the first seat, so nobody else may come to have it.
+pub fn host_stays(was: Game?, now: Game?) -> Bool {
+  before = was else return true
+  after = now else return true
+  after.players[0] == before.players[0]
+}
+
 // A game begins with just its opening digits, and its turns are then added to until it's over.
 pub fn line_only_grows(was: Game?, now: Game?) -> Bool {
   before = was else return true
@@ -80,6 +96,15 @@ pub fn turns_are_kept(was: Game?, now: Game?, time: Moment) -> Bool {
   true
 }
 
+pub fn rivals_skip(was: Game?, now: Game?, user_id: Str) -> Bool {
+  before = was else return true
+  earlier = before.play?.duel else return true
+  later = now?.play?.duel else return true
+  if later.turns.get(earlier.turns.size) is not some(:skipped) { return true }
+  seat = before.players.find(user_id) else return false
+  seat != earlier.seat_at(earlier.turns.size) and not earlier.resigned.has(seat)
+}
+
 // A turn's clock starts when the turn does, and nothing else moves it.
 pub fn clock_is_honest(was: Game?, now: Game?, time: Moment) -> Bool {
   later = now?.play else return true
@@ -95,7 +120,9 @@ pub fn resigns_for_self(was: Game?, now: Game?, user_id: Str) -> Bool {
   later = now?.play?.duel else return true
   if later.resigned == earlier.resigned { return true }
   seat = before.players.find(user_id) else return false
-  later.resigned == earlier.resigned + [seat] and not earlier.resigned.has(seat)
+  later.resigned.starts_with(earlier.resigned)
+    and later.resigned[earlier.resigned.size..] == [seat]
+    and not earlier.resigned.has(seat)
 }
 
 // Otherwise a player who had resigned could write again, or hold up the others.
@@ -103,4 +130,31 @@ pub fn resigned_sit_out(was: Game?, now: Game?) -> Bool {
   earlier = was?.play?.duel else return true
   later = now?.play?.duel else return true
   later == earlier or later.is_over() or not later.resigned.has(later.seat_at(later.turns.size))
+}
+
+// A rematch's code gives every player a way into another game, so only one of them may set it.
+pub fn players_offer_rematches(was: Game?, now: Game?, user_id: Str) -> Bool {
+  after = now else return true
+  before = was else return after.rematch_code is none
+  after.rematch_code == before.rematch_code or (before.is_over() and before.players.has(user_id))
+}
+
+// All of the rules above at once, for proofs.
+pub spec fn is_fair(was: Game?, now: Game?, user_id: Str, time: Moment) -> Bool {
+  seats_are_chosen(was, now, user_id)
+    and host_decides(was, now, user_id)
+    and removed_stay_out(was, now, user_id)
+    and host_stays(was, now)
+    and line_only_grows(was, now)
+    and pairs_are_fair(was, now, user_id)
+    and turns_are_kept(was, now, time)
+    and rivals_skip(was, now, user_id)
+    and clock_is_honest(was, now, time)
+    and resigns_for_self(was, now, user_id)
+    and resigned_sit_out(was, now)
+    and players_offer_rematches(was, now, user_id)
+}
+
+pub proof fn no_change_is_fair(game: Game?, user_id: Str, time: Moment) {
+  claim is_fair(game, game, user_id, time)
 }

@@ -25,6 +25,13 @@ NewGame is backend.Change {
 }
 
 pub fn open_game(edit db: State, edit tx: Tx, chosen: Setup, code: Str) -> Text {
+  claim if succeeds {
+    (old db).games.row(result) is none
+      and db.games.differs_only_at((old db).games, result)
+      and identical(db.game(result), some(Game { setup: chosen, code, players: [tx.user_id] }))
+      and identical(db.names, (old db).names)
+  }
+
   waiting = access.own_games(db, tx.user_id)
     .count(((_, game)) => game.is_hosted_by(tx.user_id) and not game.has_begun())
   if waiting >= max_waiting_games {
@@ -54,6 +61,21 @@ export mutation take_seat(user: User, edit db: State, code: Text) -> Text {
 }
 
 pub fn seat(edit db: State, user_id: Str, code: Str) -> Text {
+  spec before = old db
+  claim if succeeds {
+    db.games.differs_only_at(before.games, result)
+      and identical(db.names, before.names)
+      and before.game(result) is some(was)
+      and db.game(result) is some(now)
+      and if was.players.has(user_id) {
+        identical(now, was)
+      } else {
+        was.play is none
+          and not was.removed.has(user_id)
+          and identical(now, Game { ..was, players: was.players + [Text(user_id)] })
+      }
+  }
+
   (id, found) = access.invited_game(db, user_id, code)
   if found.players.has(user_id) { return id }
   if found.players.size >= max_seats { fail calls.invalid("All {max_seats} seats are taken.") }

@@ -5,6 +5,7 @@ import server/backend { After, Tx, User }
 import ../share/setup { Opening, Setup }
 import ./access
 import ./game { Game }
+import ./game_rules
 import ./invite_code
 import ./lobby
 import ./state { State }
@@ -18,6 +19,13 @@ data Request { id: Text, code: Text, opening: Opening }
 
 Request is backend.Change {
   fn save(self, user: User, edit db: State, edit tx: Tx) -> Text {
+    // This changes two games. Without this claim, the proof of `State.rules` gets lost in them.
+    claim if succeeds and user.id == tx.user_id {
+      identical(db.names, (old db).names) and every id: Text {
+        game_rules.is_fair((old db).game(id), db.game(id), user.id, tx.now)
+      }
+    }
+
     finished = access.own_game(db, user.id, @id)
     if not finished.is_over() { fail calls.invalid("This game isn't over yet.") }
     if offered_code(db, finished) is some(code) { return join(edit db, user.id, code) }
@@ -25,6 +33,19 @@ Request is backend.Change {
     chosen = Setup { ..finished.setup, opening: @opening }
     new_id = lobby.open_game(edit db, edit tx, chosen, @code)
     db.save_game(@id, Game { ..finished, rematch_code: @code })
+    prove if user.id == tx.user_id {
+      game_rules.is_fair((old db).game(new_id), db.game(new_id), user.id, tx.now)
+    }
+
+    prove game_rules.is_fair((old db).game(@id), db.game(@id), user.id, tx.now)
+    prove every id: Text {
+      id == new_id
+        or id == @id
+        or game_rules.is_fair((old db).game(id), db.game(id), user.id, tx.now)
+    } by {
+      game_rules.no_change_is_fair(db.game(id), user.id, tx.now)
+    }
+
     new_id
   }
 }

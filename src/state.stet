@@ -28,6 +28,9 @@ pub type State {
 
 pub State is store.Tables
 
+// The game that's saved under this id, for claims. It's never built, so no code can read one by it.
+pub spec fn State.game(self, id: Str) -> Game? { inside(@games.row(id)) }
+
 pub fn State.add_game(edit self, id: Str, take game: Game) { @games.insert(id, Private(id, game)) }
 pub fn State.save_game(edit self, id: Str, take game: Game) { @games.put(id, Private(id, game)) }
 
@@ -66,6 +69,18 @@ pub State is saved_state.Stored {
     )
     proved require only_host
 
+    no_return = tx.keeps_rule(
+      "a player who's removed can't come back",
+      all_games(before, after, (was, now) => game_rules.removed_stay_out(was, now, user_id)),
+    )
+    proved require no_return
+
+    same_host = tx.keeps_rule(
+      "a game keeps its host",
+      all_games(before, after, (was, now) => game_rules.host_stays(was, now)),
+    )
+    proved require same_host
+
     lasting_line = tx.keeps_rule(
       "nothing that has been played is changed or deleted",
       all_games(before, after, (was, now) => game_rules.line_only_grows(was, now)),
@@ -84,6 +99,12 @@ pub State is saved_state.Stored {
     )
     proved require kept_turns
 
+    fair_skips = tx.keeps_rule(
+      "only a rival who's still playing skips a turn",
+      all_games(before, after, (was, now) => game_rules.rivals_skip(was, now, user_id)),
+    )
+    proved require fair_skips
+
     honest_clock = tx.keeps_rule(
       "a turn's clock starts when the turn does",
       all_games(before, after, (was, now) => game_rules.clock_is_honest(was, now, time)),
@@ -101,6 +122,12 @@ pub State is saved_state.Stored {
       all_games(before, after, (was, now) => game_rules.resigned_sit_out(was, now)),
     )
     proved require no_waiting
+
+    fair_rematch = tx.keeps_rule(
+      "only a player offers a rematch, once the game is over",
+      all_games(before, after, (was, now) => game_rules.players_offer_rematches(was, now, user_id)),
+    )
+    proved require fair_rematch
   }
 }
 

@@ -8,6 +8,7 @@ import ../share/setup { Setup }
 
 // Ann is the host.
 const waiting = Game { setup: friday, code: "CODE", players: ["ann", "bo", "cy"] }
+const without_cy = Game { ..waiting, players: ["ann", "bo"], removed: ["cy"] }
 
 // Returns the name of the rule that stops this user from changing a game so, if one does.
 fn broken_rule(user_id: Str, was: Game?, now: Game?, at: Moment = Moment.epoch()) -> Text? {
@@ -50,13 +51,28 @@ test "nobody is seated by someone else, or twice" {
 
 test "only the host begins a game, removes a player or calls it off" {
   rule = "only the host begins a game, removes a player or calls it off"
-  expect broken_rule(each("ann", "cy"), waiting, seating(["ann", "bo"])) is none
+  expect broken_rule("cy", waiting, seating(["ann", "bo"])) is none
+  expect broken_rule("ann", waiting, without_cy) is none
+  expect broken_rule("bo", waiting, without_cy) == rule
   expect broken_rule("bo", waiting, seating(["ann", "bo"])) == rule
   expect broken_rule("bo", waiting, seating(["bo", "cy"])) == rule
   expect broken_rule("ann", waiting, after_pairs([])) is none
   expect broken_rule("bo", waiting, after_pairs([])) == rule
   expect broken_rule("ann", waiting, none) is none
   expect broken_rule("bo", waiting, none) == rule
+}
+
+test "a player who's removed can't come back" {
+  rule = "a player who's removed can't come back"
+  expect broken_rule("di", without_cy, Game { ..without_cy, players: ["ann", "bo", "di"] }) is none
+  expect broken_rule("cy", without_cy, Game { ..without_cy, players: waiting.players }) == rule
+
+  // The host can't leave them off the list, or take them off it.
+  expect broken_rule("ann", each(waiting, without_cy), seating(["ann", "bo"])) == rule
+}
+
+test "a game keeps its host" {
+  expect broken_rule("ann", waiting, seating(["bo", "cy"])) == "a game keeps its host"
 }
 
 test "nothing that has been played is changed or deleted" {
@@ -110,6 +126,15 @@ test "nobody loses their turn before their time is up" {
   expect broken_rule("bo", game, after_turns([:sat_out])) == rule
 }
 
+test "only a rival who's still playing skips a turn" {
+  rule = "only a rival who's still playing skips a turn"
+  due = Moment.epoch() + 2m
+  (game, skipped) =
+    (after_turns([], resigned: [2]), after_turns([:skipped], resigned: [2], at: due))
+  expect broken_rule("bo", game, skipped, at: due) is none
+  expect broken_rule(each("ann", "cy", "di"), game, skipped, at: due) == rule
+}
+
 test "a turn's clock starts when the turn does" {
   rule = "a turn's clock starts when the turn does"
   (game, later) = (after_turns([]), Moment.epoch() + 2m)
@@ -135,4 +160,13 @@ test "a game never waits for a player who has resigned" {
   expect broken_rule("ann", game, after_turns([], resigned: [0])) == rule
   expect broken_rule("ann", without_bo, after_turns([first, :sat_out], resigned: [1])) is none
   expect broken_rule("ann", without_bo, after_turns([first], resigned: [1])) == rule
+}
+
+test "only a player offers a rematch, once the game is over" {
+  rule = "only a player offers a rematch, once the game is over"
+  (playing, over) = (after_turns([]), after_turns([], resigned: [1, 2]))
+  expect broken_rule("bo", over, Game { ..over, rematch_code: "NEXT" }) is none
+  expect broken_rule("di", over, Game { ..over, rematch_code: "NEXT" }) == rule
+  expect broken_rule("bo", playing, Game { ..playing, rematch_code: "NEXT" }) == rule
+  expect broken_rule("ann", none, Game { ..seating(["ann"]), rematch_code: "NEXT" }) == rule
 }
