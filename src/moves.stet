@@ -1,14 +1,30 @@
 // Playing a game. The rules of play are in share/duel.stet, and this says who is playing.
 import calls
 import server/backend { Tx, User }
-import ../share/duel { Duel, Refusal, Seats }
+import ../share/duel { Duel, Refusal, Seats, Turn }
 import ../share/line { Pair }
 import ./access
 import ./game { Game, Play }
+import ./game_rules
 import ./state { State }
 
 // `player_ids` is who the host saw, so that they don't begin without a friend who has just left.
 export mutation begin(user: User, edit db: State, edit tx: Tx, id: Text, player_ids: List<Text>) {
+  spec was = (old db).game(id)
+  claim succeeds
+    == (was is some(saved)
+      and saved.play is none
+      and saved.players[0] == user.id
+      and saved.players == player_ids
+      and player_ids.size >= 2)
+  claim if succeeds {
+    was is some(saved)
+      and db.game(id)?.play?.duel is some(first)
+      and first
+        == Duel { opening: saved.setup.opening, seats: first.seats, rounds: saved.setup.rounds }
+      and only_play_changed(old db, db, id, tx.now)
+  }
+
   game = access.waiting_game_as_host(db, user.id, id)
   if game.players != player_ids {
     fail calls.invalid("Someone has just come or gone. Look over the players, and begin again.")
@@ -31,6 +47,16 @@ export mutation write(
   turns_seen: Int,
   pair: Pair,
 ) {
+  claim succeeds
+    == (seated(old db, id, user.id) is some((was, seat))
+      and was.duel.allows(seat, turns_seen, pair))
+  claim if succeeds { took_turn(old db, db, id, :wrote(pair), tx.now) }
+
+  // However it's sent, a move against an older line is refused and leaves no trace.
+  claim if (old db).game(id)?.play?.duel.turns.size != turns_seen {
+    fails and identical(db, old db)
+  }
+
   game = access.own_game(db, user.id, id)
   var current = play_of(game).duel
   current.write(game.seat_of(user.id), turns_seen, pair) catch why { fail refused(why) }
@@ -39,6 +65,16 @@ export mutation write(
 
 // Passes over another player whose time is up, so that nobody can hold up a game for good.
 export mutation skip(user: User, edit db: State, edit tx: Tx, id: Text, turns_seen: Int) {
+  claim succeeds
+    == (seated(old db, id, user.id) is some((was, seat))
+      and not was.duel.is_over()
+      and turns_seen == was.duel.turns.size
+      and seat != was.duel.seat_at(was.duel.turns.size)
+      and not was.duel.resigned.has(seat)
+      and (old db).game(id) is some(saved)
+      and tx.now >= was.turn_began + saved.setup.pace.limit)
+  claim if succeeds { took_turn(old db, db, id, :skipped, tx.now) }
+
   game = access.own_game(db, user.id, id)
   var current = play_of(game).duel
   current.check_up_to_date(turns_seen) catch why { fail refused(why) }
@@ -49,6 +85,17 @@ export mutation skip(user: User, edit db: State, edit tx: Tx, id: Text, turns_se
 }
 
 export mutation resign(user: User, edit db: State, edit tx: Tx, id: Text) {
+  claim succeeds
+    == (seated(old db, id, user.id) is some((was, seat))
+      and not was.duel.is_over()
+      and not was.duel.resigned.has(seat))
+  claim if succeeds {
+    seated(old db, id, user.id) is some((was, seat))
+      and db.game(id)?.play is some(now)
+      and now.duel.follows_resignation(was.duel, seat)
+      and only_play_changed(old db, db, id, tx.now)
+  }
+
   game = access.own_game(db, user.id, id)
   var current = play_of(game).duel
   current.resign(game.seat_of(user.id)) catch why { fail refused(why) }
@@ -77,4 +124,28 @@ table explanation(why: Refusal) -> Str {
   :not_your_turn    => "It isn't your turn."
   :repeated_pair    => "That pair is already on the line. Choose another."
   :already_resigned => "You've already resigned."
+}
+
+// The saved game's play and this user's seat in it, if it has begun and they have one.
+spec fn seated(db: State, id: Str, user_id: Str) -> (Play, Int)? {
+  saved = try db.game(id)
+  (try saved.play, try saved.players.find(user_id))
+}
+
+// Whether the saved game has gained this turn, and any that resigned players sit out after it.
+spec fn took_turn(before: State, after: State, id: Str, turn: Turn, time: Moment) -> Bool {
+  before.game(id)?.play is some(was)
+    and after.game(id)?.play is some(now)
+    and now.duel.follows(was.duel, turn)
+    and only_play_changed(before, after, id, time)
+}
+
+// Whether nothing has changed but this game's play, whose clock has restarted if the turn passed.
+spec fn only_play_changed(before: State, after: State, id: Str, time: Moment) -> Bool {
+  identical(after.names, before.names)
+    and after.games.differs_only_at(before.games, id)
+    and before.game(id) is some(was)
+    and after.game(id) is some(now)
+    and identical(now, Game { ..was, play: now.play })
+    and game_rules.clock_is_honest(was, now, time)
 }
