@@ -100,7 +100,7 @@ pub fn Duel.is_over(self) -> Bool {
   @turns.size >= @seats * @rounds or @resigned.size >= @seats - 1
 }
 
-proof fn each_resignation_frees_a_seat(resigned: [Int], seats: Seats) {
+pub proof fn each_resignation_frees_a_seat(resigned: [Int], seats: Seats) {
   require resigned.all_distinct(seat => seat) and every seat in resigned { 0 <= seat < seats }
   claim range_list(0, seats).count(seat => not resigned.has(seat)) == seats - resigned.size
 

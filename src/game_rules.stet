@@ -139,8 +139,8 @@ pub fn players_offer_rematches(was: Game?, now: Game?, user_id: Str) -> Bool {
   after.rematch_code == before.rematch_code or (before.is_over() and before.players.has(user_id))
 }
 
-// All of the rules above at once, for proofs.
-pub spec fn is_fair(was: Game?, now: Game?, user_id: Str, time: Moment) -> Bool {
+// All of the rules above at once, for proofs. A new rule goes here and in `State.rules`.
+pub fn is_fair(was: Game?, now: Game?, user_id: Str, time: Moment) -> Bool {
   seats_are_chosen(was, now, user_id)
     and host_decides(was, now, user_id)
     and removed_stay_out(was, now, user_id)

@@ -17,6 +17,9 @@ fn broken_rule(user_id: Str, was: Game?, now: Game?, at: Moment = Moment.epoch()
   var after = copy before, tx = saved_state.fake_tx(user_id, at)
   if now is some(game) { after.save_game("1", game) } else { after.games.remove("1") }
   saved_state.run_rules(before, after, edit tx)
+
+  // harms.stet starts from `is_fair`, so that has to ask just what the server does.
+  expect game_rules.is_fair(was, now, user_id, at) == (tx.broken_rule is none)
   tx.broken_rule.map(broken => "{broken.text()}")
 }
 
