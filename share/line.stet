@@ -39,6 +39,8 @@ pub fn Line.standing(self, pair: Pair) -> Standing {
 pub fn Line.is_true(self, pair: Pair) -> Bool { @standing(pair) is :exact }
 
 pub fn Line.followed_by(self, pair: Pair) -> Line {
+  claim result.spelled_out() == @spelled_out() + [pair.count, pair.digit]
+
   Line { opening: @opening, pairs: @pairs + [pair] }
 }
 

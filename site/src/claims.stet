@@ -6,7 +6,10 @@ import ../../share/setup { Digit }
 // `found` is how many of its digit the line has.
 pub data Claim { key turn: Int, seat: Int, pair: Pair, standing: Standing, found: Int }
 
+// Every pair that has been written, in order, as it stands on the whole line.
 pub fn claims_of(game: Duel) -> List<Claim> {
+  claim lists_pairs(result, game, _ => true)
+
   current = game.line()
   var claims = List<Claim>()
   for turn, played in game.turns {
@@ -18,6 +21,9 @@ pub fn claims_of(game: Duel) -> List<Claim> {
 }
 
 fn claim_on(current: Line, turn: Int, seat: Int, pair: Pair) -> Claim {
+  claim (result.turn, result.seat, result.pair) == (turn, seat, pair)
+  claim result.is_judged_on(current.spelled_out())
+
   Claim { turn, seat, pair, standing: current.standing(pair), found: current.count_of(pair.digit) }
 }
 
@@ -33,6 +39,13 @@ pub fn Claim.verdict(self) -> Text {
 pub data Effect { added: Claim, ruined: List<Claim>, fulfilled: List<Claim> }
 
 pub fn effect_of(game: Duel, pair: Pair) -> Effect {
+  spec was = game.digits_after(game.turns.size)
+  spec now = was + [pair.count, pair.digit]
+  claim result.added.pair == pair and result.added.seat == game.seat_at(game.turns.size)
+  claim result.added.is_judged_on(now)
+  claim lists_pairs(result.ruined, game, it => is_true_of(it, was) and not is_true_of(it, now))
+  claim lists_pairs(result.fulfilled, game, it => is_true_of(it, now) and not is_true_of(it, was))
+
   before = claims_of(game)
   after = game.line().followed_by(pair)
   turn = game.turns.size
@@ -41,6 +54,38 @@ pub fn effect_of(game: Duel, pair: Pair) -> Effect {
     ruined: before.filter(it => it.standing is :exact and not after.is_true(it.pair)),
     fulfilled: before.filter(it => it.standing is not :exact and after.is_true(it.pair)),
   }
+}
+
+spec fn is_true_of(pair: Pair, digits: [Digit]) -> Bool {
+  digits.count(it => it == pair.digit) == pair.count
+}
+
+spec fn Claim.is_judged_on(self, digits: [Digit]) -> Bool {
+  @found == digits.count(it => it == @pair.digit) and match @standing {
+    :exact => @found == @pair.count
+    :short => @found < @pair.count
+    :over => @found > @pair.count
+  }
+}
+
+// Whether these are just the wanted pairs of the game, in order, each with its writer and its
+// color.
+spec fn lists_pairs(shown: [Claim], game: Duel, is_wanted: fn(Pair) -> Bool) -> Bool {
+  (every it in shown {
+    0 <= it.turn < game.turns.size
+      and game.turns[it.turn] == :wrote(it.pair)
+      and is_wanted(it.pair)
+      and it.seat == game.seat_at(it.turn)
+      and it.is_judged_on(game.digits_after(game.turns.size))
+  })
+    and (every turn, played in game.turns {
+      if played is :wrote(pair) and is_wanted(pair) {
+        any it in shown { it.turn == turn }
+      }
+    })
+    and every later in 0..shown.size {
+      every earlier in 0..later { shown[earlier].turn < shown[later].turn }
+    }
 }
 
 pub fn written(pair: Pair) -> Text { "{pair.count} {pair.digit}" }

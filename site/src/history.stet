@@ -57,6 +57,16 @@ fn round_summary(game: Duel, seats: Seating, round: Size) -> Text {
 // The game after this many turns. It isn't known when a player resigned, so only the end shows
 // that.
 pub fn as_it_was(game: Duel, turn_count: Size) -> Duel {
+  claim if turn_count >= game.turns.size { result == game }
+  claim if turn_count < game.turns.size {
+    result.turns == game.turns[..turn_count]
+      and (result.opening, result.seats, result.rounds) == (game.opening, game.seats, game.rounds)
+      and result.digits_after(turn_count) == game.digits_after(turn_count)
+  }
+
+  // A replay doesn't give away the end, or name a winner, before its last turn.
+  claim if turn_count < game.turns.size <= game.seats * game.rounds { not result.is_over() }
+
   if turn_count >= game.turns.size { return game }
   Duel { ..game, turns: game.turns[..turn_count], resigned: [] }
 }
