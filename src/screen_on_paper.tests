@@ -1,0 +1,125 @@
+// Plays generated games in a tab, and compares what it shows with the game on paper.
+import test_tabs { BrowserTab, css }
+import server/scenarios { wait }
+import ../share/line { Pair }
+import ../share/paper { Paper, PaperClaim }
+import ../share/setup { Opening }
+import ./board { choose, colored, headline, scores }
+import ./main { play }
+import ./on_paper { FewRounds, Match }
+
+with scenarios
+
+// A tab is slow to read, so this keeps a run short.
+type FewSeats = Int where 2 <= it <= 4
+
+// The tab is always the host's, who has seat 0.
+fn who(seat: Int) -> Text {
+  if seat == 0 { "You" } else { "p{seat}" }
+}
+
+fn in_words(items: [Text]) -> Text {
+  [.., last] = items else return ""
+  if items.size == 1 { last } else { "{items[..items.size - 1].join(", ")} and {last}" }
+}
+
+fn verdict(on_paper: Paper, pair: Pair) -> Text {
+  extra = on_paper.count(pair.digit) - pair.count
+  if extra == 0 { "true" } else if extra > 0 { "{extra} over" } else { "{-extra} short" }
+}
+
+fn expect_board(tab: BrowserTab, on_paper: Paper) {
+  (made, seats) = (on_paper.claims, on_paper.totals.size)
+  expect tab.texts(css(".line .opening .digit, .line .claim .digit")).join("") == on_paper.line
+  expect tab.texts(css(".claim .caption")) == made.map(it => who(it.writer))
+  expect tab.texts(css(".claim .verdict")) == made.map(it => verdict(on_paper, it.pair))
+  for (color, ending) in [("exact", "true"), ("short", "short"), ("over", "over")] {
+    pairs = made.map(it => it.pair).filter(pair => verdict(on_paper, pair).ends_with(ending))
+    expect colored(tab, color) == pairs.map(pair => "{pair.count}{pair.digit}")
+  }
+
+  expect tab.texts(css(".tally span")) == List.filled_by(10, digit => "×{on_paper.count(digit)}")
+  totals = on_paper.totals.map(total => "{total}")
+  expect scores(tab) == totals and tab.texts(css(".sheet tbody tr > :last-child")) == totals
+  expect tab.count(css(".history .turn")) == on_paper.turns
+  expect tab.count(css(".history .round")) == on_paper.turns / seats
+}
+
+fn expect_standings(tab: BrowserTab, on_paper: Paper) {
+  winners = on_paper.winners().map(who)
+  expect tab.texts(css(".standings .winner .name")) == winners
+  expect headline(tab) == match on_paper.to_move() {
+    some(0) => "Your turn"
+    some(seat) => "p{seat}'s turn"
+    none => "{in_words(winners)} {if winners.size == 1 { "won" } else { "tied" }}"
+  }
+
+  for seat, note in tab.texts(css(".standings small")) {
+    count = on_paper.claims.count(it => it.writer == seat and on_paper.is_true(it.pair))
+    expect note.starts_with(if on_paper.still_in.has(seat) { "{count} true" } else { "Resigned" })
+  }
+}
+
+// What the page should say that this pair does to the claims that are already on the line.
+fn consequences(before: Paper, after: Paper) -> Text {
+  ruined = before.claims.filter(it => before.is_true(it.pair) and not after.is_true(it.pair))
+  mended = before.claims.filter(it => after.is_true(it.pair) and not before.is_true(it.pair))
+  var said = List<Text>()
+  if not ruined.is_empty() { said.push("Ruins {in_words(ruined.map(named))}.") }
+  if not mended.is_empty() { said.push("Makes {in_words(mended.map(named))} true.") }
+  said.join(" ")
+}
+
+fn named(made: PaperClaim) -> Text {
+  whose: Text = if made.writer == 0 { "your" } else { "p{made.writer}'s" }
+  "{whose} {made.pair.count} {made.pair.digit}"
+}
+
+fn expect_preview(tab: BrowserTab, on_paper: Paper, pair: Pair) {
+  choose(tab, pair.count * 10 + pair.digit)
+  expect tab.is_disabled("Write it") == (on_paper.has(pair) or on_paper.to_move() != 0)
+  if on_paper.has(pair) {
+    expect tab.is_visible("{pair.count} {pair.digit} is already on the line.")
+    return
+  }
+
+  after = Paper { ..on_paper, line: "{on_paper.line}{pair.count}{pair.digit}" }
+  expect tab.texts(css(".preview .badge")) == [verdict(after, pair)]
+  said = "With this pair it would have {after.count(pair.digit)}. {consequences(on_paper, after)}"
+  expect tab.texts(css(".preview .muted")) == [Text(said.trim())]
+}
+
+test "the screen shows a game as it stands on paper, and replays it as it stood" (
+  opening: Opening,
+  seats: FewSeats,
+  rounds: FewRounds,
+) with test_tabs {
+  set_time_limit(2m)
+  play(() => {
+    var game = Match(opening, seats, rounds)
+    tab = game.people[0].open_tab("/games/{game.id}")
+
+    // A turn that's sat out passes with the step before it, so the replay isn't read there.
+    var earlier = List<Paper>(), reports = List<Text>()
+    while not game.on_paper.is_over() {
+      before = copy game.on_paper
+      earlier.push(before)
+      if before.still_in.has(0) { expect_preview(tab, before, before.likely_pair()) }
+      game.try_step()
+      wait(2s)
+      expect_board(tab, game.on_paper)
+      expect_standings(tab, game.on_paper)
+      if game.on_paper.claims.get(before.claims.size) is some(made) {
+        reports.push(consequences(before, game.on_paper))
+      }
+    }
+
+    expect tab.texts(css(".history small")) == reports.reversed()
+    for stood in earlier {
+      if stood.turns == game.on_paper.turns { continue }
+      tab.type("Turns shown", "{stood.turns}")
+      expect_board(tab, stood)
+      expect tab.count(css(".trophy")) == 0
+    }
+  })
+}
