@@ -1,11 +1,11 @@
-import test_tabs
+import test_tabs { css }
 import server/access_test { Customer }
 import server/request_search
-import server/scenarios { Reply, TestClient, anonymous, wait }
+import server/scenarios { Reply, TestClient, anonymous, becomes_true, wait }
 import server/two_worlds
 import ../share/setup { Setup }
 import ./account { joined }
-import ./lobby { code_of, friday, gathered }
+import ./lobby { code_of, friday, gathered, player_id }
 import ./moves { begun, writing }
 import ./main { play }
 import ./rematch
@@ -75,14 +75,54 @@ fn calls_about(caller: TestClient, id: Str) -> List<Reply> {
   ]
 }
 
-test "a player isn't sent a rival's email address" with scenarios, test_tabs {
+test "nobody is sent another's email address, from the invitation to the rematch"
+    with scenarios, test_tabs {
   play(() => {
-    (ann, bo) = (joined("ann"), joined("secret-mailbox", name: "bo"))
-    id = begun([bo, copy ann])
-    tab = ann.open_tab("/games/{id}")
-    ann.send(Server.moves.resign(id))
-    tab.click("Games")
-    expect tab.is_visible("Resigned") and not tab.received_text().contains("secret-mailbox")
+    (host, guest) = (joined("host-mailbox", name: "ann"), joined("guest-mailbox", name: "bo"))
+    id = gathered([copy host])
+    (hosts, guests) = (host.open_tab("/games/{id}"), guest.open_tab("/join/{code_of(host, id)}"))
+    expect guests.is_visible("ann invites you to play")
+    guests.click("Take a seat")
+    expect guests.texts(css(".seats .name")) == ["ann", "bo"]
+    onlookers = joined("cy").open_tab("/join/{code_of(host, id)}")
+    expect onlookers.texts(css(".seats .name")) == ["ann", "bo"]
+    expect becomes_true(5s, () => hosts.is_visible("Remove bo"))
+    hosts.click("Begin the game")
+    expect becomes_true(5s, () => guests.is_visible("ann's turn"))
+
+    guest.send(Server.moves.resign(id))
+    for tab in [copy hosts, copy guests] {
+      expect becomes_true(5s, () => tab.is_visible("Rematch") or tab.is_visible("Join the rematch"))
+      tab.click(css("header .primary"))
+      tab.click("Games")
+      expect tab.is_visible("Waiting for players") and tab.is_visible("Finished games")
+    }
+
+    // Each tab's record does have the other's name, so it would have an address too.
+    expect hosts.received_text().contains(`"bo"`) and guests.received_text().contains(`"ann"`)
+    expect not hosts.received_text().contains("guest-mailbox")
+    expect not guests.received_text().contains("host-mailbox")
+    expect not onlookers.received_text().contains("-mailbox")
+  })
+}
+
+// They try every id and code in the scene. A waiting game's code is meant to work, so this one
+// begins.
+test "a stranger can't tell that a game exists" with scenarios {
+  set_time_limit(5m)
+  two_worlds.run(play, worlds => {
+    (ann, bo, mal) = (joined("ann"), joined("bo"), joined("mal"))
+    set_up_games(mal, bo, friday)
+    _ = worlds.secretly(
+      owner: ann,
+      outsiders: [mal, anonymous()],
+      () => ann.post_call(writing(begun([copy ann, copy bo]), 0, 32)),
+    )
+
+    waiting = gathered([copy mal, copy bo])
+    mal.send(Server.lobby.remove_player(waiting, player_id(mal, waiting, 1)))
+    mal.send(Server.lobby.leave(gathered([copy bo, copy mal])))
+    reset_password("bo", "another-password")
   })
 }
 

@@ -28,6 +28,13 @@ pub data GameView {
 }
 
 export query one(user: User, db: State, now: Now, id: Text) -> GameView {
+  claim succeeds == (db.game(id) is some(saved) and saved.players.has(user.id))
+  claim if succeeds {
+    db.game(id) is some(saved)
+      and result.duel == saved.play?.duel
+      and saved.players.get(result.my_seat) == user.id
+  }
+
   shown(db, user, now, id, access.own_game(db, user.id, id))
 }
 

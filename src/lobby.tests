@@ -22,7 +22,7 @@ pub fn gathered(people: [TestClient], chosen: Setup = friday) -> Text {
 
 pub fn code_of(player: TestClient, id: Str) -> Text { player.send(Server.games.one(id)).code }
 
-fn player_id(player: TestClient, id: Str, seat: Int) -> Text {
+pub fn player_id(player: TestClient, id: Str, seat: Int) -> Text {
   player.send(Server.games.one(id)).players[seat].id
 }
 
