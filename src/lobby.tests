@@ -1,8 +1,7 @@
-import tasks
 import test_tabs { css, open_tab }
 import server/scenarios { TestClient, becomes_true }
 import ./account { join_by_form, joined }
-import ./main { play }
+import ./main { at_once, play }
 import ./moves { begun }
 import ./games
 
@@ -114,18 +113,16 @@ test "only the host removes a player or calls the game off" with test_tabs {
   })
 }
 
-test "seven friends race for five seats, and nobody gets two" {
+test "seven friends race for five seats, and nobody gets two" (_order: u32) {
   play(() => {
-    simulate(only: [], () => {
-      ann = joined("ann")
-      id = gathered([copy ann])
-      sitting = Server.lobby.take_seat(code_of(ann, id))
-      friends = List.filled_by(7, i => joined("friend{i}"))
-      replies = tasks.map_index(14, i => friends[i / 2].post_call(sitting))
-      expect replies.count(reply => reply.status() == 200) == 10
-      expect replies.count(reply => reply.contains("All 6 seats are taken.")) == 4
-      expect Set.of(ann.send(Server.games.one(id)).players.map(player => player.name)).size == 6
-    })
+    ann = joined("ann")
+    id = gathered([copy ann])
+    sitting = Server.lobby.take_seat(code_of(ann, id))
+    friends = List.filled_by(7, i => joined("friend{i}"))
+    replies = at_once(14, i => friends[i / 2].post_call(sitting))
+    expect replies.count(reply => reply.status() == 200) == 10
+    expect replies.count(reply => reply.contains("All 6 seats are taken.")) == 4
+    expect Set.of(ann.send(Server.games.one(id)).players.map(player => player.name)).size == 6
   })
 }
 

@@ -1,12 +1,11 @@
 import calls { ExportCall }
-import tasks
 import server/scenarios { TestClient, anonymous, kill, start, wait }
 import ../share/line { pair }
 import ../share/setup { Setup }
 import ./account { joined }
 import ./games
 import ./lobby { code_of, friday, gathered }
-import ./main { play }
+import ./main { at_once, play }
 
 with scenarios
 
@@ -86,18 +85,16 @@ test "each bad move is refused with its reason, and leaves the line as it was" {
 }
 
 // Bo ends the first round and leads the second, so it's still his turn after the first one lands.
-test "of several moves that are sent at once against one line, just one is written" {
+test "of several moves that are sent at once against one line, just one is written" (_order: u32) {
   play(() => {
-    simulate(only: [], () => {
-      (ann, bo) = (joined("ann"), joined("bo"))
-      id = begun([copy ann, copy bo])
-      ann.send(writing(id, 0, 32))
-      senders = [copy bo, copy ann, copy bo, copy bo]
-      replies = tasks.map_index(4, i => senders[i].post_call(writing(id, 1, 41 + i)))
-      [written] = List.filled_by(4, i => i).filter(i => replies[i].status() == 200)
-        else panic("just one move is accepted")
-      expect written != 1 and duel_of(ann, id).line().pairs == [pair(32), pair(41 + written)]
-    })
+    (ann, bo) = (joined("ann"), joined("bo"))
+    id = begun([copy ann, copy bo])
+    ann.send(writing(id, 0, 32))
+    senders = [copy bo, copy ann, copy bo, copy bo]
+    replies = at_once(4, i => senders[i].post_call(writing(id, 1, 41 + i)))
+    [written] = List.filled_by(4, i => i).filter(i => replies[i].status() == 200)
+      else panic("just one move is accepted")
+    expect written != 1 and duel_of(ann, id).line().pairs == [pair(32), pair(41 + written)]
   })
 }
 

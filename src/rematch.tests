@@ -1,10 +1,9 @@
-import tasks
 import test_tabs
 import server/scenarios { TestClient, becomes_true }
 import ./account { joined }
 import ./games
 import ./lobby { friday }
-import ./main { play }
+import ./main { at_once, play }
 import ./moves { begun }
 
 with scenarios
@@ -36,14 +35,12 @@ test "one player asks for a rematch, and the other is offered a seat in it" with
   })
 }
 
-test "three players who ask at once end up in the same rematch" {
+test "three players who ask at once end up in the same rematch" (_order: u32) {
   play(() => {
-    simulate(only: [], () => {
-      people = ["ann", "bo", "cy"].map(name => joined(name))
-      asking = Server.rematch.ask(finished_game(people))
-      ids = tasks.map_index(3, i => people[i].send(asking))
-      expect Set.of(ids).size == 1 and names_in(people[0], ids[0]).sorted() == ["ann", "bo", "cy"]
-    })
+    people = ["ann", "bo", "cy"].map(name => joined(name))
+    asking = Server.rematch.ask(finished_game(people))
+    ids = at_once(3, i => people[i].send(asking))
+    expect Set.of(ids).size == 1 and names_in(people[0], ids[0]).sorted() == ["ann", "bo", "cy"]
   })
 }
 
