@@ -16,6 +16,7 @@ pub data Paper {
   queue: List<Int>,  // Those of them who haven't had their turn.
   rounds_left: Int,
   turns: Int = 0,
+  is_time_up: Bool = false,  // Only a server's tests look at this.
 }
 
 pub fn Paper.new(opening: [Digit], seats: Size, rounds: Int) -> Paper {
@@ -79,6 +80,7 @@ pub fn Paper.play(edit self, step: Step) -> Refusal? {
 
 fn Paper.end_turn(edit self) {
   @turns += 1
+  @is_time_up = false
   @queue.remove(0)
   if not @queue.is_empty() { return }
   for made in @claims {

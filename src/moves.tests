@@ -156,3 +156,26 @@ test "a player who resigns is out, and doesn't give the player to move more time
     expect cy.send(Server.moves.resign(id)) fails e and e.message == "The game is over."
   })
 }
+
+test "a game that begins as friends come and go has just the players that its host saw" (
+  _order: u32,
+) {
+  play(() => {
+    (ann, bo, cy, di) = (joined("ann"), joined("bo"), joined("cy"), joined("di"))
+    id = gathered([copy ann, copy bo, copy cy])
+    (begin, sit) = (beginning(ann, id), Server.lobby.take_seat(code_of(ann, id)))
+    replies = at_once(3, i => match i {
+      0 => ann.post_call(begin)
+      1 => cy.post_call(Server.lobby.leave(id))
+      else => di.post_call(sit)
+    })
+
+    game = ann.send(Server.games.one(id))
+    (names, statuses) = (game.players.map(it => it.name), replies.map(reply => reply.status()))
+    if game.duel is some(first) {
+      expect statuses == [200, 400, 404] and names == ["ann", "bo", "cy"] and first.seats == 3
+    } else {
+      expect statuses == [400, 200, 200] and names == ["ann", "bo", "di"]
+    }
+  })
+}

@@ -1,13 +1,13 @@
 // Plays generated games on the real server, and compares each answer with the game on paper.
 import sim
 import server/scenarios { TestClient, kill, move_clock, start }
-import ../share/duel { Refusal, Seats }
+import ../share/duel { Duel, Refusal, Seats }
 import ../share/paper { Paper, Step }
 import ../share/setup { Opening, Setup }
 import ./account { joined }
 import ./games { Outcome }
 import ./lobby { friday }
-import ./main { play }
+import ./main { at_once, play }
 import ./moves { begun, duel_of }
 
 with scenarios
@@ -16,7 +16,7 @@ with scenarios
 pub type FewRounds = Int where 1 <= it <= 3
 
 // A game on the server, beside its copy on paper.
-pub data Match { id: Text, people: List<TestClient>, on_paper: Paper, is_time_up: Bool = false }
+pub data Match { id: Text, people: List<TestClient>, on_paper: Paper }
 
 pub fn Match.new(opening: Opening, seats: Seats, rounds: FewRounds) -> Match {
   people = List.filled_by(seats, seat => joined("p{seat}"))
@@ -24,37 +24,50 @@ pub fn Match.new(opening: Opening, seats: Seats, rounds: FewRounds) -> Match {
   Match { id, people, on_paper: Paper(opening, seats, rounds) }
 }
 
-// Has someone try a step, which the server has to accept or refuse just as the paper does.
-pub fn Match.try_step(edit self) {
-  (step, turns_before) = (@on_paper.likely_step(), @on_paper.turns)
-  if Sim.below(if step is :skip(_) { 2 } else { 8 }) == 0 {
-    move_clock(friday.pace.limit)
-    @is_time_up = true
+// A step, and the seat that sends it.
+data Attempt { seat: Int, step: Step }
+
+fn Match.attempt_at(self, step: Step) -> Attempt {
+  seat = match step {
+    :write(sender, _, _) | :resign(sender) => sender
+    :skip(_) => Sim.below(@people.size)
   }
 
-  (seat, call) = match step {
-    :write(writer, seen, pair) => (writer, Server.moves.write(@id, seen, pair))
-    :skip(seen) => (Sim.below(@people.size), Server.moves.skip(@id, seen))
-    :resign(leaver) => (leaver, Server.moves.resign(@id))
-  }
-
-  reply = @people[seat].post_call(call)
-  refusal = @why_not_skip(seat, step) else @on_paper.play(step).map(words_for)
-  if refusal is some(words) {
-    expect 400 <= reply.status() < 500 and reply.contains(words)
-  } else {
-    expect reply.status() == 200
-  }
-
-  if @on_paper.turns != turns_before { @is_time_up = false }
+  Attempt { seat, step }
 }
 
-// The paper knows nothing of clocks, or of who asks to skip.
-fn Match.why_not_skip(self, seat: Int, step: Step) -> Text? {
-  if step != :skip(@on_paper.turns) or @on_paper.is_over() { return none }
-  if not @on_paper.still_in.has(seat) { return "You've resigned" }
-  if @on_paper.to_move() == seat { return "You can't skip your own turn" }
-  if @is_time_up { none } else { "Their time isn't up" }
+fn Match.let_time_run_out(edit self) {
+  move_clock(friday.pace.limit)
+  @on_paper.is_time_up = true
+}
+
+// Has someone try a step, which the server has to accept or refuse just as the paper does.
+pub fn Match.try_step(edit self) {
+  attempt = @attempt_at(@on_paper.likely_step())
+  if Sim.below(if attempt.step is :skip(_) { 2 } else { 8 }) == 0 { @let_time_run_out() }
+  expect @send(attempt).starts_with(paper_answer(edit @on_paper, attempt))
+}
+
+fn Match.send(self, attempt: Attempt) -> Text {
+  call = match attempt.step {
+    :write(_, seen, pair) => Server.moves.write(@id, seen, pair)
+    :skip(seen) => Server.moves.skip(@id, seen)
+    :resign(_) => Server.moves.resign(@id)
+  }
+
+  @people[attempt.seat].send(call) catch error { return error.message }
+  "Accepted"
+}
+
+// Takes the step on paper, and returns how the server's answer should begin.
+fn paper_answer(edit on_paper: Paper, attempt: Attempt) -> Text {
+  if attempt.step == :skip(on_paper.turns) and not on_paper.is_over() {
+    if not on_paper.still_in.has(attempt.seat) { return "You've resigned" }
+    if on_paper.to_move() == attempt.seat { return "You can't skip your own turn" }
+    if not on_paper.is_time_up { return "Their time isn't up" }
+  }
+
+  on_paper.play(attempt.step).map(words_for) else "Accepted"
 }
 
 table words_for(why: Refusal) -> Text {
@@ -63,6 +76,13 @@ table words_for(why: Refusal) -> Text {
   :not_your_turn    => "It isn't your turn"
   :repeated_pair    => "That pair is already on the line"
   :already_resigned => "You've already resigned"
+}
+
+fn agrees(saved: Duel, on_paper: Paper) -> Bool {
+  saved.line().pairs == on_paper.claims.map(it => it.pair)
+    and (saved.turns.size, saved.seat_to_move()) == (on_paper.turns, on_paper.to_move())
+    and List.filled_by(saved.seats, seat => seat).filter(seat => not saved.resigned.has(seat))
+      == on_paper.still_in
 }
 
 fn outcome_on(on_paper: Paper, seat: Int) -> Outcome {
@@ -88,9 +108,7 @@ test "the server plays a game as it's played on paper, and records each player's
         start([])
       }
 
-      saved = duel_of(viewer, game.id)
-      expect saved.line().pairs == game.on_paper.claims.map(it => it.pair)
-      expect saved.seat_to_move() == game.on_paper.to_move()
+      expect agrees(duel_of(viewer, game.id), game.on_paper)
     }
 
     game.try_step()
@@ -102,4 +120,44 @@ test "the server plays a game as it's played on paper, and records each player's
       expect person.send(Server.games.mine()).is_empty()
     }
   })
+}
+
+test "writes, skips and resignations that are sent at once act as if they came in some order" (
+  _order: u32,
+) {
+  set_time_limit(2m)
+  play(() => {
+    var game = Match([2, 7, 2], 3, 2)
+    for _ in 0..Sim.below(5) { game.try_step() }
+    game.let_time_run_out()
+
+    // The late player writes as two rivals try to skip them and someone resigns. The last pair is
+    // only right if it comes after one of those.
+    (turns, mover) = (game.on_paper.turns, game.on_paper.queue[0])
+    attempts = [
+      Attempt { seat: mover, step: :write(mover, turns, game.on_paper.likely_pair()) },
+      Attempt { seat: (mover + 1) % 3, step: :skip(turns) },
+      Attempt { seat: (mover + 2) % 3, step: :skip(turns + Sim.below(2)) },
+      game.attempt_at(:resign(Sim.below(3))),
+      game.attempt_at(:write((mover + 1) % 3, turns + 1, game.on_paper.likely_pair())),
+    ]
+
+    racing = copy game
+    answers = at_once(attempts.size, i => racing.send(attempts[i]))
+    expect has_order(game.on_paper, attempts, answers, duel_of(game.people[0], game.id))
+  })
+}
+
+// Whether some order of these attempts gets these answers on paper, and ends as the saved game has.
+fn has_order(on_paper: Paper, attempts: [Attempt], answers: [Text], saved: Duel) -> Bool {
+  if attempts.is_empty() { return agrees(saved, on_paper) }
+  for i, first in attempts {
+    var after = copy on_paper
+    if not answers[i].starts_with(paper_answer(edit after, first)) { continue }
+    if has_order(after, attempts[..i] + attempts[i + 1..], answers[..i] + answers[i + 1..], saved) {
+      return true
+    }
+  }
+
+  false
 }
