@@ -16,7 +16,13 @@ test "a visitor plays a whole game against the computer" with scenarios, test_ta
     }
 
     expect headline(tab) == "Quine won" and tab.count(css(".claim")) == 12
+
+    // The new line isn't held at the turn where the last one's replay was left.
+    tab.type("Turns shown", "0")
     tab.click("New line")
     expect headline(tab) == "Your turn" and colored(tab, "over").is_empty()
+    choose(tab, 1)
+    tab.click("Write it")
+    expect colored(tab, "over").first() == "01"
   })
 }

@@ -17,6 +17,9 @@ fn new_game(opening: Opening) -> Duel { Duel { opening, seats: 2, rounds: 6 } }
 var game = new_game([2, 7, 2])
 var level = Level.gentle
 
+// The board starts over with each game, even if the same opening digits are drawn twice running.
+var game_number = 1
+
 view PracticeScreen() at "/practice" in Layout {
   task take_computers_turns {
     restart on @game
@@ -31,9 +34,14 @@ view PracticeScreen() at "/practice" in Layout {
     @game.write(seat, @game.turns.size, pair) catch _ { panic("only allowed moves are offered") }
   }
 
+  fn start_over() {
+    @game = new_game(setup.random_opening())
+    @game_number += 1
+  }
+
   <title>"Practice"</title>
   <GameBoard
-    key={setup.spell(@game.opening)}
+    key={@game_number}
     title="Practice"
     game={@game}
     seats={you_and_computer}
@@ -44,7 +52,7 @@ view PracticeScreen() at "/practice" in Layout {
         <button aria-pressed={@level == choice} on.click={@level = choice}>{choice.label}</button>
       }
     </div>
-    <button class.primary={@game.is_over()} on.click={@game = new_game(setup.random_opening())}>
+    <button class.primary={@game.is_over()} on.click={start_over()}>
       <Icon name={icons.repeat}/>
       "New line"
     </button>
