@@ -32,10 +32,10 @@ pub fn open_game(edit db: State, edit tx: Tx, chosen: Setup, code: Str) -> Text 
       and identical(db.names, (old db).names)
   }
 
-  waiting = access.own_games(db, tx.user_id)
+  hosted = access.own_games(db, tx.user_id)
     .count(((_, game)) => game.is_hosted_by(tx.user_id) and not game.has_begun())
-  if waiting >= max_waiting_games {
-    fail calls.invalid("You have {waiting} games waiting for players. Begin or call off one first.")
+  if hosted >= max_waiting_games {
+    fail calls.invalid("You have {hosted} games waiting for players. Begin or call off one first.")
   }
 
   id = tx.new_id()
@@ -84,17 +84,44 @@ pub fn seat(edit db: State, user_id: Str, code: Str) -> Text {
 }
 
 export mutation leave(user: User, edit db: State, id: Text) {
+  claim succeeds
+    == (waiting(old db, id) is some(was) and was.players.has(user.id) and was.players[0] != user.id)
+  claim if succeeds { unseats(old db, db, id, user.id, []) }
+
   game = access.waiting_game(db, user.id, id)
   if game.is_hosted_by(user.id) { fail calls.invalid(host_stays) }
   db.save_game(id, Game { ..game, players: game.players.filter(player => player != user.id) })
 }
 
 export mutation remove_player(user: User, edit db: State, id: Text, player_id: Text) {
+  claim succeeds
+    == (waiting(old db, id) is some(was)
+      and was.players[0] == user.id
+      and player_id != user.id
+      and was.players.has(player_id))
+  claim if succeeds { unseats(old db, db, id, player_id, [player_id]) }
+
   game = access.waiting_game_as_host(db, user.id, id)
   if game.is_hosted_by(player_id) { fail calls.invalid(host_stays) }
   if not game.players.has(player_id) { fail calls.invalid("They've already left.") }
   players = game.players.filter(player => player != player_id)
   db.save_game(id, Game { ..game, players, removed: game.removed + [player_id] })
+}
+
+spec fn waiting(db: State, id: Str) -> Game? {
+  saved = try db.game(id)
+  if saved.play is none { saved } else { none }
+}
+
+// Whether nothing has changed, except that this player has lost their seat and these are removed.
+spec fn unseats(before: State, after: State, id: Str, player_id: Str, removed: [Text]) -> Bool {
+  identical(after.names, before.names)
+    and after.games.differs_only_at(before.games, id)
+    and before.game(id) is some(was)
+    and after.game(id) is some(now)
+    and identical(now, Game { ..was, players: now.players, removed: now.removed })
+    and now.players == was.players.filter(it => it != player_id)
+    and now.removed == was.removed + removed
 }
 
 const host_stays = "The host can't leave, but can call the game off."
