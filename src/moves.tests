@@ -1,7 +1,8 @@
 import calls { ExportCall }
-import server/scenarios { TestClient, anonymous, kill, start, wait }
+import json
+import server/scenarios { TestClient, anonymous, kill, move_clock, start, wait }
 import ../share/line { pair }
-import ../share/setup { Setup }
+import ../share/setup { Pace, Setup }
 import ./account { joined }
 import ./games
 import ./lobby { code_of, friday, gathered }
@@ -128,6 +129,33 @@ test "a rival may skip a player once their time is up, even after a restart" {
     expect cy.send(Server.moves.skip(id, 1)) fails e and e.message == "Their time isn't up yet."
     expect ann.send(writing(id, 0, 32)) fails e and e.message.starts_with("The game has moved")
     expect duel_of(ann, id).turns == [:skipped]
+  })
+}
+
+// The rules and the code read a pace's limit from one table, so no proof would notice a slip in it.
+test "each pace gives a player the time that it names" {
+  play(() => {
+    (pace, limit) = each((Pace.brisk, 2m), (Pace.steady, 1h), (Pace.leisurely, 24h))
+    (ann, bo) = (joined("ann"), joined("bo"))
+    id = begun([ann, copy bo], Setup { ..friday, pace })
+    move_clock(limit - 1s)
+    expect bo.send(Server.moves.skip(id, 0)) fails e and e.message == "Their time isn't up yet."
+    move_clock(1s)
+    bo.send(Server.moves.skip(id, 0))
+  })
+}
+
+test "a pair that isn't two single digits is refused" {
+  play(() => {
+    ann = joined("ann")
+    id = begun([copy ann, joined("bo")])
+    (count, digit) = each((9, 0), (10, 0), (9, 10), (-1, 0), (9, -1))
+    sent =
+      json.fill(`{"id": ?, "turns_seen": 0, "pair": {"count": ?, "digit": ?}}`, id, count, digit)
+    reply = ann.post("/_calls/moves/write", sent)
+    is_pair = (count, digit) == (9, 0)
+    expect reply.status() == if is_pair { 200 } else { 400 }
+    expect duel_of(ann, id).line().pairs == if is_pair { [pair(90)] } else { [] }
   })
 }
 
