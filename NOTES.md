@@ -16,16 +16,16 @@ The brief leaves these open. Each says what the app does today.
 - Only the player whose turn it is can add a pair, and they add just one.
 - Once a game has begun, nothing on its line is changed or taken back, its players and settings stay as they are, and it's never deleted.
 - After each round, each player collects one point for each of their claims that's true. Nobody loses a point that they've collected.
-- Nobody loses their turn before their time is up, unless they've resigned.
-- Nobody can resign for someone else.
-- Nothing more is played in a game that's over.
+- Nobody loses their turn before their time is up, unless they've resigned. Only a rival who's still playing can skip them.
+- Nobody can resign for someone else, or twice, and a game never waits for someone who has resigned.
+- Nothing more is played or sat out in a game that's over.
 
 ### Who may see and do what
 - **A visitor** can read the rules, practice against the computer, and create an account.
 - **Anyone who's signed in** can host a game. Nobody is in charge of the site.
-- **Someone with a game's invitation** sees its name, its settings and who's seated, until it begins. They can take a free seat. Nobody is seated by someone else, or twice.
+- **Someone with a game's invitation** sees its name, its settings and who's seated, until it begins. They can take a free seat. Nobody is seated by someone else, or twice, or after the host has removed them.
 - **A player** sees the whole game. They can leave before it begins, and afterward can write on their turn, skip a player whose time is up, resign, and ask for a rematch once it's over.
-- **The host** is a player who chooses the opening digits. Only they can begin the game, and until then remove a player or call it off.
+- **The host** is a player who chooses the opening digits. Only they can begin the game, and until then remove a player or call it off. They can't leave, or hand it to someone else.
 - **Anyone else** sees nothing of a game, not even that it exists.
 - Nobody sees another person's email address.
 
@@ -35,7 +35,6 @@ The brief leaves these open. Each says what the app does today.
 - The host leads the first round, and the others follow in the order that they sat down.
 - The host chooses how long a turn lasts: two minutes, an hour or a day. A late player can still write, until another player chooses to skip them.
 - A player who resigns sits out their turns and can't win. Their claims stay on the line and go on scoring. If just one player is left, that player wins at once, and an unfinished round isn't scored.
-- Someone whom the host has removed can't come back to that game.
 - A rematch is a new game with the same settings and fresh opening digits. Whoever asks first hosts it, and the others can join it from the finished game until it begins.
 - Nobody can host more than 10 games that are waiting to begin.
 - A practice game isn't saved, and doesn't count toward anyone's record.

@@ -13,26 +13,56 @@ It needs no settings, and Node 22.15 or later. Joining takes a code that's maile
 NOTES.md has the rules. Start reading at share/, which has the game itself, for both the page (site/) and the server (src/). src/state.stet and src/game_rules.stet say how saved games may change, and src/access.stet says who may see them.
 
 ## What's proved
-Of the game:
-- A claim is true exactly when its count matches every occurrence of its digit in the line, including the opening digits and the claim itself. One that's over stays false whatever is added.
-- A pair is accepted exactly when the game isn't over, it's that seat's turn, the writer has seen every turn so far, and the pair is new. A refused move changes nothing.
-- A round gives a player one point for each of their claims that's true at its end, and later turns never change that.
+Of the game, in share/:
+- The line is the opening digits and then every pair that was written, in order.
+- A claim is true exactly when its count matches every occurrence of its digit in that line, including the opening digits and the claim itself. One that's over stays false whatever is added.
+- The host leads, the others follow by seat, each has one turn a round, and the lead moves on by a seat. Players who have resigned sit out, but not past the end of the game.
+- A game is over exactly when its rounds are played or one player is left.
+- A finished round gives a player one point for each of their claims that's true at its end, and their score is the sum of those.
+- The winners are those who haven't resigned and have the most points among them.
+
+Of the calls that a player makes, in src/:
+- A pair is accepted exactly when the game is in play, it's the caller's turn, they've seen every turn so far, and the pair is new. That pair is what's saved. So a move against an older line is refused, and changes nothing.
+- A skip is accepted exactly when the game is in play, the turn's time is up, and it comes from a rival who is still playing and has seen every turn. A player can resign exactly when the game is in play and they haven't yet.
+- Only the host can begin a game, and always can with two or more players, if they're the ones that the host saw. Until then a guest can leave or be removed by the host, and nobody else loses a seat by that.
+- A game's screen is sent the saved turns and the caller's own seat, and is refused to anyone who has no seat.
+- The function that words a result as won, tied, lost or resigned agrees with the winners.
 
 Of every change that the server can save, including by code that's added later:
 - A pair is never repeated, and is written only by the player whose turn it is, one at a time.
-- Once a game has begun, its turns are only added to, its players and settings stay the same, and it's never deleted. Nothing is played after it's over.
-- Nobody loses a turn before their time is up, unless they've resigned, and nobody resigns for someone else.
-- Nobody is seated by someone else, or twice. Only the host begins a game, removes a player or calls it off.
+- Once a game has begun, its turns are only added to, its players and settings stay the same, and it's never deleted. Nothing is played or sat out after it's over.
+- Nobody loses a turn before their time is up, unless they've resigned, and only a rival who's still playing can skip them.
+- Nobody resigns for someone else, or twice, and a game never waits for someone who has resigned.
+- Nobody is seated by someone else, or twice, or after they've been removed. A game keeps its host, and only they begin it, remove a player or call it off.
+- Only a player offers a rematch, and only once the game is over.
 
-Apart from those rules and the indexes of players and codes, only two functions can look inside a saved game. One gives it only for the id of one of its players, and the other only for its code, while it's waiting. These proofs take Stet's store on trust.
+src/harms.stet proves that those rules are enough for any game that was made under them. Nobody loses a point, a finished game's result never changes, someone who has resigned or has no seat can't affect play, and a game can't end early or with no winner.
+
+Of what the page works out, in site/src/claims.stet and history.stet:
+- The list of claims has every pair in order, each with its writer, its count and the right color.
+- A preview has the new pair's color, and just the claims that it would ruin or make true.
+- A step of the replay has just the turns up to that one, and has no winner before the last.
+
+Apart from the server's rules and the indexes of players and codes, only two functions can look inside a saved game. One gives it only for the id of one of its players, and the other only for its code, while it's waiting.
+
+### Where the proofs stop
+- They take Stet's store on trust, and its sign-in to say who is calling. They say nothing of a call that panics, which saves nothing.
+- The server's rules are about changes. Nothing checks the games in a backup, or those that another release saved.
+- They end at the values that a view is given. Drawing those is only tested.
+
+## What's checked as it runs
+The limits on a digit, an opening, a name, rounds and seats are checked wherever one is read or made. The store refuses a second game with the same code. The server's rules are also checked at each change, as well as proved.
 
 ## What's only tested
-- The order of turns, when a game is over, and putting the line together from the turns. The proofs above use these as they're written.
-- Adding up the rounds, and who wins. Scores are compared with a plain version on generated games.
-- That the page and the server pass on which turn a writer saw, so that a move against an older line is refused.
-- That each call asks as the right person, so that strangers learn nothing of a game, and that rivals aren't sent your email address.
-- Rematches, the limits on games and seats, and everything that the page shows.
-- Races, lost replies, crashes and restarts.
+share/paper.tests keeps a game as friends would with a pencil, and calls none of the game's code. Generated games are compared with it in share/, through the server, and in a tab. Through the server they have up to three rounds, and in a tab up to four players too. One game of the largest size is played on the built server.
+
+- Everything that the page draws, including the words for verdicts and previews, and that it sends which turn the writer saw. The tab's games read back the colors, scores, previews, history and each step of the replay.
+- The lists of games in play and finished, and that they give each player their own points and result.
+- That hosting, taking a seat, calling off and a rematch work when they should, the limit of ten waiting games, and how long each pace is.
+- That strangers learn nothing of a game, not even that it exists, and that nobody is sent another's email address.
+- That the rules which src/harms.stet starts from are the ones that the server applies.
+- Races, each in about 200 orders with `--thorough`, and lost replies, crashes and restarts.
+- Accounts, and the computer's play in a practice game.
 
 ## Stet's parts
 The page uses the starter's look, extra/data_table, dialogs, toasts, avatars and icons. It leaves out three that might fit:

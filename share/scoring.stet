@@ -12,6 +12,7 @@ pub fn round_points(game: Duel, seat: Int, round: Size) -> Int {
   line = game.line_after(round_end)
   var points = 0
   for turn in 0..round_end {
+    // So far, this has counted the earlier turns' claims, each against the line at the round's end.
     invariant points == true_claims(game, seat, turn, round_end)
 
     pair = game.turns[turn].pair() else continue
