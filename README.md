@@ -36,7 +36,7 @@ Of every change that the server can save, including by code that's added later:
 - Nobody is seated by someone else, or twice, or after they've been removed. A game keeps its host, and only they begin it, remove a player or call it off.
 - Only a player offers a rematch, and only once the game is over.
 
-src/harms.stet proves that those rules are enough for any game that was made under them. Nobody loses a point, a finished game's result never changes, someone who has resigned or has no seat can't affect play, and a game can't end early or with no winner.
+src/harms.stet proves that those rules are enough for any game that was made under them. Nobody loses a point, a finished game's result never changes, someone who has resigned or has no seat can't affect play, and a game ends only when its rounds are played or one player is left, and then has a winner.
 
 Of what the page works out, in site/src/claims.stet and history.stet:
 - The list of claims has every pair in order, each with its writer, its count and the right color.
@@ -56,7 +56,7 @@ The limits on a digit, an opening, a name, rounds and seats are checked wherever
 ## What's only tested
 share/paper.tests keeps a game as friends would with a pencil, and calls none of the game's code. Generated games are compared with it in share/, through the server, and in a tab. Through the server they have up to three rounds, and in a tab up to four players too. One game of the largest size is played on the built server.
 
-- Everything that the page draws, including the words for verdicts and previews, and that it sends which turn the writer saw. The tab's games read back the colors, scores, previews, history and each step of the replay.
+- Everything that the page draws, including the words for verdicts and previews, and that it sends which turn the writer saw. The tab's games read back the colors, scores, previews, history and replay.
 - The lists of games in play and finished, and that they give each player their own points and result.
 - That hosting, taking a seat, calling off and a rematch work when they should, the limit of ten waiting games, and how long each pace is.
 - That strangers learn nothing of a game, not even that it exists, and that nobody is sent another's email address.
