@@ -2,8 +2,9 @@
 import test_tabs
 import server/scenarios { wait }
 import ./account { joined }
+import ./lobby { gathered }
 import ./main { play }
-import ./moves { begun, write_all }
+import ./moves { beginning, begun, write_all }
 
 with scenarios
 
@@ -17,5 +18,30 @@ test "a hidden tab's title says that it's your turn, while there's time to take 
     write_all(people, id, [32])
     wait(20s)
     expect tab.title() == "Your turn · Friday"
+  })
+}
+
+test "on each screen, a hidden tab's title keeps up with every kind of change" with test_tabs {
+  play(() => {
+    people = ["ann", "bo", "cy"].map(name => joined(name))
+    id = gathered(people)
+    (player, address) = (copy people[each(0..3)], each("/", "/games/{id}"))
+    (hidden, in_view) = (player.open_tab(address), player.open_tab(address))
+    hidden.hide()
+    for step in 0..5 {
+      match step {
+        0 => people[0].send(beginning(people[0], id))
+        1 => write_all(people, id, [32])
+        2 => {
+          wait(2m)
+          people[0].send(Server.moves.skip(id, 1))
+        }
+        3 => people[2].send(Server.moves.resign(id))
+        else => people[1].send(Server.moves.resign(id))
+      }
+
+      wait(20s)
+      expect hidden.title() == in_view.title()
+    }
   })
 }

@@ -17,7 +17,7 @@ pub fn begun(people: [TestClient], chosen: Setup = friday) -> Text {
   id
 }
 
-fn beginning(viewer: TestClient, id: Str) -> ExportCall<()> {
+pub fn beginning(viewer: TestClient, id: Str) -> ExportCall<()> {
   Server.moves.begin(id, viewer.send(Server.games.one(id)).players.map(player => player.id))
 }
 
