@@ -38,3 +38,4 @@ The brief leaves these open. Each says what the app does today.
 - A rematch is a new game with the same settings and fresh opening digits. Whoever asks first hosts it, and the others can join it from the finished game until it begins.
 - Nobody can host more than 10 games that are waiting to begin.
 - A practice game isn't saved, and doesn't count toward anyone's record.
+- A tab's title says when it's your turn. While the tab is hidden, it's brought up to date every 15 seconds, or as often as the browser allows.

@@ -2,6 +2,7 @@
 import avatar { Avatar }
 import icons { Icon }
 import router
+import tab
 import widgets/dialog
 import widgets/toasts
 import ../../src/account
@@ -32,6 +33,16 @@ pub view Layout(children: view()) {
 // Goes around the screens that follow what other players do.
 pub view LiveLayout(children: view()) in Layout {
   task live { await Server.follow_changes() }
+
+  // That rests while the tab is hidden, which is just when its title has to say "Your turn".
+  task refresh_while_hidden {
+    run while not tab.visible
+
+    loop {
+      await sleep(15s)
+      Server.refresh()
+    }
+  }
 
   children()
 }
