@@ -115,6 +115,20 @@ test "two digits and Enter write a pair" with test_tabs {
   })
 }
 
+test "a pair that was typed while waiting is written by Enter once the turn comes" with test_tabs {
+  play(() => {
+    people = [joined("ann"), joined("bo")]
+    id = begun(people)
+    tab = people[1].open_tab("/games/{id}")
+    for key in ["1", "9", "enter"] { tab.press(key) }
+    write_all(people, id, [32])
+    wait(2s)
+    expect headline(tab) == "Your turn" and colored(tab, "exact") == ["32"]
+    tab.press("enter")
+    expect colored(tab, "exact") == ["32", "19"]
+  })
+}
+
 // Bo ends the first round and leads the second, so only the older line tells these moves apart.
 test "a move that's overtaken by one from another device is refused" with test_tabs {
   play(() => {

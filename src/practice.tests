@@ -26,3 +26,15 @@ test "a visitor plays a whole game against the computer" with scenarios, test_ta
     expect colored(tab, "over").first() == "01"
   })
 }
+
+test "Enter after a pair that's taken doesn't throw the game away" with scenarios, test_tabs {
+  play(() => {
+    tab = open_tab("/practice")
+    choose(tab, 1)
+    tab.click("Write it")
+    expect becomes_true(5s, () => tab.count(css(".claim")) == 3)
+    tab.focus("New line")
+    for key in ["0", "1", "enter"] { tab.press(key) }
+    expect tab.count(css(".claim")) == 3
+  })
+}
