@@ -26,6 +26,7 @@ pub view Composer(game: Duel, seats: Seating, edit choice: Choice, on.write: Pai
   live is_ready = @is_my_turn and @chosen is some(pair) and not game.has_pair(pair)
 
   fn write() {
+    if not @is_ready { return }
     pair = @chosen else return
     await on.write(pair)
     @choice = Choice {}
@@ -47,7 +48,8 @@ pub view Composer(game: Duel, seats: Seating, edit choice: Choice, on.write: Pai
           <p class="muted">"Pick a count and a digit, or type them, to see what they'd do."</p>
         }
       </div>
-      <button id="write" class="primary" disabled={not @is_ready}>"Write it"</button>
+      // A button that's `disabled` couldn't hold the focus until the player's turn comes.
+      <button id="write" class="primary" aria-disabled={not @is_ready}>"Write it"</button>
     </div>
   </form>
 }

@@ -17,13 +17,10 @@ pub view GameBoard(title: Str, game: Duel, seats: Seating, on.write: Pair, child
   var replayed_turns: Size? = none
   live shown = history.as_it_was(game, @replayed_turns else game.turns.size)
 
-  // Two digits and then Enter write a pair.
-  action type_digit(typed: Digit) {
-    restart if running
-
+  // Two digits and then Enter write a pair, so the focus can't stay on another button.
+  fn type_digit(typed: Digit) {
     @choice.type_digit(typed)
-    await next_draw()
-    if @choice.pair() is not none { Window.focus("write") }
+    Window.focus("write")
   }
 
   <div
