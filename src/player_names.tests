@@ -1,9 +1,9 @@
 import test_tabs { css }
 import server/scenarios { TestClient }
 import ./account { joined }
-import ./lobby { gathered }
+import ./lobby { code_of, gathered }
 import ./main { play }
-import ./moves { begun }
+import ./moves { beginning, begun }
 import ./games
 
 with scenarios
@@ -31,5 +31,65 @@ test "a host can tell which of two namesakes they're removing" with test_tabs {
     tab.click("Remove them")
     expect people[1].send(Server.games.mine()).size == 1
     expect people[2].send(Server.games.mine()).is_empty()
+  })
+}
+
+table Look   | text: Str {
+  sam        | "sam"
+  sam_lee    | "sam lee"
+  zoe        | "zoë"
+  you        | "You"
+  first_sam  | "sam (1)"
+  second_sam | "sam (2)"
+  nothing    | "\u{3164}"
+}
+
+type Disguise = as_it_is | padded | other_spaces | hidden_letter | soft_hyphen | loose_accent
+
+fn disguised(look: Look, disguise: Disguise) -> Text {
+  match disguise {
+    :as_it_is => look.text
+    :padded => "\u{a0}{look.text} "
+    :other_spaces => look.text.replace(" ", " \n\u{a0}")
+    :hidden_letter => "\u{200b}{look.text}\u{fe0f}"
+    :soft_hyphen => "{look.text}\u{ad}"
+    :loose_accent => look.text.replace("ë", "e\u{308}")
+  }
+}
+
+// What a reader makes of a name, with each of those disguises undone.
+fn as_seen(shown: Str) -> Text {
+  var seen = shown.replace("e\u{308}", "ë").replace("\u{a0}", " ")
+  for hidden in ["\u{3164}", "\u{200b}", "\u{fe0f}", "\u{ad}"] { seen = seen.replace(hidden, "") }
+  seen.words().list().join(" ")
+}
+
+type Company = List<(Look, Disguise)> where 2 <= it.size <= 6
+
+fn expect_told_apart(shown: [Text], company: Company) {
+  seen = shown.map(name => as_seen(name))
+  expect Set.of(seen).size == company.size and not seen.has("You") and not seen.has("")
+  for seat, (look, _) in company {
+    plain = as_seen(look.text)
+    is_unmistakable = look is :sam | :sam_lee | :zoe and company.count(it => it.0 == look) == 1
+    expect seen[seat] == if is_unmistakable { plain } else { as_seen("{plain} ({seat + 1})") }
+  }
+}
+
+test "wherever a game's players are named, no two look alike, and none looks like You" (
+  company: Company,
+) {
+  set_time_limit(2m)
+  play(() => {
+    people = called(company.map(((look, disguise)) => disguised(look, disguise)))
+    (id, host) = (gathered(people), copy people[0])
+    shown = host.send(Server.games.one(id)).players.map(player => player.name)
+    expect_told_apart(shown, company)
+    expect joined("guest").send(Server.lobby.invitation(code_of(host, id))).names == shown
+
+    host.send(beginning(host, id))
+    expect host.send(Server.games.mine())[0].players.map(player => player.name) == shown
+    for guest in people[1..] { guest.send(Server.moves.resign(id)) }
+    expect host.send(Server.games.finished())[0].rivals == shown[1..]
   })
 }
