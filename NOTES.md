@@ -39,3 +39,4 @@ The brief leaves these open. Each says what the app does today.
 - Nobody can host more than 10 games that are waiting to begin.
 - A practice game isn't saved, and doesn't count toward anyone's record.
 - A tab's title says when it's your turn. While the tab is hidden, it's brought up to date every 15 seconds, or as often as the browser allows.
+- A player is shown with their seat's number, as in Sam (2), if their name looks like another's in that game, like "You", like a numbered name or like nothing. Case, spacing and invisible characters don't set a name apart, but a letter from another alphabet does.

@@ -5,8 +5,8 @@ import ../share/duel { Duel }
 import ../share/scoring
 import ../share/setup { Setup }
 import ./access
-import ./account
 import ./game { Game, Play }
+import ./player_names
 import ./rematch
 import ./state { State }
 
@@ -46,11 +46,15 @@ export query mine(user: User, db: State, now: Now) -> List<GameView> {
 }
 
 fn shown(db: State, user: User, now: Moment, id: Str, game: Game) -> GameView {
+  names = player_names.in_game(db, game)
   GameView {
     id,
     setup: game.setup,
     code: game.code,
-    players: game.players.map(player => Player { id: player, name: account.name_of(db, player) }),
+    players: List.filled_by(names.size, seat => Player {
+      id: game.players[seat],
+      name: names[seat],
+    }),
     my_seat: game.seat_of(user.id),
     is_host: game.is_hosted_by(user.id),
     duel: game.play?.duel,
@@ -75,11 +79,11 @@ export query finished(user: User, db: State) -> List<PastGame> {
   for (id, game) in access.own_games(db, user.id) {
     Play { duel: played, turn_began } = game.play else continue
     if not played.is_over() { continue }
-    seat = game.seat_of(user.id)
+    (seat, names) = (game.seat_of(user.id), player_names.in_game(db, game))
     past.push(PastGame {
       id,
       title: game.setup.title,
-      rivals: game.players.filter(it => it != user.id).map(it => account.name_of(db, it)),
+      rivals: names[..seat] + names[seat + 1..],
       outcome: outcome_for(played, seat),
       points: scoring.score(played, seat),
       last_turn: turn_began,

@@ -4,9 +4,9 @@ import server/backend { After, Tx, User }
 import ../share/duel { max_seats }
 import ../share/setup { Setup }
 import ./access
-import ./account
 import ./game { Game }
 import ./invite_code
+import ./player_names
 import ./state { State }
 
 const max_waiting_games = 10
@@ -50,7 +50,7 @@ export query invitation(user: User, db: State, code: Text) -> Invitation {
   (id, game) = access.invited_game(db, user.id, code)
   Invitation {
     setup: game.setup,
-    names: game.players.map(player => account.name_of(db, player)),
+    names: player_names.in_game(db, game),
     game_id: if game.players.has(user.id) { id } else { none },
   }
 }

@@ -6,15 +6,8 @@ import ./claims { Claim, Effect }
 
 pub data Seating { names: List<Text>, my_seat: Int }
 
-// Players who share a name are told apart by their seats, as is anyone who calls themselves You.
 pub fn Seating.of(game: GameView) -> Seating {
-  names = List.filled_by(game.players.size, seat => {
-    name = game.players[seat].name
-    is_shared = name == "You" or game.players.count(player => player.name == name) > 1
-    if is_shared { "{name} ({seat + 1})" } else { name }
-  })
-
-  Seating { names, my_seat: game.my_seat }
+  Seating { names: game.players.map(player => player.name), my_seat: game.my_seat }
 }
 
 pub fn Seating.who(self, seat: Int) -> Text {
