@@ -1,9 +1,10 @@
-import test_tabs { css }
+import test_tabs { browser_only, css }
 import server/scenarios { TestClient }
+import ../share/setup { Setup }
 import ./account { joined }
-import ./lobby { code_of, gathered }
+import ./lobby { code_of, friday, gathered }
 import ./main { play }
-import ./moves { beginning, begun }
+import ./moves { beginning, begun, write_all }
 import ./games
 
 with scenarios
@@ -91,5 +92,26 @@ test "wherever a game's players are named, no two look alike, and none looks lik
     expect host.send(Server.games.mine())[0].players.map(player => player.name) == shown
     for guest in people[1..] { guest.send(Server.moves.resign(id)) }
     expect host.send(Server.games.finished())[0].rivals == shown[1..]
+  })
+}
+
+// U+202E has a browser draw the rest of the paragraph from right to left.
+test "a name can't turn round the pair that follows it" with test_tabs {
+  browser_only()
+  play(() => {
+    people = called(["\u{202e}nna", "bo"])
+    id = begun(people)
+    write_all(people, id, [32])
+    tab = people[1].open_tab("/games/{id}")
+    expect tab.bounding_box(css(".history .turn b")).x
+      < tab.bounding_box(css(".history .turn .badge")).x
+  })
+}
+
+test "a game's name can't turn round the number of its round" with test_tabs {
+  play(() => {
+    people = called(["ann", "bo"])
+    tab = people[1].open_tab("/games/{begun(people, Setup { ..friday, title: "\u{202e}Friday" })}")
+    expect tab.texts(css(".eyebrow")) == ["Friday · Round 1 of 3"]
   })
 }
