@@ -115,3 +115,53 @@ test "a game's name can't turn round the number of its round" with test_tabs {
     expect tab.texts(css(".eyebrow")) == ["Friday · Round 1 of 3"]
   })
 }
+
+// A `control` sets the direction of what follows it. The letters do that only for digits and signs.
+type Sway = neutral | left_to_right | right_to_left | control
+
+table Piece      | text: Str      | sway: Sway {
+  latin          | "a"            | :left_to_right
+  han            | "李"           | :left_to_right
+  hebrew         | "\u{5d3}"      | :right_to_left
+  arabic         | "\u{639}"      | :right_to_left
+  arabic_form    | "\u{fefb}"     | :right_to_left
+  adlam          | "\u{1e900}"    | :right_to_left
+  rtl_mark       | "\u{200f}"     | :right_to_left
+  arabic_mark    | "\u{61c}"      | :right_to_left
+  ltr_mark       | "\u{200e}"     | :left_to_right
+  digit          | "7"            | :neutral
+  emoji          | "👩\u{200d}🚀" | :neutral
+  ltr_embedding  | "\u{202a}"     | :control
+  rtl_embedding  | "\u{202b}"     | :control
+  end_embedding  | "\u{202c}"     | :control
+  ltr_override   | "\u{202d}"     | :control
+  rtl_override   | "\u{202e}"     | :control
+  ltr_isolate    | "\u{2066}"     | :control
+  rtl_isolate    | "\u{2067}"     | :control
+  either_isolate | "\u{2068}"     | :control
+  end_isolate    | "\u{2069}"     | :control
+}
+
+type Spelling = List<Piece> where 1 <= it.size <= 8
+
+fn sway_of(character: Char) -> Sway {
+  Piece.all.first_where(piece => piece.text == "{character}")?.sway else :neutral
+}
+
+test "a name keeps its letters, and what follows it goes from left to right" (spelling: Spelling) {
+  set_time_limit(2m)
+  play(() => {
+    people = called([spelling.map(piece => Text(piece.text)).join("")])
+    shown = people[0].send(Server.games.one(gathered(people))).players[0].name
+    letters = spelling.filter(piece => piece.sway is not :control).map(piece => Text(piece.text))
+    expect shown.starts_with(letters.join(""))
+
+    var last = Sway.left_to_right
+    for character in shown.chars {
+      expect sway_of(character) is not :control
+      if sway_of(character) is not :neutral { last = sway_of(character) }
+    }
+
+    expect last is :left_to_right
+  })
+}
