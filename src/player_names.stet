@@ -1,5 +1,6 @@
 // What a game's players are called, wherever someone else is shown them.
 import unicode
+import ../share/direction
 import ../share/duel { max_seats }
 import ./account
 import ./game { Game }
@@ -7,7 +8,7 @@ import ./state { State }
 
 // In the order of their seats. A name that could be mistaken gets its seat's number, as in Sam (2).
 pub fn in_game(db: State, game: Game) -> List<Text> {
-  names = game.players.map(player => account.name_of(db, player))
+  names = game.players.map(player => direction.contained(account.name_of(db, player)))
   looks = names.map(name => look_of(name))
   List.filled_by(names.size, seat => {
     is_shared = looks.count(look => look == looks[seat]) > 1

@@ -1,6 +1,7 @@
 // One game, for its players.
 import icons { Icon }
 import router
+import ../../share/direction
 import ../../src/games
 import ../../src/moves
 import ../../src/rematch
@@ -22,7 +23,7 @@ view GameScreen(id: Text) at "/games/{id}" in LiveLayout {
   if @game.duel is some(current) {
     <title>"{@seats.headline(current)} · {@game.setup.title}"</title>
     <GameBoard
-      title={@game.setup.title}
+      title={direction.contained(@game.setup.title)}
       game={current}
       seats={@seats}
       on.write={await Server.moves.write(id, current.turns.size, value)}
