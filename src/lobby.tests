@@ -95,6 +95,19 @@ test "a code can be typed in any case, and someone who's removed can't come back
   })
 }
 
+fn expect_no_game_for(typed: Str) {
+  play(() => {
+    tab = joined("ann").open_tab("/")
+    tab.type("Game code", typed)
+    tab.click("Find game")
+    expect tab.has_text(css("h1"), "No game is waiting with that code.")
+  })
+}
+
+test "a code that's just a dot leads to no game" with test_tabs {
+  expect_no_game_for(each(".", ".."))
+}
+
 test "only the host removes a player or calls the game off" with test_tabs {
   play(() => {
     (ann, bo) = (joined("ann"), joined("bo"))
