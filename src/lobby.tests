@@ -108,6 +108,18 @@ test "a code that's just a dot leads to no game" with test_tabs {
   expect_no_game_for(each(".", ".."))
 }
 
+// These mean something in an address, or are dropped from a code.
+const awkward = [".", "/", "\\", "%2e", "?", "#", "-", " ", "\u{a0}", "é"]
+
+type AwkwardKey = Int where 0 <= it < awkward.size
+
+test "whatever is typed for a code, the page says if it leads to no game" (keys: List<AwkwardKey>)
+    with test_tabs {
+  set_time_limit(2m)
+  typed = keys.map(key => awkward[key]).join("")
+  if not typed.is_blank() { expect_no_game_for(typed) }
+}
+
 test "only the host removes a player or calls the game off" with test_tabs {
   play(() => {
     (ann, bo) = (joined("ann"), joined("bo"))
