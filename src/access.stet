@@ -2,8 +2,8 @@
 // claims that there's no other way to look inside one.
 import calls
 import server/private_rows { Private }
+import ../share/invite_code
 import ./game { Game }
-import ./invite_code
 import ./state { State }
 
 // Returns none unless this user has a seat in the game.

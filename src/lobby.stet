@@ -2,10 +2,10 @@
 import calls
 import server/backend { After, Tx, User }
 import ../share/duel { max_seats }
+import ../share/invite_code
 import ../share/setup { Setup }
 import ./access
 import ./game { Game }
-import ./invite_code
 import ./player_names
 import ./state { State }
 

@@ -2,11 +2,11 @@
 // will.
 import calls
 import server/backend { After, Tx, User }
+import ../share/invite_code
 import ../share/setup { Opening, Setup }
 import ./access
 import ./game { Game }
 import ./game_rules
-import ./invite_code
 import ./lobby
 import ./state { State }
 

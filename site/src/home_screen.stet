@@ -1,6 +1,7 @@
 // The first screen, which lists a player's games.
 import icons { Icon }
 import router
+import ../../share/invite_code
 import ../../src/games
 import ./game_card { GameCard }
 import ./layout { LiveLayout }
@@ -43,7 +44,7 @@ view HomeScreen() at "/" in LiveLayout {
 view JoinByCode() {
   var code = ""
 
-  <form class="row" on.submit={router.push("/join/{@code.trim()}")}>
+  <form class="row" on.submit={router.push("/join/{invite_code.normalized(@code)}")}>
     <input aria-label="Game code" placeholder="Game code" autocomplete="off" value={edit @code}/>
     <button disabled={@code.is_blank()}>"Find game"</button>
   </form>

@@ -13,12 +13,17 @@ pub fn random() -> Text {
   code
 }
 
-// Turns what someone typed into a code, whatever its case, spaces and hyphens.
+// Turns what someone typed into a code, whatever its case, spaces and punctuation. That has only
+// letters, digits and one hyphen, so it always fits in an address.
 pub fn normalized(typed: Str) -> Text {
-  bare = typed.upper_ascii().replace("-", "").replace(" ", "")
+  var bare = ""
+  for character in typed.upper_ascii().chars {
+    if character is 'A'..='Z' | '0'..='9' { bare.push_char(character) }
+  }
+
   first = bare.first_bytes(4)
   "{first}-{bare.strip_prefix(first) else panic("it begins with its own first part")}"
 }
 
-expect normalized(each("K7QM-2X9D", " k7qm 2x9d", "k7qm2x9d")) == "K7QM-2X9D"
-expect normalized("ééé") == "éé-é"
+expect normalized(each("K7QM-2X9D", " k7qm 2x9d", "k7qm2x9d", "K7QM–2X9D.")) == "K7QM-2X9D"
+expect normalized("ééé") == "-"
