@@ -22,7 +22,8 @@
 .sign-in-again::backdrop { background: var(--background) }
 fieldset[name=code] { display: contents }
 
-h1, .name { overflow-wrap: anywhere }
+/* Any of these may have a name or a title that is one long word. */
+h1, p, .name { overflow-wrap: anywhere }
 .room { width: 100%; max-width: 36rem; margin-inline: auto; --gap: 1.25rem }
 .seats > li { align-items: center; gap: 0.75rem }
 .seats .name { flex: 1 }

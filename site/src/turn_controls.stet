@@ -39,7 +39,7 @@ pub view TurnControls(game: GameView, current: Duel, seats: Seating) {
   </span>
   if @is_playing {
     if @time_left == 0s and current.seat_to_move() is some(seat) and seat != seats.my_seat {
-      <button on.click={await Server.moves.skip(game.id, current.turns.size)}>
+      <button class="skip" on.click={await Server.moves.skip(game.id, current.turns.size)}>
         "Skip {seats.who(seat)}"
       </button>
     }
