@@ -1,10 +1,10 @@
-import test_tabs
+import test_tabs { css }
 import server/scenarios { TestClient, becomes_true }
 import ./account { joined }
 import ./games
 import ./lobby { friday }
 import ./main { at_once, play }
-import ./moves { begun }
+import ./moves { beginning, begun }
 
 with scenarios
 
@@ -58,5 +58,18 @@ test "a rematch waits for the game to end, can be asked for anew, and can't be j
     expect ann.send(asking) == again
     bo.send(Server.moves.begin(again, bo.send(Server.games.one(again)).players.map(it => it.id)))
     expect cy.send(asking) fails e and e.message == "The rematch has begun without you."
+  })
+}
+
+test "a player isn't offered a seat in a rematch that has begun without them" with test_tabs {
+  play(() => {
+    people = ["ann", "bo", "cy"].map(name => joined(name))
+    id = finished_game(people)
+    again = people[0].send(Server.rematch.ask(id))
+    _ = people[1].send(Server.rematch.ask(id))
+    people[0].send(beginning(people[0], again))
+    tab = people[2].open_tab("/games/{id}")
+    expect not tab.is_visible("Join the rematch")
+    expect tab.is_visible("The rematch has no seat for you.")
   })
 }
