@@ -2,7 +2,7 @@ import test_tabs { css }
 import server/scenarios { TestClient, becomes_true }
 import ./account { joined }
 import ./games
-import ./lobby { friday }
+import ./lobby { code_of, friday, player_id }
 import ./main { at_once, play }
 import ./moves { beginning, begun }
 
@@ -71,5 +71,40 @@ test "a player isn't offered a seat in a rematch that has begun without them" wi
     tab = people[2].open_tab("/games/{id}")
     expect not tab.is_visible("Join the rematch")
     expect tab.is_visible("The rematch has no seat for you.")
+  })
+}
+
+type Event = asks(Seat) | leaves(Seat) | is_removed(Seat) | begins | is_called_off | fills_up
+type Seat = Int where 0 <= it <= 2
+type Events = List<Event> where it.size <= 8
+
+// Ann hosts each rematch. An event that the server refuses changes nothing, so it's passed over.
+fn happen(event: Event, people: [TestClient], id: Str) {
+  ann = copy people[0]
+  again = ann.send(Server.rematch.ask(id))
+  _ = match event {
+    :asks(seat) => people[seat].post_call(Server.rematch.ask(id))
+    :leaves(seat) => people[seat].post_call(Server.lobby.leave(again))
+    :is_removed(seat) => ann.post_call(Server.lobby.remove_player(again, player_id(ann, id, seat)))
+    :begins => ann.post_call(beginning(ann, again))
+    :is_called_off => ann.post_call(Server.lobby.call_off(again))
+    :fills_up => {
+      sitting = Server.lobby.take_seat(code_of(ann, again))
+      people[3..].map(outsider => outsider.post_call(sitting))[0]
+    }
+  }
+}
+
+test "whatever has become of a rematch, its button is there just when it works" (
+  events: Events,
+  seat: Seat,
+) with test_tabs {
+  set_time_limit(2m)
+  play(() => {
+    people = List.filled_by(8, i => joined("p{i}"))
+    id = finished_game(people[..3])
+    for event in events { happen(event, people, id) }
+    has_button = people[seat].open_tab("/games/{id}").count(css("header .primary")) == 1
+    expect has_button == (people[seat].post_call(Server.rematch.ask(id)).status() == 200)
   })
 }
