@@ -35,7 +35,7 @@ The brief leaves these open. Each says what the app does today.
 - The host leads the first round, and the others follow in the order that they sat down.
 - The host chooses how long a turn lasts: two minutes, an hour or a day. A late player can still write, until another player chooses to skip them.
 - A player who resigns sits out their turns and can't win. Their claims stay on the line and go on scoring. If just one player is left, that player wins at once, and an unfinished round isn't scored.
-- A rematch is a new game with the same settings and fresh opening digits. Whoever asks first hosts it, and the others can join it from the finished game until it begins.
+- A rematch is a new game with the same settings and fresh opening digits. Whoever asks first hosts it, and the others can join it from the finished game until it begins. A player who has missed it, been removed from it or finds it full is told that it has no seat for them.
 - Nobody can host more than 10 games that are waiting to begin.
 - A practice game isn't saved, and doesn't count toward anyone's record.
 - A tab's title says when it's your turn. While the tab is hidden, it's brought up to date every 15 seconds, or as often as the browser allows.

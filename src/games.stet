@@ -21,7 +21,7 @@ pub data GameView {
   my_seat: Int,
   is_host: Bool,
   duel: Duel?,
-  has_rematch: Bool,
+  rematch: rematch.Offer,
 
   // This isn't a deadline, since a player's clock may not agree with the server's.
   time_left: time.Milliseconds,
@@ -58,7 +58,7 @@ fn shown(db: State, user: User, now: Moment, id: Str, game: Game) -> GameView {
     my_seat: game.seat_of(user.id),
     is_host: game.is_hosted_by(user.id),
     duel: game.play?.duel,
-    has_rematch: rematch.offered_code(db, game) is not none,
+    rematch: rematch.offer_to(db, user.id, game),
     time_left: game.time_left(now),
   }
 }

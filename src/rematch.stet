@@ -2,6 +2,7 @@
 // will.
 import calls
 import server/backend { After, Tx, User }
+import ../share/duel { max_seats }
 import ../share/invite_code
 import ../share/setup { Opening, Setup }
 import ./access
@@ -57,8 +58,17 @@ fn join(edit db: State, user_id: Str, code: Str) -> Text {
   }
 }
 
+// It's `closed` to a player if the rematch has begun or filled up without them, or removed them.
+pub type Offer = not_asked | open | closed
+
+pub fn offer_to(db: State, user_id: Str, finished: Game) -> Offer {
+  code = offered_code(db, finished) else return :not_asked
+  (_, again) = access.invited_game(db, user_id, code) catch _ { return :closed }
+  if again.players.has(user_id) or again.players.size < max_seats { :open } else { :closed }
+}
+
 // This is none again if the rematch is called off, so that someone else can ask.
-pub fn offered_code(db: State, finished: Game) -> Text? {
+fn offered_code(db: State, finished: Game) -> Text? {
   code = try finished.rematch_code
   if db.games.count_by(it => it.code, code) > 0 { code } else { none }
 }

@@ -28,13 +28,15 @@ view GameScreen(id: Text) at "/games/{id}" in LiveLayout {
       seats={@seats}
       on.write={await Server.moves.write(id, current.turns.size, value)}
     >
-      if current.is_over() {
+      if not current.is_over() {
+        <TurnControls key={id} game={@game} current={current} seats={@seats}/>
+      } else if @game.rematch is :closed {
+        <p class="muted">"The rematch has no seat for you."</p>
+      } else {
         <button class="primary" on.click={await play_again()}>
           <Icon name={icons.repeat}/>
-          if @game.has_rematch { "Join the rematch" } else { "Rematch" }
+          if @game.rematch is :open { "Join the rematch" } else { "Rematch" }
         </button>
-      } else {
-        <TurnControls key={id} game={@game} current={current} seats={@seats}/>
       }
     </GameBoard>
   } else {
