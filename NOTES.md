@@ -25,7 +25,7 @@ The brief leaves these open. Each says what the app does today.
 - **Anyone who's signed in** can host a game. Nobody is in charge of the site.
 - **Someone with a game's invitation** sees its name, its settings and who's seated, until it begins. They can take a free seat. Nobody is seated by someone else, or twice, or after the host has removed them.
 - **A player** sees the whole game. They can leave before it begins, and afterward can write on their turn, skip a player whose time is up, resign, and ask for a rematch once it's over.
-- **The host** is a player who chooses the opening digits. Only they can begin the game, and until then remove a player or call it off. They can't leave, or hand it to someone else.
+- **The host** is a player who chooses the opening digits. Only they can begin the game, and until then remove a player or call it off. They can't leave, hand it to someone else, or change the settings that their guests sat down to.
 - **Anyone else** sees nothing of a game, not even that it exists.
 - Nobody sees another person's email address.
 

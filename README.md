@@ -24,6 +24,7 @@ Of the game, in share/:
 Of the calls that a player makes, in src/:
 - A pair is accepted exactly when the game is in play, it's the caller's turn, they've seen every turn so far, and the pair is new. That pair is what's saved. So a move against an older line is refused, and changes nothing.
 - A skip is accepted exactly when the game is in play, the turn's time is up, and it comes from a rival who is still playing and has seen every turn. A player can resign exactly when the game is in play and they haven't yet.
+- Taking a seat takes that game's code, and changes no other game.
 - Only the host can begin a game, and always can with two or more players, if they're the ones that the host saw. Until then a guest can leave or be removed by the host, and nobody else loses a seat by that.
 - A game's screen is sent the saved turns and the caller's own seat, and is refused to anyone who has no seat.
 - The function that words a result as won, tied, lost or resigned agrees with the winners.
@@ -33,7 +34,7 @@ Of every change that the server can save, including by code that's added later:
 - Once a game has begun, its turns are only added to, its players and settings stay the same, and it's never deleted. Nothing is played or sat out after it's over.
 - Nobody loses a turn before their time is up, unless they've resigned, and only a rival who's still playing can skip them.
 - Nobody resigns for someone else, or twice, and a game never waits for someone who has resigned.
-- Nobody is seated by someone else, or twice, or after they've been removed. A game keeps its host, and only they begin it, remove a player or call it off.
+- Nobody is seated by someone else, or twice, or after they've been removed. A game keeps its settings, its code and its host, and only the host can begin it, remove a player or call it off.
 - Only a player offers a rematch, and only once the game is over.
 
 src/harms.stet proves that those rules are enough for any game that was made under them. Nobody loses a point, a finished game's result never changes, someone who has resigned or has no seat can't affect play, and a game ends only when its rounds are played or one player is left, and then has a winner.

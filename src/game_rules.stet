@@ -38,6 +38,13 @@ pub fn host_stays(was: Game?, now: Game?) -> Bool {
   after.players[0] == before.players[0]
 }
 
+// Guests sit down to the settings that their invitation showed, and a rematch is found by its code.
+pub fn invitation_stays(was: Game?, now: Game?) -> Bool {
+  before = was else return true
+  after = now else return true
+  after.setup == before.setup and after.code == before.code
+}
+
 // A game begins with just its opening digits, and its turns are then added to until it's over.
 pub fn line_only_grows(was: Game?, now: Game?) -> Bool {
   before = was else return true
@@ -153,6 +160,7 @@ pub fn is_fair(was: Game?, now: Game?, user_id: Str, time: Moment) -> Bool {
     and resigns_for_self(was, now, user_id)
     and resigned_sit_out(was, now)
     and players_offer_rematches(was, now, user_id)
+    and invitation_stays(was, now)
 }
 
 pub proof fn no_change_is_fair(game: Game?, user_id: Str, time: Moment) {

@@ -57,6 +57,13 @@ export query invitation(user: User, db: State, code: Text) -> Invitation {
 
 // Returns the game's id.
 export mutation take_seat(user: User, edit db: State, code: Text) -> Text {
+  // `State.rules` can't see what was typed, so it would let anyone sit down in any waiting game.
+  claim if succeeds {
+    db.games.differs_only_at((old db).games, result)
+      and (old db).game(result) is some(was)
+      and (was.players.has(user.id) or was.code == invite_code.normalized(code))
+  }
+
   seat(edit db, user.id, code)
 }
 
@@ -71,6 +78,7 @@ pub fn seat(edit db: State, user_id: Str, code: Str) -> Text {
         identical(now, was)
       } else {
         was.play is none
+          and was.code == invite_code.normalized(code)
           and not was.removed.has(user_id)
           and identical(now, Game { ..was, players: was.players + [Text(user_id)] })
       }

@@ -128,6 +128,12 @@ pub State is saved_state.Stored {
       all_games(before, after, (was, now) => game_rules.players_offer_rematches(was, now, user_id)),
     )
     proved require fair_rematch
+
+    same_invitation = tx.keeps_rule(
+      "a game keeps its settings and its code",
+      all_games(before, after, (was, now) => game_rules.invitation_stays(was, now)),
+    )
+    proved require same_invitation
   }
 }
 

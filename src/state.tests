@@ -173,3 +173,11 @@ test "only a player offers a rematch, once the game is over" {
   expect broken_rule("bo", playing, Game { ..playing, rematch_code: "NEXT" }) == rule
   expect broken_rule("ann", none, Game { ..seating(["ann"]), rematch_code: "NEXT" }) == rule
 }
+
+test "a game keeps its settings and its code" {
+  rule = "a game keeps its settings and its code"
+  playing = after_pairs([32])
+  expect broken_rule("ann", waiting, Game { ..waiting, setup: Setup { ..friday, pace: :steady } })
+    == rule
+  expect broken_rule(each("ann", "di"), playing, Game { ..playing, code: "MINE" }) == rule
+}
