@@ -44,15 +44,17 @@ Of what the page works out, in site/src/claims.stet and history.stet:
 - A preview has the new pair's color, and just the claims that it would ruin or make true.
 - A step of the replay has just the turns up to that one, and has no winner before the last.
 
-Apart from the server's rules and the indexes of players and codes, only two functions can look inside a saved game. One gives it only for the id of one of its players, and the other only for its code, while it's waiting.
+Apart from the server's rules and checks, and the indexes of players and codes, only two functions can look inside a saved game. One gives it only for the id of one of its players, and the other only for its code, while it's waiting.
 
 ### Where the proofs stop
 - They take Stet's store on trust, and its sign-in to say who is calling. They say nothing of a call that panics, which saves nothing.
-- The server's rules are about changes. Nothing checks the games in a backup, or those that another release saved.
+- The server's rules are about changes. The games that another release saved are only checked for being sound, as below.
 - They end at the values that a view is given. Drawing those is only tested.
 
 ## What's checked as it runs
 The limits on a digit, an opening, a name, rounds and seats are checked wherever one is read or made. The store refuses a second game with the same code. The server's rules are also checked at each change, as well as proved.
+
+The server won't start on another release's games if one has a repeated pair, seat or resignation, has turns past its last round, has no player left, or waits for someone who has resigned.
 
 ## What's only tested
 share/paper.tests keeps a game as friends would with a pencil, and calls none of the game's code. Generated games are compared with it in share/, through the server, and in a tab. Through the server they have up to three rounds, and in a tab up to four players too. One game of the largest size is played on the built server.

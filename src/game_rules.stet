@@ -1,6 +1,6 @@
 // How a saved game may change, whichever mutation changes it. Each rule is given the game as it
 // `was` and as it is `now`, which is none before it's created and after it's deleted.
-import ../share/duel { Duel }
+import ../share/duel { Duel, Turn }
 import ./game { Game, Play }
 
 // The players stay as they were, or one leaves, or this user takes the next seat.
@@ -165,4 +165,44 @@ pub fn is_fair(was: Game?, now: Game?, user_id: Str, time: Moment) -> Bool {
 
 pub proof fn no_change_is_fair(game: Game?, user_id: Str, time: Moment) {
   claim is_fair(game, game, user_id, time)
+}
+
+// What's true of a game whenever it's looked at, however it came to be saved.
+pub fn is_sound(game: Game) -> Bool {
+  if not are_distinct(game.players) { return false }
+  current = game.play?.duel else return true
+  are_distinct(current.resigned)
+    and current.resigned.all(seat => 0 <= seat < current.seats)
+    and current.resigned.size < current.seats
+    and current.turns.size <= current.seats * current.rounds
+    and (current.is_over() or not current.resigned.has(current.seat_at(current.turns.size)))
+    and repeats_no_pair(current.turns)
+}
+
+fn are_distinct<T: Equal + Copy>(items: [T]) -> Bool {
+  claim result == items.all_distinct(item => item)
+
+  for later in 0..items.size {
+    for earlier in 0..later {
+      if items[earlier] == items[later] { return false }
+    }
+  }
+
+  true
+}
+
+fn repeats_no_pair(turns: [Turn]) -> Bool {
+  claim result == every later in 0..turns.size {
+    every earlier in 0..later {
+      turns[later] is not :wrote(_) or turns[earlier] != turns[later]
+    }
+  }
+
+  for later in 0..turns.size {
+    for earlier in 0..later {
+      if turns[later] is :wrote(_) and turns[earlier] == turns[later] { return false }
+    }
+  }
+
+  true
 }

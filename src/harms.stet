@@ -1,27 +1,9 @@
 // What must never happen to a player. A rule that allows too much is still proved of every
 // mutation, so these prove that the rules in game_rules.stet are enough. No code calls them.
-import ../share/duel { Duel }
+import ../share/duel
 import ../share/scoring
 import ./game { Game }
-import ./game_rules { is_fair }
-
-// What's true of a game whenever it's looked at.
-spec fn is_sound(game: Game) -> Bool {
-  game.players.all_distinct(player => player)
-    and if game.play?.duel is some(current) { is_sound_duel(current) }
-}
-
-spec fn is_sound_duel(current: Duel) -> Bool {
-  current.resignations_are_distinct()
-    and current.resigned.size < current.seats
-    and current.turns.size <= current.seats * current.rounds
-    and (current.is_over() or not current.resigned.has(current.seat_at(current.turns.size)))
-    and every later in 0..current.turns.size {
-      every earlier in 0..later {
-        current.turns[later] is not :wrote(_) or current.turns[earlier] != current.turns[later]
-      }
-    }
-}
+import ./game_rules { is_fair, is_sound }
 
 // A new game is sound, and no change that the rules allow makes one unsound.
 pub proof fn games_stay_sound(was: Game?, now: Game, user_id: Str, time: Moment) {

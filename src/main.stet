@@ -18,7 +18,12 @@ import ./routes
 import ./state { database }
 
 // Only these can look inside a saved game. This doesn't cover a copy of one.
-claim never uses private_rows.read_as except [access.as_player, access.as_guest, state.State.rules]
+claim never uses private_rows.read_as except [
+  access.as_player,
+  access.as_guest,
+  state.State.rules,
+  state.State.invariants,
+]
 
 fn main() {
   system.private_file_modes()  // so that this machine's other users can't read what it saves

@@ -135,10 +135,19 @@ pub State is saved_state.Stored {
     )
     proved require same_invitation
   }
+
+  // The rules only see this release's changes. A start also runs this on the games that another
+  // release saved, or that came from its backup, and refuses to serve if one is unsound.
+  fn invariants(before: State, after: State, edit checks: saved_state.Checks) {
+    checks.guard_rule(
+      "a game has no repeated pair, seat or resignation, and no turn that it can't have",
+      all_games(before, after, (_, now) => now.map(game => game_rules.is_sound(game)) else true),
+    )
+  }
 }
 
-// Whether every game that changed obeys this rule. Only `State.rules` may call it, as main.stet
-// claims.
+// Whether every game that changed obeys this rule. Only `State.rules` and `State.invariants` may
+// call it, as main.stet claims.
 fn all_games(before: State, after: State, rule: fn(Game?, Game?) -> Bool) -> Bool {
   after.games.all_changes(before.games, (_, was, now) => rule(inside(was), inside(now)))
 }

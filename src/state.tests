@@ -181,3 +181,27 @@ test "a game keeps its settings and its code" {
     == rule
   expect broken_rule(each("ann", "di"), playing, Game { ..playing, code: "MINE" }) == rule
 }
+
+// The rules pass this change, so only `State.invariants` can object to the game.
+fn is_kept(game: Game) -> Bool {
+  var before = State {}, after = State {}, tx = saved_state.fake_tx("ann", Moment.epoch())
+  before.save_game("1", game)
+  after.save_game("1", Game { ..game, removed: ["di"] })
+  saved_state.run_rules(before, after, edit tx)
+  tx.broken_rule is none
+}
+
+test "a game that no play could have made is refused, whoever saved it" {
+  expect is_kept(each(waiting, after_pairs([32, 23]), after_turns(List.filled(9, Turn.skipped))))
+  expect not is_kept(
+    each(
+      seating(["ann", "bo", "bo"]),
+      after_pairs([32, 17, 32]),
+      after_turns(List.filled(10, Turn.skipped)),
+      after_turns([], resigned: [0]),
+      after_turns([], resigned: [1, 1]),
+      after_turns([], resigned: [3]),
+      after_turns([], resigned: [0, 1, 2]),
+    )
+  )
+}
