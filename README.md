@@ -37,7 +37,7 @@ Of every change that the server can save, including by code that's added later:
 - Nobody is seated by someone else, or twice, or after they've been removed. A game keeps its settings, its code and its host, and only the host can begin it, remove a player or call it off.
 - Only a player offers a rematch, and only once the game is over.
 
-src/harms.stet proves that those rules are enough for any game that was made under them. Nobody loses a point, a finished game's result never changes, someone who has resigned or has no seat can't affect play, and a game ends only when its rounds are played or one player is left, and then has a winner.
+src/harms.stet starts from rules that are proved of every change too, and proves that they're enough for any game that was made under them. Nobody loses a point, a finished game's result never changes, someone who has resigned or has no seat can't affect play, and a game ends only when its rounds are played or one player is left, and then has a winner.
 
 Of what the page works out, in site/src/claims.stet and history.stet:
 - The list of claims has every pair in order, each with its writer, its count and the right color.
@@ -63,7 +63,6 @@ share/paper.tests keeps a game as friends would with a pencil, and calls none of
 - The lists of games in play and finished, and that they give each player their own points and result.
 - That hosting, taking a seat, calling off and a rematch work when they should, the limit of ten waiting games, and how long each pace is.
 - That strangers learn nothing of a game, not even that it exists, and that nobody is sent another's email address.
-- That the rules which src/harms.stet starts from are the ones that the server applies.
 - Races, each in about 200 orders with `--thorough`, and lost replies, crashes and restarts.
 - Accounts, and the computer's play in a practice game.
 

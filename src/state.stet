@@ -134,6 +134,13 @@ pub State is saved_state.Stored {
       all_games(before, after, (was, now) => game_rules.invitation_stays(was, now)),
     )
     proved require same_invitation
+
+    // harms.stet starts from `is_fair`, so it mustn't ask for more than the rules above.
+    all_fair = tx.keeps_rule(
+      "every change to a game is fair",
+      all_games(before, after, (was, now) => game_rules.is_fair(was, now, user_id, time)),
+    )
+    proved require all_fair
   }
 
   // The rules only see this release's changes. A start also runs this on the games that another
