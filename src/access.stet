@@ -2,6 +2,7 @@
 // claims that there's no other way to look inside one.
 import calls
 import server/private_rows { Private }
+import ../share/duel { Duel }
 import ../share/invite_code
 import ./game { Game }
 import ./state { State }
@@ -79,9 +80,7 @@ pub fn invited_game(db: State, user_id: Str, typed_code: Str) -> (Text, Game) {
 }
 
 // Only a rival who is still in the game may skip the player to move.
-pub fn check_may_skip(game: Game, user_id: Str) {
-  current = game.play?.duel else return
-  seat = game.seat_of(user_id)
+pub fn check_may_skip(current: Duel, seat: Int) {
   if current.resigned.has(seat) { fail calls.forbidden("You've resigned from this game.") }
   if current.seat_to_move() == seat { fail calls.forbidden("You can't skip your own turn.") }
 }

@@ -5,7 +5,9 @@ import ./state { database, State }
 
 pub type UserName = state.UserName
 
-pub fn name_of(db: State, user_id: Str) -> Text { db.names.get(user_id) else "" }
+pub fn name_of(db: State, user_id: Str) -> Text {
+  db.names.get(user_id) else panic("a name is saved with each account")
+}
 
 export query my_name(user: User, db: State) -> Text { name_of(db, user.id) }
 

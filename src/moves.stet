@@ -78,7 +78,7 @@ export mutation skip(user: User, edit db: State, edit tx: Tx, id: Text, turns_se
   game = access.own_game(db, user.id, id)
   var current = play_of(game).duel
   current.check_up_to_date(turns_seen) catch why { fail refused(why) }
-  access.check_may_skip(game, user.id)
+  access.check_may_skip(current, game.seat_of(user.id))
   if game.time_left(tx.now) > 0s { fail calls.invalid("Their time isn't up yet.") }
   current.skip(turns_seen) catch why { fail refused(why) }
   save_duel(edit db, tx, id, game, current)

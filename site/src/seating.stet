@@ -52,4 +52,4 @@ pub fn listed(items: [Text]) -> Text {
 }
 
 // The round that's being played, counting from 1.
-pub fn round_number(game: Duel) -> Int { min(scoring.rounds_scored(game) + 1, game.rounds) }
+pub fn round_number(game: Duel) -> Int { scoring.rounds_scored(game) + 1 }
