@@ -7,6 +7,11 @@ The brief leaves these open. Each says what the app does today.
 2. **Is the order the same in every round?** No, the lead moves on by one seat. Whoever writes last in a round has the final word before it's scored, and in a fixed order that player won all of 400 simulated games. So two players go Ann, Bo, and then Bo, Ann.
 3. **Can the opening digits be an "existing pair"?** No. They're counted, but they claim nothing, so 3 2 may be written on a line that begins 3 2. The pairs 3 2 and 2 3 are different.
 4. **When does a game end?** After the number of rounds that the host chose. The most points wins, and a tie is a shared win.
+5. **Should every seat have the same chance?** They don't. Between players who look one move ahead, the guest won 70% of 400 simulated two-player games of six rounds, 84% of those of five, and 99% of those of one. Four players over six rounds won 36%, 11%, 22% and 31%. The seats could be drawn by lot, or the rounds be a multiple of the players, though that alone leaves the 70%.
+6. **Should there be a limit on the games that one account begins?** There's none, and a game that has begun is never deleted. Two accounts made 15,000 games in 80 seconds, which took 26 MB of disk, so a script could fill the server and stop everyone's moves. A daily limit would prevent that, and so would deleting old games or letting only invited people join.
+7. **Does a turn's clock stop while the server is down?** No, so after an outage the player to move may be skipped at once.
+8. **Can a player hold up a rematch?** Yes. Whoever asks first hosts it, and may never begin it. The others then have to host a new game.
+9. **May a player learn that the site is busy?** A game's clock is sent again whenever anyone saves anything, which tells its players when, but not who or what. Sending a deadline would hide that, but would depend on the device's clock.
 
 ## Rules that must always hold
 ### The line

@@ -5,7 +5,7 @@ A number duel for two to six friends, as a web app written in Stet. Players take
 A host invites friends by a link or a code, and everyone's screen follows the game as it's played. You can preview a pair before you write it, replay a finished game, ask for a rematch, or practice against the computer with no account.
 
     stet run       # then open the address that it prints
-    stet test      # add --scripts to try the built server too
+    stet test      # add --scripts to try the built server too, or --browser to measure the page
     stet prove
 
 It needs no settings, and Node 22.15 or later. Joining takes a code that's mailed to you, which `stet run` prints instead. A built server prints it too if you set SMTP=log.
@@ -24,7 +24,7 @@ Of the game, in share/:
 Of the calls that a player makes, in src/:
 - A pair is accepted exactly when the game is in play, it's the caller's turn, they've seen every turn so far, and the pair is new. That pair is what's saved. So a move against an older line is refused, and changes nothing.
 - A skip is accepted exactly when the game is in play, the turn's time is up, and it comes from a rival who is still playing and has seen every turn. A player can resign exactly when the game is in play and they haven't yet.
-- Taking a seat takes that game's code, and changes no other game.
+- "Take a seat" seats a newcomer only if they have that game's code, and changes no other game.
 - Only the host can begin a game, and always can with two or more players, if they're the ones that the host saw. Until then a guest can leave or be removed by the host, and nobody else loses a seat by that.
 - A game's screen is sent the saved turns and the caller's own seat, and is refused to anyone who has no seat.
 - The function that words a result as won, tied, lost or resigned agrees with the winners.
@@ -49,6 +49,7 @@ Apart from the server's rules and checks, and the indexes of players and codes, 
 ### Where the proofs stop
 - They take Stet's store on trust, and its sign-in to say who is calling. They say nothing of a call that panics, which saves nothing.
 - The server's rules are about changes. The games that another release saved are only checked for being sound, as below.
+- The server's rules don't know who was invited, or which game a rematch's code should lead to. Nor does a proof say whose id or which code a query passes to those two functions, apart from the query for a game's screen. So code that's added later could seat a stranger or show them a game, and only the tests would object.
 - They end at the values that a view is given. Drawing those is only tested.
 
 ## What's checked as it runs
@@ -60,8 +61,10 @@ The server won't start on another release's games if one has a repeated pair, se
 share/paper.tests keeps a game as friends would with a pencil, and calls none of the game's code. Generated games are compared with it in share/, through the server, and in a tab. Through the server they have up to three rounds, and in a tab up to four players too. One game of the largest size is played on the built server.
 
 - Everything that the page draws, including the words for verdicts and previews, and that it sends which turn the writer saw. The tab's games read back the colors, scores, previews, history and replay.
+- That Enter after typed digits writes the pair or does nothing, and that a hidden tab's title keeps up.
+- That names which look alike are numbered, and that none turns round the digits beside it. Only `--browser` measures that, and that each screen fits a phone.
 - The lists of games in play and finished, and that they give each player their own points and result.
-- That hosting, taking a seat, calling off and a rematch work when they should, the limit of ten waiting games, and how long each pace is.
+- That hosting, taking a seat, calling off and a rematch work when they should, that a rematch is offered just when it can be joined, the limit of ten waiting games, and how long each pace is.
 - That strangers learn nothing of a game, not even that it exists, and that nobody is sent another's email address.
 - Races, each in about 200 orders with `--thorough`, and lost replies, crashes and restarts.
 - Accounts, and the computer's play in a practice game.
