@@ -42,6 +42,23 @@ pub fn own_games(db: State, user_id: Str) -> List<(Text, Game)> {
   found
 }
 
+// How many games count toward this user's limit on hosting.
+pub fn count_hosted(db: State, user_id: Str, now: Moment) -> Int {
+  spec hosted = db.hosted_lately(user_id, now)
+  claim result == hosted.size
+
+  ids = db.games.all_with_key(it => it.player, user_id).keys().filter(id => {
+    db.games.get(id) is some(stored)
+      and as_player(stored, user_id) is some(game)
+      and game.counts_against(user_id, now)
+  })
+
+  // Neither list repeats an id, and each has all of the other's, so they're the same size.
+  proof pigeonhole(ids, id => id, hosted)
+  proof pigeonhole(hosted, id => id, ids)
+  ids.size
+}
+
 // A game of this user's that hasn't begun.
 pub fn waiting_game(db: State, user_id: Str, id: Str) -> Game {
   game = own_game(db, user_id, id)

@@ -11,6 +11,7 @@ pub data Game {
   removed: List<Text> = [],  // The host has sent these users away, so they can't come back.
   play: Play? = none,
   rematch_code: Text? = none,
+  hosted_at: Moment? = none,  // This is none if it was saved before hosting had a limit.
 } where 1 <= players.size <= max_seats and (play?.duel.seats else players.size) == players.size
 
 pub fn Game.has_begun(self) -> Bool { @play is not none }
@@ -18,6 +19,11 @@ pub fn Game.has_begun(self) -> Bool { @play is not none }
 pub fn Game.is_over(self) -> Bool { @play?.duel.is_over() else false }
 
 pub fn Game.is_hosted_by(self, user_id: Str) -> Bool { @players[0] == user_id }
+
+// Whether it counts toward this user's limit on hosting.
+pub fn Game.counts_against(self, user_id: Str, now: Moment) -> Bool {
+  @is_hosted_by(user_id) and @hosted_at is some(time) and now - time < 24h
+}
 
 pub fn Game.seat_of(self, user_id: Str) -> Int {
   @players.find(user_id) else panic("only its players are given a game")

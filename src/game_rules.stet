@@ -45,6 +45,13 @@ pub fn invitation_stays(was: Game?, now: Game?) -> Bool {
   after.setup == before.setup and after.code == before.code
 }
 
+// The limit on hosting goes by this time, so a game mustn't be backdated or left without one.
+pub fn hosting_time_is_honest(was: Game?, now: Game?, time: Moment) -> Bool {
+  after = now else return true
+  before = was else return after.hosted_at == time
+  after.hosted_at == before.hosted_at
+}
+
 // A game begins with just its opening digits, and its turns are then added to until it's over.
 pub fn line_only_grows(was: Game?, now: Game?) -> Bool {
   before = was else return true
@@ -161,6 +168,7 @@ pub fn is_fair(was: Game?, now: Game?, user_id: Str, time: Moment) -> Bool {
     and resigned_sit_out(was, now)
     and players_offer_rematches(was, now, user_id)
     and invitation_stays(was, now)
+    and hosting_time_is_honest(was, now, time)
 }
 
 pub proof fn no_change_is_fair(game: Game?, user_id: Str, time: Moment) {

@@ -30,6 +30,21 @@ pub proof fn results_are_final(was: Game, now: Game?, user_id: Str, time: Moment
   claim now is some(after) and after.players == was.players and after.play == was.play
 }
 
+// Nothing that's done to a game hides it from its host's limit, or puts it on someone else's. The
+// one way to win back its place is for the host to call it off before it begins.
+pub proof fn games_go_on_counting(was: Game, now: Game?, user_id: Str, time: Moment) {
+  require is_fair(was, now, user_id, time)
+  claim if now is some(after) {
+    every host: Text {
+      every later: Moment {
+        after.counts_against(host, later) == was.counts_against(host, later)
+      }
+    }
+  } else {
+    was.is_hosted_by(user_id) and not was.has_begun()
+  }
+}
+
 // Someone who has resigned, or who has no seat, can't write, skip or resign for anyone.
 pub proof fn onlookers_change_no_turn(was: Game, now: Game?, user_id: Str, time: Moment) {
   require is_fair(was, now, user_id, time) and is_sound(was)

@@ -28,7 +28,10 @@ pub fn open_game(edit db: State, edit tx: Tx, chosen: Setup, code: Str) -> Text 
   claim if succeeds {
     (old db).games.row(result) is none
       and db.games.differs_only_at((old db).games, result)
-      and identical(db.game(result), some(Game { setup: chosen, code, players: [tx.user_id] }))
+      and identical(
+        db.game(result),
+        some(Game { setup: chosen, code, players: [tx.user_id], hosted_at: tx.now }),
+      )
       and identical(db.names, (old db).names)
   }
 
@@ -39,7 +42,7 @@ pub fn open_game(edit db: State, edit tx: Tx, chosen: Setup, code: Str) -> Text 
   }
 
   id = tx.new_id()
-  db.add_game(id, Game { setup: chosen, code, players: [tx.user_id] })
+  db.add_game(id, Game { setup: chosen, code, players: [tx.user_id], hosted_at: tx.now })
   id
 }
 

@@ -9,7 +9,7 @@ import ./moves { beginning, begun }
 with scenarios
 
 // Returns the id of a game that everyone but its host has resigned from.
-fn finished_game(people: [TestClient]) -> Text {
+pub fn finished_game(people: [TestClient]) -> Text {
   id = begun(people)
   for guest in people[1..] { guest.send(Server.moves.resign(id)) }
   id

@@ -3,6 +3,7 @@ import server/members
 import server/private_rows { Private }
 import server/saved_state
 import server/store
+import ./access
 import ./game { Game }
 import ./game_rules
 
@@ -13,6 +14,11 @@ pub data GameIndexes { player: store.Index<Text>, code: store.Index<Text> }
 
 pub GameIndexes is store.Indexes<Text, Private<Game>> {
   fn add_keys(edit self, _id: Text, stored: Private<Game>) {
+    claim every user_id: Text {
+      @player.has(user_id)
+        == ((old @player).has(user_id) or inside(stored)?.players.has(user_id) == true)
+    }
+
     for player in stored.read_for_index(@player).players { @player.add(player) }
     @code.add_unique(stored.read_for_index(@code).code)
   }
@@ -30,6 +36,18 @@ pub State is store.Tables
 
 // The game that's saved under this id, for claims. It's never built, so no code can read one by it.
 pub spec fn State.game(self, id: Str) -> Game? { inside(@games.row(id)) }
+
+// The ids of all the saved games that this user hosted less than 24 hours before this time.
+pub spec fn State.hosted_lately(self, user_id: Str, time: Moment) -> [Text] {
+  @games.entries()
+    .filter(((_, row)) => {
+      inside(row) is some(game)
+        and game.players[0] == user_id
+        and game.hosted_at is some(then)
+        and time - then < 24h
+    })
+    .map(((id, _)) => id)
+}
 
 pub fn State.add_game(edit self, id: Str, take game: Game) { @games.insert(id, Private(id, game)) }
 pub fn State.save_game(edit self, id: Str, take game: Game) { @games.put(id, Private(id, game)) }
@@ -134,6 +152,23 @@ pub State is saved_state.Stored {
       all_games(before, after, (was, now) => game_rules.invitation_stays(was, now)),
     )
     proved require same_invitation
+
+    honest_hosting = tx.keeps_rule(
+      "a game keeps the time at which it was hosted",
+      all_games(before, after, (was, now) => game_rules.hosting_time_is_honest(was, now, time)),
+    )
+    proved require honest_hosting
+
+    // Only a new game is tested, so the limit can't stop a change to one that exists.
+    within_limit = tx.keeps_rule(
+      "nobody hosts more than 100 games in 24 hours",
+      all_games(
+        before,
+        after,
+        (was, _) => was is not none or access.count_hosted(after, user_id, time) <= 100,
+      ),
+    )
+    proved require within_limit
 
     // harms.stet starts from `is_fair`, so it mustn't ask for more than the rules above.
     all_fair = tx.keeps_rule(

@@ -7,7 +7,13 @@ import ./lobby { friday }
 import ../share/setup { Setup }
 
 // Ann is the host.
-const waiting = Game { setup: friday, code: "CODE", players: ["ann", "bo", "cy"] }
+const waiting = Game {
+  setup: friday,
+  code: "CODE",
+  players: ["ann", "bo", "cy"],
+  hosted_at: Moment.epoch(),
+}
+
 const without_cy = Game { ..waiting, players: ["ann", "bo"], removed: ["cy"] }
 
 // Returns the name of the rule that stops this user from changing a game so, if one does.
@@ -180,6 +186,55 @@ test "a game keeps its settings and its code" {
   expect broken_rule("ann", waiting, Game { ..waiting, setup: Setup { ..friday, pace: :steady } })
     == rule
   expect broken_rule(each("ann", "di"), playing, Game { ..playing, code: "MINE" }) == rule
+}
+
+test "a game keeps the time at which it was hosted" {
+  rule = "a game keeps the time at which it was hosted"
+  (alone, false_time) = (seating(["ann"]), each(none, some(Moment.epoch() - 24h)))
+  expect broken_rule("ann", none, Game { ..alone, hosted_at: false_time }) == rule
+  expect broken_rule("ann", alone, Game { ..alone, hosted_at: false_time }) == rule
+  expect broken_rule("ann", Game { ..alone, hosted_at: false_time }, alone) == rule
+}
+
+fn with_copies(game: Game, count: Int) -> State {
+  var db = State {}
+  for i in 0..count { db.add_game("{i}", Game { ..game, code: "{i}" }) }
+  db
+}
+
+// Returns the name of the rule that stops Ann from saving this game, if one does.
+fn rule_against(before: State, id: Str, game: Game, at: Moment) -> Text? {
+  var after = copy before, tx = saved_state.fake_tx("ann", at)
+  after.save_game(id, game)
+  saved_state.run_rules(before, after, edit tx)
+  tx.broken_rule.map(broken => "{broken.text()}")
+}
+
+fn rule_against_hosting(before: State, at: Moment) -> Text? {
+  rule_against(before, "new", Game { ..seating(["ann"]), hosted_at: at }, at)
+}
+
+test "nobody hosts more than 100 games in 24 hours" {
+  rule = "nobody hosts more than 100 games in 24 hours"
+  (game, start) =
+    (each(waiting, after_pairs([32]), after_turns([], resigned: [0, 1])), Moment.epoch())
+  expect rule_against_hosting(with_copies(game, 99), start) is none
+  expect rule_against_hosting(with_copies(game, 100), start) == rule
+  expect rule_against_hosting(with_copies(game, 100), start + 24h - 1ms) == rule
+  expect rule_against_hosting(with_copies(game, 100), start + 24h) is none
+
+  // Setting the server's clock back doesn't make room.
+  expect rule_against_hosting(with_copies(game, 100), start - 48h) == rule
+}
+
+test "a guest's games, and those from before the limit, don't count toward it" {
+  game = each(seating(["bo", "ann"]), Game { ..waiting, hosted_at: none })
+  expect rule_against_hosting(with_copies(game, 100), Moment.epoch()) is none
+}
+
+test "the limit doesn't stop a game from beginning, even if its host is over it" {
+  begun = Game { ..after_pairs([]), code: "0" }
+  expect rule_against(with_copies(waiting, 101), "0", begun, Moment.epoch()) is none
 }
 
 // The rules pass this change, so only `State.invariants` can object to the game.
