@@ -8,7 +8,6 @@ The brief leaves these open. Each says what the app does today.
 3. **Can the opening digits be an "existing pair"?** No. They're counted, but they claim nothing, so 3 2 may be written on a line that begins 3 2. The pairs 3 2 and 2 3 are different.
 4. **When does a game end?** After the number of rounds that the host chose. The most points wins, and a tie is a shared win.
 5. **Should every seat have the same chance?** They don't. Between players who look one move ahead, the guest won 70% of 400 simulated two-player games of six rounds, 84% of those of five, and 99% of those of one. Four players over six rounds won 36%, 11%, 22% and 31%. The seats could be drawn by lot, or the rounds be a multiple of the players, though that alone leaves the 70%.
-6. **Should there be a limit on the games that one account begins?** There's none, and a game that has begun is never deleted. Two accounts made 15,000 games in 80 seconds, which took 26 MB of disk, so a script could fill the server and stop everyone's moves. A daily limit would prevent that, and so would deleting old games or letting only invited people join.
 7. **Does a turn's clock stop while the server is down?** No, so after an outage the player to move may be skipped at once.
 8. **Can a player hold up a rematch?** Yes. Whoever asks first hosts it, and may never begin it. The others then have to host a new game.
 9. **May a player learn that the site is busy?** A game's clock is sent again whenever anyone saves anything, which tells its players when, but not who or what. Sending a deadline would hide that, but would depend on the device's clock.
@@ -24,6 +23,10 @@ The brief leaves these open. Each says what the app does today.
 - Nobody loses their turn before their time is up, unless they've resigned. Only a rival who's still playing can skip them.
 - Nobody can resign for someone else, or twice, and a game never waits for someone who has resigned.
 - Nothing more is played or sat out in a game that's over.
+
+### Hosting
+- Nobody hosts more than 100 games that count, by any route, even with requests at the same moment. A game counts against its host from when it's hosted until it's exactly 24 hours old or is called off, whether it's waiting, in play or over.
+- That limit never stops a game that already exists from being joined, begun or played, and never deletes one.
 
 ### Who may see and do what
 - **A visitor** can read the rules, practice against the computer, and create an account.
@@ -41,7 +44,9 @@ The brief leaves these open. Each says what the app does today.
 - The host chooses how long a turn lasts: two minutes, an hour or a day. A late player can still write, until another player chooses to skip them.
 - A player who resigns sits out their turns and can't win. Their claims stay on the line and go on scoring. If just one player is left, that player wins at once, and an unfinished round isn't scored.
 - A rematch is a new game with the same settings and fresh opening digits. Whoever asks first hosts it, and the others can join it from the finished game until it begins. A player who has missed it, been removed from it or finds it full is told that it has no seat for them.
-- Nobody can host more than 10 games that are waiting to begin.
+- A rematch counts against whoever hosts it, and not against those who join it. If it's refused, another player can still ask for it.
+- A restart doesn't reset the count of hosted games. Games that were saved before there was a limit don't count.
+- Nobody can host more than 10 games that are waiting to begin. Someone who is at both limits is told of the one on 24 hours.
 - A practice game isn't saved, and doesn't count toward anyone's record.
 - A tab's title says when it's your turn. While the tab is hidden, it's brought up to date every 15 seconds, or as often as the browser allows.
 - A player is shown with their seat's number, as in Sam (2), if their name looks like another's in that game, like "You", like a numbered name or like nothing. Case, spacing and invisible characters don't set a name apart, but a letter from another alphabet does.

@@ -4,6 +4,8 @@ A number duel for two to six friends, as a web app written in Stet. Players take
 
 A host invites friends by a link or a code, and everyone's screen follows the game as it's played. You can preview a pair before you write it, replay a finished game, ask for a rematch, or practice against the computer with no account.
 
+An account may host at most 100 games in any 24 hours, including rematches. That limit is for each account, so it doesn't stop someone who has many accounts.
+
     stet run       # then open the address that it prints
     stet test      # add --scripts to try the built server too, or --browser to measure the page
     stet prove
@@ -36,8 +38,9 @@ Of every change that the server can save, including by code that's added later:
 - Nobody resigns for someone else, or twice, and a game never waits for someone who has resigned.
 - Nobody is seated by someone else, or twice, or after they've been removed. A game keeps its settings, its code and its host, and only the host can begin it, remove a player or call it off.
 - Only a player offers a rematch, and only once the game is over.
+- A game is added only if its host then has at most 100 that were hosted in the last 24 hours, counted over all the saved games. It's saved with the time at which it was hosted, which never changes.
 
-src/harms.stet starts from rules that are proved of every change too, and proves that they're enough for any game that was made under them. Nobody loses a point, a finished game's result never changes, someone who has resigned or has no seat can't affect play, and a game ends only when its rounds are played or one player is left, and then has a winner.
+src/harms.stet starts from rules that are proved of every change too, and proves that they're enough for any game that was made under them. Nobody loses a point, a finished game's result never changes, someone who has resigned or has no seat can't affect play, and a game ends only when its rounds are played or one player is left, and then has a winner. Nothing that's done to a game changes whom it counts against or for how long, unless its host calls it off.
 
 Of what the page works out, in site/src/claims.stet and history.stet:
 - The list of claims has every pair in order, each with its writer, its count and the right color.
@@ -48,6 +51,7 @@ Apart from the server's rules and checks, and the indexes of players and codes, 
 
 ### Where the proofs stop
 - They take Stet's store on trust, and its sign-in to say who is calling. They say nothing of a call that panics, which saves nothing.
+- The 24 hours go by the server's clock, so setting that forward makes room early.
 - The server's rules are about changes. The games that another release saved are only checked for being sound, as below.
 - The server's rules don't know who was invited, or which game a rematch's code should lead to. Nor does a proof say whose id or which code a query passes to those two functions, apart from the query for a game's screen. So code that's added later could seat a stranger or show them a game, and only the tests would object.
 - They end at the values that a view is given. Drawing those is only tested.
@@ -65,6 +69,7 @@ share/paper.tests keeps a game as friends would with a pencil, and calls none of
 - That names which look alike are numbered, and that none turns round the digits beside it. Only `--browser` measures that, and that each screen fits a phone.
 - The lists of games in play and finished, and that they give each player their own points and result.
 - That hosting, taking a seat, calling off and a rematch work when they should, that a rematch is offered just when it can be joined, the limit of ten waiting games, and how long each pace is.
+- That the limit of 100 games refuses nothing but a new game that's over it, and what the page then says. Generated runs of hosting, rematches, waits and restarts are compared with a plain list of games.
 - That strangers learn nothing of a game, not even that it exists, and that nobody is sent another's email address.
 - Races, each in about 200 orders with `--thorough`, and lost replies, crashes and restarts.
 - Accounts, and the computer's play in a practice game.

@@ -1,11 +1,13 @@
 // Scenes of the limit on the games that one account hosts.
-import server/scenarios { TestClient, kill, move_clock, start }
+import test_tabs { css }
+import server/scenarios { TestClient, becomes_true, checkpoint, kill, move_clock, start, wait }
 import ../share/setup { Setup }
 import ./account { joined }
-import ./lobby { code_of, friday }
-import ./main { play }
+import ./games
+import ./lobby { code_of, friday, gathered }
+import ./main { at_once, play }
 import ./moves { beginning, begun, duel_of, write_all }
-import ./rematch
+import ./rematch { finished_game }
 
 with scenarios
 
@@ -39,6 +41,96 @@ test "someone who has hosted 100 games can't host another, even after a restart,
     id = begun(people, Setup { ..friday, rounds: 1 })
     write_all(people, id, [32, 19])
     expect duel_of(ann, id).is_over()
+  })
+}
+
+// `since` is the server's date as `checkpoint` gives it, in milliseconds.
+fn set_clock(since: Int, passed: Duration) {
+  move_clock(passed - Duration.from_ms(checkpoint().at - since))
+}
+
+test "each game stops counting when it's 24 hours old" {
+  set_time_limit(2m)
+  play(() => {
+    people = [joined("ann"), joined("bo")]
+    ann = people[0]
+    begin_games(people, 1)
+    monday_at_nine = checkpoint().at
+    set_clock(monday_at_nine, 1h)
+    begin_games(people, 1)
+    monday_at_ten = checkpoint().at
+    begin_games(people, 98)
+
+    set_clock(monday_at_nine, 24h - 1s)
+    expect refusal_to_host(ann) == too_many
+    set_clock(monday_at_nine, 24h)
+    expect refusal_to_host(ann) is none
+    expect refusal_to_host(ann) == too_many
+    set_clock(monday_at_ten, 24h)
+    expect refusal_to_host(ann) is none
+  })
+}
+
+test "beginning a game makes no room, and calling one off makes room for one" {
+  set_time_limit(2m)
+  play(() => {
+    people = [joined("ann"), joined("bo")]
+    ann = people[0]
+    begin_games(people, 98)
+    (first, second) = (gathered(people), gathered(people))
+    ann.send(beginning(ann, first))
+    expect refusal_to_host(ann) == too_many
+    ann.send(Server.lobby.call_off(second))
+    expect refusal_to_host(ann) is none
+    expect refusal_to_host(ann) == too_many
+  })
+}
+
+test "the page says why a game or a rematch is refused, and a friend can host it" with test_tabs {
+  set_time_limit(2m)
+  play(() => {
+    people = [joined("ann"), joined("bo")]
+    id = finished_game(people)
+    begin_games(people, 99)
+    (ann, bo) = (people[0].open_tab("/new"), people[1].open_tab("/games/{id}"))
+    ann.click("Create the game")
+    expect ann.has_text(css("form"), too_many) and ann.address() == "/new"
+
+    ann.visit("/games/{id}")
+    ann.click("Rematch")
+    wait(5s)
+    expect ann.has_text(css(".game > header"), too_many)
+    expect bo.is_visible("Rematch") and not bo.is_visible("Join the rematch")
+
+    bo.click("Rematch")
+    expect becomes_true(5s, () => ann.is_visible("Join the rematch"))
+    ann.click("Join the rematch")
+    expect not ann.has_text(css("body"), too_many)
+    expect ann.address() == bo.address() and ann.texts(css(".seats .name")) == ["bo", "ann"]
+  })
+}
+
+test "of a game and a rematch that are asked for at once, just one is the hundredth" (_order: u32) {
+  set_time_limit(5m)
+  play(() => {
+    people = [joined("ann"), joined("bo")]
+    asked = [Server.lobby.host(friday), Server.rematch.ask(finished_game(people))]
+    begin_games(people, 98)
+    replies = at_once(2, i => people[0].post_call(asked[i]))
+    expect replies.count(reply => reply.status() == 200) == 1
+    expect replies.count(reply => reply.contains(too_many)) == 1
+    expect people[0].send(Server.games.mine()).count(game => game.duel is none) == 1
+  })
+}
+
+test "the limit on waiting games stays, and is given only if the daily one doesn't apply" {
+  set_time_limit(2m)
+  play(() => {
+    people = [joined("ann"), joined("bo")]
+    (begun_count, expected) = each((90, too_many), (89, too_many_waiting))
+    begin_games(people, begun_count)
+    for _ in 0..10 { expect refusal_to_host(people[0]) is none }
+    expect refusal_to_host(people[0]) == expected
   })
 }
 

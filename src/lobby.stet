@@ -9,6 +9,7 @@ import ./game { Game }
 import ./player_names
 import ./state { State }
 
+const max_daily_games = 100
 const max_waiting_games = 10
 
 // Returns the new game's id. A transaction can't draw a random code, so that's done first.
@@ -35,10 +36,18 @@ pub fn open_game(edit db: State, edit tx: Tx, chosen: Setup, code: Str) -> Text 
       and identical(db.names, (old db).names)
   }
 
-  hosted = access.own_games(db, tx.user_id)
+  claim if succeeds { db.hosted_lately(tx.user_id, tx.now).size <= 100 }
+
+  if access.count_hosted(db, tx.user_id, tx.now) >= max_daily_games {
+    fail calls.invalid(
+      "You've hosted {max_daily_games} games in the last 24 hours. Try again later, or ask a friend to host."
+    )
+  }
+
+  unbegun = access.own_games(db, tx.user_id)
     .count(((_, game)) => game.is_hosted_by(tx.user_id) and not game.has_begun())
-  if hosted >= max_waiting_games {
-    fail calls.invalid("You have {hosted} games waiting for players. Begin or call off one first.")
+  if unbegun >= max_waiting_games {
+    fail calls.invalid("You have {unbegun} games waiting for players. Begin or call off one first.")
   }
 
   id = tx.new_id()

@@ -27,13 +27,20 @@ Request is backend.Change {
       }
     }
 
+    // Joining adds no game, so only hosting has to be within the limit.
+    claim if succeeds {
+      db.hosted_lately(tx.user_id, tx.now).size <= 100
+        or every id: Text { (old db).game(id) is not none or db.game(id) is none }
+    }
+
     finished = access.own_game(db, user.id, @id)
     if not finished.is_over() { fail calls.invalid("This game isn't over yet.") }
     if offered_code(db, finished) is some(code) { return join(edit db, user.id, code) }
 
+    // If the limits on hosting refuse the new game, this isn't saved either.
+    db.save_game(@id, Game { ..finished, rematch_code: @code })
     chosen = Setup { ..finished.setup, opening: @opening }
     new_id = lobby.open_game(edit db, edit tx, chosen, @code)
-    db.save_game(@id, Game { ..finished, rematch_code: @code })
     prove if user.id == tx.user_id {
       game_rules.is_fair((old db).game(new_id), db.game(new_id), user.id, tx.now)
     }

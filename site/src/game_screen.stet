@@ -33,10 +33,13 @@ view GameScreen(id: Text) at "/games/{id}" in LiveLayout {
       } else if @game.rematch is :closed {
         <p class="muted">"The rematch has no seat for you."</p>
       } else {
-        <button class="primary" on.click={await play_again()}>
-          <Icon name={icons.repeat}/>
-          if @game.rematch is :open { "Join the rematch" } else { "Rematch" }
-        </button>
+        // A form shows a refusal under its button, and not at the foot of the window.
+        <form class="rematch" on.submit={await play_again()}>
+          <button class="primary">
+            <Icon name={icons.repeat}/>
+            if @game.rematch is :open { "Join the rematch" } else { "Rematch" }
+          </button>
+        </form>
       }
     </GameBoard>
   } else {
