@@ -1,12 +1,12 @@
 // What a player can see at once on a phone. These measure the page, so they run in Chromium.
 import test_tabs { BrowserTab, css }
-import server/scenarios { TestClient }
+import server/scenarios { TestClient, anonymous, becomes_true, wait }
 import ../share/setup { Setup }
 import ./account { joined }
-import ./board { scores }
-import ./lobby { friday }
+import ./board { headline, scores }
+import ./lobby { friday, gathered }
 import ./main { play }
-import ./moves { begun, write_all }
+import ./moves { begun, duel_of, write_all }
 
 with scenarios, test_tabs
 
@@ -56,5 +56,142 @@ test "after two taps, the keys, the preview and Write it are in view together" {
     expect tab.has_text(css(".preview"), "“The line has exactly three fives.” true")
     expect tab.has_text(css(".preview"), "With this pair it would have 3.")
     expect is_in_view(tab, whole_turn)
+  })
+}
+
+type Edge = top | foot
+
+// Scrolls until the target is only just in view, as far as the page allows.
+fn scroll_to(tab: BrowserTab, target: Str, edge: Edge) {
+  (box, (top, foot)) = (tab.bounding_box(target), clear_span(tab))
+  distance = if edge is :top { box.y - top - 2.0 } else { box.y + box.height - foot + 2.0 }
+  tab.scroll_by(css(".shell nav"), 0.0, distance)
+}
+
+// Whichever key is tapped last, and however little of the rest was in view by then.
+fn expect_taps_to_show_turn(tab: BrowserTab, written: Int) {
+  keys: List<Text> = ["Count {written / 10}", "Digit {written % 10}"]
+  for (edge, order) in [
+    (Edge.foot, copy keys),
+    (Edge.top, keys.reversed()),
+    (Edge.top, copy keys),
+  ] {
+    for key in order {
+      scroll_to(tab, key, edge)
+      tab.tap(key)
+    }
+
+    expect is_in_view(tab, whole_turn) and not tab.overflows_horizontally(css("html"))
+  }
+}
+
+const widest = Setup { ..friday, title: "W".repeat(60), rounds: 10 }
+
+// Their names are the same, so each is shown with a number too.
+fn six_with_widest_names() -> List<TestClient> {
+  List.filled_by(6, i => joined("p{i}", name: "W".repeat(30)))
+}
+
+// After these, 2 5 changes four claims of other players, which makes the longest preview of all.
+const all_but_one_turn: List<Int> = [
+  67, 14, 78, 45, 65, 83, 91, 63, 39, 9, 62, 1, 86, 70, 98, 15, 37, 89, 87, 18, 68, 93, 5, 6, 73,
+  48, 81, 61, 40, 64, 49, 36, 80, 42, 35, 75, 11, 85, 74, 44, 88, 47, 30, 7, 79, 82, 96, 46, 34, 72,
+  69, 38, 60, 13, 8, 77, 41, 0, 97,
+]
+
+test "however long the line is, a phone shows the scores and then the whole turn" {
+  set_time_limit(5m)
+  play(() => {
+    people = if each(false, true) { six_with_widest_names() } else { [joined("ann"), joined("bo")] }
+    id = begun(people, widest)
+    turn_count = each(0, people.size * 5, people.size * 10 - 1)
+    write_all(people, id, all_but_one_turn[..turn_count])
+    seat = duel_of(people[0], id).seat_to_move() else panic("a turn is left")
+    tab = open_on_phone(people[seat], "/games/{id}")
+    expect scores(tab).size == people.size and is_in_view(tab, ".standings li")
+    expect_taps_to_show_turn(tab, 25)
+    if turn_count == 59 {
+      expect tab.texts(css(".preview"))[0].split_text("W".repeat(30)).list().size - 1 == 4
+    }
+
+    // Nothing that's kept in view stands in the way of the rest.
+    for part in [".opening", ".tally", ".standings", ".sheet", ".history"] {
+      scroll_to(tab, css(part), :top)
+      expect is_in_view(tab, part)
+        and not tab.bounding_box(css(part)).overlaps(tab.bounding_box(css(".composer")))
+    }
+
+    tab.tap("Write it")
+    expect duel_of(people[0], id).turns.size == turn_count + 1
+  })
+}
+
+test "a practice game shows its scores, and the whole of each turn" {
+  set_time_limit(5m)
+  play(() => {
+    tab = open_on_phone(anonymous(), "/practice")
+    expect is_in_view(tab, ".standings li")
+
+    // The computer never writes these, since they can't be true.
+    for written in 1..=6 {
+      expect becomes_true(5s, () => headline(tab) == "Your turn")
+      expect_taps_to_show_turn(tab, written)
+      tab.tap("Write it")
+    }
+
+    scroll_to(tab, "New line", :top)
+    tab.tap("New line")
+    expect is_in_view(tab, ".standings li")
+  })
+}
+
+test "the scores are in view as a game begins, and under the longest headline once it's over" {
+  set_time_limit(5m)
+  play(() => {
+    people = six_with_widest_names()
+    id = gathered(people, Setup { ..widest, rounds: 1 })
+    tab = open_on_phone(people[0], "/games/{id}")
+    scroll_to(tab, "Begin the game", :top)
+    tab.tap("Begin the game")
+    expect scores(tab).size == 6 and is_in_view(tab, ".standings li")
+
+    write_all(people, id, [1, 2, 3, 4, 5, 6])
+    tab.visit("/games/{id}")
+    expect headline(tab).ends_with(" tied") and is_in_view(tab, ".standings li")
+  })
+}
+
+test "a pair that's planned stays in view as the line grows, unless its player has scrolled away" {
+  set_time_limit(5m)
+  play(() => {
+    people = six_with_widest_names()
+    id = begun(people, widest)
+    write_all(people, id, all_but_one_turn[..48])
+    tab = open_on_phone(people[2], "/games/{id}")
+    expect_taps_to_show_turn(tab, 25)
+    for written in all_but_one_turn[48..58] {
+      write_all(people, id, [written])
+      wait(2s)
+      expect tab.count(css(".claim")) == duel_of(people[0], id).turns.size
+        and is_in_view(tab, whole_turn)
+    }
+
+    scroll_to(tab, css(".opening"), :top)
+    write_all(people, id, all_but_one_turn[58..])
+    expect becomes_true(5s, () => headline(tab) == "Your turn") and is_in_view(tab, ".opening")
+  })
+}
+
+test "on a wide screen, the scores are beside the line, and choosing a pair doesn't scroll" {
+  set_time_limit(2m)
+  play(() => {
+    tab = after_seven_pairs()
+    tab.resize(1280, 670)
+    board = tab.bounding_box(css(".board"))
+    expect tab.bounding_box(css(".standings")).x > board.x + board.width
+    for key in ["Count 3", "Digit 5"] { tab.click(key) }
+    expect tab.bounding_box(css(".board")) == board
+    button = tab.bounding_box("Write it")
+    expect button.y + button.height > 670.0
   })
 }
