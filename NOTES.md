@@ -48,5 +48,6 @@ The brief leaves these open. Each says what the app does today.
 - A restart doesn't reset the count of hosted games. Games that were saved before there was a limit don't count.
 - Nobody can host more than 10 games that are waiting to begin. Someone who is at both limits is told of the one on 24 hours.
 - A practice game isn't saved, and doesn't count toward anyone's record.
+- On a phone, which is a window up to 640 pixels wide, a game opens on every player's points. Once a count and a digit are tapped, the page scrolls to show both sets of keys, the whole preview and "Write it" together. It keeps them in view as rivals write, unless the player has scrolled away from the keys.
 - A tab's title says when it's your turn. While the tab is hidden, it's brought up to date every 15 seconds, or as often as the browser allows.
 - A player is shown with their seat's number, as in Sam (2), if their name looks like another's in that game, like "You", like a numbered name or like nothing. Case, spacing and invisible characters don't set a name apart, but a letter from another alphabet does.

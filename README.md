@@ -7,10 +7,10 @@ A host invites friends by a link or a code, and everyone's screen follows the ga
 An account may host at most 100 games in any 24 hours, including rematches. That limit is for each account, so it doesn't stop someone who has many accounts.
 
     stet run       # then open the address that it prints
-    stet test      # add --scripts to try the built server too, or --browser to measure the page
+    stet test      # add --scripts to try the built server too, or --browser to measure every screen
     stet prove
 
-It needs no settings, and Node 22.15 or later. Joining takes a code that's mailed to you, which `stet run` prints instead. A built server prints it too if you set SMTP=log.
+It needs no settings, and Node 22.15 or later. Its tests need Chromium too. Joining takes a code that's mailed to you, which `stet run` prints instead. A built server prints it too if you set SMTP=log.
 
 NOTES.md has the rules. Start reading at share/, which has the game itself, for both the page (site/) and the server (src/). src/state.stet and src/game_rules.stet say how saved games may change, and src/access.stet says who may see them.
 
@@ -67,6 +67,7 @@ share/paper.tests keeps a game as friends would with a pencil, and calls none of
 - Everything that the page draws, including the words for verdicts and previews, and that it sends which turn the writer saw. The tab's games read back the colors, scores, previews, history and replay.
 - That Enter after typed digits writes the pair or does nothing, and that a hidden tab's title keeps up.
 - That names which look alike are numbered, and that none turns round the digits beside it. Only `--browser` measures that, and that each screen fits a phone.
+- That at 390 by 800 a game opens on its scores, and two taps bring the keys, the preview and "Write it" into view. That's measured in Chromium, with lines of up to 59 pairs and names of 30 Ws. Names made of far wider symbols could still overfill the screen.
 - The lists of games in play and finished, and that they give each player their own points and result.
 - That hosting, taking a seat, calling off and a rematch work when they should, that a rematch is offered just when it can be joined, the limit of ten waiting games, and how long each pace is.
 - That the limit of 100 games refuses nothing but a new game that's over it, and what the page then says. Generated runs of hosting, rematches, waits and restarts are compared with a plain list of games.

@@ -166,19 +166,50 @@ test "a pair that's planned stays in view as the line grows, unless its player h
   play(() => {
     people = six_with_widest_names()
     id = begun(people, widest)
-    write_all(people, id, all_but_one_turn[..48])
+    first = each(0, 48)
+    write_all(people, id, all_but_one_turn[..first])
     tab = open_on_phone(people[2], "/games/{id}")
-    expect_taps_to_show_turn(tab, 25)
-    for written in all_but_one_turn[48..58] {
+
+    // This leaves no room to spare under "Write it".
+    scroll_to(tab, "Digit 5", :foot)
+    for key in ["Count 2", "Digit 5"] { tab.tap(key) }
+    for written in all_but_one_turn[first..first + 10] {
       write_all(people, id, [written])
       wait(2s)
       expect tab.count(css(".claim")) == duel_of(people[0], id).turns.size
         and is_in_view(tab, whole_turn)
     }
 
-    scroll_to(tab, css(".opening"), :top)
-    write_all(people, id, all_but_one_turn[58..])
-    expect becomes_true(5s, () => headline(tab) == "Your turn") and is_in_view(tab, ".opening")
+    scroll_to(tab, css(".standings"), :top)
+    write_all(people, id, [all_but_one_turn[first + 10]])
+    wait(2s)
+    expect tab.count(css(".claim")) == first + 11 and is_in_view(tab, ".standings")
+  })
+}
+
+test "a double press on a key doesn't write the pair, although Write it scrolls under it" {
+  set_time_limit(2m)
+  play(() => {
+    tab = after_seven_pairs()
+    tab.tap("Count 3")
+    tab.scroll_by(css(".shell nav"), 0.0, tab.bounding_box("Digit 5").y - 670.0)
+    key = tab.bounding_box("Digit 5")
+    tab.double_click("Digit 5")
+    wait(2s)
+    expect tab.bounding_box("Write it").overlaps(key) and tab.count(css(".claim")) == 7
+  })
+}
+
+test "the replay stays under the finger, although the scores above it change" {
+  set_time_limit(2m)
+  play(() => {
+    people = [joined("ann"), joined("bo", name: "W".repeat(19))]
+    id = begun(people)
+    write_all(people, id, [32, 27, 37, 52, 19, 23])
+    tab = open_on_phone(people[0], "/games/{id}")
+    replay = tab.bounding_box(css(".replay"))
+    tab.tap("Previous turn")
+    expect tab.count(css(".trophy")) == 0 and tab.bounding_box(css(".replay")) == replay
   })
 }
 

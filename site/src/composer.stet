@@ -1,8 +1,10 @@
 // Where a player chooses a pair, and sees what it would do before they write it.
+import page
 import ../../share/duel { Duel }
 import ../../share/line { Pair }
 import ../../share/setup { Digit }
 import ./claims
+import ./phone
 import ./seating { Seating }
 
 // A pair that's being chosen.
@@ -32,9 +34,35 @@ pub view Composer(game: Duel, seats: Seating, edit choice: Choice, on.write: Pai
     @choice = Choice {}
   }
 
-  <form class="card composer" class.my-turn={@is_my_turn} on.submit={await write()}>
-    <DigitKeys label="How many" name="Count" chosen={edit @choice.count}/>
-    <DigitKeys label="Of which digit" name="Digit" chosen={edit @choice.digit}/>
+  // This waits for both keys, so that the second doesn't move from under the finger.
+  fn show_preview() {
+    if @choice.pair() is not none { phone.bring_into_view("composer") }
+  }
+
+  // A rival's pair can push this down, or lengthen its preview. Someone who has scrolled away from
+  // the keys is left where they are.
+  task stay_in_view {
+    restart on game
+
+    if not phone.is_phone() { return }
+    (some(whole), some(preview)) = (page.rect("#composer"), page.rect(".preview")) else return
+    are_keys_in_window = whole.y > 0.0 and preview.y < F64(Window.size().1)
+    if are_keys_in_window { show_preview() }
+  }
+
+  <form id="composer" class="card composer" class.my-turn={@is_my_turn} on.submit={await write()}>
+    <DigitKeys
+      label="How many"
+      name="Count"
+      chosen={edit @choice.count}
+      on.choose={show_preview()}
+    />
+    <DigitKeys
+      label="Of which digit"
+      name="Digit"
+      chosen={edit @choice.digit}
+      on.choose={show_preview()}
+    />
     <div class="outcome">
       <div class="preview" role="status">
         if @chosen is some(pair) {
@@ -54,7 +82,7 @@ pub view Composer(game: Duel, seats: Seating, edit choice: Choice, on.write: Pai
   </form>
 }
 
-view DigitKeys(label: Str, name: Str, edit chosen: Digit?) {
+view DigitKeys(label: Str, name: Str, edit chosen: Digit?, on.choose) {
   <div class="keys" role="group" aria-label={label}>
     <span class="muted">{label}</span>
     for digit in 0..=9 {
@@ -62,7 +90,10 @@ view DigitKeys(label: Str, name: Str, edit chosen: Digit?) {
         type="button"
         aria-label="{name} {digit}"
         aria-pressed={@chosen == digit}
-        on.click={@chosen = digit}
+        on.click={
+          @chosen = digit
+          on.choose()
+        }
       >
         "{digit}"
       </button>

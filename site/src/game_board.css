@@ -10,3 +10,8 @@ h1 { font-size: 2rem }
   .game > .stack { display: contents }
   .game :global(.sheet), .game :global(.history) { order: 1 }
 }
+
+/* On a phone they come first of all, since a headline full of long names can fill the window. */
+@media (max-width: 40rem) {
+  .game :global(.standings) { order: -1 }
+}

@@ -5,6 +5,7 @@ import ../../share/setup { Digit }
 import ./composer { Choice, Composer }
 import ./history { History }
 import ./line_board { LineBoard }
+import ./phone
 import ./replay { Replay }
 import ./score_sheet { ScoreSheet }
 import ./seating { Seating }
@@ -16,6 +17,9 @@ pub view GameBoard(title: Str, game: Duel, seats: Seating, on.write: Pair, child
   var choice = Choice {}
   var replayed_turns: Size? = none
   live shown = history.as_it_was(game, @replayed_turns else game.turns.size)
+
+  // The page is still scrolled to wherever "Begin the game" or "New line" was.
+  task open_on_scores { phone.bring_into_view("scores") }
 
   // Two digits and then Enter write a pair, so the focus can't stay on another button.
   fn type_digit(typed: Digit) {

@@ -9,7 +9,7 @@ import ./seating { Seating }
 pub view Standings(game: Duel, seats: Seating) {
   live true_claims = claims.claims_of(game).filter(it => it.standing is :exact)
 
-  <section class="card standings" aria-label="Scores">
+  <section id="scores" class="card standings" aria-label="Scores">
     <ul>
       for seat, name in seats.names key seat {
         <li class.to-move={game.seat_to_move() == seat} class.winner={scoring.has_won(game, seat)}>
