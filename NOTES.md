@@ -1,17 +1,5 @@
 # Notes
 
-## Open questions
-The brief leaves these open. Each says what the app does today.
-
-1. **Whose true claims does a player score?** Their own: one point for each, after every round in which it stands true.
-2. **Is the order the same in every round?** No, the lead moves on by one seat. Whoever writes last in a round has the final word before it's scored, and in a fixed order that player won all of 400 simulated games. So two players go Ann, Bo, and then Bo, Ann.
-3. **Can the opening digits be an "existing pair"?** No. They're counted, but they claim nothing, so 3 2 may be written on a line that begins 3 2. The pairs 3 2 and 2 3 are different.
-4. **When does a game end?** After the number of rounds that the host chose. The most points wins, and a tie is a shared win.
-5. **Should every seat have the same chance?** They don't. Between players who look one move ahead, the guest won 70% of 400 simulated two-player games of six rounds, 84% of those of five, and 99% of those of one. Four players over six rounds won 36%, 11%, 22% and 31%. The seats could be drawn by lot, or the rounds be a multiple of the players, though that alone leaves the 70%.
-7. **Does a turn's clock stop while the server is down?** No, so after an outage the player to move may be skipped at once.
-8. **Can a player hold up a rematch?** Yes. Whoever asks first hosts it, and may never begin it. The others then have to host a new game.
-9. **May a player learn that the site is busy?** A game's clock is sent again whenever anyone saves anything, which tells its players when, but not who or what. Sending a deadline would hide that, but would depend on the device's clock.
-
 ## Rules that must always hold
 ### The line
 - A claim is true only when its count matches every occurrence of its digit in the whole line, including the opening digits and the claim itself.
@@ -39,11 +27,17 @@ The brief leaves these open. Each says what the app does today.
 
 ## Other rules that a player would notice
 - A game has 2 to 6 players, 1 to 6 opening digits and 1 to 10 rounds. A claim's count is one digit, from 0 to 9, so no claim is true of a digit that appears ten times.
+- The opening digits are counted, but they aren't a pair, so 3 2 may be written on a line that begins 3 2. The pairs 3 2 and 2 3 are different.
 - A false claim may be written, since it may come true later.
-- The host leads the first round, and the others follow in the order that they sat down.
+- The host leads the first round, and the others follow in the order that they sat down. The lead then moves on by one seat each round, so two players go Ann, Bo, and then Bo, Ann.
+- A game keeps its order of seats, although they don't have equal chances.
+- A game ends after the number of rounds that the host chose. The most points wins, and a tie is a shared win.
 - The host chooses how long a turn lasts: two minutes, an hour or a day. A late player can still write, until another player chooses to skip them.
+- A turn's clock runs while the server is down, so after an outage the player to move may be skipped at once.
+- A player may learn that the site is busy, since a game's clock is sent again whenever anyone saves anything. That tells them when, but not who or what.
 - A player who resigns sits out their turns and can't win. Their claims stay on the line and go on scoring. If just one player is left, that player wins at once, and an unfinished round isn't scored.
 - A rematch is a new game with the same settings and fresh opening digits. Whoever asks first hosts it, and the others can join it from the finished game until it begins. A player who has missed it, been removed from it or finds it full is told that it has no seat for them.
+- A rematch's host may leave it waiting, and the others can host a new game.
 - A rematch counts against whoever hosts it, and not against those who join it. If it's refused, another player can still ask for it.
 - A restart doesn't reset the count of hosted games. Games that were saved before there was a limit don't count.
 - Nobody can host more than 10 games that are waiting to begin. Someone who is at both limits is told of the one on 24 hours.
