@@ -12,17 +12,25 @@
 - Nobody can resign for someone else, or twice, and a game never waits for someone who has resigned.
 - Nothing more is played or sat out in a game that's over.
 
+### Matches
+- A match has one game for each player who's seated when it begins. Each is a fresh line, and the rules above hold for each.
+- In a match played to its end, every player has each place in the order exactly once, from the same opening digits.
+- A total is exactly the sum of that player's points in the match's games, and a finished game never changes.
+- A match that has begun and isn't over has exactly one game in play, even after a crash or simultaneous requests.
+- A pair or a skip that was made against an earlier game is refused, and changes nothing.
+
 ### Hosting
 - Nobody hosts more than 100 games that count, by any route, even with requests at the same moment. A game counts against its host from when it's hosted until it's exactly 24 hours old or is called off, whether it's waiting, in play or over.
 - That limit never stops a game that already exists from being joined, begun or played, and never deletes one.
+- A match counts as one game toward both limits on hosting, from when it's hosted. Neither limit ever stops its next game.
 
 ### Who may see and do what
 - **A visitor** can read the rules, practice against the computer, and create an account.
 - **Anyone who's signed in** can host a game. Nobody is in charge of the site.
 - **Someone with a game's invitation** sees its name, its settings and who's seated, until it begins. They can take a free seat. Nobody is seated by someone else, or twice, or after the host has removed them.
-- **A player** sees the whole game. They can leave before it begins, and afterward can write on their turn, skip a player whose time is up, resign, and ask for a rematch once it's over.
+- **A player** sees the whole game, or every game of a match. They can leave before it begins, and afterward can write on their turn, skip a player whose time is up, resign, and ask for a rematch once it's over.
 - **The host** is a player who chooses the opening digits. Only they can begin the game, and until then remove a player or call it off. They can't leave, hand it to someone else, or change the settings that their guests sat down to.
-- **Anyone else** sees nothing of a game, not even that it exists.
+- **Anyone else** sees nothing of a game or a match, not even that it exists.
 - Nobody sees another person's email address.
 
 ## Other rules that a player would notice
@@ -36,12 +44,20 @@
 - A turn's clock runs while the server is down, so after an outage the player to move may be skipped at once.
 - A player may learn that the site is busy, since a game's clock is sent again whenever anyone saves anything. That tells them when, but not who or what.
 - A player who resigns sits out their turns and can't win. Their claims stay on the line and go on scoring. If just one player is left, that player wins at once, and an unfinished round isn't scored.
-- A rematch is a new game with the same settings and fresh opening digits. Whoever asks first hosts it, and the others can join it from the finished game until it begins. A player who has missed it, been removed from it or finds it full is told that it has no seat for them.
+- The host chooses "One game", which is the default, or "A match". The invitation and the waiting room say which.
+- The host leads a match's first game, the second to sit down leads the second, and so on. The others follow in their usual order. Every game has the same rounds and pace, and an earlier game's pairs may be written again.
+- When a match's game ends, the next begins at once, with a full clock. Screens follow, and clear any pair that was being chosen.
+- After a match's last game, the highest total wins, and a tie is a shared win. Games won don't matter, so a game of a match shows no winner of its own.
+- Resigning is from the whole match, and the page says so first. The games that the player would have led are still played. If just one player is left, no further game begins.
+- A match's screen says which game it is, and has a table of each player's points by game, with totals. A player keeps one name and color throughout.
+- Any finished game of a match can be replayed, even during a later one. Meanwhile the page says when it's the player's turn, and has a way back. The scores beside a replay are as they stood then, and the table is always up to date.
+- A match has one address and one entry in "Your games", and then one row of "Finished games", with the player's total. It counts once toward "Played" and "Won", and "Best score" takes its best single game.
+- A rematch is a new game with the same settings and fresh opening digits. A match's rematch is a match, and is offered only once the whole match is over. Whoever asks first hosts it, and the others can join it from the finished game until it begins. A player who has missed it, been removed from it or finds it full is told that it has no seat for them.
 - A rematch's host may leave it waiting, and the others can host a new game.
 - A rematch counts against whoever hosts it, and not against those who join it. If it's refused, another player can still ask for it.
 - A restart doesn't reset the count of hosted games. Games that were saved before there was a limit don't count.
 - Nobody can host more than 10 games that are waiting to begin. Someone who is at both limits is told of the one on 24 hours.
 - A practice game isn't saved, and doesn't count toward anyone's record.
-- On a phone, which is a window up to 640 pixels wide, a game opens on every player's points. Once a count and a digit are tapped, the page scrolls to show both sets of keys, the whole preview and "Write it" together. It keeps them in view as rivals write, unless the player has scrolled away from the keys.
+- On a phone, which is a window up to 640 pixels wide, a game opens on every player's points, and a match on their totals too. The turn's time left is beside "Write it". Once a count and a digit are tapped, the page scrolls to show both sets of keys, the whole preview and "Write it" together. It keeps them in view as rivals write, unless the player has scrolled away from the keys.
 - A tab's title says when it's your turn. While the tab is hidden, it's brought up to date every 15 seconds, or as often as the browser allows.
-- A player is shown with their seat's number, as in Sam (2), if their name looks like another's in that game, like "You", like a numbered name or like nothing. Case, spacing and invisible characters don't set a name apart, but a letter from another alphabet does.
+- A player is shown with their seat's number, as in Sam (2), if their name looks like another's in that game, like "You", like a numbered name or like nothing. Case, spacing and invisible characters don't set a name apart, but a letter from another alphabet does. Their avatar has the number too, as in S2.
