@@ -35,6 +35,19 @@ test "a host can tell which of two namesakes they're removing" with test_tabs {
   })
 }
 
+test "a numbered name's avatar shows the number, on every screen" with test_tabs {
+  play(() => {
+    people = called(["Ann Lee", "Sam Lee", "Sam Lee", "You", "Bo (2)"])
+    id = gathered(people)
+    tab = people[0].open_tab(each("/games/{id}", "/join/{code_of(people[0], id)}"))
+    expect tab.texts(css("main .avatar")) == ["AL", "S2", "S3", "Y4", "B5"]
+
+    people[0].send(beginning(people[0], id))
+    tab.visit("/games/{id}")
+    expect tab.texts(css(".standings .avatar")) == ["AL", "S2", "S3", "Y4", "B5"]
+  })
+}
+
 table Look   | text: Str {
   sam        | "sam"
   sam_lee    | "sam lee"

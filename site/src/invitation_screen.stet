@@ -1,9 +1,9 @@
 // Where an invitation's link or code leads.
-import avatar { Avatar }
 import router
 import ../../share/duel { max_seats }
 import ../../src/lobby
 import ./layout { LiveLayout }
+import ./player_avatar { PlayerAvatar }
 import ./waiting_room { GameSummary }
 
 view InvitationScreen(code: Text) at "/join/{code}" in LiveLayout {
@@ -15,7 +15,7 @@ view InvitationScreen(code: Text) at "/join/{code}" in LiveLayout {
     <GameSummary chosen={@invitation.setup}/>
     <ul class="list seats" aria-label="Players">
       for seat, name in @invitation.names key seat {
-        <li><Avatar name={name}/><span class="name">{name}</span></li>
+        <li><PlayerAvatar name={name}/><span class="name">{name}</span></li>
       }
     </ul>
     if @invitation.game_id is some(id) {

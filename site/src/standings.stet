@@ -1,9 +1,9 @@
 // Each player's score, and how many of their claims are true just now.
-import avatar { Avatar }
 import icons { Icon }
 import ../../share/duel { Duel }
 import ../../share/scoring
 import ./claims
+import ./player_avatar { PlayerAvatar }
 import ./seating { Seating }
 
 pub view Standings(game: Duel, seats: Seating) {
@@ -13,7 +13,7 @@ pub view Standings(game: Duel, seats: Seating) {
     <ul>
       for seat, name in seats.names key seat {
         <li class.to-move={game.seat_to_move() == seat} class.winner={scoring.has_won(game, seat)}>
-          <Avatar name={name}/>
+          <PlayerAvatar name={name}/>
           <div>
             <span class="name">{seats.who(seat)}</span>
             <small class="muted">

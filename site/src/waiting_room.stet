@@ -1,5 +1,4 @@
 // A game that hasn't begun, where the players gather.
-import avatar { Avatar }
 import browser
 import icons { Icon }
 import router
@@ -10,6 +9,7 @@ import ../../src/games { GameView, Player }
 import ../../src/lobby
 import ../../src/moves
 import ./digits { OpeningDigits }
+import ./player_avatar { PlayerAvatar }
 
 pub view WaitingRoom(game: GameView) {
   fn leave() {
@@ -89,7 +89,7 @@ view SeatRow(game: GameView, seat: Int, player: Player) {
   }
 
   <li>
-    <Avatar name={player.name}/>
+    <PlayerAvatar name={player.name}/>
     <span class="name">{player.name}</span>
     if seat == 0 {
       <span class="badge">"Host"</span>
