@@ -1,7 +1,7 @@
 // What a player can see at once on a phone. These measure the page, so they run in Chromium.
 import test_tabs { BrowserTab, css }
 import server/scenarios { TestClient, anonymous, becomes_true, wait }
-import ../share/setup { Setup }
+import ../share/setup { Pace, Setup }
 import ./account { joined }
 import ./board { headline, scores }
 import ./lobby { friday, gathered }
@@ -30,7 +30,7 @@ fn is_in_view(tab: BrowserTab, selector: Str) -> Bool {
   })
 }
 
-const whole_turn = ".keys button, .preview, .preview *, #write"
+const whole_turn = ".keys button, .preview, .preview *, #write, .composer .clock"
 
 // Opens Ann's screen, when it's her turn after seven pairs.
 fn after_seven_pairs() -> BrowserTab {
@@ -56,6 +56,22 @@ test "after two taps, the keys, the preview and Write it are in view together" {
     expect tab.has_text(css(".preview"), "“The line has exactly three fives.” true")
     expect tab.has_text(css(".preview"), "With this pair it would have 3.")
     expect is_in_view(tab, whole_turn)
+  })
+}
+
+test "the turn's time left is beside Write it, and counts down there" {
+  set_time_limit(2m)
+  play(() => {
+    people = [joined("ann"), joined("bo")]
+    (pace, expected) = each((Pace.brisk, "1:30 left"), (Pace.leisurely, "23 h 59 min left"))
+    tab = open_on_phone(people[each(0, 1)], "/games/{begun(people, Setup { ..friday, pace })}")
+    expect becomes_true(40s, () => tab.texts(css(".composer .clock")) == [Text(expected)])
+    (clock, button) = (tab.bounding_box(css(".composer .clock")), tab.bounding_box("Write it"))
+    expect (clock.y, clock.height) == (button.y, button.height) and not clock.overlaps(button)
+
+    // A wide screen has just the clock by the headline.
+    tab.resize(1280, 800)
+    expect tab.is_visible(css("header .clock")) and not tab.is_visible(css(".composer .clock"))
   })
 }
 

@@ -6,7 +6,8 @@
 .keys [aria-pressed=true] { border-color: var(--primary); background: var(--primary); color: var(--primary-foreground) }
 
 .outcome { display: flex; align-items: center; gap: 1rem; margin-top: 0.4rem }
-.outcome > button { flex: none; height: 2.75rem; padding-inline: 1.5rem }
+.send { display: flex; flex: none; gap: 0.5rem }
+.send > button { flex: 1; height: 2.75rem; padding-inline: 1.5rem }
 .preview { flex: 1; min-height: 3rem }
 .preview p { margin: 0 }
 
@@ -16,4 +17,7 @@
   .keys > span { grid-column: 1 / -1 }
   .keys button { height: 2.5rem }
   .outcome { flex-direction: column; align-items: stretch; gap: 0.5rem }
+
+  /* The clock is as tall as the button, so neither is ever in view without the other. */
+  .send :global(.clock) { height: 100%; min-width: 7rem; justify-content: center; border-radius: var(--radius) }
 }

@@ -11,8 +11,8 @@ import ./score_sheet { ScoreSheet }
 import ./seating { Seating }
 import ./standings { Standings }
 
-// `children` are the controls beside the headline.
-pub view GameBoard(title: Str, game: Duel, seats: Seating, on.write: Pair, children: view()) {
+// `children` are the controls beside the headline. A practice game has no `time_left`.
+pub view GameBoard(title: Str, game: Duel, seats: Seating, time_left: Duration? = none, on.write: Pair, children: view()) {
   live is_playing = not game.is_over() and not game.resigned.has(seats.my_seat)
   var choice = Choice {}
   var replayed_turns: Size? = none
@@ -58,7 +58,7 @@ pub view GameBoard(title: Str, game: Duel, seats: Seating, on.write: Pair, child
         choice={if @is_playing { @choice } else { Choice {} }}
       />
       if @is_playing {
-        <Composer game={game} seats={seats} choice={edit @choice} on.write={await on.write(value)}/>
+        <Composer game={game} seats={seats} time_left={time_left} choice={edit @choice} on.write={await on.write(value)}/>
       }
       <ScoreSheet game={@shown} seats={seats}/>
     </div>

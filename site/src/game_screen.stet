@@ -8,12 +8,14 @@ import ../../src/rematch
 import ./game_board { GameBoard }
 import ./layout { LiveLayout }
 import ./seating { Seating }
+import ./turn_clock
 import ./turn_controls { TurnControls }
 import ./waiting_room { WaitingRoom }
 
 view GameScreen(id: Text) at "/games/{id}" in LiveLayout {
   live game = await Server.games.one(id)
   live seats = Seating.of(@game)
+  live clock = turn_clock.countdown(@game)
 
   fn play_again() {
     new_id = await Server.rematch.ask(id)
@@ -26,10 +28,11 @@ view GameScreen(id: Text) at "/games/{id}" in LiveLayout {
       title={direction.contained(@game.setup.title)}
       game={current}
       seats={@seats}
+      time_left={@clock.time_left}
       on.write={await Server.moves.write(id, current.turns.size, value)}
     >
       if not current.is_over() {
-        <TurnControls key={id} game={@game} current={current} seats={@seats}/>
+        <TurnControls key={id} game={@game} current={current} seats={@seats} time_left={@clock.time_left}/>
       } else if @game.rematch is :closed {
         <p class="muted">"The rematch has no seat for you."</p>
       } else {
