@@ -6,6 +6,7 @@ import ./setup { Digit, Opening, Rounds }
 pub const max_seats = 6
 
 pub type Seats = Int where 2 <= it <= max_seats
+pub type Seat = Int where 0 <= it < max_seats
 
 // A turn is `skipped` if its time ran out, and `sat_out` if its player had resigned.
 pub type Turn = wrote(Pair) | skipped | sat_out
@@ -17,6 +18,7 @@ pub data Duel {
   rounds: Rounds,
   turns: List<Turn> = [],
   resigned: List<Int> = [],
+  lead: Seat = 0,  // Who leads the first round. It's the host, except in a match's later games.
 }
 
 pub type Refusal = game_over | older_line | not_your_turn | repeated_pair | already_resigned
@@ -56,16 +58,15 @@ pub fn Duel.has_pair(self, pair: Pair) -> Bool { @turns.has(:wrote(pair)) }
 pub fn Duel.seat_at(self, turn: Size) -> Int {
   claim 0 <= result < @seats
 
-  (turn / @seats + turn % @seats) % @seats
+  (@lead + turn / @seats + turn % @seats) % @seats
 }
 
-// The host leads the first round, the others follow by seat, and the next seat leads the next
-// round.
+// `lead` has the first turn, the others follow by seat, and the next seat leads the next round.
 pub proof fn turns_go_by_seat(game: Duel, round: u32, place: u8) {
   require place < game.seats
 
   spec turn = Int(round) * game.seats + place
-  claim game.seat_at(0) == 0
+  claim if game.lead < game.seats { game.seat_at(0) == game.lead }
   claim if place > 0 {
     game.seat_at(turn) == (game.seat_at(turn - 1) + 1) % game.seats
   }
@@ -155,6 +156,16 @@ pub fn Duel.resign(edit self, seat: Int) {
   @pass_resigned_players()
 }
 
+// The game that follows this one in a match.
+pub fn Duel.next_game(self) -> Duel {
+  require @lead + 1 < @seats and @seats - @resigned.size >= 2
+  claim result.comes_after(self)
+
+  var next = Duel { ..self, turns: [], lead: @lead + 1 }
+  next.pass_resigned_players()
+  next
+}
+
 pub fn Duel.check_up_to_date(self, turns_seen: Int) {
   if @is_over() { fail Refusal.game_over }
   if turns_seen != @turns.size { fail Refusal.older_line }
@@ -192,6 +203,15 @@ pub spec fn Duel.follows_resignation(self, was: Duel, seat: Int) -> Bool {
     and @resigned == was.resigned + [seat]
     and @turns.starts_with(was.turns)
     and @is_sat_out_from(was.turns.size)
+}
+
+// Whether this is a fresh line like `finished`, which the next seat leads, and is in play. Whoever
+// had resigned is still out, and has sat out any turns that came first.
+pub spec fn Duel.comes_after(self, finished: Duel) -> Bool {
+  identical(self, Duel { ..finished, turns: @turns, lead: @lead })
+    and @lead == finished.lead + 1
+    and @is_sat_out_from(0)
+    and not @is_over()
 }
 
 // Whether resigned players sat out the turns from `first` on, up to the next player who is still in

@@ -3,7 +3,7 @@
 import sim
 import ./duel { Duel, Refusal, Seats }
 import ./line { Pair }
-import ./setup { Digit, Opening, Rounds }
+import ./setup { Digit, Format, Opening, Rounds }
 
 pub data PaperClaim { writer: Int, pair: Pair }
 
@@ -74,8 +74,12 @@ pub fn Paper.play(edit self, step: Step) -> Refusal? {
     }
   }
 
-  while not @is_over() and not @still_in.has(@queue[0]) { @end_turn() }
+  @pass_those_who_are_out()
   none
+}
+
+fn Paper.pass_those_who_are_out(edit self) {
+  while not @is_over() and not @still_in.has(@queue[0]) { @end_turn() }
 }
 
 fn Paper.end_turn(edit self) {
@@ -113,12 +117,52 @@ pub fn Paper.likely_step(self) -> Step {
   }
 }
 
+// A match is a pile of sheets, one for each player to lead. A single game is a pile of one.
+pub data PaperSeries { finished: List<Paper> = [], game: Paper, blank: List<Paper> }
+
+pub fn PaperSeries.new(format: Format, opening: [Digit], seats: Size, rounds: Int) -> PaperSeries {
+  first = Paper(opening, seats, rounds)
+  sheets = List.filled_by(if format is :whole_match { seats } else { 1 }, leader => {
+    order = first.order[leader..] + first.order[..leader]
+    Paper { ..first, order, queue: order }
+  })
+
+  PaperSeries { game: sheets[0], blank: sheets[1..] }
+}
+
+pub fn PaperSeries.games(self) -> List<Paper> { @finished + [@game] }
+
+pub fn PaperSeries.is_over(self) -> Bool { @game.is_over() }
+
+// `games_seen` is how many sheets the player had seen put aside. A resignation is from them all.
+pub fn PaperSeries.play(edit self, games_seen: Int, step: Step) -> Refusal? {
+  if games_seen != @finished.size and step is not :resign(_) { return :older_line }
+  if @game.play(step) is some(why) { return why }
+  if @game.is_over() and @game.still_in.size > 1 and not @blank.is_empty() {
+    @finished.push(@game)
+    @game = Paper { ..@blank.remove(0), still_in: @game.still_in }
+    @game.pass_those_who_are_out()
+  }
+
+  none
+}
+
+// A match is long, so it takes fewer resignations than a game if it's often to reach its end.
+pub fn PaperSeries.likely_step(self) -> (Int, Step) {
+  var step = @game.likely_step()
+  if step is :resign(_) and Sim.below(@finished.size + @blank.size + 1) > 0 {
+    step = @game.likely_step()
+  }
+
+  (if Sim.below(10) == 0 { Sim.below(@finished.size + 1) } else { @finished.size }, step)
+}
+
 // Takes the step in the real game and on paper, which have to agree on whether it's refused.
 pub fn play_both(edit game: Duel, edit paper: Paper, step: Step) {
   expect refusal_of(edit game, step) == paper.play(step)
 }
 
-fn refusal_of(edit game: Duel, step: Step) -> Refusal? {
+pub fn refusal_of(edit game: Duel, step: Step) -> Refusal? {
   {
     match step {
       :write(seat, seen, pair) => game.write(seat, seen, pair)

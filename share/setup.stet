@@ -14,6 +14,12 @@ pub table Pace | limit: Duration | label: Str {
   leisurely    | 24h             | "A day"
 }
 
+// A match has a game for each player, so that everyone has each place in the order once.
+pub table Format | label: Str {
+  one_game | "One game"
+  whole_match | "A match"
+}
+
 pub data Setup { title: Title, opening: Opening, rounds: Rounds, pace: Pace }
 
 // Reads digits as someone would type them, with or without spaces.

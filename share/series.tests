@@ -1,0 +1,80 @@
+import ./duel { Seats, played }
+import ./line { pair }
+import ./paper { PaperSeries, Step, refusal_of }
+import ./setup { Opening, Rounds }
+
+// Plays these pairs in turn, in a match whose lines begin 2 7 2.
+fn match_after(pairs: [Int], seats: Seats = 2, rounds: Rounds = 1) -> Series {
+  var series = Series { format: :whole_match, duel: played([], seats: seats, rounds: rounds) }
+  write_all(edit series, pairs)
+  series
+}
+
+fn write_all(edit series: Series, pairs: [Int]) {
+  for written in pairs {
+    turn = series.duel.turns.size
+    step = Step.write(series.duel.seat_at(turn), turn, pair(written))
+    expect refusal_in(edit series, series.earlier.size, step) is none
+  }
+}
+
+fn resign(edit series: Series, seat: Int) {
+  expect refusal_in(edit series, series.earlier.size, :resign(seat)) is none
+}
+
+fn refusal_in(edit series: Series, games_seen: Int, step: Step) -> Refusal? {
+  if step is not :resign(_) {
+    series.check_up_to_date(games_seen) catch why { return why }
+  }
+
+  var game = copy series.duel
+  if refusal_of(edit game, step) is some(why) { return why }
+  series = series.after_move(game)
+  none
+}
+
+test "each seat leads a game in turn, and the lead still moves on each round" {
+  six: List<Int> = [11, 12, 13, 14, 15, 16]
+  series = match_after(six + six + six, seats: 3, rounds: 2)
+  expect series.is_over()
+  expect series.games().map(game => List.filled_by(6, turn => game.seat_at(turn)))
+    == [[0, 1, 2, 1, 2, 0], [1, 2, 0, 2, 0, 1], [2, 0, 1, 0, 1, 2]]
+}
+
+test "the next game is a fresh line, and a single game has none" {
+  finished = played([32, 14], rounds: 1)
+  expect match_after([32, 14]).games()
+    == [copy finished, Duel { opening: [2, 7, 2], seats: 2, rounds: 1, lead: 1 }]
+  expect Series.of_one(played([], rounds: 1)).after_move(finished).games() == [finished]
+}
+
+test "a game that a resigned player would have led is played, and they sit out" {
+  var series = match_after([32, 14], seats: 3)
+  resign(edit series, 2)
+  write_all(edit series, [27, 15])
+  expect series.earlier.size == 2 and series.duel.turns == [:sat_out]
+  expect series.duel.seat_to_move() == 0
+}
+
+test "no further game begins once one player is left" {
+  var series = match_after([32], seats: 3)
+  for seat in [0, 2] { resign(edit series, seat) }
+  expect series.is_over() and series.earlier.is_empty()
+}
+
+test "a whole match or game goes as it does on paper" (
+  format: Format,
+  opening: Opening,
+  seats: Seats,
+  rounds: Rounds,
+) {
+  var series = Series { format, duel: Duel { opening, seats, rounds } }
+  var on_paper = PaperSeries(format, opening, seats, rounds)
+  while not on_paper.is_over() {
+    (games_seen, step) = on_paper.likely_step()
+    expect refusal_in(edit series, games_seen, step) == on_paper.play(games_seen, step)
+    expect series.games().map(game => (game.line().pairs, game.turns.size, game.seat_to_move()))
+      == on_paper.games().map(game => (game.claims.map(it => it.pair), game.turns, game.to_move()))
+    expect series.is_over() == on_paper.is_over()
+  }
+}
