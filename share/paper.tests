@@ -134,6 +134,12 @@ pub fn PaperSeries.games(self) -> List<Paper> { @finished + [@game] }
 
 pub fn PaperSeries.is_over(self) -> Bool { @game.is_over() }
 
+pub fn PaperSeries.totals(self) -> List<Int> {
+  List.filled_by(@game.totals.size, seat => @games().sum(sheet => sheet.totals[seat]))
+}
+
+pub fn PaperSeries.winners(self) -> List<Int> { Paper { ..@game, totals: @totals() }.winners() }
+
 // `games_seen` is how many sheets the player had seen put aside. A resignation is from them all.
 pub fn PaperSeries.play(edit self, games_seen: Int, step: Step) -> Refusal? {
   if games_seen != @finished.size and step is not :resign(_) { return :older_line }

@@ -1,5 +1,6 @@
 // Points and winners, which are worked out from a game's turns.
 import ./duel { Duel }
+import ./series { Series }
 
 pub fn rounds_scored(game: Duel) -> Size { game.turns.size / game.seats }
 
@@ -83,34 +84,39 @@ pub fn score(game: Duel, seat: Int) -> Int {
   points_by_round(game, seat).sum()
 }
 
-// The game is over, this player is still in it, and nobody else who is has more points.
-pub spec fn is_winner(game: Duel, seat: Int) -> Bool {
-  game.is_over() and not game.resigned.has(seat) and every rival in 0..game.seats {
-    game.resigned.has(rival) or points_collected(game, rival) <= points_collected(game, seat)
+// A player's points from all of the games so far.
+pub spec fn total_collected(played: Series, seat: Int) -> Int {
+  played.earlier.sum(game => points_collected(game, seat)) + points_collected(played.duel, seat)
+}
+
+pub fn total(played: Series, seat: Int) -> Int {
+  claim result == total_collected(played, seat)
+
+  played.earlier.sum(game => score(game, seat)) + score(played.duel, seat)
+}
+
+// The last game is over, this player is still in, and nobody else who is has a higher total.
+pub spec fn is_winner(played: Series, seat: Int) -> Bool {
+  played.is_over() and not played.duel.resigned.has(seat) and every rival in 0..played.duel.seats {
+    played.duel.resigned.has(rival)
+      or total_collected(played, rival) <= total_collected(played, seat)
   }
 }
 
 // Several players win if they tie.
-pub fn has_won(game: Duel, seat: Int) -> Bool {
-  claim result == is_winner(game, seat)
-
-  if not game.is_over() or game.resigned.has(seat) { return false }
-  for rival in 0..game.seats {
-    if not game.resigned.has(rival) and score(game, rival) > score(game, seat) { return false }
-  }
-
-  true
-}
-
-pub fn winners(game: Duel) -> List<Int> {
-  claim every seat in result { 0 <= seat < game.seats and is_winner(game, seat) }
-  claim every seat in 0..game.seats {
-    if is_winner(game, seat) { result.has(seat) }
+pub fn winners(played: Series) -> List<Int> {
+  claim every seat in result { 0 <= seat < played.duel.seats and is_winner(played, seat) }
+  claim every seat in 0..played.duel.seats {
+    if is_winner(played, seat) { result.has(seat) }
   }
 
   claim result.all_distinct(seat => seat)
 
-  List.filled_by(game.seats, seat => seat).filter(seat => has_won(game, seat))
+  if not played.is_over() { return [] }
+  totals = List.filled_by(played.duel.seats, seat => total(played, seat))
+  still_in =
+    List.filled_by(totals.size, seat => seat).filter(seat => not played.duel.resigned.has(seat))
+  still_in.filter(seat => still_in.all(rival => totals[rival] <= totals[seat]))
 }
 
 // Nobody loses a point that they've collected.
@@ -120,24 +126,24 @@ pub proof fn scores_never_fall(earlier: Duel, later: Duel, seat: Int) {
   claim points_collected(later, seat) >= points_collected(earlier, seat)
 }
 
-// However a game ends, someone wins it.
-pub proof fn someone_wins(game: Duel) {
-  require game.is_over() and game.players_left() > 0
-  claim any seat in 0..game.seats { is_winner(game, seat) }
+// However a game or a match ends, someone wins it.
+pub proof fn someone_wins(played: Series) {
+  require played.is_over() and played.duel.players_left() > 0
+  claim any seat in 0..played.duel.seats { is_winner(played, seat) }
 
-  prove is_winner(game, leader_among(game, game.seats))
+  prove is_winner(played, leader_among(played, played.duel.seats))
 }
 
-// Of the first seats, the one that's still in with the most points. It's -1 if all have resigned.
-spec fn leader_among(game: Duel, seats: Size) -> Int {
-  claim result == -1 or (0 <= result < seats and not game.resigned.has(result))
+// Of the first seats, the one that's still in with the highest total. It's -1 if all have resigned.
+spec fn leader_among(played: Series, seats: Size) -> Int {
+  claim result == -1 or (0 <= result < seats and not played.duel.resigned.has(result))
   claim every seat in 0..seats {
-    game.resigned.has(seat)
-      or (result >= 0 and points_collected(game, seat) <= points_collected(game, result))
+    played.duel.resigned.has(seat)
+      or (result >= 0 and total_collected(played, seat) <= total_collected(played, result))
   }
 
   if seats == 0 { return -1 }
-  (last, leader) = (seats - 1, leader_among(game, seats - 1))
-  is_ahead = leader == -1 or points_collected(game, last) > points_collected(game, leader)
-  if is_ahead and not game.resigned.has(last) { last } else { leader }
+  (last, leader) = (seats - 1, leader_among(played, seats - 1))
+  is_ahead = leader == -1 or total_collected(played, last) > total_collected(played, leader)
+  if is_ahead and not played.duel.resigned.has(last) { last } else { leader }
 }

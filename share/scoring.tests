@@ -1,9 +1,12 @@
 import ./duel { Seats, played }
 import ./paper { Paper, play_both }
+import ./series { match_after, resign }
 import ./setup { Opening, Rounds }
 
 // The line is 272 32 27 | 37 52 | 19 23. Seat 0 wrote 32, 52 and 19.
 const whole_game: List<Int> = [32, 27, 37, 52, 19, 23]
+
+fn winners_of(game: Duel) -> List<Int> { winners(Series.of_one(game)) }
 
 test "each true claim scores for its writer, after every round" {
   game = played(whole_game)
@@ -12,23 +15,38 @@ test "each true claim scores for its writer, after every round" {
   // and 37 are. Round 3 leaves six 2s, three 7s, one 9 and three 3s, so 19 and 37 are.
   expect points_by_round(game, 0) == [0, 1, 1]
   expect points_by_round(game, 1) == [1, 1, 1]
-  expect winners(game) == [1]
+  expect winners_of(game) == [1]
 }
 
 test "a round isn't scored until everyone has had their turn" {
   expect score(played([32]), 0) == 0
   expect points_by_round(played([32, 19]), 0) == [1]
-  expect winners(played([32, 19])).is_empty()
+  expect winners_of(played([32, 19])).is_empty()
 }
 
 test "a tie is a shared win, even at no points" {
-  expect winners(played(each([32, 19], [99, 88]), rounds: 1)) == [0, 1]
+  expect winners_of(played(each([32, 19], [99, 88]), rounds: 1)) == [0, 1]
 }
 
 test "a player who resigns can't win, even from the lead" {
   var game = played([32, 88])
   game.resign(0)
-  expect score(game, 0) == 1 and winners(game) == [1]
+  expect score(game, 0) == 1 and winners_of(game) == [1]
+}
+
+test "the highest total wins a match, once its last game is over, though each won a game" {
+  // Seat 0 wins the first game by 3 to 0, and seat 1 the second by 2 to 1.
+  first: List<Int> = [32, 99, 88, 15]
+  expect winners(match_after(first, rounds: 2)).is_empty()
+  finished = match_after(first + [32, 99, 15, 88], rounds: 2)
+  expect finished.games().map(game => (score(game, 0), score(game, 1))) == [(3, 0), (1, 2)]
+  expect (total(finished, 0), total(finished, 1)) == (4, 2) and winners(finished) == [0]
+}
+
+test "a player who resigns from a match keeps their total, but can't win" {
+  var series = match_after([32, 99, 14])
+  resign(edit series, 0)
+  expect (total(series, 0), total(series, 1)) == (1, 0) and winners(series) == [1]
 }
 
 test "a whole game matches one that's played on paper" (
@@ -41,10 +59,10 @@ test "a whole game matches one that's played on paper" (
     play_both(edit game, edit on_paper, on_paper.likely_step())
     expect (game.turns.size, game.seat_to_move()) == (on_paper.turns, on_paper.to_move())
     expect List.filled_by(seats, seat => score(game, seat)) == on_paper.totals
-    expect winners(game) == on_paper.winners()
+    expect winners_of(game) == on_paper.winners()
   }
 
-  expect not winners(game).is_empty()
+  expect not winners_of(game).is_empty()
   finished = copy game
   play_both(edit game, edit on_paper, on_paper.likely_step())
   expect game == finished

@@ -1,10 +1,11 @@
 import ./duel { Seats, played }
 import ./line { pair }
 import ./paper { PaperSeries, Step, refusal_of }
+import ./scoring
 import ./setup { Opening, Rounds }
 
 // Plays these pairs in turn, in a match whose lines begin 2 7 2.
-fn match_after(pairs: [Int], seats: Seats = 2, rounds: Rounds = 1) -> Series {
+pub fn match_after(pairs: [Int], seats: Seats = 2, rounds: Rounds = 1) -> Series {
   var series = Series { format: :whole_match, duel: played([], seats: seats, rounds: rounds) }
   write_all(edit series, pairs)
   series
@@ -18,7 +19,7 @@ fn write_all(edit series: Series, pairs: [Int]) {
   }
 }
 
-fn resign(edit series: Series, seat: Int) {
+pub fn resign(edit series: Series, seat: Int) {
   expect refusal_in(edit series, series.earlier.size, :resign(seat)) is none
 }
 
@@ -76,5 +77,7 @@ test "a whole match or game goes as it does on paper" (
     expect series.games().map(game => (game.line().pairs, game.turns.size, game.seat_to_move()))
       == on_paper.games().map(game => (game.claims.map(it => it.pair), game.turns, game.to_move()))
     expect series.is_over() == on_paper.is_over()
+    expect List.filled_by(seats, seat => scoring.total(series, seat)) == on_paper.totals()
+    expect scoring.winners(series) == on_paper.winners()
   }
 }

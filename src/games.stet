@@ -3,6 +3,7 @@ import time
 import server/backend { Now, User }
 import ../share/duel { Duel }
 import ../share/scoring
+import ../share/series { Series }
 import ../share/setup { Setup }
 import ./access
 import ./game { Game, Play }
@@ -84,7 +85,7 @@ export query finished(user: User, db: State) -> List<PastGame> {
       id,
       title: game.setup.title,
       rivals: names[..seat] + names[seat + 1..],
-      outcome: outcome_for(played, seat),
+      outcome: outcome_for(Series.of_one(played), seat),
       points: scoring.score(played, seat),
       last_turn: turn_began,
     })
@@ -93,18 +94,18 @@ export query finished(user: User, db: State) -> List<PastGame> {
   past
 }
 
-fn outcome_for(played: Duel, seat: Int) -> Outcome {
-  require 0 <= seat < played.seats
+fn outcome_for(played: Series, seat: Int) -> Outcome {
+  require 0 <= seat < played.duel.seats
   spec is_winner = scoring.is_winner(played, seat)
-  spec is_shared = any rival in 0..played.seats {
+  spec is_shared = any rival in 0..played.duel.seats {
     rival != seat and scoring.is_winner(played, rival)
   }
 
-  claim (result is :resigned) == played.resigned.has(seat)
+  claim (result is :resigned) == played.duel.resigned.has(seat)
   claim (result is :won) == (is_winner and not is_shared)
   claim (result is :tied) == (is_winner and is_shared)
 
-  if played.resigned.has(seat) { return :resigned }
+  if played.duel.resigned.has(seat) { return :resigned }
   winners = scoring.winners(played)
   if not winners.has(seat) { :lost } else if winners.size > 1 { :tied } else { :won }
 }

@@ -2,6 +2,7 @@
 // mutation, so these prove that the rules in game_rules.stet are enough. No code calls them.
 import ../share/duel
 import ../share/scoring
+import ../share/series { Series }
 import ./game { Game }
 import ./game_rules { is_fair, is_sound }
 
@@ -59,11 +60,11 @@ pub proof fn games_end_fairly(game: Game) {
   require is_sound(game)
   claim if game.play?.duel is some(current) and current.is_over() {
     (current.turns.size == current.seats * current.rounds or current.players_left() == 1)
-      and any seat in 0..current.seats { scoring.is_winner(current, seat) }
+      and any seat in 0..current.seats { scoring.is_winner(Series.of_one(current), seat) }
   }
 
   if game.play?.duel is some(current) and current.is_over() {
     duel.each_resignation_frees_a_seat(current.resigned, current.seats)
-    scoring.someone_wins(current)
+    scoring.someone_wins(Series.of_one(current))
   }
 }

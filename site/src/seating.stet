@@ -1,6 +1,7 @@
 // Who is playing, and what to call them.
 import ../../share/duel { Duel }
 import ../../share/scoring
+import ../../share/series { Series }
 import ../../src/games { GameView }
 import ./claims { Claim, Effect }
 
@@ -39,7 +40,7 @@ pub fn Seating.headline(self, game: Duel) -> Text {
     return if seat == @my_seat { "Your turn" } else { "{@names[seat]}'s turn" }
   }
 
-  match scoring.winners(game) {
+  match scoring.winners(Series.of_one(game)) {
     [winner] => if winner == @my_seat { "You won" } else { "{@names[winner]} won" }
     tied => "{listed(tied.map(seat => @who(seat)))} tied"
   }
