@@ -27,14 +27,25 @@ pub fn Series.check_up_to_date(self, games_seen: Int) {
 
 // The series once a move has left its game as `played`. If that's over, any next one has begun.
 pub fn Series.after_move(self, played: Duel) -> Series {
-  claim result.format == @format
-  claim if played.is_over() and Series { ..self, duel: played }.has_next() {
-    result.earlier == @earlier + [played] and result.duel.comes_after(played)
-  } else {
-    result.earlier == @earlier and result.duel == played
-  }
+  claim result.continues(self, played)
 
   moved = Series { ..self, duel: played }
   if not played.is_over() or not moved.has_next() { return moved }
   Series { ..self, earlier: @earlier + [played], duel: played.next_game() }
 }
+
+// Whether this is `was` with its game left as `played`, and with the next one begun if that's due.
+pub spec fn Series.continues(self, was: Series, played: Duel) -> Bool {
+  is_due = was.format is :whole_match
+    and played.is_over()
+    and played.lead < played.seats - 1
+    and played.resigned.size < played.seats - 1
+  @format == was.format and if is_due {
+    @earlier == was.earlier + [played] and @duel.comes_after(played)
+  } else {
+    identical(@earlier, was.earlier) and identical(@duel, played)
+  }
+}
+
+// The game that has this many before it, or else the latest.
+pub fn Series.game(self, index: Size) -> Duel { @earlier.get(index) else @duel }

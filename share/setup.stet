@@ -20,7 +20,7 @@ pub table Format | label: Str {
   whole_match | "A match"
 }
 
-pub data Setup { title: Title, opening: Opening, rounds: Rounds, pace: Pace }
+pub data Setup { title: Title, opening: Opening, rounds: Rounds, pace: Pace, format: Format = :one_game }
 
 // Reads digits as someone would type them, with or without spaces.
 pub fn parse_opening(typed: Str) -> Opening? {

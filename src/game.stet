@@ -1,8 +1,11 @@
-// A game as it's saved. It waits for players until it has a `play`.
+// A game as it's saved. It waits for players until it has a `play`. A whole match is saved as one of
+// these, so it's hosted, seen and listed as one, and its next game begins in the same change.
 import ../share/duel { Duel, max_seats }
+import ../share/series { Series }
 import ../share/setup { Setup }
 
-pub data Play { duel: Duel, turn_began: Moment }
+// `earlier` has the games of a match that came before `duel`.
+pub data Play { duel: Duel, turn_began: Moment, earlier: List<Duel> = [] }
 
 pub data Game {
   setup: Setup,
@@ -16,6 +19,12 @@ pub data Game {
 
 pub fn Game.has_begun(self) -> Bool { @play is not none }
 
+pub fn Game.series(self) -> Series? {
+  current = try @play
+  Series { format: @setup.format, earlier: current.earlier, duel: current.duel }
+}
+
+// A match is never left between games, so this is true of one only after its last.
 pub fn Game.is_over(self) -> Bool { @play?.duel.is_over() else false }
 
 pub fn Game.is_hosted_by(self, user_id: Str) -> Bool { @players[0] == user_id }

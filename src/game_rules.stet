@@ -52,15 +52,22 @@ pub fn hosting_time_is_honest(was: Game?, now: Game?, time: Moment) -> Bool {
   after.hosted_at == before.hosted_at
 }
 
+// What has become of the line that was in play. If a match has moved on, it's one of the earlier.
+pub fn same_duel(was: Game?, now: Game?) -> Duel? {
+  (before, after) = (try was?.play, try now?.play)
+  after.earlier.get(before.earlier.size) else after.duel
+}
+
 // A game begins with just its opening digits, and its turns are then added to until it's over.
 pub fn line_only_grows(was: Game?, now: Game?) -> Bool {
   before = was else return true
   earlier = before.play?.duel else return now?.play is none or begins_cleanly(now)
   after = now else return false
-  later = after.play?.duel else return false
+  later = same_duel(was, now) else return false
   after.players == before.players
     and after.setup == before.setup
-    and (later.opening, later.rounds) == (earlier.opening, earlier.rounds)
+    and (later.opening, later.seats) == (earlier.opening, earlier.seats)
+    and (later.rounds, later.lead) == (earlier.rounds, earlier.lead)
     and later.turns.starts_with(earlier.turns)
     and (later == earlier or not earlier.is_over())
     and (later.turns.size == earlier.turns.size or is_last_turn_in_play(later))
@@ -73,15 +80,48 @@ fn is_last_turn_in_play(duel: Duel) -> Bool {
 
 fn begins_cleanly(now: Game?) -> Bool {
   game = now else return false
-  first = game.play?.duel else return false
-  first == Duel { opening: game.setup.opening, seats: first.seats, rounds: game.setup.rounds }
+  Play { duel: first, earlier, .. } = game.play else return false
+  earlier.is_empty() and first == Duel { opening: game.setup.opening, seats: first.seats, rounds: game.setup.rounds }
+}
+
+// A match keeps its finished games, and the change that ends one begins the next, if there is one.
+pub fn games_follow_in_turn(was: Game?, now: Game?) -> Bool {
+  before = was?.play else return true
+  game = now else return true
+  after = game.play else return true
+  if after.earlier == before.earlier {
+    return after.duel == before.duel or not is_next_due(game, after.duel)
+  }
+
+  finished = after.earlier.last() else return false
+  after.earlier.size == before.earlier.size + 1
+    and after.earlier.starts_with(before.earlier)
+    and is_next_due(game, finished)
+    and is_fresh_after(finished, after.duel)
+}
+
+fn is_next_due(game: Game, latest: Duel) -> Bool {
+  game.setup.format is :whole_match
+    and latest.is_over()
+    and latest.lead < latest.seats - 1
+    and latest.resigned.size < latest.seats - 1
+}
+
+// The next seat leads, and all that has happened is that those who resigned have sat out.
+fn is_fresh_after(finished: Duel, next: Duel) -> Bool {
+  if next != (Duel { ..finished, turns: next.turns, lead: next.lead }) { return false }
+  for turn, played in next.turns {
+    if played is not :sat_out or not next.resigned.has(next.seat_at(turn)) { return false }
+  }
+
+  next.lead == finished.lead + 1 and not next.is_over() and not next.resigned.has(next.seat_at(next.turns.size))
 }
 
 // A change adds at most one pair. It's a new one, and it's by the player whose turn it was.
 pub fn pairs_are_fair(was: Game?, now: Game?, user_id: Str) -> Bool {
   before = was else return true
   earlier = before.play?.duel else return true
-  later = now?.play?.duel else return true
+  later = same_duel(was, now) else return true
   for turn in earlier.turns.size..later.turns.size {
     pair = later.turns[turn].pair() else continue
     if turn != earlier.turns.size or earlier.has_pair(pair) { return false }
@@ -94,8 +134,8 @@ pub fn pairs_are_fair(was: Game?, now: Game?, user_id: Str) -> Bool {
 // A turn passes without a pair only if its time ran out, or if its player has resigned.
 pub fn turns_are_kept(was: Game?, now: Game?, time: Moment) -> Bool {
   before = was else return true
-  Play { duel: earlier, turn_began } = before.play else return true
-  later = now?.play?.duel else return true
+  Play { duel: earlier, turn_began, .. } = before.play else return true
+  later = same_duel(was, now) else return true
   is_time_up = time >= turn_began + before.setup.pace.limit
   for turn in earlier.turns.size..later.turns.size {
     is_fair = match later.turns[turn] {
@@ -113,7 +153,7 @@ pub fn turns_are_kept(was: Game?, now: Game?, time: Moment) -> Bool {
 pub fn rivals_skip(was: Game?, now: Game?, user_id: Str) -> Bool {
   before = was else return true
   earlier = before.play?.duel else return true
-  later = now?.play?.duel else return true
+  later = same_duel(was, now) else return true
   if later.turns.get(earlier.turns.size) is not some(:skipped) { return true }
   seat = before.players.find(user_id) else return false
   seat != earlier.seat_at(earlier.turns.size) and not earlier.resigned.has(seat)
@@ -121,17 +161,17 @@ pub fn rivals_skip(was: Game?, now: Game?, user_id: Str) -> Bool {
 
 // A turn's clock starts when the turn does, and nothing else moves it.
 pub fn clock_is_honest(was: Game?, now: Game?, time: Moment) -> Bool {
-  later = now?.play else return true
-  earlier = was?.play else return later.turn_began == time
-  is_same_turn = later.duel.turns.size == earlier.duel.turns.size
-  later.turn_began == if is_same_turn { earlier.turn_began } else { time }
+  after = now?.play else return true
+  before = was?.play else return after.turn_began == time
+  is_same_turn = after.earlier.size == before.earlier.size and after.duel.turns.size == before.duel.turns.size
+  after.turn_began == if is_same_turn { before.turn_began } else { time }
 }
 
 // `Duel.is_over` counts resignations, so a second one by the same player could end the game.
 pub fn resigns_for_self(was: Game?, now: Game?, user_id: Str) -> Bool {
   before = was else return true
   earlier = before.play?.duel else return true
-  later = now?.play?.duel else return true
+  later = same_duel(was, now) else return true
   if later.resigned == earlier.resigned { return true }
   seat = before.players.find(user_id) else return false
   later.resigned.starts_with(earlier.resigned)
@@ -142,7 +182,7 @@ pub fn resigns_for_self(was: Game?, now: Game?, user_id: Str) -> Bool {
 // Otherwise a player who had resigned could write again, or hold up the others.
 pub fn resigned_sit_out(was: Game?, now: Game?) -> Bool {
   earlier = was?.play?.duel else return true
-  later = now?.play?.duel else return true
+  later = same_duel(was, now) else return true
   later == earlier or later.is_over() or not later.resigned.has(later.seat_at(later.turns.size))
 }
 
@@ -160,6 +200,7 @@ pub fn is_fair(was: Game?, now: Game?, user_id: Str, time: Moment) -> Bool {
     and removed_stay_out(was, now, user_id)
     and host_stays(was, now)
     and line_only_grows(was, now)
+    and games_follow_in_turn(was, now)
     and pairs_are_fair(was, now, user_id)
     and turns_are_kept(was, now, time)
     and rivals_skip(was, now, user_id)
@@ -178,7 +219,22 @@ pub proof fn no_change_is_fair(game: Game?, user_id: Str, time: Moment) {
 // What's true of a game whenever it's looked at, however it came to be saved.
 pub fn is_sound(game: Game) -> Bool {
   if not are_distinct(game.players) { return false }
-  current = game.play?.duel else return true
+  Play { duel: current, earlier, .. } = game.play else return true
+  for index, finished in earlier {
+    if finished.lead != index or not is_next_due(game, finished) { return false }
+    if not is_sound_duel(finished) or not is_carried_on(finished, current) { return false }
+  }
+
+  current.lead == earlier.size and current.lead < current.seats and not is_next_due(game, current) and is_sound_duel(current)
+}
+
+// Whether a later game has the same settings as this one, and nobody has come back for it.
+fn is_carried_on(finished: Duel, later: Duel) -> Bool {
+  (later.opening, later.seats, later.rounds) == (finished.opening, finished.seats, finished.rounds)
+    and later.resigned.starts_with(finished.resigned)
+}
+
+fn is_sound_duel(current: Duel) -> Bool {
   are_distinct(current.resigned)
     and current.resigned.all(seat => 0 <= seat < current.seats)
     and current.resigned.size < current.seats

@@ -22,6 +22,7 @@ pub data GameView {
   my_seat: Int,
   is_host: Bool,
   duel: Duel?,
+  earlier: List<Duel>,  // These are the games of a match that came before `duel`.
   rematch: rematch.Offer,
 
   // This isn't a deadline, since a player's clock may not agree with the server's.
@@ -33,6 +34,8 @@ export query one(user: User, db: State, now: Now, id: Text) -> GameView {
   claim if succeeds {
     db.game(id) is some(saved)
       and result.duel == saved.play?.duel
+      and (if saved.play is some(current) { result.earlier == current.earlier })
+      and result.setup == saved.setup
       and saved.players.get(result.my_seat) == user.id
   }
 
@@ -59,6 +62,7 @@ fn shown(db: State, user: User, now: Moment, id: Str, game: Game) -> GameView {
     my_seat: game.seat_of(user.id),
     is_host: game.is_hosted_by(user.id),
     duel: game.play?.duel,
+    earlier: game.play?.earlier else [],
     rematch: rematch.offer_to(db, user.id, game),
     time_left: game.time_left(now),
   }
@@ -78,7 +82,7 @@ pub data PastGame {
 export query finished(user: User, db: State) -> List<PastGame> {
   var past = List<PastGame>()
   for (id, game) in access.own_games(db, user.id) {
-    Play { duel: played, turn_began } = game.play else continue
+    Play { duel: played, turn_began, .. } = game.play else continue
     if not played.is_over() { continue }
     (seat, names) = (game.seat_of(user.id), player_names.in_game(db, game))
     past.push(PastGame {

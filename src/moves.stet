@@ -3,6 +3,7 @@ import calls
 import server/backend { Tx, User }
 import ../share/duel { Duel, Refusal, Seats, Turn }
 import ../share/line { Pair }
+import ../share/series { Series }
 import ./access
 import ./game { Game, Play }
 import ./game_rules
@@ -22,6 +23,7 @@ export mutation begin(user: User, edit db: State, edit tx: Tx, id: Text, player_
       and db.game(id)?.play?.duel is some(first)
       and first
         == Duel { opening: saved.setup.opening, seats: first.seats, rounds: saved.setup.rounds }
+      and db.game(id)?.play?.earlier.size == 0
       and only_play_changed(old db, db, id, tx.now)
   }
 
@@ -31,14 +33,12 @@ export mutation begin(user: User, edit db: State, edit tx: Tx, id: Text, player_
   }
 
   seats = Seats.of(game.players.size) else fail calls.invalid("A game needs at least two players.")
-  save_duel(edit db, tx, id, game, Duel {
-    opening: game.setup.opening,
-    seats,
-    rounds: game.setup.rounds,
-  })
+  first = Duel { opening: game.setup.opening, seats, rounds: game.setup.rounds }
+  db.save_game(id, Game { ..game, play: Play { duel: first, turn_began: tx.now } })
 }
 
-// `turns_seen` is how many turns had been played on the writer's screen.
+// `turns_seen` is how many turns had been played on the writer's screen, and `games_seen` how many
+// games of a match had come before that one.
 export mutation write(
   user: User,
   edit db: State,
@@ -46,28 +46,39 @@ export mutation write(
   id: Text,
   turns_seen: Int,
   pair: Pair,
+  games_seen: Int = 0,
 ) {
   claim succeeds
     == (seated(old db, id, user.id) is some((was, seat))
+      and games_seen == was.earlier.size
       and was.duel.allows(seat, turns_seen, pair))
   claim if succeeds { took_turn(old db, db, id, :wrote(pair), tx.now) }
 
-  // However it's sent, a move against an older line is refused and leaves no trace.
-  claim if (old db).game(id)?.play?.duel.turns.size != turns_seen {
+  // However it's sent, a move against an older line or game is refused and leaves no trace.
+  claim if (old db).game(id)?.play?.duel.turns.size != turns_seen
+      or (old db).game(id)?.play?.earlier.size != games_seen {
     fails and identical(db, old db)
   }
 
   game = access.own_game(db, user.id, id)
-  var current = play_of(game).duel
+  var current = duel_seen(game, games_seen)
   current.write(game.seat_of(user.id), turns_seen, pair) catch why { fail refused(why) }
   save_duel(edit db, tx, id, game, current)
 }
 
 // Passes over another player whose time is up, so that nobody can hold up a game for good.
-export mutation skip(user: User, edit db: State, edit tx: Tx, id: Text, turns_seen: Int) {
+export mutation skip(
+  user: User,
+  edit db: State,
+  edit tx: Tx,
+  id: Text,
+  turns_seen: Int,
+  games_seen: Int = 0,
+) {
   claim succeeds
     == (seated(old db, id, user.id) is some((was, seat))
       and not was.duel.is_over()
+      and games_seen == was.earlier.size
       and turns_seen == was.duel.turns.size
       and seat != was.duel.seat_at(was.duel.turns.size)
       and not was.duel.resigned.has(seat)
@@ -76,7 +87,7 @@ export mutation skip(user: User, edit db: State, edit tx: Tx, id: Text, turns_se
   claim if succeeds { took_turn(old db, db, id, :skipped, tx.now) }
 
   game = access.own_game(db, user.id, id)
-  var current = play_of(game).duel
+  var current = duel_seen(game, games_seen)
   current.check_up_to_date(turns_seen) catch why { fail refused(why) }
   access.check_may_skip(current, game.seat_of(user.id))
   if game.time_left(tx.now) > 0s { fail calls.invalid("Their time isn't up yet.") }
@@ -84,6 +95,7 @@ export mutation skip(user: User, edit db: State, edit tx: Tx, id: Text, turns_se
   save_duel(edit db, tx, id, game, current)
 }
 
+// A player who resigns from a game of a match is out of the rest too.
 export mutation resign(user: User, edit db: State, edit tx: Tx, id: Text) {
   claim succeeds
     == (seated(old db, id, user.id) is some((was, seat))
@@ -91,29 +103,40 @@ export mutation resign(user: User, edit db: State, edit tx: Tx, id: Text) {
       and not was.duel.resigned.has(seat))
   claim if succeeds {
     seated(old db, id, user.id) is some((was, seat))
-      and db.game(id)?.play is some(now)
-      and now.duel.follows_resignation(was.duel, seat)
+      and db.game(id)?.series() is some(now)
+      and now.game(was.earlier.size).follows_resignation(was.duel, seat)
+      and goes_on(old db, db, id)
       and only_play_changed(old db, db, id, tx.now)
   }
 
   game = access.own_game(db, user.id, id)
-  var current = play_of(game).duel
+  var current = series_of(game).duel
   current.resign(game.seat_of(user.id)) catch why { fail refused(why) }
   save_duel(edit db, tx, id, game, current)
 }
 
-fn play_of(game: Game) -> Play {
-  game.play else fail calls.invalid("The game hasn't begun yet.")
+fn series_of(game: Game) -> Series {
+  game.series() else fail calls.invalid("The game hasn't begun yet.")
 }
 
-// The clock starts over whenever the turn passes.
-fn save_duel(edit db: State, tx: Tx, id: Str, game: Game, current: Duel) {
+// The game in play, so long as it's the one that the player saw.
+fn duel_seen(game: Game, games_seen: Int) -> Duel {
+  current = series_of(game)
+  current.check_up_to_date(games_seen) catch why { fail refused(why) }
+  current.duel
+}
+
+// If the move has ended a game of a match, this saves the next with it. The clock starts over
+// whenever the turn passes.
+fn save_duel(edit db: State, tx: Tx, id: Str, game: Game, played: Duel) {
+  Series { earlier, duel: current, .. } = series_of(game).after_move(played)
   turn_began = match game.play {
-    some(earlier) if earlier.duel.turns.size == current.turns.size => earlier.turn_began
+    some(was) if was.earlier.size == earlier.size and was.duel.turns.size == current.turns.size =>
+      was.turn_began
     else => tx.now
   }
 
-  db.save_game(id, Game { ..game, play: Play { duel: current, turn_began } })
+  db.save_game(id, Game { ..game, play: Play { duel: current, turn_began, earlier } })
 }
 
 fn refused(why: Refusal) -> calls.CallError { calls.invalid(explanation(why)) }
@@ -135,9 +158,17 @@ spec fn seated(db: State, id: Str, user_id: Str) -> (Play, Int)? {
 // Whether the saved game has gained this turn, and any that resigned players sit out after it.
 spec fn took_turn(before: State, after: State, id: Str, turn: Turn, time: Moment) -> Bool {
   before.game(id)?.play is some(was)
-    and after.game(id)?.play is some(now)
-    and now.duel.follows(was.duel, turn)
+    and after.game(id)?.series() is some(now)
+    and now.game(was.earlier.size).follows(was.duel, turn)
+    and goes_on(before, after, id)
     and only_play_changed(before, after, id, time)
+}
+
+// Whether a match's earlier games are as they were, and its next has begun just if that was due.
+spec fn goes_on(before: State, after: State, id: Str) -> Bool {
+  before.game(id)?.series() is some(was)
+    and after.game(id)?.series() is some(now)
+    and now.continues(was, now.game(was.earlier.size))
 }
 
 // Whether nothing has changed but this game's play, whose clock has restarted if the turn passed.

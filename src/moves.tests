@@ -21,8 +21,8 @@ pub fn beginning(viewer: TestClient, id: Str) -> ExportCall<()> {
   Server.moves.begin(id, viewer.send(Server.games.one(id)).players.map(player => player.id))
 }
 
-pub fn writing(id: Str, turns_seen: Int, written: Int) -> ExportCall<()> {
-  Server.moves.write(id, turns_seen, pair(written))
+pub fn writing(id: Str, turns_seen: Int, written: Int, games_seen: Int = 0) -> ExportCall<()> {
+  Server.moves.write(id, turns_seen, pair(written), games_seen)
 }
 
 pub fn duel_of(player: TestClient, id: Str) -> Duel {
@@ -32,9 +32,10 @@ pub fn duel_of(player: TestClient, id: Str) -> Duel {
 // Has whoever is to move write each of these pairs.
 pub fn write_all(people: [TestClient], id: Str, pairs: [Int]) {
   for written in pairs {
-    current = duel_of(people[0], id)
+    game = people[0].send(Server.games.one(id))
+    current = game.duel else panic("the game hasn't begun")
     seat = current.seat_to_move() else panic("the game is over")
-    people[seat].send(writing(id, current.turns.size, written))
+    people[seat].send(writing(id, current.turns.size, written, games_seen: game.earlier.size))
   }
 }
 

@@ -105,6 +105,12 @@ pub State is saved_state.Stored {
     )
     proved require lasting_line
 
+    next_game = tx.keeps_rule(
+      "a match keeps its finished games, and goes straight on to the next",
+      all_games(before, after, (was, now) => game_rules.games_follow_in_turn(was, now)),
+    )
+    proved require next_game
+
     fair_pairs = tx.keeps_rule(
       "a pair is new, and written by the player whose turn it is",
       all_games(before, after, (was, now) => game_rules.pairs_are_fair(was, now, user_id)),
@@ -182,7 +188,7 @@ pub State is saved_state.Stored {
   // release saved, or that came from its backup, and refuses to serve if one is unsound.
   fn invariants(before: State, after: State, edit checks: saved_state.Checks) {
     checks.guard_rule(
-      "a game has no repeated pair, seat or resignation, and no turn that it can't have",
+      "a game has no repeated pair, seat or resignation, and no turn or game that it can't have",
       all_games(before, after, (_, now) => now.map(game => game_rules.is_sound(game)) else true),
     )
   }

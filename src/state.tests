@@ -1,6 +1,6 @@
 // These tests break each rule in `State.rules` on purpose. The mutations never do, so nothing else
 // would notice if a rule were weakened or removed.
-import ../share/duel { Duel, Turn }
+import ../share/duel { Duel, Seat, Turn }
 import ../share/line { pair }
 import ./game { Play }
 import ./lobby { friday }
@@ -196,6 +196,96 @@ test "a game keeps the time at which it was hosted" {
   expect broken_rule("ann", Game { ..alone, hosted_at: false_time }, alone) == rule
 }
 
+const match_setup = Setup { ..friday, rounds: 1, format: :whole_match }
+
+// A match of one round, in which these games have been played or begun.
+fn match_of(games: List<Duel>, at: Moment = Moment.epoch()) -> Game {
+  last = games.size - 1
+  Game {
+    ..waiting,
+    setup: match_setup,
+    play: Play { duel: games[last], turn_began: at, earlier: games[..last] },
+  }
+}
+
+fn led_by(lead: Seat, turns: List<Turn>, resigned: List<Int> = []) -> Duel {
+  Duel { opening: friday.opening, seats: 3, rounds: 1, turns, resigned, lead }
+}
+
+fn wrote(pairs: [Int]) -> List<Turn> { pairs.map(it => Turn.wrote(pair(it))) }
+
+// Cy's pair ends the first game.
+const nearly_over = led_by(0, wrote([32, 14]))
+const first_game = led_by(0, wrote([32, 14, 27]))
+const second_game = led_by(1, [])
+
+test "a match goes straight on to a fresh line, which the next seat leads" {
+  rule = "a match keeps its finished games, and goes straight on to the next"
+  was = match_of([nearly_over])
+  expect broken_rule("cy", was, match_of([first_game, second_game])) is none
+  expect broken_rule("cy", was, match_of([first_game])) == rule
+  expect broken_rule("cy", was, match_of([nearly_over, second_game])) == rule
+  expect broken_rule("cy", was, match_of([first_game, second_game, led_by(2, [])])) == rule
+  next = each(
+    led_by(0, []),
+    led_by(2, []),
+    led_by(1, wrote([55])),
+    led_by(1, [:skipped]),
+    led_by(1, [:sat_out]),
+    led_by(1, [], resigned: [0]),
+    Duel { ..second_game, opening: [9] },
+    Duel { ..second_game, rounds: 2 },
+  )
+
+  expect broken_rule("cy", was, match_of([first_game, next])) == rule
+}
+
+test "no game follows a single one, a match's last, or one that has one player left" {
+  rule = "a match keeps its finished games, and goes straight on to the next"
+  single = Setup { ..match_setup, format: :one_game }
+  (was, now) = (match_of([nearly_over]), match_of([first_game, second_game]))
+  expect broken_rule("cy", Game { ..was, setup: single }, Game { ..now, setup: single }) == rule
+
+  two: List<Duel> = [first_game, led_by(1, wrote([32, 14, 27]))]
+  (last_turn, last) = (match_of(two + [led_by(2, wrote([32, 14]))]), led_by(2, wrote([32, 14, 27])))
+  expect broken_rule("bo", last_turn, match_of(two + [last])) is none
+  expect broken_rule("bo", last_turn, match_of(two + [last, led_by(3, [])])) == rule
+
+  (two_left, won) = (match_of([led_by(0, [], resigned: [1])]), led_by(0, [], resigned: [1, 2]))
+  expect broken_rule("cy", two_left, match_of([won])) is none
+  expect broken_rule("cy", two_left, match_of([won, led_by(1, [], resigned: [1, 2])])) == rule
+}
+
+test "a match's finished game never changes, and nor does who leads" {
+  rule = "a match keeps its finished games, and goes straight on to the next"
+  was = match_of([first_game, second_game])
+  expect broken_rule("bo", was, match_of([led_by(0, wrote([32, 14, 99])), second_game])) == rule
+  expect broken_rule("bo", was, match_of([second_game])) == rule
+
+  rewritten = "nothing that has been played is changed or deleted"
+  expect broken_rule("bo", was, match_of([first_game, led_by(2, [])])) == rewritten
+  expect broken_rule(
+    "ann",
+    Game { ..waiting, setup: match_setup },
+    match_of(each([second_game], [first_game, led_by(0, [])])),
+  ) == rewritten
+}
+
+test "the move that ends a match's game follows the same rules as any other" {
+  (was, now, later) =
+    (match_of([nearly_over]), match_of([first_game, second_game]), Moment.epoch() + 1m)
+  expect broken_rule("bo", was, now) == "a pair is new, and written by the player whose turn it is"
+  expect broken_rule("cy", was, now, at: later) == "a turn's clock starts when the turn does"
+  expect broken_rule("bo", was, match_of([led_by(0, wrote([32, 14]) + [:skipped]), second_game]))
+    == "nobody loses their turn before their time is up"
+
+  resigned = led_by(0, wrote([32, 14]) + [:sat_out], resigned: [2])
+  without_cy_now = match_of([resigned, led_by(1, [], resigned: [2])])
+  expect broken_rule("cy", was, without_cy_now) is none
+  expect broken_rule("bo", was, without_cy_now) == "nobody resigns for someone else, or twice"
+  expect broken_rule("cy", was, match_of([resigned, second_game])) is not none
+}
+
 fn with_copies(game: Game, count: Int) -> State {
   var db = State {}
   for i in 0..count { db.add_game("{i}", Game { ..game, code: "{i}" }) }
@@ -257,6 +347,22 @@ test "a game that no play could have made is refused, whoever saved it" {
       after_turns([], resigned: [1, 1]),
       after_turns([], resigned: [3]),
       after_turns([], resigned: [0, 1, 2]),
+    )
+  )
+}
+
+test "a match that no play could have made is refused, whoever saved it" {
+  expect is_kept(match_of([first_game, second_game]))
+  expect not is_kept(
+    each(
+      match_of([first_game]),
+      match_of([second_game]),
+      match_of([nearly_over, second_game]),
+      match_of([first_game, led_by(2, [])]),
+      match_of([led_by(0, wrote([32, 14, 32])), second_game]),
+      match_of([first_game, Duel { ..second_game, opening: [9] }]),
+      match_of([Duel { ..first_game, resigned: [0] }, second_game]),
+      Game { ..match_of([first_game, second_game]), setup: friday },
     )
   )
 }
