@@ -95,6 +95,14 @@ pub fn total(played: Series, seat: Int) -> Int {
   played.earlier.sum(game => score(game, seat)) + score(played.duel, seat)
 }
 
+// The most that a player has collected in any one of the games.
+pub fn best_score(played: Series, seat: Int) -> Int {
+  claim any game in played.games() { result == points_collected(game, seat) }
+  claim every game in played.games() { result >= points_collected(game, seat) }
+
+  played.games().map(game => score(game, seat)).max() else panic("a series has a game")
+}
+
 // The last game is over, this player is still in, and nobody else who is has a higher total.
 pub spec fn is_winner(played: Series, seat: Int) -> Bool {
   played.is_over() and not played.duel.resigned.has(seat) and every rival in 0..played.duel.seats {

@@ -75,22 +75,26 @@ pub data PastGame {
   title: Text,
   rivals: List<Text>,
   outcome: Outcome,
-  points: Int,
+  is_match: Bool,
+  points: Int,      // For a match, this is the total.
+  best_score: Int,  // This is from a single game.
   last_turn: Moment,
 }
 
 export query finished(user: User, db: State) -> List<PastGame> {
   var past = List<PastGame>()
   for (id, game) in access.own_games(db, user.id) {
-    Play { duel: played, turn_began, .. } = game.play else continue
+    (some(played), some(Play { turn_began, .. })) = (game.series(), game.play) else continue
     if not played.is_over() { continue }
     (seat, names) = (game.seat_of(user.id), player_names.in_game(db, game))
     past.push(PastGame {
       id,
       title: game.setup.title,
       rivals: names[..seat] + names[seat + 1..],
-      outcome: outcome_for(Series.of_one(played), seat),
-      points: scoring.score(played, seat),
+      outcome: outcome_for(played, seat),
+      is_match: played.is_match(),
+      points: scoring.total(played, seat),
+      best_score: scoring.best_score(played, seat),
       last_turn: turn_began,
     })
   }

@@ -13,7 +13,7 @@ with scenarios
 
 pub fn match_with(rounds: Rounds) -> Setup { Setup { ..friday, rounds, format: :whole_match } }
 
-fn games_of(player: TestClient, id: Str) -> List<Duel> {
+pub fn games_of(player: TestClient, id: Str) -> List<Duel> {
   player.send(Server.games.one(id)).earlier + [duel_of(player, id)]
 }
 

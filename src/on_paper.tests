@@ -2,56 +2,66 @@
 import sim
 import server/scenarios { TestClient, kill, move_clock, start }
 import ../share/duel { Duel, Refusal, Seats }
-import ../share/paper { Paper, Step }
-import ../share/setup { Opening, Setup }
+import ../share/paper { Paper, PaperSeries, Step }
+import ../share/setup { Format, Opening, Setup }
 import ./account { joined }
 import ./games { Outcome }
 import ./lobby { friday }
 import ./main { at_once, play }
-import ./moves { begun, duel_of }
+import ./matches { games_of }
+import ./moves { begun }
 
 with scenarios
 
 // This keeps a run short. test/largest_game.py plays all ten rounds.
 pub type FewRounds = Int where 1 <= it <= 3
 
-// A game on the server, beside its copy on paper.
-pub data Match { id: Text, people: List<TestClient>, on_paper: Paper }
+// A match is long, and a tab is slow to read.
+pub type FewSeats = Int where 2 <= it <= 4
 
-pub fn Match.new(opening: Opening, seats: Seats, rounds: FewRounds) -> Match {
+// A game or a match on the server, beside its copy on paper.
+pub data Sitting { id: Text, people: List<TestClient>, on_paper: PaperSeries }
+
+pub fn Sitting.new(
+  opening: Opening,
+  seats: Seats,
+  rounds: FewRounds,
+  format: Format = :one_game,
+) -> Sitting {
   people = List.filled_by(seats, seat => joined("p{seat}"))
-  id = begun(people, Setup { ..friday, opening, rounds })
-  Match { id, people, on_paper: Paper(opening, seats, rounds) }
+  id = begun(people, Setup { ..friday, opening, rounds, format })
+  Sitting { id, people, on_paper: PaperSeries(format, opening, seats, rounds) }
 }
 
-// A step, and the seat that sends it.
-data Attempt { seat: Int, step: Step }
+// A step, the seat that sends it, and how many finished games that player had seen.
+data Attempt { seat: Int, games_seen: Int, step: Step }
 
-fn Match.attempt_at(self, step: Step) -> Attempt {
+fn Sitting.attempt_at(self, games_seen: Int, step: Step) -> Attempt {
   seat = match step {
     :write(sender, _, _) | :resign(sender) => sender
     :skip(_) => Sim.below(@people.size)
   }
 
-  Attempt { seat, step }
+  Attempt { seat, games_seen, step }
 }
 
-fn Match.let_time_run_out(edit self) {
+fn Sitting.let_time_run_out(edit self) {
   move_clock(friday.pace.limit)
-  @on_paper.is_time_up = true
+  @on_paper.game.is_time_up = true
 }
 
 // Has someone try a step, which the server has to accept or refuse just as the paper does.
-pub fn Match.try_step(edit self) {
-  attempt = @attempt_at(@on_paper.likely_step())
+pub fn Sitting.try_step(edit self) {
+  (games_seen, step) = @on_paper.likely_step()
+  attempt = @attempt_at(games_seen, step)
   if Sim.below(if attempt.step is :skip(_) { 2 } else { 8 }) == 0 { @let_time_run_out() }
   expect @send(attempt).starts_with(paper_answer(edit @on_paper, attempt))
 }
 
-fn Match.send(self, attempt: Attempt) -> Text {
+fn Sitting.send(self, attempt: Attempt) -> Text {
   call = match attempt.step {
-    :write(_, seen, pair) => Server.moves.write(@id, seen, pair)
-    :skip(seen) => Server.moves.skip(@id, seen)
+    :write(_, seen, pair) => Server.moves.write(@id, seen, pair, attempt.games_seen)
+    :skip(seen) => Server.moves.skip(@id, seen, attempt.games_seen)
     :resign(_) => Server.moves.resign(@id)
   }
 
@@ -60,14 +70,15 @@ fn Match.send(self, attempt: Attempt) -> Text {
 }
 
 // Takes the step on paper, and returns how the server's answer should begin.
-fn paper_answer(edit on_paper: Paper, attempt: Attempt) -> Text {
-  if attempt.step == :skip(on_paper.turns) and not on_paper.is_over() {
-    if not on_paper.still_in.has(attempt.seat) { return "You've resigned" }
-    if on_paper.to_move() == attempt.seat { return "You can't skip your own turn" }
-    if not on_paper.is_time_up { return "Their time isn't up" }
+fn paper_answer(edit on_paper: PaperSeries, attempt: Attempt) -> Text {
+  (sheet, is_same_game) = (on_paper.game, attempt.games_seen == on_paper.finished.size)
+  if is_same_game and attempt.step == :skip(sheet.turns) and not sheet.is_over() {
+    if not sheet.still_in.has(attempt.seat) { return "You've resigned" }
+    if sheet.to_move() == attempt.seat { return "You can't skip your own turn" }
+    if not sheet.is_time_up { return "Their time isn't up" }
   }
 
-  on_paper.play(attempt.step).map(words_for) else "Accepted"
+  on_paper.play(attempt.games_seen, attempt.step).map(words_for) else "Accepted"
 }
 
 table words_for(why: Refusal) -> Text {
@@ -78,17 +89,48 @@ table words_for(why: Refusal) -> Text {
   :already_resigned => "You've already resigned"
 }
 
-fn agrees(saved: Duel, on_paper: Paper) -> Bool {
+fn agrees(saved: [Duel], on_paper: PaperSeries) -> Bool {
+  sheets = on_paper.games()
+  saved.size == sheets.size
+    and List.filled_by(saved.size, i => is_same_game(saved[i], sheets[i])).all(it => it)
+}
+
+fn is_same_game(saved: Duel, on_paper: Paper) -> Bool {
   saved.line().pairs == on_paper.claims.map(it => it.pair)
     and (saved.turns.size, saved.seat_to_move()) == (on_paper.turns, on_paper.to_move())
     and List.filled_by(saved.seats, seat => seat).filter(seat => not saved.resigned.has(seat))
       == on_paper.still_in
 }
 
-fn outcome_on(on_paper: Paper, seat: Int) -> Outcome {
-  if not on_paper.still_in.has(seat) { return :resigned }
+fn outcome_on(on_paper: PaperSeries, seat: Int) -> Outcome {
+  if not on_paper.game.still_in.has(seat) { return :resigned }
   if on_paper.winners() == [seat] { return :won }
   if on_paper.winners().has(seat) { :tied } else { :lost }
+}
+
+fn play_to_the_end(edit game: Sitting) {
+  seats = game.people.size
+  while not game.on_paper.is_over() {
+    viewer = copy game.people[Sim.below(seats)]
+    expect viewer.send(Server.games.finished()).is_empty()
+    game.try_step()
+    if Sim.below(20) == 0 {
+      kill()
+      start([])
+    }
+
+    expect agrees(games_of(viewer, game.id), game.on_paper)
+  }
+
+  game.try_step()
+  for seat, person in game.people {
+    [past] = person.send(Server.games.finished()) else panic("they've finished one game")
+    expect past.outcome == outcome_on(game.on_paper, seat)
+    expect past.points == game.on_paper.totals()[seat]
+    expect past.best_score == game.on_paper.games().map(sheet => sheet.totals[seat]).max()
+    expect past.rivals == List.filled_by(seats, it => "p{it}").filter(name => name != "p{seat}")
+    expect person.send(Server.games.mine()).is_empty()
+  }
 }
 
 test "the server plays a game as it's played on paper, and records each player's result" (
@@ -98,28 +140,45 @@ test "the server plays a game as it's played on paper, and records each player's
 ) {
   set_time_limit(2m)
   play(() => {
-    var game = Match(opening, seats, rounds)
-    while not game.on_paper.is_over() {
-      viewer = copy game.people[Sim.below(seats)]
-      expect viewer.send(Server.games.finished()).is_empty()
-      game.try_step()
-      if Sim.below(20) == 0 {
-        kill()
-        start([])
-      }
-
-      expect agrees(duel_of(viewer, game.id), game.on_paper)
-    }
-
-    game.try_step()
-    for seat, person in game.people {
-      [past] = person.send(Server.games.finished()) else panic("they've finished one game")
-      expect past.outcome == outcome_on(game.on_paper, seat)
-      expect past.points == game.on_paper.totals[seat]
-      expect past.rivals == List.filled_by(seats, it => "p{it}").filter(name => name != "p{seat}")
-      expect person.send(Server.games.mine()).is_empty()
-    }
+    var game = Sitting(opening, seats, rounds)
+    play_to_the_end(edit game)
   })
+}
+
+test "the server plays a match as it's played on paper, and records each player's result" (
+  opening: Opening,
+  seats: FewSeats,
+  rounds: FewRounds,
+) {
+  set_time_limit(5m)
+  play(() => {
+    var game = Sitting(opening, seats, rounds, format: :whole_match)
+    play_to_the_end(edit game)
+  })
+}
+
+// The late player writes as two rivals try to skip them and someone resigns. The last pair is only
+// right if it comes after one of those.
+fn race(edit game: Sitting) {
+  game.let_time_run_out()
+  (sheet, games_seen) = (game.on_paper.game, game.on_paper.finished.size)
+  (turns, mover) = (sheet.turns, sheet.queue[0])
+  var attempts: List<Attempt> = [
+    Attempt { seat: mover, games_seen, step: :write(mover, turns, sheet.likely_pair()) },
+    Attempt { seat: (mover + 1) % 3, games_seen, step: :skip(turns) },
+    Attempt { seat: (mover + 2) % 3, games_seen, step: :skip(turns + Sim.below(2)) },
+    game.attempt_at(games_seen, :resign(Sim.below(3))),
+    game.attempt_at(games_seen, :write((mover + 1) % 3, turns + 1, sheet.likely_pair())),
+  ]
+
+  // This one is only right once the next game has begun.
+  if game.on_paper.blank.first() is some(next) {
+    attempts.push(game.attempt_at(games_seen + 1, :write(next.queue[0], 0, next.likely_pair())))
+  }
+
+  racing = copy game
+  answers = at_once(attempts.size, i => racing.send(attempts[i]))
+  expect has_order(game.on_paper, attempts, answers, games_of(game.people[0], game.id))
 }
 
 test "writes, skips and resignations that are sent at once act as if they came in some order" (
@@ -127,29 +186,24 @@ test "writes, skips and resignations that are sent at once act as if they came i
 ) {
   set_time_limit(2m)
   play(() => {
-    var game = Match([2, 7, 2], 3, 2)
+    var game = Sitting([2, 7, 2], 3, 2)
     for _ in 0..Sim.below(5) { game.try_step() }
-    game.let_time_run_out()
+    race(edit game)
+  })
+}
 
-    // The late player writes as two rivals try to skip them and someone resigns. The last pair is
-    // only right if it comes after one of those.
-    (turns, mover) = (game.on_paper.turns, game.on_paper.queue[0])
-    attempts = [
-      Attempt { seat: mover, step: :write(mover, turns, game.on_paper.likely_pair()) },
-      Attempt { seat: (mover + 1) % 3, step: :skip(turns) },
-      Attempt { seat: (mover + 2) % 3, step: :skip(turns + Sim.below(2)) },
-      game.attempt_at(:resign(Sim.below(3))),
-      game.attempt_at(:write((mover + 1) % 3, turns + 1, game.on_paper.likely_pair())),
-    ]
-
-    racing = copy game
-    answers = at_once(attempts.size, i => racing.send(attempts[i]))
-    expect has_order(game.on_paper, attempts, answers, duel_of(game.people[0], game.id))
+test "those that are sent at once on the last turn of a match's game do too" (_order: u32) {
+  set_time_limit(2m)
+  play(() => {
+    var game = Sitting([2, 7, 2], 3, 1, format: :whole_match)
+    for _ in 0..Sim.below(7) { game.try_step() }
+    while not game.on_paper.is_over() and game.on_paper.game.queue.size > 1 { game.try_step() }
+    race(edit game)
   })
 }
 
 // Whether some order of these attempts gets these answers on paper, and ends as the saved game has.
-fn has_order(on_paper: Paper, attempts: [Attempt], answers: [Text], saved: Duel) -> Bool {
+fn has_order(on_paper: PaperSeries, attempts: [Attempt], answers: [Text], saved: [Duel]) -> Bool {
   if attempts.is_empty() { return agrees(saved, on_paper) }
   for i, first in attempts {
     var after = copy on_paper

@@ -6,12 +6,9 @@ import ../share/paper { Paper, PaperClaim }
 import ../share/setup { Opening }
 import ./board { choose, colored, headline, scores }
 import ./main { play }
-import ./on_paper { FewRounds, Match }
+import ./on_paper { FewRounds, FewSeats, Sitting }
 
 with scenarios
-
-// A tab is slow to read, so this keeps a run short.
-type FewSeats = Int where 2 <= it <= 4
 
 // The tab is always the host's, who has seat 0.
 fn who(seat: Int) -> Text {
@@ -96,27 +93,27 @@ test "the screen shows a game as it stands on paper, and replays it as it stood"
 ) with test_tabs {
   set_time_limit(2m)
   play(() => {
-    var game = Match(opening, seats, rounds)
+    var game = Sitting(opening, seats, rounds)
     tab = game.people[0].open_tab("/games/{game.id}")
 
     // A turn that's sat out passes with the step before it, so the replay isn't read there.
     var earlier = List<Paper>(), reports = List<Text>()
     while not game.on_paper.is_over() {
-      before = copy game.on_paper
+      before = copy game.on_paper.game
       earlier.push(before)
       if before.still_in.has(0) { expect_preview(tab, before, before.likely_pair()) }
       game.try_step()
       wait(2s)
-      expect_board(tab, game.on_paper)
-      expect_standings(tab, game.on_paper)
-      if game.on_paper.claims.get(before.claims.size) is some(made) {
-        reports.push(consequences(before, game.on_paper))
+      expect_board(tab, game.on_paper.game)
+      expect_standings(tab, game.on_paper.game)
+      if game.on_paper.game.claims.get(before.claims.size) is some(made) {
+        reports.push(consequences(before, game.on_paper.game))
       }
     }
 
     expect tab.texts(css(".history small")) == reports.reversed()
     for stood in earlier {
-      if stood.turns == game.on_paper.turns { continue }
+      if stood.turns == game.on_paper.game.turns { continue }
       tab.type("Turns shown", "{stood.turns}")
       expect_board(tab, stood)
       expect tab.count(css(".trophy")) == 0

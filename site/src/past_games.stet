@@ -5,7 +5,7 @@ import extra/data_table
 import ../../src/games { Outcome, PastGame }
 import ./seating
 
-data PastRow { id: Text, title: Text, rivals: Text, outcome: Outcome, points: Int, day: Moment }
+data PastRow { id: Text, title: Text, rivals: Text, is_match: Bool, outcome: Outcome, points: Int, day: Moment }
 
 PastRow is fields.Fields
 
@@ -21,6 +21,7 @@ pub view PastGames(past: List<PastGame>) {
     id: game.id,
     title: game.title,
     rivals: seating.listed(game.rivals),
+    is_match: game.is_match,
     outcome: game.outcome,
     points: game.points,
     day: game.last_turn,
@@ -41,12 +42,15 @@ pub view PastGames(past: List<PastGame>) {
     <dl class="stats">
       <div><dt>"Played"</dt><dd>"{past.size}"</dd></div>
       <div><dt>"Won"</dt><dd>"{past.count(game => game.outcome is :won | :tied)}"</dd></div>
-      <div><dt>"Best score"</dt><dd>"{past.map(game => game.points).max() else 0}"</dd></div>
+      <div><dt>"Best score"</dt><dd>"{past.map(game => game.best_score).max() else 0}"</dd></div>
     </dl>
     <data_table.Table table={@listing} label="Finished games">
       view cell(row, field) {
         match field {
-          "title" => <a class="row-link" href="/games/{row.id}">{row.title}</a>
+          "title" => <span>
+            <a class="row-link" href="/games/{row.id}">{row.title}</a>
+            if row.is_match { <small class="muted">" · Match"</small> }
+          </span>
           "outcome" => <span class="badge" class.success={row.outcome is :won | :tied}>
             {wording(row.outcome)}
           </span>
