@@ -40,11 +40,12 @@ pub spec fn Series.continues(self, was: Series, played: Duel) -> Bool {
     and played.is_over()
     and played.lead < played.seats - 1
     and played.resigned.size < played.seats - 1
-  @format == was.format and if is_due {
-    @earlier == was.earlier + [played] and @duel.comes_after(played)
-  } else {
-    identical(@earlier, was.earlier) and identical(@duel, played)
-  }
+  @format == was.format
+    and if is_due {
+      @earlier == was.earlier + [played] and @duel.comes_after(played)
+    } else {
+      identical(@earlier, was.earlier) and identical(@duel, played)
+    }
 }
 
 // The game that has this many before it, or else the latest.

@@ -16,11 +16,17 @@ pub table Pace | limit: Duration | label: Str {
 
 // A match has a game for each player, so that everyone has each place in the order once.
 pub table Format | label: Str {
-  one_game | "One game"
-  whole_match | "A match"
+  one_game       | "One game"
+  whole_match    | "A match"
 }
 
-pub data Setup { title: Title, opening: Opening, rounds: Rounds, pace: Pace, format: Format = :one_game }
+pub data Setup {
+  title: Title,
+  opening: Opening,
+  rounds: Rounds,
+  pace: Pace,
+  format: Format = :one_game,
+}
 
 // Reads digits as someone would type them, with or without spaces.
 pub fn parse_opening(typed: Str) -> Opening? {

@@ -1,5 +1,5 @@
-// A game as it's saved. It waits for players until it has a `play`. A whole match is saved as one of
-// these, so it's hosted, seen and listed as one, and its next game begins in the same change.
+// A game as it's saved. It waits for players until it has a `play`. A whole match is saved as one
+// of these, so it's hosted, seen and listed as one, and its next game begins in the same change.
 import ../share/duel { Duel, max_seats }
 import ../share/series { Series }
 import ../share/setup { Setup }

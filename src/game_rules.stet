@@ -81,7 +81,8 @@ fn is_last_turn_in_play(duel: Duel) -> Bool {
 fn begins_cleanly(now: Game?) -> Bool {
   game = now else return false
   Play { duel: first, earlier, .. } = game.play else return false
-  earlier.is_empty() and first == Duel { opening: game.setup.opening, seats: first.seats, rounds: game.setup.rounds }
+  earlier.is_empty()
+    and first == Duel { opening: game.setup.opening, seats: first.seats, rounds: game.setup.rounds }
 }
 
 // A match keeps its finished games, and the change that ends one begins the next, if there is one.
@@ -114,7 +115,9 @@ fn is_fresh_after(finished: Duel, next: Duel) -> Bool {
     if played is not :sat_out or not next.resigned.has(next.seat_at(turn)) { return false }
   }
 
-  next.lead == finished.lead + 1 and not next.is_over() and not next.resigned.has(next.seat_at(next.turns.size))
+  next.lead == finished.lead + 1
+    and not next.is_over()
+    and not next.resigned.has(next.seat_at(next.turns.size))
 }
 
 // A change adds at most one pair. It's a new one, and it's by the player whose turn it was.
@@ -163,7 +166,8 @@ pub fn rivals_skip(was: Game?, now: Game?, user_id: Str) -> Bool {
 pub fn clock_is_honest(was: Game?, now: Game?, time: Moment) -> Bool {
   after = now?.play else return true
   before = was?.play else return after.turn_began == time
-  is_same_turn = after.earlier.size == before.earlier.size and after.duel.turns.size == before.duel.turns.size
+  is_same_turn =
+    after.earlier.size == before.earlier.size and after.duel.turns.size == before.duel.turns.size
   after.turn_began == if is_same_turn { before.turn_began } else { time }
 }
 
@@ -225,7 +229,10 @@ pub fn is_sound(game: Game) -> Bool {
     if not is_sound_duel(finished) or not is_carried_on(finished, current) { return false }
   }
 
-  current.lead == earlier.size and current.lead < current.seats and not is_next_due(game, current) and is_sound_duel(current)
+  current.lead == earlier.size
+    and current.lead < current.seats
+    and not is_next_due(game, current)
+    and is_sound_duel(current)
 }
 
 // Whether a later game has the same settings as this one, and nobody has come back for it.

@@ -4,7 +4,8 @@ import ../share/setup { Setup }
 import ./account { join_by_form, joined }
 import ./lobby { friday, gathered }
 import ./main { play }
-import ./moves { begun, write_all }
+import ./matches { match_with }
+import ./moves { beginning, begun, write_all }
 
 test "a newcomer has no games, and a sign-out clears every tab" with scenarios, test_tabs {
   play(() => {
@@ -57,5 +58,26 @@ test "finished games are listed with their results, the latest first" with scena
     expect tab.texts(css("tbody .badge")) == ["Lost", "Resigned", "Shared win", "Won"]
     expect tab.texts(css("tbody tr > :nth-child(2)")) == ["bo", "bo", "bo", "bo"]
     expect tab.texts(css("tbody tr > :nth-child(4)")) == ["2", "0", "1", "1"]
+  })
+}
+
+test "a match is one entry, with its totals, and then one finished game" with scenarios, test_tabs {
+  play(() => {
+    people = ["ann", "bo", "cy"].map(name => joined(name))
+    id = gathered(people, match_with(1))
+    tab = people[2].open_tab("/")
+    expect tab.texts(css(".progress")) == ["A match · ann, bo and You"]
+
+    people[0].send(beginning(people[0], id))
+    write_all(people, id, [32, 14, 27, 14, 27, 32])
+    tab.reload()
+    expect tab.texts(css(".progress")) == ["Game 3 of 3 · Round 1 of 1 · ann 0, bo 2, You 2"]
+    expect tab.title() == "(1) Your turn" and not tab.is_visible("Finished games")
+
+    write_all(people, id, [32, 99, 88])
+    tab.reload()
+    expect tab.count(css(".game-card")) == 0 and tab.texts(css(".stats dd")) == ["1", "1", "1"]
+    expect tab.texts(css("tbody tr > :nth-child(-n+4)"))
+      == ["Friday · Match", "ann and bo", "Won", "3"]
   })
 }

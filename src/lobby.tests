@@ -46,6 +46,22 @@ test "a host chooses the opening digits, and is told if they won't do" with test
   })
 }
 
+test "a host chooses one game or a match, and the room and the invitation say which"
+    with test_tabs {
+  play(() => {
+    (ann, label) = (joined("ann"), each("One game", "A match"))
+    tab = ann.open_tab("/new")
+    expect tab.is_checked("One game") and not tab.is_checked("A match")
+    tab.click(label)
+    tab.click("Create the game")
+    [game] = ann.send(Server.games.mine()) else panic("one game was made")
+    expect (game.setup.format is :whole_match) == (label == "A match")
+    for screen in [copy tab, joined("bo").open_tab("/join/{game.code}")] {
+      expect screen.texts(css(".format .badge")) == [Text(label)]
+    }
+  })
+}
+
 test "nobody hosts more than ten games that are waiting" {
   play(() => {
     (ann, bo) = (joined("ann"), joined("bo"))

@@ -23,7 +23,13 @@ pub fn Choice.type_digit(edit self, typed: Digit) {
 }
 
 // A player can try out pairs while they wait, but can only write on their turn.
-pub view Composer(game: Duel, seats: Seating, time_left: Duration?, edit choice: Choice, on.write: Pair) {
+pub view Composer(
+  game: Duel,
+  seats: Seating,
+  time_left: Duration?,
+  edit choice: Choice,
+  on.write: Pair,
+) {
   live is_my_turn = game.seat_to_move() == seats.my_seat
   live chosen = @choice.pair()
   live is_ready = @is_my_turn and @chosen is some(pair) and not game.has_pair(pair)
@@ -81,7 +87,9 @@ pub view Composer(game: Duel, seats: Seating, time_left: Duration?, edit choice:
         // A button that's `disabled` couldn't hold the focus until the player's turn comes.
         <button id="write" class="primary" aria-disabled={not @is_ready}>"Write it"</button>
         // On a phone, the clock by the headline is out of sight from here.
-        if time_left is some(left) { <span class="narrow-only"><TurnClock time_left={left}/></span> }
+        if time_left is some(left) {
+          <span class="narrow-only"><TurnClock time_left={left}/></span>
+        }
       </div>
     </div>
   </form>

@@ -1,6 +1,6 @@
 // A game that has begun.
-import ../../share/duel { Duel }
 import ../../share/line { Pair }
+import ../../share/series { Series }
 import ../../share/setup { Digit }
 import ./composer { Choice, Composer }
 import ./history { History }
@@ -12,11 +12,19 @@ import ./seating { Seating }
 import ./standings { Standings }
 
 // `children` are the controls beside the headline. A practice game has no `time_left`.
-pub view GameBoard(title: Str, game: Duel, seats: Seating, time_left: Duration? = none, on.write: Pair, children: view()) {
-  live is_playing = not game.is_over() and not game.resigned.has(seats.my_seat)
+pub view GameBoard(
+  title: Str,
+  played: Series,
+  seats: Seating,
+  time_left: Duration? = none,
+  on.write: Pair,
+  children: view(),
+) {
+  live game = played.duel
+  live is_playing = not @game.is_over() and not @game.resigned.has(seats.my_seat)
   var choice = Choice {}
   var replayed_turns: Size? = none
-  live shown = history.as_it_was(game, @replayed_turns else game.turns.size)
+  live shown = history.as_it_was(@game, @replayed_turns else @game.turns.size)
 
   // The page is still scrolled to wherever "Begin the game" or "New line" was.
   task open_on_scores { phone.bring_into_view("scores") }
@@ -36,21 +44,15 @@ pub view GameBoard(title: Str, game: Duel, seats: Seating, time_left: Duration? 
   >
     <header>
       <hgroup>
-        <p class="eyebrow">
-          if game.is_over() {
-            "{title} · Game over"
-          } else {
-            "{title} · Round {seating.round_number(game)} of {game.rounds}"
-          }
-        </p>
-        <h1 aria-live="polite">{seats.headline(game)}</h1>
+        <p class="eyebrow">"{title} · {seating.stage(played)}"</p>
+        <h1 aria-live="polite">{seats.headline(played)}</h1>
       </hgroup>
       <div class="row">children()</div>
     </header>
     <div class="stack">
       // This is above the line, so that it stays under the pointer as the line grows and shrinks.
-      if game.is_over() and not game.turns.is_empty() {
-        <Replay turn_count={game.turns.size} shown={edit @replayed_turns}/>
+      if @game.is_over() and not @game.turns.is_empty() {
+        <Replay turn_count={@game.turns.size} shown={edit @replayed_turns}/>
       }
       <LineBoard
         game={@shown}
@@ -58,7 +60,13 @@ pub view GameBoard(title: Str, game: Duel, seats: Seating, time_left: Duration? 
         choice={if @is_playing { @choice } else { Choice {} }}
       />
       if @is_playing {
-        <Composer game={game} seats={seats} time_left={time_left} choice={edit @choice} on.write={await on.write(value)}/>
+        <Composer
+          game={@game}
+          seats={seats}
+          time_left={time_left}
+          choice={edit @choice}
+          on.write={await on.write(value)}
+        />
       }
       <ScoreSheet game={@shown} seats={seats}/>
     </div>

@@ -14,7 +14,11 @@ pub view GameCard(game: GameView) {
     <div class="top">
       <h2><a href="/games/{game.id}">{game.setup.title}</a></h2>
       <span class="badge" class.primary={is_my_turn(game)}>
-        if game.duel is some(current) { {@seats.headline(current)} } else { "Waiting for players" }
+        if seating.series_of(game) is some(played) {
+          {@seats.headline(played)}
+        } else {
+          "Waiting for players"
+        }
       </span>
     </div>
     <p class="small-line">
@@ -30,8 +34,12 @@ pub view GameCard(game: GameView) {
 }
 
 fn progress(game: GameView, seats: Seating) -> Text {
-  current =
-    game.duel else return seating.listed(List.filled_by(seats.names.size, seat => seats.who(seat)))
-  scores = List.filled_by(current.seats, seat => "{seats.who(seat)} {scoring.score(current, seat)}")
-  "Round {seating.round_number(current)} of {current.rounds} · {scores.join(", ")}"
+  played = seating.series_of(game) else {
+    seated = seating.listed(List.filled_by(seats.names.size, seat => seats.who(seat)))
+    return if game.setup.format is :whole_match { "A match · {seated}" } else { seated }
+  }
+
+  totals =
+    List.filled_by(played.duel.seats, seat => "{seats.who(seat)} {scoring.total(played, seat)}")
+  "{seating.stage(played)} · {totals.join(", ")}"
 }

@@ -22,17 +22,23 @@ view GameScreen(id: Text) at "/games/{id}" in LiveLayout {
     router.push("/games/{new_id}")
   }
 
-  if @game.duel is some(current) {
-    <title>"{@seats.headline(current)} · {@game.setup.title}"</title>
+  if seating.series_of(@game) is some(played) {
+    <title>"{@seats.headline(played)} · {@game.setup.title}"</title>
     <GameBoard
       title={direction.contained(@game.setup.title)}
-      game={current}
+      played={played}
       seats={@seats}
       time_left={@clock.time_left}
-      on.write={await Server.moves.write(id, current.turns.size, value)}
+      on.write={await Server.moves.write(id, played.duel.turns.size, value, played.earlier.size)}
     >
-      if not current.is_over() {
-        <TurnControls key={id} game={@game} current={current} seats={@seats} time_left={@clock.time_left}/>
+      if not played.is_over() {
+        <TurnControls
+          key={id}
+          game={@game}
+          current={played.duel}
+          seats={@seats}
+          time_left={@clock.time_left}
+        />
       } else if @game.rematch is :closed {
         <p class="muted">"The rematch has no seat for you."</p>
       } else {

@@ -2,7 +2,7 @@
 import calls
 import icons { Icon }
 import router
-import ../../share/setup { Pace, Rounds, Setup, Title }
+import ../../share/setup { Format, Pace, Rounds, Setup, Title }
 import ../../src/account
 import ../../src/lobby
 import ./layout { Field, Layout }
@@ -17,12 +17,12 @@ view NewGameScreen() at "/new" in Layout {
     if @digits.is_empty() { shuffle() }
   }
 
-  action create(title: Title, rounds: Rounds, pace: Pace) {
+  action create(title: Title, rounds: Rounds, pace: Pace, format: Format) {
     skip if running
 
     opening = setup.parse_opening(@digits)
       else fail calls.invalid("Begin the line with 1 to 6 digits.", field: "digits")
-    id = await Server.lobby.host(Setup { title: title.trim(), opening, rounds, pace })
+    id = await Server.lobby.host(Setup { title: title.trim(), opening, rounds, pace, format })
     router.push("/games/{id}")
   }
 
@@ -30,6 +30,16 @@ view NewGameScreen() at "/new" in Layout {
   <form class="card new-game" on.submit={create(form)}>
     <h1>"New game"</h1>
     <Field label="Name of the game" name="title" value="{@name}'s line" required/>
+    <fieldset class="row formats">
+      <legend>"What to play"</legend>
+      for format in Format.all {
+        <label>
+          <input type="radio" name="format" value={format.name} checked={format is :one_game}/>
+          {format.label}
+        </label>
+      }
+    </fieldset>
+    <p class="muted">"A match has a game for each player, so everyone has each seat once."</p>
     <div class="opening-field">
       <Field
         label="Opening digits"

@@ -5,7 +5,15 @@ import extra/data_table
 import ../../src/games { Outcome, PastGame }
 import ./seating
 
-data PastRow { id: Text, title: Text, rivals: Text, is_match: Bool, outcome: Outcome, points: Int, day: Moment }
+data PastRow {
+  id: Text,
+  title: Text,
+  rivals: Text,
+  is_match: Bool,
+  outcome: Outcome,
+  points: Int,
+  day: Moment,
+}
 
 PastRow is fields.Fields
 

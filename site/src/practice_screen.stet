@@ -2,6 +2,7 @@
 import icons { Icon }
 import ../../share/duel { Duel }
 import ../../share/line { Pair }
+import ../../share/series { Series }
 import ../../share/setup { Opening }
 import ./computer { Level }
 import ./game_board { GameBoard }
@@ -43,7 +44,7 @@ view PracticeScreen() at "/practice" in Layout {
   <GameBoard
     key={@game_number}
     title="Practice"
-    game={@game}
+    played={Series.of_one(@game)}
     seats={you_and_computer}
     on.write={write(you_and_computer.my_seat, value)}
   >

@@ -1,5 +1,4 @@
 // Who is playing, and what to call them.
-import ../../share/duel { Duel }
 import ../../share/scoring
 import ../../share/series { Series }
 import ../../src/games { GameView }
@@ -9,6 +8,11 @@ pub data Seating { names: List<Text>, my_seat: Int }
 
 pub fn Seating.of(game: GameView) -> Seating {
   Seating { names: game.players.map(player => player.name), my_seat: game.my_seat }
+}
+
+// This is none until the game begins.
+pub fn series_of(game: GameView) -> Series? {
+  Series { format: game.setup.format, earlier: game.earlier, duel: try game.duel }
 }
 
 pub fn Seating.who(self, seat: Int) -> Text {
@@ -35,15 +39,17 @@ fn Seating.list_claims(self, changed: [Claim]) -> Text {
 }
 
 // Says whose turn it is, or who won.
-pub fn Seating.headline(self, game: Duel) -> Text {
-  if game.seat_to_move() is some(seat) {
+pub fn Seating.headline(self, played: Series) -> Text {
+  if played.duel.seat_to_move() is some(seat) {
     return if seat == @my_seat { "Your turn" } else { "{@names[seat]}'s turn" }
   }
 
-  match scoring.winners(Series.of_one(game)) {
+  outcome = match scoring.winners(played) {
     [winner] => if winner == @my_seat { "You won" } else { "{@names[winner]} won" }
     tied => "{listed(tied.map(seat => @who(seat)))} tied"
   }
+
+  if played.is_match() { "{outcome} the match" } else { outcome }
 }
 
 // Joins items as in "Ann, Bo and Cy".
@@ -52,5 +58,17 @@ pub fn listed(items: [Text]) -> Text {
   "{items[..items.size - 1].join(", ")} and {items[items.size - 1]}"
 }
 
-// The round that's being played, counting from 1.
-pub fn round_number(game: Duel) -> Int { scoring.rounds_scored(game) + 1 }
+// Says how far play has come, as in "Game 2 of 3 · Round 1 of 6".
+pub fn stage(played: Series) -> Text {
+  round: Text = if played.duel.is_over() {
+    if played.is_match() { "Match over" } else { "Game over" }
+  } else {
+    "Round {scoring.rounds_scored(played.duel) + 1} of {played.duel.rounds}"
+  }
+
+  if played.is_match() { "{game_number(played)} · {round}" } else { round }
+}
+
+pub fn game_number(played: Series) -> Text {
+  "Game {played.earlier.size + 1} of {played.duel.seats}"
+}

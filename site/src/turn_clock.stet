@@ -8,7 +8,7 @@ pub helper countdown(game: GameView) {
 
   task count_down {
     run while game.duel?.is_over() == false
-    restart on game.time_left, game.duel?.turns.size
+    restart on game.time_left, game.earlier.size, game.duel?.turns.size
 
     due = Clock.now() + game.time_left
     loop {

@@ -24,7 +24,10 @@ pub view TurnControls(game: GameView, current: Duel, seats: Seating, time_left: 
   <TurnClock time_left={time_left}/>
   if @is_playing {
     if time_left == 0s and current.seat_to_move() is some(seat) and seat != seats.my_seat {
-      <button class="skip" on.click={await Server.moves.skip(game.id, current.turns.size)}>
+      <button
+        class="skip"
+        on.click={await Server.moves.skip(game.id, current.turns.size, game.earlier.size)}
+      >
         "Skip {seats.who(seat)}"
       </button>
     }

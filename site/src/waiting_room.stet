@@ -56,6 +56,12 @@ pub view GameSummary(chosen: Setup) {
     <h1>{chosen.title}</h1>
     <p>"{chosen.rounds.with_noun("round", "rounds")} · {chosen.pace.label} for a turn"</p>
   </hgroup>
+  <p class="format">
+    <span class="badge primary">{chosen.format.label}</span>
+    if chosen.format is :whole_match {
+      <span class="muted">" Everyone leads one game, and the highest total wins."</span>
+    }
+  </p>
   <OpeningDigits digits={chosen.opening}/>
 }
 
