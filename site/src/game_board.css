@@ -8,7 +8,7 @@ h1 { font-size: 2rem }
 
   /* In one column, the scores come before the details. */
   .game > .stack { display: contents }
-  .game :global(.sheet), .game :global(.history) { order: 1 }
+  .game :global(.match-sheet), .game :global(.sheet), .game :global(.history) { order: 1 }
 }
 
 /* On a phone they come first of all, since a headline full of long names can fill the window. */

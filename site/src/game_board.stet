@@ -1,4 +1,4 @@
-// A game that has begun.
+// A game or a match that has begun.
 import ../../share/line { Pair }
 import ../../share/series { Series }
 import ../../share/setup { Digit }
@@ -7,7 +7,7 @@ import ./history { History }
 import ./line_board { LineBoard }
 import ./phone
 import ./replay { Replay }
-import ./score_sheet { ScoreSheet }
+import ./score_sheet { MatchSheet, ScoreSheet }
 import ./seating { Seating }
 import ./standings { Standings }
 
@@ -24,10 +24,18 @@ pub view GameBoard(
   live is_playing = not @game.is_over() and not @game.resigned.has(seats.my_seat)
   var choice = Choice {}
   var replayed_turns: Size? = none
-  live shown = history.as_it_was(@game, @replayed_turns else @game.turns.size)
+  live shown = Series {
+    ..played,
+    duel: history.as_it_was(@game, @replayed_turns else @game.turns.size),
+  }
 
-  // The page is still scrolled to wherever "Begin the game" or "New line" was.
-  task open_on_scores { phone.bring_into_view("scores") }
+  // The page is still scrolled to wherever "Begin the game", "New line" or the last "Write it" was.
+  task open_game {
+    restart on played.earlier.size
+
+    @choice = Choice {}
+    phone.bring_into_view("scores")
+  }
 
   // Two digits and then Enter write a pair, so the focus can't stay on another button.
   fn type_digit(typed: Digit) {
@@ -55,7 +63,7 @@ pub view GameBoard(
         <Replay turn_count={@game.turns.size} shown={edit @replayed_turns}/>
       }
       <LineBoard
-        game={@shown}
+        game={@shown.duel}
         seats={seats}
         choice={if @is_playing { @choice } else { Choice {} }}
       />
@@ -68,11 +76,12 @@ pub view GameBoard(
           on.write={await on.write(value)}
         />
       }
-      <ScoreSheet game={@shown} seats={seats}/>
+      if played.is_match() { <MatchSheet played={played} seats={seats}/> }
+      <ScoreSheet played={@shown} seats={seats}/>
     </div>
     <aside class="stack">
-      <Standings game={@shown} seats={seats}/>
-      <History game={@shown} seats={seats}/>
+      <Standings played={@shown} seats={seats}/>
+      <History game={@shown.duel} seats={seats}/>
     </aside>
   </div>
 }

@@ -1,41 +1,71 @@
-// The points that each player collected in each round.
+// The points that each player collected in each round of a game, or in each game of a match.
 import fields
 import extra/data_table { Column }
-import ../../share/duel { Duel }
 import ../../share/scoring
+import ../../share/series { Series }
 import ./seating { Seating }
 
 data SheetRow { seat: Int, player: Text, points: List<Int>, total: Int }
 
 SheetRow is fields.Fields
 
-pub view ScoreSheet(game: Duel, seats: Seating) {
-  live rows = List.filled_by(game.seats, seat => SheetRow {
+pub view ScoreSheet(played: Series, seats: Seating) {
+  live rows = List.filled_by(played.duel.seats, seat => SheetRow {
     seat,
     player: seats.who(seat),
-    points: scoring.points_by_round(game, seat),
-    total: scoring.score(game, seat),
+    points: scoring.points_by_round(played.duel, seat),
+    total: scoring.score(played.duel, seat),
   })
 
-  live sheet = data_table.table(@rows, row => "{row.seat}", columns(game.rounds))
+  // In a match, a total is of all its games.
+  live sum_label: Text = if played.is_match() { "Game {played.earlier.size + 1}" } else { "Total" }
 
-  <data_table.Table table={@sheet} label="Points by round" cards={false} class="pin-first sheet">
+  <Sheet
+    label="Points by round"
+    rows={@rows}
+    headings={List.filled_by(played.duel.rounds, round => "R{round + 1}")}
+    sum_label={@sum_label}
+    class="sheet"
+  />
+}
+
+pub view MatchSheet(played: Series, seats: Seating) {
+  live rows = List.filled_by(played.duel.seats, seat => SheetRow {
+    seat,
+    player: seats.who(seat),
+    points: played.games().map(game => scoring.score(game, seat)),
+    total: scoring.total(played, seat),
+  })
+
+  <Sheet
+    label="Points by game"
+    rows={@rows}
+    headings={List.filled_by(played.duel.seats, game => "Game {game + 1}")}
+    sum_label="Total"
+    class="match-sheet"
+  />
+}
+
+view Sheet(label: Str, rows: List<SheetRow>, headings: [Text], sum_label: Str, ...div) {
+  live sheet = data_table.table(rows, row => "{row.seat}", columns(label, headings, sum_label))
+
+  <data_table.Table table={@sheet} label={label} cards={false} class="pin-first" ...>
     view cell(row, field) {
       match field.to_int() {
-        some(round) => if row.points.get(round) is some(points) { "{points}" } else { "·" }
+        some(index) => if row.points.get(index) is some(points) { "{points}" } else { "·" }
         none => <b>{@sheet.cell_text(row, field)}</b>
       }
     }
   </data_table.Table>
 }
 
-// A round's column has the round's index for its field.
-fn columns(rounds: Size) -> List<Column> {
-  by_round = List.filled_by(rounds, round => {
-    data_table.column("{round}", "R{round + 1}", numeric: true, has_data: false)
+// The column of a round or a game has its index for its field.
+fn columns(label: Str, headings: [Text], sum_label: Str) -> List<Column> {
+  by_index = List.filled_by(headings.size, index => {
+    data_table.column("{index}", headings[index], numeric: true, has_data: false)
   })
 
-  [data_table.column("player", "Points by round", sortable: false, width: 130)]
-    + by_round
-    + [data_table.column("total", "Total")]
+  [data_table.column("player", label, sortable: false, width: 130)]
+    + by_index
+    + [data_table.column("total", sum_label)]
 }

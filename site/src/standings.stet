@@ -1,25 +1,34 @@
-// Each player's score, and how many of their claims are true just now.
+// Each player's score, and how many of their claims are true just now. A match adds their total.
 import icons { Icon }
-import ../../share/duel { Duel }
 import ../../share/scoring
 import ../../share/series { Series }
 import ./claims
 import ./player_avatar { PlayerAvatar }
 import ./seating { Seating }
 
-pub view Standings(game: Duel, seats: Seating) {
-  live true_claims = claims.claims_of(game).filter(it => it.standing is :exact)
-  live winners = scoring.winners(Series.of_one(game))
+pub view Standings(played: Series, seats: Seating) {
+  live true_claims = claims.claims_of(played.duel).filter(it => it.standing is :exact)
+  live winners = scoring.winners(played)
 
-  <section id="scores" class="card standings" aria-label="Scores">
+  <section
+    id="scores"
+    class="card standings"
+    class.in-match={played.is_match()}
+    aria-label="Scores"
+  >
+    if played.is_match() {
+      <p class="legend muted">
+        <b>{seating.game_number(played)}</b><span>"Points"</span><span>"Total"</span>
+      </p>
+    }
     <ul>
       for seat, name in seats.names key seat {
-        <li class.to-move={game.seat_to_move() == seat} class.winner={@winners.has(seat)}>
+        <li class.to-move={played.duel.seat_to_move() == seat} class.winner={@winners.has(seat)}>
           <PlayerAvatar name={name}/>
           <div>
             <span class="name">{seats.who(seat)}</span>
             <small class="muted">
-              if game.resigned.has(seat) {
+              if played.duel.resigned.has(seat) {
                 "Resigned"
               } else {
                 {@true_claims.count(it => it.seat == seat).with_noun("true claim", "true claims")}
@@ -31,8 +40,12 @@ pub view Standings(game: Duel, seats: Seating) {
               <Icon name={icons.trophy}/>
             </span>
           }
-          <b class="score">"{scoring.score(game, seat)}"</b>
+          <b class="score">"{scoring.score(played.duel, seat)}"</b>
           <span class="sr-only">"points"</span>
+          if played.is_match() {
+            <b class="total">"{scoring.total(played, seat)}"</b>
+            <span class="sr-only">"in total"</span>
+          }
         </li>
       }
     </ul>

@@ -11,9 +11,15 @@ pub view TurnControls(game: GameView, current: Duel, seats: Seating, time_left: 
   live is_playing = not current.resigned.has(seats.my_seat)
 
   fn resign() {
+    detail: Text = if game.setup.format is :whole_match {
+      "This resigns from the whole match. You'll sit out the rest of its games, and can't win it."
+    } else {
+      "You'll sit out the rest of the game, and can't win it."
+    }
+
     is_sure = await dialog.confirm(
       "Resign from {game.setup.title}?",
-      detail: "You'll sit out the rest of the game, and can't win it.",
+      detail: detail,
       accept: "Yes, resign",
       is_destructive: true,
     )

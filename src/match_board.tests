@@ -1,0 +1,183 @@
+// Scenes that read back what a match's screen shows. Every line here begins 2 7 2.
+import test_tabs { BrowserTab, css }
+import server/scenarios { TestClient, becomes_true, kill, start, wait }
+import ./account { joined }
+import ./board { choose, headline, scores }
+import ./games
+import ./main { play }
+import ./matches { games_of, match_with }
+import ./moves { begun, write_all, writing }
+import ./rematch
+
+with scenarios, test_tabs
+
+// The table of points by game, with a row for each player that ends in their total.
+pub fn by_game(tab: BrowserTab) -> Text { tab.texts(css(".match-sheet tbody tr > *")).join(" ") }
+
+pub fn totals(tab: BrowserTab) -> List<Text> { tab.texts(css(".standings .total")) }
+
+fn line_on(tab: BrowserTab) -> Text {
+  tab.texts(css(".line .opening .digit, .line .claim .digit")).join("")
+}
+
+fn write(tab: BrowserTab, written: Int) {
+  expect becomes_true(5s, () => headline(tab) == "Your turn")
+  choose(tab, written)
+  tab.click("Write it")
+}
+
+// In two rounds, these give Ann 0 and Bo 2.
+const first_game: List<Int> = [32, 27, 13, 41]
+
+test "both screens follow a match into its second game, which outlasts a restart" {
+  play(() => {
+    people = [joined("ann"), joined("bo")]
+    id = begun(people, match_with(2))
+    (ann, bo) = (people[0].open_tab("/games/{id}"), people[1].open_tab("/games/{id}"))
+    expect ann.is_visible("Friday · Game 1 of 2 · Round 1 of 2")
+    write_all(people, id, first_game)
+    for has_restarted in [false, true] {
+      if has_restarted {
+        kill()
+        start([])
+        for tab in [copy ann, copy bo] { tab.reload() }
+      }
+
+      for seat, tab in [copy ann, copy bo] {
+        expect becomes_true(5s, () => tab.is_visible("Friday · Game 2 of 2 · Round 1 of 2"))
+        expect line_on(tab) == "272" and not tab.is_visible("Rematch")
+        expect people[seat].send(Server.rematch.ask(id)) fails e
+          and e.message == "This game isn't over yet."
+        expect people[seat].send(Server.games.mine()).size == 1
+        expect people[seat].send(Server.games.finished()).is_empty()
+      }
+
+      expect (headline(ann), headline(bo)) == ("bo's turn", "Your turn")
+      expect (by_game(ann), by_game(bo)) == ("You 0 0 0 bo 2 0 2", "ann 0 0 0 You 2 0 2")
+      expect scores(ann) == ["0", "0"] and totals(ann) == ["0", "2"]
+    }
+  })
+}
+
+test "the next game clears a pair that was being chosen" {
+  play(() => {
+    people = [joined("ann"), joined("bo")]
+    id = begun(people, match_with(2))
+    write_all(people, id, first_game[..3])
+    tab = people[1].open_tab("/games/{id}")
+    tab.click("Count 5")
+    if each(false, true) { tab.click("Digit 5") }
+    write_all(people, id, first_game[3..])
+    expect becomes_true(5s, () => headline(tab) == "Your turn")
+    expect tab.count(css(".keys [aria-pressed=true]")) == 0 and tab.is_disabled("Write it")
+  })
+}
+
+test "the highest total wins a match, and a tie is shared" {
+  play(() => {
+    people = [joined("ann"), joined("bo")]
+    id = begun(people, match_with(2))
+    write_all(people, id, first_game + [32])
+    expect people[0].send(writing(id, 1, 32, games_seen: 1)) fails e
+      and e.message.starts_with("That pair is already on the line.")
+    (anns, bos, result, table) = each(
+      (15, 98, "You won the match", "You 0 3 3 bo 2 0 2"),
+      (19, 18, "You and bo tied the match", "You 0 3 3 bo 2 1 3"),
+    )
+
+    tab = people[0].open_tab("/games/{id}")
+    for written in [27, anns] { write(tab, written) }
+    write_all(people, id, [bos])
+    expect becomes_true(5s, () => headline(tab) == result) and by_game(tab) == table
+    expect tab.is_visible("Friday · Game 2 of 2 · Match over") and tab.is_visible("Rematch")
+  })
+}
+
+test "three players keep their rows, and a rematch is a match for those who join it" {
+  play(() => {
+    people = ["ann", "bo", "cy"].map(name => joined(name))
+    id = begun(people, match_with(1))
+    bo = people[1].open_tab("/games/{id}")
+    color = bo.attribute(css(".standings li:first-child .avatar"), "class")
+    expect by_game(bo) == "ann 0 · · 0 You 0 · · 0 cy 0 · · 0"
+    for turn, (seat, written) in [
+      (0, 32), (1, 14), (2, 27), (1, 14), (2, 27), (0, 32), (2, 32), (0, 99), (1, 88),
+    ] {
+      people[seat].send(writing(id, turn % 3, written, games_seen: turn / 3))
+    }
+
+    expect becomes_true(5s, () => headline(bo) == "cy won the match")
+    expect by_game(bo) == "ann 0 0 0 0 You 1 1 0 2 cy 1 1 1 3"
+    expect bo.attribute(css(".standings li:first-child .avatar"), "class") == color
+
+    bo.click("Rematch")
+    again = people[0].send(Server.rematch.ask(id))
+    expect becomes_true(5s, () => bo.is_visible("Remove ann")) and bo.is_visible("A match")
+    bo.click("Begin the game")
+    expect bo.address() == "/games/{again}" and bo.is_visible("Game 1 of 2")
+    expect headline(bo) == "Your turn"
+  })
+}
+
+test "a player is told that they'd resign from the whole match, which goes on without them" {
+  play(() => {
+    people = ["ann", "bo", "cy"].map(name => joined(name))
+    id = begun(people, match_with(1))
+    write_all(people, id, [32, 14])
+    (ann, cy) = (people[0].open_tab("/games/{id}"), people[2].open_tab("/games/{id}"))
+    cy.click("Resign")
+    expect cy.has_text(css("dialog"), "This resigns from the whole match.")
+    cy.click("Yes, resign")
+    expect cy.is_visible("Game 2 of 3") and not cy.is_visible("Write it")
+
+    people[1].send(writing(id, 0, 27, games_seen: 1))
+    write(ann, 15)
+    expect ann.is_visible("Game 3 of 3") and ann.texts(css(".history .turn")) == ["cy sat out"]
+    write(ann, 32)
+    people[1].send(writing(id, 2, 14, games_seen: 2))
+    expect becomes_true(5s, () => headline(cy) == "ann and bo tied the match")
+    expect by_game(cy) == "ann 1 1 1 3 bo 1 1 1 3 You 0 0 0 0"
+    cy.click("Games")
+    expect cy.texts(css("tbody tr > :is(:nth-child(3), :nth-child(4))")) == ["Resigned", "0"]
+  })
+}
+
+test "the last player left wins the match at once, even from behind" {
+  play(() => {
+    people = [joined("ann"), joined("bo")]
+    id = begun(people, match_with(2))
+    (pairs, table) =
+      each((first_game + [32, 27, 15], "You 0 1 1 bo 2 0 2"), (List<Int>(), "You 0 · 0 bo 0 · 0"))
+
+    write_all(people, id, pairs)
+    people[1].send(Server.moves.resign(id))
+    tab = people[0].open_tab("/games/{id}")
+    expect headline(tab) == "You won the match" and by_game(tab) == table
+    expect tab.texts(css(".standings .winner .name")) == ["You"] and tab.is_visible("Rematch")
+  })
+}
+
+test "a skip that ends a game starts the next one's clock, and a late pair misses it" {
+  play(() => {
+    people = [joined("ann"), joined("bo")]
+    id = begun(people, match_with(1))
+    write_all(people, id, [32])
+    (ann, bo) = (people[0].open_tab("/games/{id}"), people[1].open_tab("/games/{id}"))
+    wait(121s)
+    choose(bo, 14)
+    bo.set_network(:late_request(3s))
+    bo.click("Write it")
+    ann.click("Skip bo")
+    expect headline(ann) == "bo's turn" and ann.is_visible("2:00 left")
+    expect becomes_true(10s, () => bo.has_text(css("body"), "The game has moved on"))
+    expect games_of(people[0], id)[1].turns.is_empty()
+
+    expect becomes_true(2m, () => ann.is_visible("0:01 left")) and not ann.is_visible("Skip bo")
+    expect people[0].send(Server.moves.skip(id, 0, 1)) fails e
+      and e.message == "Their time isn't up yet."
+    wait(1s)
+    ann.click("Skip bo")
+    write(ann, 27)
+    expect headline(ann) == "You won the match" and totals(ann) == ["2", "0"]
+  })
+}
