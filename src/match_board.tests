@@ -73,6 +73,63 @@ test "the next game clears a pair that was being chosen" {
   })
 }
 
+test "a player who's replaying an earlier game is shown their turn, and goes back to take it" {
+  play(() => {
+    people = [joined("ann"), joined("bo")]
+    id = begun(people, match_with(2))
+    ann = people[0].open_tab("/games/{id}")
+    expect not ann.is_visible("Replay game 1")
+    write_all(people, id, first_game)
+    expect becomes_true(5s, () => ann.is_visible("Replay game 1"))
+    expect not ann.is_visible("Replay game 2")
+    ann.click("Replay game 1")
+    expect line_on(ann) == "27232271341" and scores(ann) == ["0", "2"]
+    expect ann.count(css(".trophy")) == 0 and ann.address() == "/games/{id}"
+    ann.type("Turns shown", "2")
+    expect ann.texts(css(".replay-notice p")) == ["Replaying game 1."]
+
+    write_all(people, id, [32])
+    expect becomes_true(5s, () => ann.has_text(css(".replay-notice"), "It's your turn."))
+    expect line_on(ann) == "2723227" and scores(ann) == ["0", "1"]
+    expect ann.title() == "Your turn · Friday" and by_game(ann) == "You 0 0 0 bo 2 0 2"
+
+    // Nothing can be written from a replay, where the line isn't the one in play.
+    for key in ["2", "7", "enter"] { ann.press(key) }
+    expect not ann.is_visible("Write it")
+    wait(30s)
+    ann.click("Back to game 2")
+    expect line_on(ann) == "27232" and not ann.is_visible("Turns shown")
+    expect ann.texts(css(".clock")).all(left => left.starts_with("1:"))
+    choose(ann, 32)
+    expect ann.is_disabled("Write it") and ann.is_visible("3 2 is already on the line.")
+    write(ann, 27)
+    expect line_on(ann) == "2723227"
+  })
+}
+
+test "a replay stays put as later games come and go, and any game can be replayed at the end" {
+  play(() => {
+    people = ["ann", "bo", "cy"].map(name => joined(name))
+    id = begun(people, match_with(1))
+    write_all(people, id, [32, 14, 27])
+    tab = people[0].open_tab("/games/{id}")
+    tab.click("Replay game 1")
+    tab.click("Previous turn")
+    write_all(people, id, [15, 27, 32])
+    expect becomes_true(5s, () => tab.is_visible("Back to game 3")) and line_on(tab) == "2723214"
+    write_all(people, id, [32, 99, 88])
+    expect becomes_true(5s, () => headline(tab) == "cy won the match")
+    expect line_on(tab) == "2723214" and tab.count(css(".trophy")) == 0
+
+    tab.click("Replay game 2")
+    expect line_on(tab) == "272152732" and totals(tab) == ["0", "2", "2"]
+    expect tab.texts(css(".claim .caption")) == ["bo", "cy", "You"]
+    tab.click(each("Replay game 3", "Back to game 3"))
+    expect line_on(tab) == "272329988" and tab.name_of(css(".trophy")) == "cy won"
+    expect tab.is_visible("Turn 3 of 3") and tab.count(css(".replay-notice")) == 0
+  })
+}
+
 test "the highest total wins a match, and a tie is shared" {
   play(() => {
     people = [joined("ann"), joined("bo")]

@@ -3,6 +3,7 @@ import ../../share/line { Pair }
 import ../../share/series { Series }
 import ../../share/setup { Digit }
 import ./composer { Choice, Composer }
+import ./earlier_games { ReplayButtons, ReplayNotice }
 import ./history { History }
 import ./line_board { LineBoard }
 import ./phone
@@ -20,21 +21,26 @@ pub view GameBoard(
   on.write: Pair,
   children: view(),
 ) {
-  live game = played.duel
-  live is_playing = not @game.is_over() and not @game.resigned.has(seats.my_seat)
   var choice = Choice {}
+  var earlier_game: Size? = none
   var replayed_turns: Size? = none
-  live shown = Series {
-    ..played,
-    duel: history.as_it_was(@game, @replayed_turns else @game.turns.size),
-  }
+  live index = @earlier_game else played.earlier.size
+  live game = played.game(@index)
+  live is_playing = not @game.is_over() and not @game.resigned.has(seats.my_seat)
+  live shown = history.series_as_it_was(played, @index, @replayed_turns)
 
   // The page is still scrolled to wherever "Begin the game", "New line" or the last "Write it" was.
   task open_game {
     restart on played.earlier.size
 
     @choice = Choice {}
-    phone.bring_into_view("scores")
+    if @earlier_game is none { phone.bring_into_view("scores") }
+  }
+
+  fn go_to_game(chosen: Size) {
+    @earlier_game = if chosen < played.earlier.size { chosen } else { none }
+    @replayed_turns = none
+    Window.scroll_into_view(if replay.can_replay(played.game(chosen)) { "replay" } else { "line" })
   }
 
   // Two digits and then Enter write a pair, so the focus can't stay on another button.
@@ -58,8 +64,16 @@ pub view GameBoard(
       <div class="row">children()</div>
     </header>
     <div class="stack">
+      if @earlier_game is some(replayed) {
+        <ReplayNotice
+          played={played}
+          seats={seats}
+          replayed={replayed}
+          on.back={go_to_game(played.earlier.size)}
+        />
+      }
       // This is above the line, so that it stays under the pointer as the line grows and shrinks.
-      if @game.is_over() and not @game.turns.is_empty() {
+      if replay.can_replay(@game) {
         <Replay turn_count={@game.turns.size} shown={edit @replayed_turns}/>
       }
       <LineBoard
@@ -76,7 +90,12 @@ pub view GameBoard(
           on.write={await on.write(value)}
         />
       }
-      if played.is_match() { <MatchSheet played={played} seats={seats}/> }
+      if played.is_match() {
+        <div class="stack match">
+          <MatchSheet played={played} seats={seats}/>
+          <ReplayButtons played={played} on.choose={go_to_game(value)}/>
+        </div>
+      }
       <ScoreSheet played={@shown} seats={seats}/>
     </div>
     <aside class="stack">

@@ -1,6 +1,7 @@
 // What each turn did, newest first, with the points that each round gave.
 import ../../share/duel { Duel }
 import ../../share/scoring
+import ../../share/series { Series }
 import ./claims
 import ./seating { Seating }
 
@@ -69,4 +70,19 @@ pub fn as_it_was(game: Duel, turn_count: Size) -> Duel {
 
   if turn_count >= game.turns.size { return game }
   Duel { ..game, turns: game.turns[..turn_count], resigned: [] }
+}
+
+// A match as it stood after this many turns of the game that has `index` others before it.
+pub fn series_as_it_was(played: Series, index: Size, turn_count: Size?) -> Series {
+  require index <= played.earlier.size
+  claim result.format == played.format and result.earlier == played.earlier[..index]
+  claim result.duel
+    == as_it_was(played.games()[index], turn_count else played.games()[index].turns.size)
+
+  game = played.game(index)
+  Series {
+    ..played,
+    earlier: played.earlier[..index],
+    duel: as_it_was(game, turn_count else game.turns.size),
+  }
 }

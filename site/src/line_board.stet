@@ -14,7 +14,7 @@ pub view LineBoard(game: Duel, seats: Seating, choice: Choice = Choice {}) {
     @lit = if @lit == digit { none } else { digit }
   }
 
-  <section class="card stack board" aria-label="The line">
+  <section id="line" class="card stack board" aria-label="The line">
     <div class="line" class.long={game.turns.size > 20}>
       <OpeningDigits digits={game.opening} lit={@lit}/>
       for shown in claims.claims_of(game) {

@@ -1,5 +1,8 @@
 // Steps back through a finished game.
 import icons { Icon }
+import ../../share/duel { Duel }
+
+pub fn can_replay(game: Duel) -> Bool { game.is_over() and not game.turns.is_empty() }
 
 // `shown` is how many turns are on the board, and is none at the end of the game.
 pub view Replay(turn_count: Size, edit shown: Size?) {
@@ -9,7 +12,7 @@ pub view Replay(turn_count: Size, edit shown: Size?) {
     @shown = if turn < turn_count { Size(max(0, turn)) } else { none }
   }
 
-  <section class="card row replay" aria-label="Replay">
+  <section id="replay" class="card row replay" aria-label="Replay">
     <b>"Replay"</b>
     <button class="icon" aria-label="Previous turn" on.click={go_to(@position - 1)}>
       <Icon name={icons.chevron_left}/>

@@ -40,7 +40,7 @@ pub view MatchSheet(played: Series, seats: Seating) {
   <Sheet
     label="Points by game"
     rows={@rows}
-    headings={List.filled_by(played.duel.seats, game => "Game {game + 1}")}
+    headings={List.filled_by(played.duel.seats, game => "G{game + 1}")}
     sum_label="Total"
     class="match-sheet"
   />
