@@ -6,6 +6,7 @@ import ./account { joined }
 import ./board { headline, scores }
 import ./lobby { friday, gathered }
 import ./main { play }
+import ./match_board { totals }
 import ./moves { begun, duel_of, write_all }
 
 with scenarios, test_tabs
@@ -139,6 +140,69 @@ test "however long the line is, a phone shows the scores and then the whole turn
 
     tab.tap("Write it")
     expect duel_of(people[0], id).turns.size == turn_count + 1
+  })
+}
+
+test "on the last turn of the largest match, a phone shows the totals and then the whole turn" {
+  set_time_limit(5m)
+  play(() => {
+    people = six_with_widest_names()
+    id = begun(people, Setup { ..widest, format: :whole_match })
+    for _ in 0..5 { write_all(people, id, all_but_one_turn + [25]) }
+    write_all(people, id, all_but_one_turn)
+    seat = duel_of(people[0], id).seat_to_move() else panic("a turn is left")
+    tab = open_on_phone(people[seat], "/games/{id}")
+    expect tab.is_visible("Game 6 of 6") and scores(tab).size == 6 and totals(tab).size == 6
+    expect is_in_view(tab, ".standings, .standings *")
+    expect_taps_to_show_turn(tab, 25)
+    expect tab.is_visible(css(".composer .clock"))
+
+    // The player to move has the second seat, and is "You" on their own screen.
+    hosts = open_on_phone(people[0], "/games/{id}")
+    for number in 1..=6 {
+      expect hosts.texts(css(".standings .name"))[1] == "{"W".repeat(30)} (2)"
+      expect hosts.texts(css(".standings .avatar"))[1] == "W2"
+      expect not hosts.overflows_horizontally(css("html"))
+      if number < 6 { hosts.click("Replay game {number}") }
+    }
+  })
+}
+
+test "a phone's replay of an earlier game keeps the way back in view, and clear of its controls" {
+  set_time_limit(2m)
+  play(() => {
+    people = six_with_widest_names()
+    id = begun(people, Setup { ..widest, rounds: 1, format: :whole_match })
+    write_all(people, id, all_but_one_turn[..6])
+    tab = open_on_phone(people[2], "/games/{id}")
+    scroll_to(tab, "Replay game 1", :top)
+    tab.tap("Replay game 1")
+    replay = tab.bounding_box(css(".replay"))
+    expect is_in_view(tab, ".replay")
+      and not replay.overlaps(tab.bounding_box(css(".replay-notice")))
+
+    write_all(people, id, [32])
+    expect becomes_true(5s, () => tab.has_text(css(".replay-notice"), "It's your turn."))
+    for part in [".standings", ".history"] {
+      scroll_to(tab, css(part), :top)
+      expect is_in_view(tab, ".replay-notice")
+    }
+
+    tab.tap("Back to game 2")
+    expect is_in_view(tab, ".line")
+  })
+}
+
+test "a match's next game opens on its scores too" {
+  set_time_limit(2m)
+  play(() => {
+    people = six_with_widest_names()
+    id = begun(people, Setup { ..widest, rounds: 1, format: :whole_match })
+    write_all(people, id, all_but_one_turn[..5])
+    tab = open_on_phone(people[5], "/games/{id}")
+    expect_taps_to_show_turn(tab, 25)
+    tab.tap("Write it")
+    expect tab.is_visible("Game 2 of 6") and is_in_view(tab, ".standings")
   })
 }
 
