@@ -21,6 +21,14 @@ test "the example's colors agree with its story" with test_tabs {
   })
 }
 
+test "How to play explains matches" with test_tabs {
+  play(() => {
+    tab = open_tab("/rules")
+    expect tab.is_visible("Matches")
+      and tab.has_text(css("main"), "the highest total wins the match")
+  })
+}
+
 test "someone whose session has ended is asked to sign in again" with test_tabs {
   play(() => {
     tab = joined("ann").open_tab("/")

@@ -32,9 +32,16 @@ view RulesScreen() at "/rules" in Layout {
     <p>
       "Writing last in a round is a great advantage, so the lead moves on by one seat each round. With two players, whoever ends a round also begins the next."
     </p>
+    <h2>"Matches"</h2>
+    <p>
+      "Seats don't have equal chances, so a host can choose a match, which has one game for each player. The host leads the first game, the second to sit down leads the second, and so on, until everyone has had each seat once. Each game begins as soon as the last one ends, on a fresh line from the same opening digits, so its pairs may be written again."
+    </p>
+    <p>
+      "Your total is your points from all the games. After the last, the highest total wins the match, and a tie is a shared win. Games won don't matter."
+    </p>
     <h2>"If someone stops playing"</h2>
     <p>
-      "Once a player's time is up, the others may skip their turn. A player who resigns sits out the rest of the game, and can't win it."
+      "Once a player's time is up, the others may skip their turn. A player who resigns sits out the rest of the game, and can't win it. In a match, they resign from all of its games. If just one player is left, that player wins at once."
     </p>
     <p><a class="button primary" href="/practice">"Try a practice game"</a></p>
   </article>
