@@ -6,7 +6,8 @@ import server/two_worlds
 import ../share/setup { Setup }
 import ./account { joined }
 import ./lobby { code_of, friday, gathered, player_id }
-import ./moves { begun, writing }
+import ./matches { match_with }
+import ./moves { begun, write_all, writing }
 import ./main { play }
 import ./rematch
 import ./reset { reset_password }
@@ -61,15 +62,29 @@ test "a stranger gets the same answer for a game as for one that doesn't exist" 
   })
 }
 
-fn calls_about(caller: TestClient, id: Str) -> List<Reply> {
+test "a stranger gets that answer for a match too, and for each of its games" with scenarios {
+  play(() => {
+    (people, di) = (["ann", "bo", "cy"].map(name => joined(name)), joined("di"))
+    id = begun(people, match_with(1))
+    for _ in 0..each(0..=3) { write_all(people, id, [32, 14, 27]) }
+    for games_seen in 0..3 {
+      about_nothing = calls_about(di, "nothing", games_seen: games_seen)
+      for i, call in calls_about(di, id, games_seen: games_seen) {
+        expect call.status() == 404 and call.body == about_nothing[i].body
+      }
+    }
+  })
+}
+
+fn calls_about(caller: TestClient, id: Str, games_seen: Int = 0) -> List<Reply> {
   [
     caller.post_call(Server.games.one(id)),
     caller.post_call(Server.lobby.leave(id)),
     caller.post_call(Server.lobby.remove_player(id, "")),
     caller.post_call(Server.lobby.call_off(id)),
     caller.post_call(Server.moves.begin(id, [])),
-    caller.post_call(writing(id, 0, 32)),
-    caller.post_call(Server.moves.skip(id, 0)),
+    caller.post_call(writing(id, 0, 32, games_seen: games_seen)),
+    caller.post_call(Server.moves.skip(id, 0, games_seen)),
     caller.post_call(Server.moves.resign(id)),
     caller.post_call(Server.rematch.ask(id)),
   ]
@@ -145,6 +160,10 @@ fn set_up_games(host: TestClient, friend: TestClient, chosen: Setup) {
   host.send(writing(playing, 0, 32))
   wait(3m)
   host.send(Server.moves.skip(playing, 1))
+  players = [copy host, copy friend]
+  write_all(players, begun(players, Setup { ..chosen, rounds: 1, format: :whole_match }), [
+    32, 14, 27,
+  ])
   finished = begun([copy host, copy friend], chosen)
   friend.send(Server.moves.resign(finished))
   _ = host.send(Server.rematch.ask(finished))

@@ -6,6 +6,7 @@ import ./account { joined }
 import ./games
 import ./lobby { code_of, friday, gathered }
 import ./main { at_once, play }
+import ./matches { games_of, match_with }
 import ./moves { beginning, begun, duel_of, write_all }
 import ./rematch { finished_game }
 
@@ -41,6 +42,35 @@ test "someone who has hosted 100 games can't host another, even after a restart,
     id = begun(people, Setup { ..friday, rounds: 1 })
     write_all(people, id, [32, 19])
     expect duel_of(ann, id).is_over()
+  })
+}
+
+test "a match counts as one game, and the limit doesn't stop its later games" {
+  set_time_limit(2m)
+  play(() => {
+    people = ["ann", "bo", "cy"].map(name => joined(name))
+    begin_games(people[..2], 99)
+    id = begun(people, match_with(1))
+    for _ in 0..3 {
+      expect refusal_to_host(people[0]) == too_many
+      write_all(people, id, [32, 14, 27])
+    }
+
+    expect games_of(people[0], id).map(game => game.is_over()) == [true, true, true]
+  })
+}
+
+test "a match leaves as much room as a game does, under either limit" {
+  set_time_limit(2m)
+  play(() => {
+    people = ["ann", "bo", "cy"].map(name => joined(name))
+    id = begun(people, match_with(1))
+    write_all(people, id, [32, 14, 27, 32, 14, 27])
+    (begun_count, expected) = each((89, too_many), (0, too_many_waiting))
+    begin_games(people[..2], begun_count)
+    for _ in 0..10 { _ = gathered(people, match_with(1)) }
+    expect refusal_to_host(people[0]) == expected
+    write_all(people, id, [32, 14, 27])
   })
 }
 
