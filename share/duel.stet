@@ -163,7 +163,19 @@ pub fn Duel.next_game(self) -> Duel {
 
   var next = Duel { ..self, turns: [], lead: @lead + 1 }
   next.pass_resigned_players()
+  proof someone_plays_each_round(next)
   next
+}
+
+// So a fresh game can't be over before anyone has moved.
+proof fn someone_plays_each_round(game: Duel) {
+  require game.resigned.size < game.seats
+  claim any turn in 0..game.seats { not game.resigned.has(game.seat_at(turn)) }
+
+  first_round = range_list(0, game.seats)
+  if every turn in first_round { game.resigned.has(game.seat_at(turn)) } {
+    pigeonhole(first_round, turn => game.seat_at(turn), game.resigned)
+  }
 }
 
 pub fn Duel.check_up_to_date(self, turns_seen: Int) {
@@ -177,6 +189,10 @@ fn Duel.end_turn(edit self, turn: Turn) {
 }
 
 fn Duel.pass_resigned_players(edit self) {
+  spec was = old self
+  claim identical(self, Duel { ..was, turns: @turns }) and @turns.starts_with(was.turns)
+  claim @is_sat_out_from(was.turns.size)
+
   while @seat_to_move() is some(seat) and @resigned.has(seat) { @turns.push(:sat_out) }
 }
 

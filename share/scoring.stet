@@ -38,7 +38,9 @@ spec fn true_claims(game: Duel, seat: Int, among: Size, as_of: Size) -> Int {
 
 // Nothing that's played later changes the points that a round gave.
 pub proof fn points_are_kept(earlier: Duel, later: Duel, seat: Int, round: Size) {
-  require later.opening == earlier.opening and later.seats == earlier.seats
+  require later.opening == earlier.opening
+    and later.seats == earlier.seats
+    and later.lead == earlier.lead
   require later.turns.starts_with(earlier.turns) and round < rounds_scored(earlier)
   claim round_points(later, seat, round) == round_points(earlier, seat, round) >= 0
 
@@ -47,7 +49,9 @@ pub proof fn points_are_kept(earlier: Duel, later: Duel, seat: Int, round: Size)
 }
 
 proof fn same_true_claims(earlier: Duel, later: Duel, seat: Int, among: Size, as_of: Size) {
-  require later.opening == earlier.opening and later.seats == earlier.seats
+  require later.opening == earlier.opening
+    and later.seats == earlier.seats
+    and later.lead == earlier.lead
   require later.turns.starts_with(earlier.turns) and among <= as_of <= earlier.turns.size
   claim true_claims(later, seat, among, as_of) == true_claims(earlier, seat, among, as_of)
 
@@ -129,7 +133,9 @@ pub fn winners(played: Series) -> List<Int> {
 
 // Nobody loses a point that they've collected.
 pub proof fn scores_never_fall(earlier: Duel, later: Duel, seat: Int) {
-  require later.opening == earlier.opening and later.seats == earlier.seats
+  require later.opening == earlier.opening
+    and later.seats == earlier.seats
+    and later.lead == earlier.lead
   require later.turns.starts_with(earlier.turns)
   claim points_collected(later, seat) >= points_collected(earlier, seat)
 }

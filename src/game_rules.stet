@@ -97,6 +97,7 @@ pub fn games_follow_in_turn(was: Game?, now: Game?) -> Bool {
   finished = after.earlier.last() else return false
   after.earlier.size == before.earlier.size + 1
     and after.earlier.starts_with(before.earlier)
+    and not before.duel.is_over()
     and is_next_due(game, finished)
     and is_fresh_after(finished, after.duel)
 }

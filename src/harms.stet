@@ -13,15 +13,18 @@ pub proof fn games_stay_sound(was: Game?, now: Game, user_id: Str, time: Moment)
   claim is_sound(now)
 }
 
+// Nobody loses a point in the game that's in play, or from their total.
 pub proof fn no_point_is_lost(was: Game, now: Game?, user_id: Str, time: Moment, seat: Int) {
   require is_fair(was, now, user_id, time)
-  claim if was.play?.duel is some(earlier) {
-    now?.play?.duel is some(later)
-      and scoring.points_collected(later, seat) >= scoring.points_collected(earlier, seat)
+  claim if was.series() is some(before) {
+    now?.series() is some(after)
+      and scoring.points_collected(after.game(before.earlier.size), seat)
+        >= scoring.points_collected(before.duel, seat)
+      and scoring.total_collected(after, seat) >= scoring.total_collected(before, seat)
   }
 
-  if was.play?.duel is some(earlier) and now?.play?.duel is some(later) {
-    scoring.scores_never_fall(earlier, later, seat)
+  if was.series() is some(before) and now?.series() is some(after) {
+    scoring.scores_never_fall(before.duel, after.game(before.earlier.size), seat)
   }
 }
 
@@ -29,6 +32,16 @@ pub proof fn no_point_is_lost(was: Game, now: Game?, user_id: Str, time: Moment,
 pub proof fn results_are_final(was: Game, now: Game?, user_id: Str, time: Moment) {
   require is_fair(was, now, user_id, time) and was.is_over()
   claim now is some(after) and after.players == was.players and after.play == was.play
+}
+
+// Nor does a finished game of a match change while the later ones are played.
+pub proof fn earlier_games_are_final(was: Game, now: Game?, user_id: Str, time: Moment) {
+  require is_fair(was, now, user_id, time)
+  claim if was.play is some(before) {
+    now?.play is some(after)
+      and now?.players == was.players
+      and after.earlier.starts_with(before.earlier)
+  }
 }
 
 // Nothing that's done to a game hides it from its host's limit, or puts it on someone else's. The
@@ -58,13 +71,47 @@ pub proof fn onlookers_change_no_turn(was: Game, now: Game?, user_id: Str, time:
 // A game only ends when its rounds are played or one player is left, and then it has a winner.
 pub proof fn games_end_fairly(game: Game) {
   require is_sound(game)
-  claim if game.play?.duel is some(current) and current.is_over() {
-    (current.turns.size == current.seats * current.rounds or current.players_left() == 1)
-      and any seat in 0..current.seats { scoring.is_winner(Series.of_one(current), seat) }
+  claim if game.series() is some(played) and game.is_over() {
+    (played.duel.turns.size == played.duel.seats * played.duel.rounds
+        or played.duel.players_left() == 1)
+      and any seat in 0..played.duel.seats { scoring.is_winner(played, seat) }
   }
 
-  if game.play?.duel is some(current) and current.is_over() {
-    duel.each_resignation_frees_a_seat(current.resigned, current.seats)
-    scoring.someone_wins(Series.of_one(current))
+  if game.series() is some(played) and game.is_over() {
+    duel.each_resignation_frees_a_seat(played.duel.resigned, played.duel.seats)
+    scoring.someone_wins(played)
   }
+}
+
+// A match is never left between games, and never has two going. It's only over once it has had a
+// game for each player, or has one player left.
+pub proof fn one_game_is_in_play(game: Game, played: Series) {
+  require is_sound(game) and game.series() == played
+
+  spec all = if played.is_match() { game.players.size } else { 1 }
+  claim every finished in played.earlier { finished.turns.size == finished.seats * finished.rounds }
+  claim played.games().count(it => not it.is_over()) == if game.is_over() { 0 } else { 1 }
+  claim played.games().size <= all
+  claim if game.is_over() {
+    played.games().size == all or played.duel.players_left() == 1
+  }
+
+  duel.each_resignation_frees_a_seat(played.duel.resigned, played.duel.seats)
+}
+
+// In a match that's played to its end, each turn falls to each player in just one of the games, and
+// all of them have the same opening digits and rounds.
+pub proof fn everyone_has_each_place_once(game: Game, played: Series, seat: Int, turn: Size) {
+  require is_sound(game) and game.series() == played and 0 <= seat < game.players.size
+  require played.is_match() and game.is_over() and played.duel.players_left() > 1
+  claim played.games().count(it => it.seat_at(turn) == seat) == 1
+  claim every it in played.games() {
+    (it.opening, it.rounds) == (played.duel.opening, played.duel.rounds)
+  }
+
+  one_game_is_in_play(game, played)
+  (games, seats) = (played.games(), played.duel.seats)
+  lead = (seat + seats - (turn / seats + turn % seats) % seats) % seats
+  prove every i, it in games { (it.seat_at(turn) == seat) == (i == lead) }
+  count_differs_at(games, lead, it => it.seat_at(turn) == seat, _ => false)
 }
