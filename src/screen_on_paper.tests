@@ -2,10 +2,11 @@
 import test_tabs { BrowserTab, css }
 import server/scenarios { wait }
 import ../share/line { Pair }
-import ../share/paper { Paper, PaperClaim }
+import ../share/paper { Paper, PaperClaim, PaperSeries }
 import ../share/setup { Opening }
 import ./board { choose, colored, headline, scores }
 import ./main { play }
+import ./match_board { by_game, totals }
 import ./on_paper { FewRounds, FewSeats, Sitting }
 
 with scenarios
@@ -36,8 +37,8 @@ fn expect_board(tab: BrowserTab, on_paper: Paper) {
   }
 
   expect tab.texts(css(".tally span")) == List.filled_by(10, digit => "×{on_paper.count(digit)}")
-  totals = on_paper.totals.map(total => "{total}")
-  expect scores(tab) == totals and tab.texts(css(".sheet tbody tr > :last-child")) == totals
+  points = on_paper.totals.map(total => "{total}")
+  expect scores(tab) == points and tab.texts(css(".sheet tbody tr > :last-child")) == points
   expect tab.count(css(".history .turn")) == on_paper.turns
   expect tab.count(css(".history .round")) == on_paper.turns / seats
 }
@@ -117,6 +118,42 @@ test "the screen shows a game as it stands on paper, and replays it as it stood"
       tab.type("Turns shown", "{stood.turns}")
       expect_board(tab, stood)
       expect tab.count(css(".trophy")) == 0
+    }
+  })
+}
+
+fn expect_match(tab: BrowserTab, on_paper: PaperSeries) {
+  sums = on_paper.totals()
+  rows = List.filled_by(sums.size, seat => {
+    points =
+      on_paper.games().map(sheet => "{sheet.totals[seat]}") + on_paper.blank.map(_ => Text("·"))
+    "{who(seat)} {points.join(" ")} {sums[seat]}"
+  })
+
+  expect by_game(tab) == rows.join(" ") and totals(tab) == sums.map(sum => "{sum}")
+  expect tab.is_visible("Game {on_paper.games().size} of {sums.size}")
+  expect tab.texts(css(".standings .winner .name")) == on_paper.winners().map(who)
+  expect (headline(tab) == "Your turn") == (on_paper.game.to_move() == 0)
+}
+
+test "the screen shows a match as it stands on paper, and replays each game as it ended" (
+  opening: Opening,
+  seats: FewSeats,
+) with test_tabs {
+  set_time_limit(5m)
+  play(() => {
+    var game = Sitting(opening, seats, if seats == 2 { 2 } else { 1 }, format: :whole_match)
+    tab = game.people[0].open_tab("/games/{game.id}")
+    while not game.on_paper.is_over() {
+      game.try_step()
+      wait(2s)
+      expect_board(tab, game.on_paper.game)
+      expect_match(tab, game.on_paper)
+    }
+
+    for index, sheet in game.on_paper.finished {
+      tab.click("Replay game {index + 1}")
+      expect_board(tab, sheet)
     }
   })
 }

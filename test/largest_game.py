@@ -1,8 +1,8 @@
 #!/usr/bin/env python3
-"""Plays the largest game on the built server, which starts with no data and logs its mail.
+"""Plays the largest game and match on the built server, which starts with no data and logs its mail.
 
-Six people join and play ten rounds, and the server is killed halfway through. Their final points
-have to match a count that's kept here.
+Six people join and play ten rounds, and the server is killed halfway through each game. Their final
+points have to match a count that's kept here.
 """
 import json
 import os
@@ -74,10 +74,10 @@ class Player:
             return json.loads(reply.read() or "null")
 
 
-def begin_game(players):
+def begin_game(players, game_format):
     host = players[0]
     setup = dict(title="Largest", opening=list(map(int, OPENING)), rounds=ROUNDS, pace="steady")
-    game = host.call("lobby/host", chosen=setup)
+    game = host.call("lobby/host", chosen=dict(setup, format=game_format))
     code = host.call("games/one", id=game)["code"]
     for guest in players[1:]:
         guest.call("lobby/take_seat", code=code)
@@ -86,16 +86,14 @@ def begin_game(players):
     return game
 
 
-def play(server):
-    players = [Player(server, f"player{seat}") for seat in range(SEATS)]
-    game = begin_game(players)
+def play_game(server, players, game, lead):
     line, claims, points = OPENING, [], [0] * SEATS
     for round_index in range(ROUNDS):
         for place in range(SEATS):
-            seat, turn = (round_index + place) % SEATS, len(claims)
-            count, digit = divmod((turn * 37 + 32) % 100, 10)
+            seat, turn = (lead + round_index + place) % SEATS, len(claims)
+            count, digit = divmod((turn * 37 + 32 + lead) % 100, 10)
             pair = dict(count=count, digit=digit)
-            players[seat].call("moves/write", id=game, turns_seen=turn, pair=pair)
+            players[seat].call("moves/write", id=game, games_seen=lead, turns_seen=turn, pair=pair)
             line += f"{count}{digit}"
             claims.append((seat, count, digit))
         for seat, count, digit in claims:
@@ -103,9 +101,18 @@ def play(server):
         if round_index == ROUNDS // 2:
             server.kill()
             server.start()
+    return points
 
-    scored = [player.call("games/finished")[0]["points"] for player in players]
-    assert scored == points and any(points), f"the server scored {scored}, and not {points}"
+
+def play(server):
+    players = [Player(server, f"player{seat}") for seat in range(SEATS)]
+    for game_format, game_count in [("one_game", 1), ("whole_match", SEATS)]:
+        game = begin_game(players, game_format)
+        by_game = [play_game(server, players, game, lead) for lead in range(game_count)]
+        expected = [(sum(points), max(points)) for points in zip(*by_game)]
+        newest = [player.call("games/finished")[0] for player in players]
+        scored = [(past["points"], past["best_score"]) for past in newest]
+        assert scored == expected and any(by_game[0]), f"the server scored {scored}, and not {expected}"
 
 
 with tempfile.TemporaryDirectory() as folder:
