@@ -78,6 +78,6 @@ test "a match is one entry, with its totals, and then one finished game" with sc
     tab.reload()
     expect tab.count(css(".game-card")) == 0 and tab.texts(css(".stats dd")) == ["1", "1", "1"]
     expect tab.texts(css("tbody tr > :nth-child(-n+4)"))
-      == ["Friday · Match", "ann and bo", "Won", "3"]
+      == ["Friday A match", "ann and bo", "Won", "3"]
   })
 }

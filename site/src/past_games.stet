@@ -55,10 +55,10 @@ pub view PastGames(past: List<PastGame>) {
     <data_table.Table table={@listing} label="Finished games">
       view cell(row, field) {
         match field {
-          "title" => <span>
+          "title" => {
             <a class="row-link" href="/games/{row.id}">{row.title}</a>
-            if row.is_match { <small class="muted">" · Match"</small> }
-          </span>
+            if row.is_match { <small class="muted">"A match"</small> }
+          }
           "outcome" => <span class="badge" class.success={row.outcome is :won | :tied}>
             {wording(row.outcome)}
           </span>
