@@ -70,8 +70,11 @@ test "the turn's time left is beside Write it, and counts down there" {
     (clock, button) = (tab.bounding_box(css(".composer .clock")), tab.bounding_box("Write it"))
     expect (clock.y, clock.height) == (button.y, button.height) and not clock.overlaps(button)
 
-    // A wide screen has just the clock by the headline.
-    tab.resize(1280, 800)
+    tab.resize(640, 800)
+    expect tab.is_visible(css(".composer .clock"))
+
+    // A wider screen has just the clock by the headline.
+    tab.resize(641, 800)
     expect tab.is_visible(css("header .clock")) and not tab.is_visible(css(".composer .clock"))
   })
 }

@@ -88,7 +88,7 @@ pub view Composer(
         <button id="write" class="primary" aria-disabled={not @is_ready}>"Write it"</button>
         // On a phone, the clock by the headline is out of sight from here.
         if time_left is some(left) {
-          <span class="narrow-only"><TurnClock time_left={left}/></span>
+          <TurnClock time_left={left}/>
         }
       </div>
     </div>
