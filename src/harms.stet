@@ -91,7 +91,7 @@ pub proof fn one_game_is_in_play(game: Game, played: Series) {
   spec all = if played.is_match() { game.players.size } else { 1 }
   claim every finished in played.earlier { finished.turns.size == finished.seats * finished.rounds }
   claim played.games().count(it => not it.is_over()) == if game.is_over() { 0 } else { 1 }
-  claim played.games().size <= all
+  claim played.games().size <= all and played.is_over() == game.is_over()
   claim if game.is_over() {
     played.games().size == all or played.duel.players_left() == 1
   }
