@@ -4,7 +4,9 @@ A number duel for two to six friends, as a web app written in Stet. Players take
 
 A host invites friends by a link or a code, and everyone's screen follows the game as it's played. You can preview a pair before you write it, replay a finished game, ask for a rematch, or practice against the computer with no account.
 
-An account may host at most 100 games in any 24 hours, including rematches. That limit is for each account, so it doesn't stop someone who has many accounts.
+Seats don't have equal chances, so a host can choose a match. It has one game for each player, each leads one, and the highest total wins.
+
+An account may host at most 100 games in any 24 hours, including rematches. A match counts as one. The limit is for each account, so it doesn't stop someone who has many accounts.
 
     stet run       # then open the address that it prints
     stet test      # add --scripts to try the built server too, or --browser to measure every screen
@@ -18,17 +20,18 @@ NOTES.md has the rules. Start reading at share/, which has the game itself, for 
 Of the game, in share/:
 - The line is the opening digits and then every pair that was written, in order.
 - A claim is true exactly when its count matches every occurrence of its digit in that line, including the opening digits and the claim itself. One that's over stays false whatever is added.
-- The host leads, the others follow by seat, each has one turn a round, and the lead moves on by a seat. Players who have resigned sit out, but not past the end of the game.
+- A game's leader goes first, the others follow by seat, each has one turn a round, and the lead moves on by a seat. Players who have resigned sit out, but not past the end of the game.
 - A game is over exactly when its rounds are played or one player is left.
 - A finished round gives a player one point for each of their claims that's true at its end, and their score is the sum of those.
-- The winners are those who haven't resigned and have the most points among them.
+- A total is the sum of a player's scores in a match's games, and their best score is the highest of those.
+- The winners are those who haven't resigned and have the highest total among them, once the last game is over.
 
 Of the calls that a player makes, in src/:
-- A pair is accepted exactly when the game is in play, it's the caller's turn, they've seen every turn so far, and the pair is new. That pair is what's saved. So a move against an older line is refused, and changes nothing.
-- A skip is accepted exactly when the game is in play, the turn's time is up, and it comes from a rival who is still playing and has seen every turn. A player can resign exactly when the game is in play and they haven't yet.
+- A pair is accepted exactly when the game is in play, it's the caller's turn, they've seen every game and turn so far, and the pair is new. That pair is what's saved. So a move against an older line or an earlier game is refused, and changes nothing.
+- A skip is accepted exactly when the game is in play, the turn's time is up, and it comes from a rival who is still playing and has seen every game and turn. A player can resign exactly when the game is in play and they haven't yet.
 - "Take a seat" seats a newcomer only if they have that game's code, and changes no other game.
 - Only the host can begin a game, and always can with two or more players, if they're the ones that the host saw. Until then a guest can leave or be removed by the host, and nobody else loses a seat by that.
-- A game's screen is sent the saved turns and the caller's own seat, and is refused to anyone who has no seat.
+- A game's screen is sent the saved turns, a match's earlier games and the caller's own seat, and is refused to anyone who has no seat.
 - The function that words a result as won, tied, lost or resigned agrees with the winners.
 
 Of every change that the server can save, including by code that's added later:
@@ -37,15 +40,21 @@ Of every change that the server can save, including by code that's added later:
 - Nobody loses a turn before their time is up, unless they've resigned, and only a rival who's still playing can skip them.
 - Nobody resigns for someone else, or twice, and a game never waits for someone who has resigned.
 - Nobody is seated by someone else, or twice, or after they've been removed. A game keeps its settings, its code and its host, and only the host can begin it, remove a player or call it off.
+- The host leads a single game, and the first of a match. The change that ends a match's game begins the next, unless that was the last or one player is left. The next is a fresh line with a full clock, the next seat leads it, and whoever had resigned is still out.
 - Only a player offers a rematch, and only once the game is over.
 - A game is added only if its host then has at most 100 that were hosted in the last 24 hours, counted over all the saved games. It's saved with the time at which it was hosted, which never changes.
 
 src/harms.stet starts from rules that are proved of every change too, and proves that they're enough for any game that was made under them. Nobody loses a point, a finished game's result never changes, someone who has resigned or has no seat can't affect play, and a game ends only when its rounds are played or one player is left, and then has a winner. Nothing that's done to a game changes whom it counts against or for how long, unless its host calls it off.
 
+It proves these of a match too:
+- If it's played to its end, every player has had each place in the order exactly once, from the same opening digits.
+- Its finished games never change, and no total ever falls.
+- Until it's over, exactly one of its games is in play. It's only over once it has had a game for each player, or has one player left.
+
 Of what the page works out, in site/src/claims.stet and history.stet:
 - The list of claims has every pair in order, each with its writer, its count and the right color.
 - A preview has the new pair's color, and just the claims that it would ruin or make true.
-- A step of the replay has just the turns up to that one, and has no winner before the last.
+- A step of the replay has just the turns up to that one, and has no winner before the last. In a match, it has just the games before that one too.
 
 Apart from the server's rules and checks, and the indexes of players and codes, only two functions can look inside a saved game. One gives it only for the id of one of its players, and the other only for its code, while it's waiting.
 
@@ -59,16 +68,17 @@ Apart from the server's rules and checks, and the indexes of players and codes, 
 ## What's checked as it runs
 The limits on a digit, an opening, a name, rounds and seats are checked wherever one is read or made. The store refuses a second game with the same code. The server's rules are also checked at each change, as well as proved.
 
-The server won't start on another release's games if one has a repeated pair, seat or resignation, has turns past its last round, has no player left, or waits for someone who has resigned.
+The server won't start on another release's games if one has a repeated pair, seat or resignation, has turns past its last round, has no player left, or waits for someone who has resigned. Nor will it if a match is left between games, or its games don't follow from one another.
 
 ## What's only tested
-share/paper.tests keeps a game as friends would with a pencil, and calls none of the game's code. Generated games are compared with it in share/, through the server, and in a tab. Through the server they have up to three rounds, and in a tab up to four players too. One game of the largest size is played on the built server.
+share/paper.tests keeps a game or a match as friends would with a pencil, and calls none of the game's code. Generated games are compared with it in share/, through the server, and in a tab. Through the server they have up to three rounds, and in a tab up to four players too. A match has up to four players in both, and in a tab one or two rounds. One game and one match of the largest size are played on the built server.
 
-- Everything that the page draws, including the words for verdicts and previews, and that it sends which turn the writer saw. The tab's games read back the colors, scores, previews, history and replay.
+- Everything that the page draws, including the words for verdicts and previews, and that it sends which game and turn the writer saw. The tab's games read back the colors, scores, previews, history and replay, and a match's table.
+- That a screen follows a match to its next game and clears the chosen pair, and that a replay says when it's your turn.
 - That Enter after typed digits writes the pair or does nothing, and that a hidden tab's title keeps up.
-- That names which look alike are numbered, and that none turns round the digits beside it. Only `--browser` measures that, and that each screen fits a phone.
-- That at 390 by 800 a game opens on its scores, and two taps bring the keys, the preview and "Write it" into view. That's measured in Chromium, with lines of up to 59 pairs and names of 30 Ws. Names made of far wider symbols could still overfill the screen.
-- The lists of games in play and finished, and that they give each player their own points and result.
+- That names which look alike are numbered, on their avatars too, and that none turns round the digits beside it. Only `--browser` measures that, and that each screen fits a phone.
+- That at 390 by 800 a game opens on its scores, and a match on its totals too, and that two taps bring the keys, the preview, "Write it" and the time left into view. That's measured in Chromium, with lines of up to 59 pairs and names of 30 Ws. Names made of far wider symbols could still overfill the screen.
+- The lists of games in play and finished, and that they give each player their own points and result, with a match listed once.
 - That hosting, taking a seat, calling off and a rematch work when they should, that a rematch is offered just when it can be joined, the limit of ten waiting games, and how long each pace is.
 - That the limit of 100 games refuses nothing but a new game that's over it, and what the page then says. Generated runs of hosting, rematches, waits and restarts are compared with a plain list of games.
 - That strangers learn nothing of a game, not even that it exists, and that nobody is sent another's email address.
@@ -76,7 +86,8 @@ share/paper.tests keeps a game as friends would with a pencil, and calls none of
 - Accounts, and the computer's play in a practice game.
 
 ## Stet's parts
-The page uses the starter's look, extra/data_table, dialogs, toasts, avatars and icons. It leaves out three that might fit:
+The page uses the starter's look, extra/data_table, dialogs, toasts, avatars and icons. It leaves out four that might fit:
+- widgets/tabs is for panels that are equals. An earlier game of a match is a detour from the one in play, so it has a button and a way back.
 - widgets/shortcuts is for named commands, and the only keys here are the digits of a pair.
 - widgets/relative_time goes by the device's clock, and a turn's clock has to follow the server's, to the second.
 - widgets/tooltips needs a pointer or a keyboard, so each claim's verdict is written on its tile instead.
