@@ -1,5 +1,8 @@
 # Notes
 
+## Open question
+- **May a host change the settings once a guest has sat down?** The ticket that added "Change settings" doesn't say, and a rule below says that a host can't change the settings that their guests sat down to. So that's refused, for the name too, until every guest has left. A guest who leaves can come back by the same link. This matters most in a rematch, which friends may join within seconds. If it should be allowed, should the guests have to agree again?
+
 ## Rules that must always hold
 ### The line
 - A claim is true only when its count matches every occurrence of its digit in the whole line, including the opening digits and the claim itself.
@@ -23,13 +26,16 @@
 - Nobody hosts more than 100 games that count, by any route, even with requests at the same moment. A game counts against its host from when it's hosted until it's exactly 24 hours old or is called off, whether it's waiting, in play or over.
 - That limit never stops a game that already exists from being joined, begun or played, and never deletes one.
 - A match counts as one game toward both limits on hosting, from when it's hosted. Neither limit ever stops its next game.
+- Only the host can change a game's settings, which include its name, and never once it has begun.
+- A corrected game keeps its address, its code and its host. It still counts from when it was first hosted, and neither limit refuses a correction.
+- Correcting a rematch never changes the game that it came from.
 
 ### Who may see and do what
 - **A visitor** can read the rules, practice against the computer, and create an account.
 - **Anyone who's signed in** can host a game. Nobody is in charge of the site.
 - **Someone with a game's invitation** sees its name, its settings and who's seated, until it begins. They can take a free seat. Nobody is seated by someone else, or twice, or after the host has removed them.
 - **A player** sees the whole game, or every game of a match. They can leave before it begins, and afterward can write on their turn, skip a player whose time is up, resign, and ask for a rematch once it's over.
-- **The host** is a player who chooses the opening digits. Only they can begin the game, and until then remove a player or call it off. They can't leave, hand it to someone else, or change the settings that their guests sat down to.
+- **The host** is a player who chooses the opening digits. Only they can begin the game, and until then correct its settings, remove a player or call it off. They can't leave, hand it to someone else, or change the settings that their guests sat down to.
 - **Anyone else** sees nothing of a game or a match, not even that it exists.
 - Nobody sees another person's email address.
 
@@ -45,14 +51,19 @@
 - A player may learn that the site is busy, since a game's clock is sent again whenever anyone saves anything. That tells them when, but not who or what.
 - A player who resigns sits out their turns and can't win. Their claims stay on the line and go on scoring. If just one player is left, that player wins at once, and an unfinished round isn't scored.
 - The host chooses "One game", which is the default, or "A match". The invitation and the waiting room say which.
+- "Change settings" has the fields of "New game", with the same limits and messages. A save applies all of its changes or none, and one that's refused says why and keeps what was typed. The waiting room, the invitation and "Your games" follow without reloading.
+- While a guest is seated, "Change settings" says that they can't change, and a save is accepted only if it changes nothing. A save is also refused if the host has saved other settings, in another tab, since the form was opened.
+- "Take a seat" is refused if the settings have changed since the invitation showed them. It then shows the new ones, and can be pressed again.
 - The host leads a match's first game, the second to sit down leads the second, and so on. The others follow in their usual order. Every game has the same rounds and pace, and an earlier game's pairs may be written again.
 - When a match's game ends, the next begins at once, with a full clock. Screens follow, and clear any pair that was being chosen.
+- In each later game of a match, and in its replay, "Moves" ends with how the game before ended: its last pair and who wrote it, or that it had none, and each player's points in it. Turns that were skipped or sat out after that pair are passed over.
 - After a match's last game, the highest total wins, and a tie is a shared win. Games won don't matter, so a game of a match shows no winner of its own.
 - Resigning is from the whole match, and the page says so first. The games that the player would have led are still played. If just one player is left, no further game begins.
 - A match's screen says which game it is, and has a table of each player's points by game, with totals. A player keeps one name and color throughout.
 - Any finished game of a match can be replayed, even during a later one. Meanwhile the page says when it's the player's turn, and has a way back. The scores beside a replay are as they stood then, and the table is always up to date.
 - A match has one address and one entry in "Your games", and then one row of "Finished games", with the player's total. It counts once toward "Played" and "Won", and "Best score" takes its best single game.
-- A rematch is a new game with the same settings and fresh opening digits. A match's rematch is a match, and is offered only once the whole match is over. Whoever asks first hosts it, and the others can join it from the finished game until it begins. A player who has missed it, been removed from it or finds it full is told that it has no seat for them.
+- A rematch is a new game that starts out with the same settings and fresh opening digits. A match's rematch starts out as a match, and is offered only once the whole match is over. Whoever asks first hosts it, and the others can join it from the finished game until it begins. A player who has missed it, been removed from it or finds it full is told that it has no seat for them.
+- A rematch's host can correct it like any other game. "Join the rematch" seats a player in it as it then stands, and its waiting room shows them the settings.
 - A rematch's host may leave it waiting, and the others can host a new game.
 - A rematch counts against whoever hosts it, and not against those who join it. If it's refused, another player can still ask for it.
 - A restart doesn't reset the count of hosted games. Games that were saved before there was a limit don't count.
