@@ -3,7 +3,7 @@ import server/access_test { Customer }
 import server/request_search
 import server/scenarios { Reply, TestClient, anonymous, becomes_true, wait }
 import server/two_worlds
-import ../share/setup { Setup }
+import ../share/setup { Pace, Setup }
 import ./account { joined }
 import ./lobby { code_of, friday, gathered, player_id }
 import ./matches { match_with }
@@ -79,6 +79,8 @@ test "a stranger gets that answer for a match too, and for each of its games" wi
 fn calls_about(caller: TestClient, id: Str, games_seen: Int = 0) -> List<Reply> {
   [
     caller.post_call(Server.games.one(id)),
+    caller.post_call(Server.lobby.change_settings(id, friday, friday)),
+    caller.post_call(Server.lobby.change_settings(id, friday, match_with(1))),
     caller.post_call(Server.lobby.leave(id)),
     caller.post_call(Server.lobby.remove_player(id, "")),
     caller.post_call(Server.lobby.call_off(id)),
@@ -156,6 +158,13 @@ fn set_up_games(host: TestClient, friend: TestClient, chosen: Setup) {
   waiting = gathered([copy host, copy friend], chosen)
   friend.send(Server.lobby.leave(waiting))
   _ = friend.send(Server.lobby.take_seat(code_of(host, waiting)))
+  alone = gathered([copy host, copy friend], chosen)
+  host.send(Server.lobby.remove_player(alone, player_id(host, alone, 1)))
+  for pace in Pace.all.reversed() {
+    seen = host.send(Server.games.one(alone)).setup
+    host.send(Server.lobby.change_settings(alone, seen, Setup { ..chosen, pace }))
+  }
+
   playing = begun([copy host, copy friend], chosen)
   host.send(writing(playing, 0, 32))
   wait(3m)

@@ -19,6 +19,8 @@ pub data Game {
 
 pub fn Game.has_begun(self) -> Bool { @play is not none }
 
+pub fn Game.has_guests(self) -> Bool { @players.size > 1 }
+
 pub fn Game.series(self) -> Series? {
   current = try @play
   Series { format: @setup.format, earlier: current.earlier, duel: current.duel }

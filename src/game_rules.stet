@@ -38,11 +38,13 @@ pub fn host_stays(was: Game?, now: Game?) -> Bool {
   after.players[0] == before.players[0]
 }
 
-// Guests sit down to the settings that their invitation showed, and a rematch is found by its code.
+// Guests keep the settings that they sat down to, so those change only while the host is alone. A
+// link goes on working, and a rematch is found by its code.
 pub fn invitation_stays(was: Game?, now: Game?) -> Bool {
   before = was else return true
   after = now else return true
-  after.setup == before.setup and after.code == before.code
+  after.code == before.code
+    and (after.setup == before.setup or (not before.has_guests() and not after.has_guests()))
 }
 
 // The limit on hosting goes by this time, so a game mustn't be backdated or left without one.

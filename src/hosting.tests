@@ -101,6 +101,36 @@ test "each game stops counting when it's 24 hours old" {
   })
 }
 
+test "a correction is accepted at the limit, and the game still counts from when it was hosted" {
+  set_time_limit(2m)
+  play(() => {
+    people = [joined("ann"), joined("bo")]
+    ann = people[0]
+    id = gathered([copy ann])
+    monday_at_nine = checkpoint().at
+    set_clock(monday_at_nine, 1h)
+    begin_games(people, 99)
+    set_clock(monday_at_nine, 2h)
+    expect refusal_to_host(ann) == too_many
+    ann.send(Server.lobby.change_settings(id, friday, match_with(1)))
+
+    set_clock(monday_at_nine, 24h - 1s)
+    expect refusal_to_host(ann) == too_many
+    set_clock(monday_at_nine, 24h)
+    expect refusal_to_host(ann) is none
+    expect refusal_to_host(ann) == too_many
+  })
+}
+
+test "a correction is accepted when ten games are waiting" {
+  play(() => {
+    ann = joined("ann")
+    ids = List.filled_by(10, _ => gathered([copy ann]))
+    ann.send(Server.lobby.change_settings(ids[0], friday, match_with(1)))
+    expect refusal_to_host(ann) == too_many_waiting
+  })
+}
+
 test "beginning a game makes no room, and calling one off makes room for one" {
   set_time_limit(2m)
   play(() => {

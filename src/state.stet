@@ -154,7 +154,7 @@ pub State is saved_state.Stored {
     proved require fair_rematch
 
     same_invitation = tx.keeps_rule(
-      "a game keeps its settings and its code",
+      "a game keeps its code, and the settings that its guests sat down to",
       all_games(before, after, (was, now) => game_rules.invitation_stays(was, now)),
     )
     proved require same_invitation

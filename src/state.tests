@@ -180,12 +180,26 @@ test "only a player offers a rematch, once the game is over" {
   expect broken_rule("ann", none, Game { ..seating(["ann"]), rematch_code: "NEXT" }) == rule
 }
 
-test "a game keeps its settings and its code" {
-  rule = "a game keeps its settings and its code"
+test "a game keeps its code, and the settings that its guests sat down to" {
+  rule = "a game keeps its code, and the settings that its guests sat down to"
   playing = after_pairs([32])
   expect broken_rule("ann", waiting, Game { ..waiting, setup: Setup { ..friday, pace: :steady } })
     == rule
   expect broken_rule(each("ann", "di"), playing, Game { ..playing, code: "MINE" }) == rule
+  expect broken_rule("ann", seating(["ann"]), Game { ..seating(["ann"]), code: "MINE" }) == rule
+
+  // Nor can the change that removes the last guest alter what they sat down to.
+  emptied = Game { ..seating(["ann"]), removed: ["bo"], setup: match_setup }
+  expect broken_rule("ann", seating(["ann", "bo"]), emptied) == rule
+}
+
+test "only the host corrects a game's settings" {
+  rule = "only the host begins a game, removes a player or calls it off"
+  alone = seating(["ann"])
+  corrected = Game { ..alone, setup: match_setup }
+  expect broken_rule("ann", alone, corrected) is none
+  expect broken_rule("di", alone, corrected) == rule
+  expect broken_rule("di", alone, Game { ..corrected, players: ["ann", "di"] }) == rule
 }
 
 test "a game keeps the time at which it was hosted" {
