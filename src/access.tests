@@ -158,11 +158,14 @@ fn set_up_games(host: TestClient, friend: TestClient, chosen: Setup) {
   waiting = gathered([copy host, copy friend], chosen)
   friend.send(Server.lobby.leave(waiting))
   _ = friend.send(Server.lobby.take_seat(code_of(host, waiting)))
-  alone = gathered([copy host, copy friend], chosen)
-  host.send(Server.lobby.remove_player(alone, player_id(host, alone, 1)))
+  emptied = gathered([copy host, copy friend], chosen)
+  host.send(Server.lobby.remove_player(emptied, player_id(host, emptied, 1)))
+  alone = gathered([copy host], chosen)
   for pace in Pace.all.reversed() {
     seen = host.send(Server.games.one(alone)).setup
     host.send(Server.lobby.change_settings(alone, seen, Setup { ..chosen, pace }))
+    _ = friend.send(Server.lobby.take_seat(code_of(host, alone), Setup { ..chosen, pace }))
+    friend.send(Server.lobby.leave(alone))
   }
 
   playing = begun([copy host, copy friend], chosen)

@@ -1,6 +1,7 @@
 // Scenes of how the server corrects a waiting game's settings.
 import calls { ExportCall }
-import server/scenarios { TestClient, kill, start }
+import test_tabs { css }
+import server/scenarios { TestClient, kill, start, wait }
 import ../share/setup { Setup }
 import ./account { joined }
 import ./games
@@ -116,5 +117,39 @@ test "of two corrections at once, one is saved, and the other doesn't undo it" (
     saved = choices.find(setup_of(ann, id)) else panic("one of them is saved")
     expect replies[saved].status() == 200
     expect replies[1 - saved].contains("You've changed the settings since you opened this.")
+  })
+}
+
+test "of a correction and a seat that are asked for at once, just one is accepted" (_order: u32) {
+  play(() => {
+    (ann, bo) = (joined("ann"), joined("bo"))
+    id = gathered([copy ann], as_hosted)
+    sitting = Server.lobby.take_seat(code_of(ann, id), as_hosted)
+    replies =
+      at_once(2, i => if i == 0 { ann.post_call(correcting(id)) } else { bo.post_call(sitting) })
+    game = ann.send(Server.games.one(id))
+    outcome = (replies[0].status(), replies[1].status(), game.setup, game.players.size)
+    expect outcome == (200, 400, saturday, 1) or outcome == (400, 200, as_hosted, 2)
+  })
+}
+
+test "a press on Take a seat that a correction overtakes is refused, and the next one isn't"
+    with test_tabs {
+  play(() => {
+    (ann, bo) = (joined("ann"), joined("bo"))
+    id = gathered([copy ann], as_hosted)
+    tab = bo.open_tab("/join/{code_of(ann, id)}")
+    tab.set_network(:late_request(3s))
+    tab.click("Take a seat")
+    ann.send(correcting(id))
+    tab.set_network(:ok)
+    wait(4s)
+    expect tab.has_text(css("body"), "The host has just changed the settings.")
+    expect tab.texts(css("h1")) == ["Saturday"] and bo.send(Server.games.mine()).is_empty()
+    tab.click("Take a seat")
+    expect tab.address() == "/games/{id}"
+
+    // He's seated now, so a second tab that's out of date just leads him to his seat.
+    expect bo.send(Server.lobby.take_seat(code_of(ann, id), as_hosted)) == id
   })
 }

@@ -26,7 +26,7 @@ view InvitationScreen(code: Text) at "/join/{code}" in LiveLayout {
       <button
         class="primary"
         on.click={
-          id = await Server.lobby.take_seat(code)
+          id = await Server.lobby.take_seat(code, @invitation.setup)
           router.replace("/games/{id}")
         }
       >
