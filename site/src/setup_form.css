@@ -1,4 +1,4 @@
-.new-game { width: 100%; max-width: 32rem; margin-inline: auto }
+.setup { width: 100%; max-width: 32rem; margin-inline: auto }
 .columns { --column-width: 9rem; --gap: 1rem }
 .muted { margin: -0.5rem 0 0; font-size: 0.875rem }
 

@@ -1,0 +1,79 @@
+// The form for a game's settings.
+import calls
+import icons { Icon }
+import ../../share/setup { Digit, Format, Pace, Rounds, Setup, Title }
+import ./layout { Field }
+
+// The first parameters are what the fields start with, and some digits are drawn if there's no
+// `opening`. `children` go above the fields.
+pub view SetupForm(
+  title: Str,
+  format: Format = :one_game,
+  opening: [Digit] = [],
+  rounds: Rounds = 6,
+  pace: Pace = :leisurely,
+  save_label: Str,
+  on.save: Setup,
+  on.cancel,
+  children: view(),
+) {
+  var digits = setup.spell(opening)
+
+  fn shuffle() { @digits = setup.spell(setup.random_opening()) }
+
+  task suggest_digits {
+    if @digits.is_empty() { shuffle() }
+  }
+
+  <form class="card setup" on.submit={await on.save(read_fields(form))}>
+    children()
+    <Field label="Name of the game" name="title" value={title} required/>
+    <fieldset class="row formats">
+      <legend>"What to play"</legend>
+      for choice in Format.all {
+        <label>
+          <input type="radio" name="format" value={choice.name} checked={choice == format}/>
+          {choice.label}
+        </label>
+      }
+    </fieldset>
+    <p class="muted">"A match has a game for each player, so everyone has each seat once."</p>
+    <div class="opening-field">
+      <Field
+        label="Opening digits"
+        name="digits"
+        inputmode="numeric"
+        autocomplete="off"
+        value={edit @digits}
+        required
+      />
+      <button type="button" on.click={shuffle()}>
+        <Icon name={icons.dices}/>
+        "Shuffle"
+      </button>
+    </div>
+    <p class="muted">"These begin the line. They count toward every claim, but claim nothing."</p>
+    <div class="columns">
+      <Field label="Rounds" name="rounds" type="number" min="1" max="10" value={rounds} required/>
+      <label>
+        "Time for a turn"
+        <select name="pace" value={pace.name}>
+          for choice in Pace.all { <option value={choice.name}>{choice.label}</option> }
+        </select>
+      </label>
+    </div>
+    <p class="muted">
+      "Six rounds suit most groups. A large one that plays more may run out of true claims, since no count is over nine. Once a player's time is up, the others may skip their turn."
+    </p>
+    <footer>
+      <button class="primary">{save_label}</button>
+      <button type="button" on.click={on.cancel()}>"Cancel"</button>
+    </footer>
+  </form>
+}
+
+fn read_fields(title: Title, format: Format, digits: Text, rounds: Rounds, pace: Pace) -> Setup {
+  opening = setup.parse_opening(digits)
+    else fail calls.invalid("Begin the line with 1 to 6 digits.", field: "digits")
+  Setup { title: title.trim(), opening, rounds, pace, format }
+}
