@@ -16,11 +16,11 @@ pub fn by_game(tab: BrowserTab) -> Text { tab.texts(css(".match-sheet tbody tr >
 
 pub fn totals(tab: BrowserTab) -> List<Text> { tab.texts(css(".standings .total")) }
 
-fn line_on(tab: BrowserTab) -> Text {
+pub fn line_on(tab: BrowserTab) -> Text {
   tab.texts(css(".line .opening .digit, .line .claim .digit")).join("")
 }
 
-fn write(tab: BrowserTab, written: Int) {
+pub fn write(tab: BrowserTab, written: Int) {
   expect becomes_true(5s, () => headline(tab) == "Your turn")
   choose(tab, written)
   tab.click("Write it")

@@ -51,6 +51,12 @@ test "every screen fits a phone, with the widest names that are allowed" with te
       expect_to_fit(tab, address)
     }
 
+    host = people[0].open_tab("/")
+    host.resize(360, 800)
+    expect_to_fit(host, "/games/{waiting}")
+    host.click("Change settings")
+    expect not host.overflows_horizontally(css("html"))
+
     expect_to_fit(tab, "/games/{id}")
     choose(tab, 29)
     expect not tab.overflows_horizontally(css("html"))

@@ -49,6 +49,18 @@ test "a game opens with its scores in view" {
   })
 }
 
+test "Change settings opens at its top, fits the screen, and returns to the game's name" {
+  set_time_limit(2m)
+  play(() => {
+    ann = joined("ann")
+    tab = open_on_phone(ann, "/games/{gathered([ann], Setup { ..friday, title: "W".repeat(60) })}")
+    tab.tap("Change settings")
+    expect is_in_view(tab, "h1, [name=title]") and not tab.overflows_horizontally(css("html"))
+    tab.tap("Save")
+    expect is_in_view(tab, "h1, #change-settings")
+  })
+}
+
 test "after two taps, the keys, the preview and Write it are in view together" {
   set_time_limit(2m)
   play(() => {

@@ -10,8 +10,55 @@ import ../../src/lobby
 import ../../src/moves
 import ./digits { OpeningDigits }
 import ./player_avatar { PlayerAvatar }
+import ./setup_form { SetupForm }
 
 pub view WaitingRoom(game: GameView) {
+  // While the host is changing the settings, this is what they were when the form was opened.
+  var setup_seen: Setup? = none
+
+  fn open_form() {
+    @setup_seen = game.setup
+    Window.focus("settings-heading")
+  }
+
+  fn close_form() {
+    @setup_seen = none
+    Window.focus("change-settings")
+  }
+
+  if @setup_seen is some(seen) {
+    <ChangeSettings game={game} seen={seen} on.done={close_form()}/>
+  } else {
+    <Room game={game} on.change_settings={open_form()}/>
+  }
+}
+
+view ChangeSettings(game: GameView, seen: Setup, on.done) {
+  fn save(chosen: Setup) {
+    await Server.lobby.change_settings(game.id, seen, chosen)
+    await on.done()
+  }
+
+  <SetupForm
+    title={seen.title}
+    format={seen.format}
+    opening={seen.opening}
+    rounds={seen.rounds}
+    pace={seen.pace}
+    save_label="Save"
+    on.save={await save(value)}
+    on.cancel={on.done()}
+  >
+    <h1 id="settings-heading" tabindex="-1">"Change settings"</h1>
+    if game.players.size > 1 {
+      <p class="alert" role="status">
+        "These can't change while a guest is seated. Ask your guests to leave, and to come back by the same link once you've saved."
+      </p>
+    }
+  </SetupForm>
+}
+
+view Room(game: GameView, on.change_settings) {
   fn leave() {
     await Server.lobby.leave(game.id)
     router.replace("/")
@@ -28,6 +75,14 @@ pub view WaitingRoom(game: GameView) {
   <div class="card stack room">
     <p class="eyebrow">"Waiting for players"</p>
     <GameSummary chosen={game.setup}/>
+    if game.is_host {
+      <div>
+        <button id="change-settings" on.click={on.change_settings()}>
+          <Icon name={icons.pencil}/>
+          "Change settings"
+        </button>
+      </div>
+    }
     <InviteBox code={game.code}/>
     <ul class="list seats" aria-label="Players" tabindex="-1">
       for seat, player in game.players { <SeatRow game={game} seat={seat} player={player}/> }
