@@ -1,9 +1,11 @@
 // Scenes that read back what a match's screen shows. Every line here begins 2 7 2.
 import test_tabs { BrowserTab, css }
 import server/scenarios { TestClient, becomes_true, kill, start, wait }
+import ../share/setup { Setup }
 import ./account { joined }
 import ./board { choose, headline, scores }
 import ./games
+import ./lobby { friday }
 import ./main { play }
 import ./matches { games_of, match_with }
 import ./moves { begun, write_all, writing }
@@ -15,6 +17,13 @@ with scenarios, test_tabs
 pub fn by_game(tab: BrowserTab) -> Text { tab.texts(css(".match-sheet tbody tr > *")).join(" ") }
 
 pub fn totals(tab: BrowserTab) -> List<Text> { tab.texts(css(".standings .total")) }
+
+// What "Moves" says of the game before, which has to be its last entry.
+pub fn game_before(tab: BrowserTab) -> List<Text> {
+  said = tab.texts(css(".history .game-before"))
+  expect tab.texts(css(".history li")).ends_with(said)
+  said
+}
 
 pub fn line_on(tab: BrowserTab) -> Text {
   tab.texts(css(".line .opening .digit, .line .claim .digit")).join("")
@@ -56,6 +65,52 @@ test "both screens follow a match into its second game, which outlasts a restart
       expect (by_game(ann), by_game(bo)) == ("You 0 0 0 bo 2 0 2", "ann 0 0 0 You 2 0 2")
       expect scores(ann) == ["0", "0"] and totals(ann) == ["0", "2"]
     }
+  })
+}
+
+test "Moves ends with how the game before ended, below the newer moves" {
+  play(() => {
+    people = [joined("ann"), joined("bo")]
+    id = begun(people, match_with(2))
+    (ann, bo) = (people[0].open_tab("/games/{id}"), people[1].open_tab("/games/{id}"))
+    write_all(people, id, first_game[..3])
+    wait(2s)
+    expect game_before(ann).is_empty()
+    for turn_count, written in [41, 32] {
+      write_all(people, id, [written])
+      wait(2s)
+      expect ann.count(css(".history .turn")) == turn_count
+      expect game_before(ann) == ["Game 1 ended with your 4 1. Points: You 0, bo 2."]
+      expect game_before(bo) == ["Game 1 ended with ann's 4 1. Points: ann 0, You 2."]
+    }
+
+    ann.click("Replay game 1")
+    expect ann.count(css(".history .turn")) == 4 and game_before(ann).is_empty()
+
+    single = begun(people, Setup { ..friday, rounds: 2 })
+    write_all(people, single, first_game)
+    ann.visit("/games/{single}")
+    expect ann.count(css(".history .turn")) == 4 and game_before(ann).is_empty()
+  })
+}
+
+test "Moves gives the last pair before a skip, or says that the game before had none" {
+  play(() => {
+    people = [joined("ann"), joined("bo")]
+    id = begun(people, match_with(1))
+    tab = people[1].open_tab("/games/{id}")
+    has_pair = each(false, true)
+    wait(121s)
+    if has_pair { write_all(people, id, [32]) } else { people[1].send(Server.moves.skip(id, 0)) }
+    wait(121s)
+    people[0].send(Server.moves.skip(id, 1))
+    wait(2s)
+    expect game_before(tab)
+      == if has_pair {
+        ["Game 1 ended with ann's 3 2. Points: ann 1, You 0."]
+      } else {
+        ["Game 1 had no pair. Points: ann 0, You 0."]
+      }
   })
 }
 

@@ -6,7 +6,7 @@ import ../share/paper { Paper, PaperClaim, PaperSeries }
 import ../share/setup { Opening }
 import ./board { choose, colored, headline, scores }
 import ./main { play }
-import ./match_board { by_game, totals }
+import ./match_board { by_game, game_before, totals }
 import ./on_paper { FewRounds, FewSeats, Sitting }
 
 with scenarios
@@ -122,6 +122,18 @@ test "the screen shows a game as it stands on paper, and replays it as it stood"
   })
 }
 
+// `finished` has the sheets that came before the one that's shown.
+fn expect_game_before(tab: BrowserTab, finished: [Paper]) {
+  [.., sheet] = finished else {
+    expect game_before(tab).is_empty()
+    return
+  }
+
+  ending = sheet.claims.last().map(made => "ended with {named(made)}") else "had no pair"
+  points = List.filled_by(sheet.totals.size, seat => "{who(seat)} {sheet.totals[seat]}")
+  expect game_before(tab) == ["Game {finished.size} {ending}. Points: {points.join(", ")}."]
+}
+
 fn expect_match(tab: BrowserTab, on_paper: PaperSeries) {
   sums = on_paper.totals()
   rows = List.filled_by(sums.size, seat => {
@@ -149,11 +161,13 @@ test "the screen shows a match as it stands on paper, and replays each game as i
       wait(2s)
       expect_board(tab, game.on_paper.game)
       expect_match(tab, game.on_paper)
+      expect_game_before(tab, game.on_paper.finished)
     }
 
     for index, sheet in game.on_paper.finished {
       tab.click("Replay game {index + 1}")
       expect_board(tab, sheet)
+      expect_game_before(tab, game.on_paper.finished[..index])
     }
   })
 }

@@ -100,7 +100,7 @@ pub view GameBoard(
     </div>
     <aside class="stack">
       <Standings played={@shown} seats={seats}/>
-      <History game={@shown.duel} seats={seats}/>
+      <History played={@shown} seats={seats}/>
     </aside>
   </div>
 }

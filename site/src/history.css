@@ -5,4 +5,4 @@ li, p { margin: 0; overflow-wrap: anywhere }
 b { font-family: var(--font-digits); word-spacing: -0.25em; white-space: nowrap }
 .note { margin-bottom: 0.75rem; font-size: 0.8rem }
 small { display: block }
-.round { padding: 0.3rem 0.6rem; border-radius: 0.4rem; background: var(--secondary); font-size: 0.8rem; font-weight: 600 }
+.round, .game-before { padding: 0.3rem 0.6rem; border-radius: 0.4rem; background: var(--secondary); font-size: 0.8rem; font-weight: 600 }

@@ -5,7 +5,9 @@ import ../../share/series { Series }
 import ./claims
 import ./seating { Seating }
 
-pub view History(game: Duel, seats: Seating) {
+pub view History(played: Series, seats: Seating) {
+  game = played.duel
+
   <section class="card history" aria-label="Moves" tabindex="0">
     <h2>"Moves"</h2>
     <p class="muted note">
@@ -21,6 +23,9 @@ pub view History(game: Duel, seats: Seating) {
           <li class="round">{round_summary(game, seats, turn / game.seats)}</li>
         }
         <li class="turn"><TurnReport game={game} seats={seats} turn={turn}/></li>
+      }
+      if played.earlier.last() is some(finished) {
+        <li class="game-before">{game_summary(finished, seats, played.earlier.size)}</li>
       }
     </ol>
   </section>
@@ -53,6 +58,17 @@ fn round_summary(game: Duel, seats: Seating, round: Size) -> Text {
   }
 
   "Round {round + 1}: {if gains.is_empty() { "no points" } else { gains.join(", ") }}"
+}
+
+// A match's line is cleared as soon as a game ends, so this is where its last pair is seen.
+fn game_summary(finished: Duel, seats: Seating, number: Size) -> Text {
+  ending: Text = match claims.claims_of(finished).last() {
+    some(last) => "ended with {seats.name_claim(last)}"
+    none => "had no pair"
+  }
+
+  points = List.filled_by(finished.seats, seat => "{seats.who(seat)} {scoring.score(finished, seat)}")
+  "Game {number} {ending}. Points: {points.join(", ")}."
 }
 
 // The game after this many turns. It isn't known when a player resigned, so only the end shows

@@ -35,7 +35,11 @@ pub fn Seating.consequences(self, effect: Effect) -> Text {
 }
 
 fn Seating.list_claims(self, changed: [Claim]) -> Text {
-  listed(changed.map(it => "{@whose(it.seat)} {claims.written(it.pair)}"))
+  listed(changed.map(it => @name_claim(it)))
+}
+
+pub fn Seating.name_claim(self, made: Claim) -> Text {
+  "{@whose(made.seat)} {claims.written(made.pair)}"
 }
 
 // Says whose turn it is, or who won.
