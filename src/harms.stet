@@ -59,6 +59,16 @@ pub proof fn games_go_on_counting(was: Game, now: Game?, user_id: Str, time: Mom
   }
 }
 
+// A link that has been sent goes on leading to the same host's game. Only they can change its
+// settings, and never once it has begun or under a guest who has sat down to them.
+pub proof fn settings_are_safe(was: Game, now: Game, user_id: Str, time: Moment) {
+  require is_fair(was, now, user_id, time)
+  claim now.code == was.code and now.players[0] == was.players[0]
+  claim if now.setup != was.setup {
+    was.players == [Text(user_id)] and was.play is none and now.play is none
+  }
+}
+
 // Someone who has resigned, or who has no seat, can't write, skip or resign for anyone.
 pub proof fn onlookers_change_no_turn(was: Game, now: Game?, user_id: Str, time: Moment) {
   require is_fair(was, now, user_id, time) and is_sound(was)
