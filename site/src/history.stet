@@ -67,7 +67,8 @@ fn game_summary(finished: Duel, seats: Seating, number: Size) -> Text {
     none => "had no pair"
   }
 
-  points = List.filled_by(finished.seats, seat => "{seats.who(seat)} {scoring.score(finished, seat)}")
+  points =
+    List.filled_by(finished.seats, seat => "{seats.who(seat)} {scoring.score(finished, seat)}")
   "Game {number} {ending}. Points: {points.join(", ")}."
 }
 

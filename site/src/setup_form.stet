@@ -25,6 +25,7 @@ pub view SetupForm(
     if @digits.is_empty() { shuffle() }
   }
 
+  // allow(unchecked-edit): `change_settings` is sent what these began with, and checks that.
   <form class="card setup" on.submit={await on.save(read_fields(form))}>
     children()
     <Field label="Name of the game" name="title" value={title} required/>
