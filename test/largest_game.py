@@ -1,8 +1,8 @@
 #!/usr/bin/env python3
 """Plays the largest game and match on the built server, which starts with no data and logs its mail.
 
-Six people join and play ten rounds, and the server is killed halfway through each game. Their final
-points have to match a count that's kept here.
+The host first corrects the settings. Six people then join and play ten rounds, and the server is
+killed halfway through each game. Their final points have to match a count that's kept here.
 """
 import json
 import os
@@ -77,10 +77,12 @@ class Player:
 def begin_game(players, game_format):
     host = players[0]
     setup = dict(title="Largest", opening=list(map(int, OPENING)), rounds=ROUNDS, pace="steady")
-    game = host.call("lobby/host", chosen=dict(setup, format=game_format))
-    code = host.call("games/one", id=game)["code"]
+    game = host.call("lobby/host", chosen=dict(setup, format="one_game"))
+    hosted = host.call("games/one", id=game)
+    corrected = dict(setup, title="🎲" * 60, format=game_format)
+    host.call("lobby/change_settings", id=game, setup_seen=hosted["setup"], chosen=corrected)
     for guest in players[1:]:
-        guest.call("lobby/take_seat", code=code)
+        guest.call("lobby/take_seat", code=hosted["code"], setup_seen=corrected)
     seated = [player["id"] for player in host.call("games/one", id=game)["players"]]
     host.call("moves/begin", id=game, player_ids=seated)
     return game
