@@ -2,7 +2,7 @@
 
 A number duel for two to six friends, as a web app written in Stet. Players take turns adding a pair of digits to a shared line. The pair 3 2 claims that the whole line has exactly three twos, counting the claim itself, so each move can ruin old claims or make them come true. After every round, you collect a point for each of your claims that's true.
 
-A host invites friends by a link or a code, and everyone's screen follows the game as it's played. You can preview a pair before you write it, replay a finished game, ask for a rematch, or practice against the computer with no account.
+A host invites friends by a link or a code, and everyone's screen follows the game as it's played. Until a guest sits down, the host can correct the settings and keep the link. You can preview a pair before you write it, replay a finished game, ask for a rematch, or practice against the computer with no account.
 
 Seats don't have equal chances, so a host can choose a match. It has one game for each player, each leads one, and the highest total wins.
 
@@ -29,7 +29,8 @@ Of the game, in share/:
 Of the calls that a player makes, in src/:
 - A pair is accepted exactly when the game is in play, it's the caller's turn, they've seen every game and turn so far, and the pair is new. That pair is what's saved. So a move against an older line or an earlier game is refused, and changes nothing.
 - A skip is accepted exactly when the game is in play, the turn's time is up, and it comes from a rival who is still playing and has seen every game and turn. A player can resign exactly when the game is in play and they haven't yet.
-- "Take a seat" seats a newcomer only if they have that game's code, and changes no other game.
+- "Take a seat" seats a newcomer only if they have that game's code, and changes no other game. If the call says which settings they were shown, those are the ones that they sit down to.
+- A save of the settings is accepted exactly when it comes from the host of a waiting game, and either changes nothing or is made against the saved settings with no guest seated. So neither limit on hosting refuses it. It saves all five settings under the same address, and changes nothing else in that game or any other. One that's refused changes nothing.
 - Only the host can begin a game, and always can with two or more players, if they're the ones that the host saw. Until then a guest can leave or be removed by the host, and nobody else loses a seat by that.
 - A game's screen is sent the saved turns, a match's earlier games and the caller's own seat, and is refused to anyone who has no seat.
 - The function that words a result as won, tied, lost or resigned agrees with the winners.
@@ -39,7 +40,8 @@ Of every change that the server can save, including by code that's added later:
 - Once a game has begun, its turns are only added to, its players and settings stay the same, and it's never deleted. Nothing is played or sat out after it's over.
 - Nobody loses a turn before their time is up, unless they've resigned, and only a rival who's still playing can skip them.
 - Nobody resigns for someone else, or twice, and a game never waits for someone who has resigned.
-- Nobody is seated by someone else, or twice, or after they've been removed. A game keeps its settings, its code and its host, and only the host can begin it, remove a player or call it off.
+- Nobody is seated by someone else, or twice, or after they've been removed. A game keeps its code and its host, and only the host can begin it, remove a player or call it off.
+- Only the host can change a game's settings, and only while it's waiting and no guest is seated.
 - The host leads a single game, and the first of a match. The change that ends a match's game begins the next, unless that was the last or one player is left. The next is a fresh line with a full clock, the next seat leads it, and whoever had resigned is still out.
 - Only a player offers a rematch, and only once the game is over.
 - A game is added only if its host then has at most 100 that were hosted in the last 24 hours, counted over all the saved games. It's saved with the time at which it was hosted, which never changes.
@@ -74,7 +76,8 @@ The server won't start on another release's games if one has a repeated pair, se
 share/paper.tests keeps a game or a match as friends would with a pencil, and calls none of the game's code. Generated games are compared with it in share/, through the server, and in a tab. Through the server they have up to three rounds, and in a tab up to four players too. A match has up to four players in both, and in a tab one or two rounds. One game and one match of the largest size are played on the built server.
 
 - Everything that the page draws, including the words for verdicts and previews, and that it sends which game and turn the writer saw. The tab's games read back the colors, scores, previews, history and replay, and a match's table.
-- That a screen follows a match to its next game and clears the chosen pair, and that a replay says when it's your turn.
+- That a screen follows a match to its next game and clears the chosen pair, that "Moves" says how the game before ended, and that a replay says when it's your turn.
+- That "Change settings" starts from the saved settings, keeps what was typed when it's refused and fits a phone, that other screens follow a save, and that the page sends which settings a host or a guest saw.
 - That Enter after typed digits writes the pair or does nothing, and that a hidden tab's title keeps up.
 - That names which look alike are numbered, on their avatars too, and that none turns round the digits beside it. Only `--browser` measures that, and that each screen fits a phone.
 - That at 390 by 800 a game opens on its scores, and a match on its totals too, and that two taps bring the keys, the preview, "Write it" and the time left into view. That's measured in Chromium, with lines of up to 59 pairs and names of 30 Ws. Names made of far wider symbols could still overfill the screen.
