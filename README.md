@@ -6,7 +6,7 @@ A host invites friends by a link or a code, and everyone's screen follows the ga
 
 Seats don't have equal chances, so a host can choose a match. It has one game for each player, each leads one, and the highest total wins.
 
-An account may host at most 100 games in any 24 hours, including rematches. A match counts as one. The limit is for each account, so it doesn't stop someone who has many accounts.
+An account may host at most 100 games in any 24 hours, including rematches. A match counts as one, and a game that's called off doesn't count. The limit is for each account, so it doesn't stop someone who has many accounts.
 
     stet run       # then open the address that it prints
     stet test      # add --scripts to try the built server too, or --browser to measure every screen
@@ -17,55 +17,59 @@ It needs no settings, and Node 22.15 or later. Its tests need Chromium too. Join
 NOTES.md has the rules. Start reading at share/, which has the game itself, for both the page (site/) and the server (src/). src/state.stet and src/game_rules.stet say how saved games may change, and src/access.stet says who may see them.
 
 ## What's proved
-Of the game, in share/:
+The rules of the game, in share/:
 - The line is the opening digits and then every pair that was written, in order.
-- A claim is true exactly when its count matches every occurrence of its digit in that line, including the opening digits and the claim itself. One that's over stays false whatever is added.
-- A game's leader goes first, the others follow by seat, each has one turn a round, and the lead moves on by a seat. Players who have resigned sit out, but not past the end of the game.
+- A claim is true exactly when its count matches every occurrence of its digit in that line, including the opening digits and the claim itself. Once the line has too many of that digit, the claim stays false.
+- Each player has one turn a round. The leader goes first, the others follow by seat, and the next seat leads the next round. Players who have resigned sit out their turns.
 - A game is over exactly when its rounds are played or one player is left.
-- A finished round gives a player one point for each of their claims that's true at its end, and their score is the sum of those.
-- A total is the sum of a player's scores in a match's games, and their best score is the highest of those.
-- The winners are those who haven't resigned and have the highest total among them, once the last game is over.
+- A finished round gives a player one point for each of their claims that's true at its end, and their score is the sum of those points.
+- A player's total is the sum of their scores in a match's games, and their best score is the highest of them.
+- Once the last game is over, the winners are the players with the highest total, leaving out any who have resigned.
 
-Of the calls that a player makes, in src/:
-- A pair is accepted exactly when the game is in play, it's the caller's turn, they've seen every game and turn so far, and the pair is new. That pair is what's saved. So a move against an older line or an earlier game is refused, and changes nothing.
-- A skip is accepted exactly when the game is in play, the turn's time is up, and it comes from a rival who is still playing and has seen every game and turn. A player can resign exactly when the game is in play and they haven't yet.
-- "Take a seat" seats a newcomer only if they have that game's code, and changes no other game. If the call says which settings they were shown, those are the ones that they sit down to.
-- A save of the settings is accepted exactly when it comes from the host of a waiting game, and either changes nothing or is made against the saved settings with no guest seated. So neither limit on hosting refuses it. It saves all five settings under the same address, and changes nothing else in that game or any other. One that's refused changes nothing.
-- Only the host can begin a game, and always can with two or more players, if they're the ones that the host saw. Until then a guest can leave or be removed by the host, and nobody else loses a seat by that.
-- A game's screen is sent the saved turns, a match's earlier games and the caller's own seat, and is refused to anyone who has no seat.
-- The function that words a result as won, tied, lost or resigned agrees with the winners.
+What the server does when a player asks, in src/:
+- A pair is accepted exactly when the game is in play, it's the sender's turn, they've seen the latest line, and the pair is new. That pair is what's saved. A move against an older line, or a match's earlier game, is refused and changes nothing.
+- A skip is accepted exactly when the game is in play, the turn's time is up, and it comes from a rival who is still playing and has seen the latest line.
+- A player can resign exactly when the game is in play and they haven't resigned yet.
+- "Take a seat" seats a newcomer only if they have that game's code, and changes no other game. If their page says which settings it showed, those are the ones that they sit down to. "Join the rematch" has no such check.
+- A change of settings is accepted exactly when it comes from the host of a waiting game, no guest is seated, and the form began from the settings that are saved now. The host can also save the same settings again, at any time before the game begins. Neither limit on hosting refuses a save.
+- A save stores all five settings under the same address, and changes nothing else in any game. One that's refused changes nothing.
+- Only the host can begin a game. They always can with two or more players, if those are the players that they saw. Until then a guest can leave or be removed by the host, and nobody else loses a seat by that.
+- A game's screen is sent the saved settings and turns, a match's earlier games and the viewer's own seat. It's refused to anyone who has no seat.
+- The server's verdict on a player, which is won, tied, lost or resigned, agrees with the winners.
 
-Of every change that the server can save, including by code that's added later:
-- A pair is never repeated, and is written only by the player whose turn it is, one at a time.
-- Once a game has begun, its turns are only added to, its players and settings stay the same, and it's never deleted. Nothing is played or sat out after it's over.
+What holds whenever the server saves anything, even in code that's added later (src/state.stet and src/harms.stet):
+- A pair is never repeated on a line, and is written only by the player whose turn it is, one at a time.
+- Once a game has begun, its turns are only added to, its players and settings stay the same, and it's never deleted.
+- Nobody loses a point, and a finished game's result never changes.
 - Nobody loses a turn before their time is up, unless they've resigned, and only a rival who's still playing can skip them.
 - Nobody resigns for someone else, or twice, and a game never waits for someone who has resigned.
-- Nobody is seated by someone else, or twice, or after they've been removed. A game keeps its code and its host, and only the host can begin it, remove a player or call it off.
+- Someone who has resigned, or has no seat, can't affect play.
+- A game ends only when its rounds are played or one player is left. It then has a winner, and gets no more turns.
+- Nobody is seated by someone else, or twice, or after they've been removed.
+- A game keeps its code and its host. Only the host can begin it, remove a player or call it off.
 - Only the host can change a game's settings, and only while it's waiting and no guest is seated.
-- The host leads a single game, and the first of a match. The change that ends a match's game begins the next, unless that was the last or one player is left. The next is a fresh line with a full clock, the next seat leads it, and whoever had resigned is still out.
 - Only a player offers a rematch, and only once the game is over.
-- A game is added only if its host then has at most 100 that were hosted in the last 24 hours, counted over all the saved games. It's saved with the time at which it was hosted, which never changes.
+- Nobody can host a game if they already have 100 from the last 24 hours. A game that's called off stops counting, and nothing else changes whom it counts against or for how long.
 
-src/harms.stet starts from rules that are proved of every change too, and proves that they're enough for any game that was made under them. Nobody loses a point, a finished game's result never changes, someone who has resigned or has no seat can't affect play, and a game ends only when its rounds are played or one player is left, and then has a winner. Nothing that's done to a game changes whom it counts against or for how long, unless its host calls it off.
-
-It proves these of a match too:
+The same is proved of these rules of a match:
+- The host leads its first game, as they do a single game. The next begins as soon as one ends, on a fresh line with a full clock. The next seat leads it, and whoever had resigned is still out.
+- It has exactly one game in play until it's over, which is when it has had a game for each player, or has one player left.
 - If it's played to its end, every player has had each place in the order exactly once, from the same opening digits.
 - Its finished games never change, and no total ever falls.
-- Until it's over, exactly one of its games is in play. It's only over once it has had a game for each player, or has one player left.
 
-Of what the page works out, in site/src/claims.stet and history.stet:
-- The list of claims has every pair in order, each with its writer, its count and the right color.
-- A preview has the new pair's color, and just the claims that it would ruin or make true.
-- A step of the replay has just the turns up to that one, and has no winner before the last. In a match, it has just the games before that one too.
+What the page works out, in site/src/claims.stet and history.stet:
+- The list of claims has every pair in order, each with its writer, the count of its digit, and whether it's true, short or over.
+- A preview says how the new pair would stand, and lists just the claims that it would ruin or make true.
+- A step of the replay has the line as it was after that turn, and no winner before the last turn. In a match, it has just the games before that one too. Whom a step credits with each pair and point isn't proved, and in a match's later games it isn't tested either.
 
-Apart from the server's rules and checks, and the indexes of players and codes, only two functions can look inside a saved game. One gives it only for the id of one of its players, and the other only for its code, while it's waiting.
+Code can get at a saved game in only two ways. One needs the id of one of its players, and the other needs its code, and works only while it's waiting. The exceptions are the server's own rules and checks, and its indexes of players and codes.
 
 ### Where the proofs stop
-- They take Stet's store on trust, and its sign-in to say who is calling. They say nothing of a call that panics, which saves nothing.
-- The 24 hours go by the server's clock, so setting that forward makes room early.
-- The server's rules are about changes. The games that another release saved are only checked for being sound, as below.
-- The server's rules don't know who was invited, or which game a rematch's code should lead to. Nor does a proof say whose id or which code a query passes to those two functions, apart from the query for a game's screen. So code that's added later could seat a stranger or show them a game, and only the tests would object.
-- They end at the values that a view is given. Drawing those is only tested.
+- Nothing that's drawn is proved, including the colors and words such as "You won". Nor is which name goes with which seat, or which figures go in "Your games" and "Finished games". Those are only tested.
+- Keeping strangers out is only partly proved. The rules for saving don't know who was invited, or which game is a rematch of which. And only a game's screen is proved to fetch its game with the viewer's own id. So code that's added later could seat a stranger or show them a game, and only the tests would object.
+- Times go by the server's clock, so setting it forward ends a turn's time, or the 24 hours, early. That a turn lasts two minutes, an hour or a day, as the host chose, is only tested.
+- The rules for saving cover what this release saves. Games that another release saved are only checked at the start, as below.
+- The proofs trust Stet's store to keep the data, and its sign-in to say who is asking. They say nothing of a request that panics, which saves nothing.
 
 ## What's checked as it runs
 The limits on a digit, an opening, a name, rounds and seats are checked wherever one is read or made. The store refuses a second game with the same code. The server's rules are also checked at each change, as well as proved.
