@@ -1,6 +1,8 @@
 import test_tabs { css }
-import server/scenarios { TestClient, becomes_true }
+import server/scenarios { TestClient, becomes_true, wait }
 import ./account { joined }
+import ./board { headline }
+import ./corrections { as_hosted, saturday, setup_of }
 import ./games
 import ./lobby { code_of, friday, player_id }
 import ./main { at_once, play }
@@ -9,8 +11,8 @@ import ./moves { beginning, begun }
 with scenarios
 
 // Returns the id of a game that everyone but its host has resigned from.
-pub fn finished_game(people: [TestClient]) -> Text {
-  id = begun(people)
+pub fn finished_game(people: [TestClient], chosen: Setup = friday) -> Text {
+  id = begun(people, chosen)
   for guest in people[1..] { guest.send(Server.moves.resign(id)) }
   id
 }
@@ -71,6 +73,48 @@ test "a player isn't offered a seat in a rematch that has begun without them" wi
     tab = people[2].open_tab("/games/{id}")
     expect not tab.is_visible("Join the rematch")
     expect tab.is_visible("The rematch has no seat for you.")
+  })
+}
+
+// Has this player host the rematch and save these settings for it, and returns its id.
+fn corrected_rematch(host: TestClient, id: Str, chosen: Setup) -> Text {
+  again = host.send(Server.rematch.ask(id))
+  host.send(Server.lobby.change_settings(again, setup_of(host, again), chosen))
+  again
+}
+
+test "a rematch with other settings opens its invitation, and seats nobody" with test_tabs {
+  play(() => {
+    people = [joined("ann"), joined("bo")]
+    id = finished_game(people, as_hosted)
+    again = corrected_rematch(people[1], id, saturday)
+    (ann, bo) = (people[0].open_tab("/games/{id}"), people[1].open_tab("/games/{again}"))
+    ann.click("Join the rematch")
+    expect ann.address() == "/join/{code_of(people[1], again)}" and headline(ann) == "Saturday"
+    expect ann.is_visible("A match") and ann.is_visible("1 round · Two minutes for a turn")
+    expect ann.texts(css(".opening .digit")) == ["5", "5"]
+    wait(5s)
+    expect bo.texts(css(".seats .name")) == ["bo"] and bo.is_disabled("Begin the game")
+
+    ann.click("Take a seat")
+    expect ann.address() == bo.address() and names_in(people[0], again) == ["bo", "ann"]
+    ann.back()
+    ann.click("Join the rematch")
+    expect ann.address() == bo.address()
+  })
+}
+
+test "a press on Rematch that a corrected rematch overtakes opens its invitation" with test_tabs {
+  play(() => {
+    people = [joined("ann"), joined("bo")]
+    id = finished_game(people, as_hosted)
+    ann = people[0].open_tab("/games/{id}")
+    ann.set_network(:late_request(3s))
+    ann.click("Rematch")
+    again = corrected_rematch(people[1], id, saturday)
+    wait(4s)
+    expect ann.address() == "/join/{code_of(people[1], again)}"
+    expect names_in(people[1], again) == ["bo"]
   })
 }
 
