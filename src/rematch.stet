@@ -33,6 +33,16 @@ Request is backend.Change {
         or every id: Text { (old db).game(id) is not none or db.game(id) is none }
     }
 
+    // The finished game's settings are the only ones that this player has been shown.
+    claim if succeeds {
+      (old db).game(@id) is some(seen) and every id: Text {
+        if db.game(id) is some(now) and is_newly_seated((old db).game(id), now, user.id) {
+          (now.setup.title, now.setup.format) == (seen.setup.title, seen.setup.format)
+            and (now.setup.rounds, now.setup.pace) == (seen.setup.rounds, seen.setup.pace)
+        }
+      }
+    }
+
     finished = access.own_game(db, user.id, @id)
     if not finished.is_over() { fail calls.invalid("This game isn't over yet.") }
     if offered_code(db, finished) is some(code) { return join(edit db, user.id, code) }
@@ -56,6 +66,10 @@ Request is backend.Change {
 
     new_id
   }
+}
+
+spec fn is_newly_seated(was: Game?, now: Game, user_id: Str) -> Bool {
+  now.players.has(user_id) and was?.players.has(user_id) != true
 }
 
 fn join(edit db: State, user_id: Str, code: Str) -> Text {

@@ -118,6 +118,38 @@ test "a press on Rematch that a corrected rematch overtakes opens its invitation
   })
 }
 
+type Setting = title | format | opening | rounds | pace
+
+// The finished game's settings, with these taken from Saturday's.
+fn changed_in(settings: [Setting]) -> Setup {
+  Setup {
+    title: if settings.has(:title) { saturday.title } else { as_hosted.title },
+    format: if settings.has(:format) { saturday.format } else { as_hosted.format },
+    opening: if settings.has(:opening) { saturday.opening } else { as_hosted.opening },
+    rounds: if settings.has(:rounds) { saturday.rounds } else { as_hosted.rounds },
+    pace: if settings.has(:pace) { saturday.pace } else { as_hosted.pace },
+  }
+}
+
+test "one press seats a player just when nothing but the opening digits has changed"
+    with test_tabs {
+  set_time_limit(2m)
+  play(() => {
+    changed = Setting.all.filter(_ => each(false, true))
+    people = [joined("ann"), joined("bo")]
+    id = finished_game(people, as_hosted)
+    again = corrected_rematch(people[1], id, changed_in(changed))
+    ann = people[0].open_tab("/games/{id}")
+    ann.click("Join the rematch")
+    expect (ann.address(), names_in(people[1], again))
+      == if changed.all(setting => setting is :opening) {
+        ("/games/{again}", ["bo", "ann"])
+      } else {
+        ("/join/{code_of(people[1], again)}", ["bo"])
+      }
+  })
+}
+
 type Event = asks(Seat) | leaves(Seat) | is_removed(Seat) | begins | is_called_off | fills_up
 type Seat = Int where 0 <= it <= 2
 type Events = List<Event> where it.size <= 8
