@@ -1,8 +1,5 @@
 # Notes
 
-## Open question
-- **May a host change the settings once a guest has sat down?** The ticket that added "Change settings" doesn't say, and a rule below says that a host can't change the settings that their guests sat down to. So that's refused, for the name too, until every guest has left. A guest who leaves can come back by the same link. This matters most in a rematch, which friends may join within seconds. If it should be allowed, should the guests have to agree again?
-
 ## Rules that must always hold
 ### The line
 - A claim is true only when its count matches every occurrence of its digit in the whole line, including the opening digits and the claim itself.
@@ -26,9 +23,10 @@
 - Nobody hosts more than 100 games that count, by any route, even with requests at the same moment. A game counts against its host from when it's hosted until it's exactly 24 hours old or is called off, whether it's waiting, in play or over.
 - That limit never stops a game that already exists from being joined, begun or played, and never deletes one.
 - A match counts as one game toward both limits on hosting, from when it's hosted. Neither limit ever stops its next game.
-- Only the host can change a game's settings, which include its name, and never once it has begun.
+- Only the host can change a game's settings, which include its name, and never while a guest is seated or once it has begun.
 - A corrected game keeps its address, its code and its host. It still counts from when it was first hosted, and neither limit refuses a correction.
 - Correcting a rematch never changes the game that it came from.
+- Nobody is seated in a rematch whose name, what to play, rounds or time for a turn differ from what they were shown, even if its host saves at the same moment.
 
 ### Who may see and do what
 - **A visitor** can read the rules, practice against the computer, and create an account.
@@ -63,7 +61,7 @@
 - Any finished game of a match can be replayed, even during a later one. Meanwhile the page says when it's the player's turn, and has a way back. The scores beside a replay are as they stood then, and the table is always up to date.
 - A match has one address and one entry in "Your games", and then one row of "Finished games", with the player's total. It counts once toward "Played" and "Won", and "Best score" takes its best single game.
 - A rematch is a new game that starts out with the same settings and fresh opening digits. A match's rematch starts out as a match, and is offered only once the whole match is over. Whoever asks first hosts it, and the others can join it from the finished game until it begins. A player who has missed it, been removed from it or finds it full is told that it has no seat for them.
-- A rematch's host can correct it like any other game. "Join the rematch" seats a player in it as it then stands, and its waiting room shows them the settings.
+- A rematch's host can correct it like any other game. If its name, what to play, rounds or time for a turn then differ from the finished game's, asking to join opens its invitation and seats nobody, even if the button still read "Rematch". Otherwise one press seats a player, whatever the opening digits. A player who's already seated goes straight to their seat.
 - A rematch's host may leave it waiting, and the others can host a new game.
 - A rematch counts against whoever hosts it, and not against those who join it. If it's refused, another player can still ask for it.
 - A restart doesn't reset the count of hosted games. Games that were saved before there was a limit don't count.

@@ -30,7 +30,8 @@ What the server does when a player asks, in src/:
 - A pair is accepted exactly when the game is in play, it's the sender's turn, they've seen the latest line, and the pair is new. That pair is what's saved. A move against an older line, or a match's earlier game, is refused and changes nothing.
 - A skip is accepted exactly when the game is in play, the turn's time is up, and it comes from a rival who is still playing and has seen the latest line.
 - A player can resign exactly when the game is in play and they haven't resigned yet.
-- "Take a seat" seats a newcomer only if they have that game's code, and changes no other game. If their page says which settings it showed, those are the ones that they sit down to. "Join the rematch" has no such check.
+- "Take a seat" seats a newcomer only if they have that game's code, and changes no other game. If their page says which settings it showed, those are the ones that they sit down to.
+- "Rematch" and "Join the rematch" give a player a new seat only in a game that has the finished game's name, what to play, rounds and time for a turn. That they open the invitation otherwise is only tested.
 - A change of settings is accepted exactly when it comes from the host of a waiting game, no guest is seated, and the form began from the settings that are saved now. The host can also save the same settings again, at any time before the game begins. Neither limit on hosting refuses a save.
 - A save stores all five settings under the same address, and changes nothing else in any game. One that's refused changes nothing.
 - Only the host can begin a game. They always can with two or more players, if those are the players that they saw. Until then a guest can leave or be removed by the host, and nobody else loses a seat by that.

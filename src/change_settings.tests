@@ -197,12 +197,12 @@ test "a rematch is turned into a match, and the game that it came from stays as 
     ann = people[0].open_tab("/games/{id}")
     if each(true, false) {
       ann.visit("/join/{people[1].send(Server.games.mine())[0].code}")
-      expect ann.is_visible("A match") and ann.is_visible("3 rounds · Two minutes for a turn")
-      ann.click("Take a seat")
     } else {
       ann.click("Join the rematch")
     }
 
+    expect ann.is_visible("A match") and ann.is_visible("3 rounds · Two minutes for a turn")
+    ann.click("Take a seat")
     expect ann.address() == bo.address() and summary(ann) == summary(bo)
     expect becomes_true(5s, () => bo.is_visible("Remove ann"))
     bo.click("Begin the game")

@@ -8,7 +8,7 @@ import ./lobby { code_of, friday, gathered }
 import ./main { at_once, play }
 import ./matches { games_of, match_with }
 import ./moves { beginning, begun, duel_of, write_all }
-import ./rematch { finished_game }
+import ./rematch { finished_game, seated_in_rematch }
 
 with scenarios
 
@@ -174,9 +174,13 @@ test "of a game and a rematch that are asked for at once, just one is the hundre
   set_time_limit(5m)
   play(() => {
     people = [joined("ann"), joined("bo")]
-    asked = [Server.lobby.host(friday), Server.rematch.ask(finished_game(people))]
+    id = finished_game(people)
     begin_games(people, 98)
-    replies = at_once(2, i => people[0].post_call(asked[i]))
+    replies = at_once(2, i => {
+      if i == 0 { return people[0].post_call(Server.lobby.host(friday)) }
+      people[0].post_call(Server.rematch.ask(id))
+    })
+
     expect replies.count(reply => reply.status() == 200) == 1
     expect replies.count(reply => reply.contains(too_many)) == 1
     expect people[0].send(Server.games.mine()).count(game => game.duel is none) == 1
@@ -225,16 +229,19 @@ test "whatever has happened, a game is hosted just when a list of the games has 
     for event in events + [:hosts(:ann), :asks_for_rematch(:ann)] {
       match event {
         :hosts(host) | :asks_for_rematch(host) => {
-          call = if event is :hosts(_) {
-            Server.lobby.host(friday)
-          } else {
+          if event is :asks_for_rematch(_) {
             bo.send(Server.moves.resign(noted[next_to_end].id))
             next_to_end += 1
-            Server.rematch.ask(noted[next_to_end - 1].id)
           }
 
           expected = refusal_on_paper(noted, host)
-          id = people[Int(host)].send(call) catch error {
+          id = {
+            if event is :hosts(_) {
+              people[Int(host)].send(Server.lobby.host(friday))
+            } else {
+              seated_in_rematch(people[Int(host)], noted[next_to_end - 1].id)
+            }
+          } catch error {
             expect expected == error.message
             continue
           }

@@ -120,36 +120,35 @@ export mutation take_seat(
     (old db).game(result)?.players.has(user.id) == true or db.game(result)?.setup == seen
   }
 
-  (_, game) = access.invited_game(db, user.id, code)
+  (id, game) = access.invited_game(db, user.id, code)
   if setup_seen is some(seen) and seen != game.setup and not game.players.has(user.id) {
     fail calls.invalid("The host has just changed the settings. Look them over, and try again.")
   }
 
-  seat(edit db, user.id, code)
+  seat(edit db, user.id, id, game)
+  id
 }
 
-pub fn seat(edit db: State, user_id: Str, code: Str) -> Text {
+// `found` is the game that this user's code led to, once its settings have been checked.
+pub fn seat(edit db: State, user_id: Str, id: Str, found: Game) {
+  proved require identical(db.game(id), some(found))
+  proved require found.players.has(user_id)
+    or (found.play is none and not found.removed.has(user_id))
   spec before = old db
   claim if succeeds {
-    db.games.differs_only_at(before.games, result)
+    db.games.differs_only_at(before.games, id)
       and identical(db.names, before.names)
-      and before.game(result) is some(was)
-      and db.game(result) is some(now)
-      and if was.players.has(user_id) {
-        identical(now, was)
+      and db.game(id) is some(now)
+      and if found.players.has(user_id) {
+        identical(now, found)
       } else {
-        was.play is none
-          and was.code == invite_code.normalized(code)
-          and not was.removed.has(user_id)
-          and identical(now, Game { ..was, players: was.players + [Text(user_id)] })
+        identical(now, Game { ..found, players: found.players + [Text(user_id)] })
       }
   }
 
-  (id, found) = access.invited_game(db, user_id, code)
-  if found.players.has(user_id) { return id }
+  if found.players.has(user_id) { return }
   if found.players.size >= max_seats { fail calls.invalid("All {max_seats} seats are taken.") }
   db.save_game(id, Game { ..found, players: found.players + [Text(user_id)] })
-  id
 }
 
 export mutation leave(user: User, edit db: State, id: Text) {

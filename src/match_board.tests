@@ -9,7 +9,7 @@ import ./lobby { friday }
 import ./main { play }
 import ./matches { games_of, match_with }
 import ./moves { begun, write_all, writing }
-import ./rematch
+import ./rematch { seated_in_rematch }
 
 with scenarios, test_tabs
 
@@ -223,7 +223,7 @@ test "three players keep their rows, and a rematch is a match for those who join
     expect bo.attribute(css(".standings li:first-child .avatar"), "class") == color
 
     bo.click("Rematch")
-    again = people[0].send(Server.rematch.ask(id))
+    again = seated_in_rematch(people[0], id)
     expect becomes_true(5s, () => bo.is_visible("Remove ann")) and bo.is_visible("A match")
     bo.click("Begin the game")
     expect bo.address() == "/games/{again}" and bo.is_visible("Game 1 of 2")

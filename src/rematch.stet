@@ -11,15 +11,18 @@ import ./game_rules
 import ./lobby
 import ./state { State }
 
-// The first to ask hosts the rematch, and the others join it. Returns its id.
-export mutation ask(_user: User, id: Text) -> After<Request, Text> {
+// Where a player goes once they've asked. With an `invitation`, they have no seat yet.
+pub type Destination = seat(game_id: Text) | invitation(code: Text)
+
+// The first to ask hosts the rematch, and the others join it.
+export mutation ask(_user: User, id: Text) -> After<Request, Destination> {
   After(Request { id, code: invite_code.random(), opening: setup.random_opening() })
 }
 
 data Request { id: Text, code: Text, opening: Opening }
 
 Request is backend.Change {
-  fn save(self, user: User, edit db: State, edit tx: Tx) -> Text {
+  fn save(self, user: User, edit db: State, edit tx: Tx) -> Destination {
     // This changes two games. Without this claim, the proof of `State.rules` gets lost in them.
     claim if succeeds and user.id == tx.user_id {
       identical(db.names, (old db).names) and every id: Text {
@@ -45,7 +48,9 @@ Request is backend.Change {
 
     finished = access.own_game(db, user.id, @id)
     if not finished.is_over() { fail calls.invalid("This game isn't over yet.") }
-    if offered_code(db, finished) is some(code) { return join(edit db, user.id, code) }
+    if offered_code(db, finished) is some(code) {
+      return join(edit db, user.id, code, finished.setup)
+    }
 
     // If the limits on hosting refuse the new game, this isn't saved either.
     db.save_game(@id, Game { ..finished, rematch_code: @code })
@@ -64,7 +69,7 @@ Request is backend.Change {
       game_rules.no_change_is_fair(db.game(id), user.id, tx.now)
     }
 
-    new_id
+    :seat(new_id)
   }
 }
 
@@ -72,11 +77,17 @@ spec fn is_newly_seated(was: Game?, now: Game, user_id: Str) -> Bool {
   now.players.has(user_id) and was?.players.has(user_id) != true
 }
 
-fn join(edit db: State, user_id: Str, code: Str) -> Text {
-  lobby.seat(edit db, user_id, code) catch error {
+// A rematch's opening digits are always fresh, so a player expects only the other settings to last.
+fn join(edit db: State, user_id: Str, code: Str, setup_seen: Setup) -> Destination {
+  (id, again) = access.invited_game(db, user_id, code) catch error {
     if error.kind is :not_found { fail calls.invalid("The rematch has begun without you.") }
     fail error
   }
+
+  is_as_seen = again.setup == Setup { ..setup_seen, opening: again.setup.opening }
+  if not is_as_seen and not again.players.has(user_id) { return :invitation(code) }
+  lobby.seat(edit db, user_id, id, again)
+  :seat(id)
 }
 
 // It's `closed` to a player if the rematch has begun or filled up without them, or removed them.

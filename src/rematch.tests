@@ -2,7 +2,7 @@ import test_tabs { css }
 import server/scenarios { TestClient, becomes_true, wait }
 import ./account { joined }
 import ./board { headline }
-import ./corrections { as_hosted, saturday, setup_of }
+import ./corrections { as_hosted, guest_is_seated, saturday, setup_of }
 import ./games
 import ./lobby { code_of, friday, player_id }
 import ./main { at_once, play }
@@ -15,6 +15,12 @@ pub fn finished_game(people: [TestClient], chosen: Setup = friday) -> Text {
   id = begun(people, chosen)
   for guest in people[1..] { guest.send(Server.moves.resign(id)) }
   id
+}
+
+// Has this player ask for a rematch of this game, and returns the id of the one they're seated in.
+pub fn seated_in_rematch(player: TestClient, id: Str) -> Text {
+  :seat(again) = player.send(Server.rematch.ask(id)) else panic("they only got its invitation")
+  again
 }
 
 fn names_in(player: TestClient, id: Str) -> List<Text> {
@@ -40,8 +46,8 @@ test "one player asks for a rematch, and the other is offered a seat in it" with
 test "three players who ask at once end up in the same rematch" (_order: u32) {
   play(() => {
     people = ["ann", "bo", "cy"].map(name => joined(name))
-    asking = Server.rematch.ask(finished_game(people))
-    ids = at_once(3, i => people[i].send(asking))
+    id = finished_game(people)
+    ids = at_once(3, i => seated_in_rematch(people[i], id))
     expect Set.of(ids).size == 1 and names_in(people[0], ids[0]).sorted() == ["ann", "bo", "cy"]
   })
 }
@@ -53,11 +59,12 @@ test "a rematch waits for the game to end, can be asked for anew, and can't be j
     expect ann.send(Server.rematch.ask(begun(people))) fails e
       and e.message == "This game isn't over yet."
 
-    asking = Server.rematch.ask(finished_game(people))
+    id = finished_game(people)
+    asking = Server.rematch.ask(id)
     expect joined("mal").send(asking) fails e and e.kind is :not_found
-    ann.send(Server.lobby.call_off(ann.send(asking)))
-    again = bo.send(asking)
-    expect ann.send(asking) == again
+    ann.send(Server.lobby.call_off(seated_in_rematch(ann, id)))
+    again = seated_in_rematch(bo, id)
+    expect seated_in_rematch(ann, id) == again
     bo.send(Server.moves.begin(again, bo.send(Server.games.one(again)).players.map(it => it.id)))
     expect cy.send(asking) fails e and e.message == "The rematch has begun without you."
   })
@@ -67,7 +74,7 @@ test "a player isn't offered a seat in a rematch that has begun without them" wi
   play(() => {
     people = ["ann", "bo", "cy"].map(name => joined(name))
     id = finished_game(people)
-    again = people[0].send(Server.rematch.ask(id))
+    again = seated_in_rematch(people[0], id)
     _ = people[1].send(Server.rematch.ask(id))
     people[0].send(beginning(people[0], again))
     tab = people[2].open_tab("/games/{id}")
@@ -78,7 +85,7 @@ test "a player isn't offered a seat in a rematch that has begun without them" wi
 
 // Has this player host the rematch and save these settings for it, and returns its id.
 fn corrected_rematch(host: TestClient, id: Str, chosen: Setup) -> Text {
-  again = host.send(Server.rematch.ask(id))
+  again = seated_in_rematch(host, id)
   host.send(Server.lobby.change_settings(again, setup_of(host, again), chosen))
   again
 }
@@ -150,6 +157,48 @@ test "one press seats a player just when nothing but the opening digits has chan
   })
 }
 
+test "of a press and a correction at once, the one that comes first stands" (_order: u32) {
+  play(() => {
+    people = [joined("ann"), joined("bo")]
+    (ann, bo, id) = (people[0], people[1], finished_game(people, as_hosted))
+    again = seated_in_rematch(bo, id)
+    offered = bo.send(Server.games.one(again))
+    brisk = Setup { ..offered.setup, pace: :brisk }
+    replies = at_once(2, i => {
+      if i == 0 { return ann.post_call(Server.rematch.ask(id)) }
+      bo.post_call(Server.lobby.change_settings(again, offered.setup, brisk))
+    })
+
+    outcome = (setup_of(bo, again), names_in(bo, again))
+    if replies[1].status() == 200 {
+      expect outcome == (brisk, ["bo"]) and replies[0].contains(offered.code)
+    } else {
+      expect outcome == (offered.setup, ["bo", "ann"]) and replies[0].contains(again)
+      expect replies[1].contains(guest_is_seated)
+    }
+  })
+}
+
+test "a corrected rematch's code is kept from a player who was removed from it, or is too late" {
+  play(() => {
+    people = ["ann", "bo", "cy"].map(name => joined(name))
+    (ann, bo, cy) = (people[0], people[1], people[2])
+    id = finished_game(people, as_hosted)
+    again = corrected_rematch(bo, id, saturday)
+    _ = ann.send(Server.lobby.take_seat(code_of(bo, again), saturday))
+    if each(false, true) {
+      bo.send(beginning(bo, again))
+      expect cy.send(Server.rematch.ask(id)) fails e
+        and e.message == "The rematch has begun without you."
+      expect seated_in_rematch(ann, id) == again
+    } else {
+      bo.send(Server.lobby.remove_player(again, player_id(bo, again, 1)))
+      expect ann.send(Server.rematch.ask(id)) fails e
+        and e.message == "The host removed you from that game."
+    }
+  })
+}
+
 type Event = asks(Seat) | leaves(Seat) | is_removed(Seat) | begins | is_called_off | fills_up
 type Seat = Int where 0 <= it <= 2
 type Events = List<Event> where it.size <= 8
@@ -157,7 +206,7 @@ type Events = List<Event> where it.size <= 8
 // Ann hosts each rematch. An event that the server refuses changes nothing, so it's passed over.
 fn happen(event: Event, people: [TestClient], id: Str) {
   ann = copy people[0]
-  again = ann.send(Server.rematch.ask(id))
+  again = seated_in_rematch(ann, id)
   _ = match event {
     :asks(seat) => people[seat].post_call(Server.rematch.ask(id))
     :leaves(seat) => people[seat].post_call(Server.lobby.leave(again))

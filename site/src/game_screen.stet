@@ -18,8 +18,10 @@ view GameScreen(id: Text) at "/games/{id}" in LiveLayout {
   live clock = turn_clock.countdown(@game)
 
   fn play_again() {
-    new_id = await Server.rematch.ask(id)
-    router.push("/games/{new_id}")
+    match await Server.rematch.ask(id) {
+      :seat(game_id) => router.push("/games/{game_id}")
+      :invitation(code) => router.push("/join/{code}")
+    }
   }
 
   if seating.series_of(@game) is some(played) {
