@@ -9,7 +9,7 @@ import ./games
 
 with scenarios
 
-fn called(names: [Text]) -> List<TestClient> {
+pub fn called(names: [Text]) -> List<TestClient> {
   List.filled_by(names.size, seat => joined("p{seat}", name: names[seat]))
 }
 
@@ -45,6 +45,47 @@ test "a numbered name's avatar shows the number, on every screen" with test_tabs
     people[0].send(beginning(people[0], id))
     tab.visit("/games/{id}")
     expect tab.texts(css(".standings .avatar")) == ["AL", "S2", "S3", "Y4", "B5"]
+  })
+}
+
+// U+2800 is the blank Braille pattern, and U+200A is a hair space.
+test "a blank character doesn't let a name pass for another, for You, or for nothing"
+    with test_tabs {
+  play(() => {
+    (guests, numbered): (List<Text>, List<Int>) = each(
+      (["Sam", "Sam\u{2800}", "You\u{2800}", "\u{2800}", "Sam\u{fffc}"], [2, 3, 4, 5, 6]),
+      (["Ann\u{1}", "Y\u{200a}ou", "Bo (2)\u{2800}", "Cy"], [1, 2, 3, 4]),
+    )
+
+    people = called([Text("Ann")] + guests)
+    tab = people[0].open_tab("/games/{gathered(people)}")
+    expect seat_numbers(tab.texts(css(".seats .name"))) == numbered
+    tab.click("Begin the game")
+    expect seat_numbers(tab.texts(css(".standings .name"))) == numbered.filter(it => it != 1)
+  })
+}
+
+// The numbers of the seats whose names end in them.
+fn seat_numbers(shown: [Text]) -> List<Int> {
+  List.filled_by(shown.size, seat => seat + 1).filter(it => shown[it - 1].ends_with("({it})"))
+}
+
+test "names are numbered if their first four letters are the same" with test_tabs {
+  play(() => {
+    (guests, expected): (List<Text>, Text) = each(
+      (
+        ["David", "David", "Christopher", "Christine"],
+        "You, David (2), David (3), Christopher (4), Christine (5)",
+      ),
+      (
+        ["Maria Garcia Lopez", "Maria Garcia Lopez", "Mark", "Sam", "Samantha"],
+        "You, Maria Garcia Lopez (2), Maria Garcia Lopez (3), Mark, Sam, Samantha",
+      ),
+    )
+
+    people = called([Text("Ann")] + guests)
+    tab = people[0].open_tab("/games/{begun(people)}")
+    expect tab.texts(css(".standings .name")).join(", ") == expected
   })
 }
 
