@@ -6,9 +6,13 @@ import ./account
 import ./game { Game }
 import ./state { State }
 
-// In the order of their seats. A name that could be mistaken gets its seat's number, as in Sam (2).
+// In the order of their seats.
 pub fn in_game(db: State, game: Game) -> List<Text> {
-  names = game.players.map(player => direction.contained(account.name_of(db, player)))
+  told_apart(game.players.map(player => direction.contained(account.name_of(db, player))))
+}
+
+// A name that could be mistaken gets its seat's number, as in Sam (2).
+fn told_apart(names: [Text]) -> List<Text> {
   looks = names.map(name => look_of(name))
   List.filled_by(names.size, seat => {
     is_shared = looks.count(look => look == looks[seat]) > 1

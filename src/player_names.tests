@@ -1,4 +1,5 @@
 import test_tabs { browser_only, css }
+import unicode
 import server/scenarios { TestClient }
 import ../share/setup { Setup }
 import ./account { joined }
@@ -147,6 +148,76 @@ test "wherever a game's players are named, no two look alike, and none looks lik
     for guest in people[1..] { guest.send(Server.moves.resign(id)) }
     expect host.send(Server.games.finished())[0].rivals == shown[1..]
   })
+}
+
+// What names are made of here, and the letters and digits that a reader finds in each.
+table Part      | text: Str      | letters: Str {
+  y             | "Y"            | "y"
+  ou            | "ou"           | "ou"
+  wide_ou       | "ＯＵ"         | "ou"
+  double_s      | "SS"           | "ss"
+  sharp_s       | "ß"            | "ss"
+  capital_i     | "I"            | "i"
+  dotless_i     | "ı"            | "i"
+  e             | "e"            | "e"
+  accented_e    | "Ë"            | "ë"
+  loose_accent  | "e\u{308}"     | "ë"
+  hangul        | "김"           | "김"
+  two           | "2"            | "2"
+  number        | "(2)"          | "2"
+  spaced_number | "( 2\u{2800})" | "2"
+  number_sign   | "⑵"            | "2"
+  space         | " "            | ""
+  hair_space    | "\u{200a}"     | ""
+  braille_blank | "\u{2800}"     | ""
+  hangul_blank  | "\u{3164}"     | ""
+  control       | "\u{1}"        | ""
+  dot           | "."            | ""
+  emoji         | "🎲"           | ""
+}
+
+type Parts = List<Part> where it.size <= 5
+type Guests = List<Parts> where it.size <= 3
+
+fn letters_in(parts: [Part]) -> List<Char> { parts.flat_map(part => part.letters.chars.list()) }
+
+fn first_four(parts: [Part]) -> List<Char> {
+  var letters = letters_in(parts)
+  letters.truncate(4)
+  letters
+}
+
+// Each name has a twin that begins with the same parts, since names drawn blindly seldom do.
+test "a name is numbered just when its letters and digits could be mistaken" (
+  guests: Guests,
+  endings: (Parts, Parts),
+) {
+  company = guests.flat_map(parts => [parts + endings.0, parts + endings.1])
+  names = company.map(parts => parts.map(part => Text(part.text)).join(""))
+  for seat, shown in told_apart(names) {
+    parts = company[seat]
+    last = parts.last_where(part => not part.letters.is_empty())
+    is_numbered = company.count(other => first_four(other) == first_four(parts)) > 1
+      or letters_in(parts) == ['y', 'o', 'u']
+      or last is none | some(:number | :spaced_number | :number_sign)
+    expect shown == if is_numbered { "{names[seat]} ({seat + 1})" } else { names[seat] }
+  }
+}
+
+// The planes that this leaves out have only ideographs and characters for private use.
+test "no character but a letter or a digit sets a name apart" {
+  set_time_limit(5m)
+  for code in List.filled_by(0x20000, it => it) + List.filled_by(0x1000, it => 0xe0000 + it) {
+    added = Char.of(code) else continue
+    is_read = unicode.nfkc("{added}").chars.any(it => unicode.is_letter(it) or unicode.is_digit(it))
+    if is_read and not unicode.is_default_ignorable(added) { continue }
+
+    // An accent would make another letter of some, but none goes with a q.
+    shown = told_apart(["Jaq", "{added}Jaq{added}", "{added}You", "{added}", "Bo {added}(2)"])
+    expect seat_numbers(shown) == [1, 2, 3, 4, 5]
+    is_bracket = unicode.nfkc("{added}").chars.any(it => it is '(' | ')')
+    if not is_bracket { expect seat_numbers(told_apart(["Bo (2){added}"])) == [1] }
+  }
 }
 
 // U+202E has a browser draw the rest of the paragraph from right to left.
