@@ -93,6 +93,13 @@ share/paper.tests keeps a game or a match as friends would with a pencil, and ca
 - Races, each in about 200 orders with `--thorough`, and lost replies, crashes and restarts.
 - Accounts, and the computer's play in a practice game.
 
+## Names that look alike
+Players whose names begin with the same four letters or digits are shown with their seats' numbers, as in David (2). NOTES.md has the whole rule. A styled letter, such as Ｓ or ⓢ, counts as the plain one. No rule catches every lookalike, and this one misses:
+- A letter from another alphabet, such as a Cyrillic а in Sam, or an accented one, such as ë beside e.
+- Letters and digits that resemble each other, such as I, l and 1, or rn and m.
+- A letter that's tiny, or that a font draws as a blank, added to a name of under four letters, to You or to a number in brackets.
+- Names that are cut short before they differ, because they begin with punctuation, symbols or very wide letters. "Moves" and the scores have them in full.
+
 ## Stet's parts
 The page uses the starter's look, extra/data_table, dialogs, toasts, avatars and icons. It leaves out four that might fit:
 - widgets/tabs is for panels that are equals. An earlier game of a match is a detour from the one in play, so it has a button and a way back.

@@ -181,7 +181,7 @@ type Guests = List<Parts> where it.size <= 3
 
 fn letters_in(parts: [Part]) -> List<Char> { parts.flat_map(part => part.letters.chars.list()) }
 
-fn first_four(parts: [Part]) -> List<Char> {
+fn beginning_of(parts: [Part]) -> List<Char> {
   var letters = letters_in(parts)
   letters.truncate(4)
   letters
@@ -197,7 +197,7 @@ test "a name is numbered just when its letters and digits could be mistaken" (
   for seat, shown in told_apart(names) {
     parts = company[seat]
     last = parts.last_where(part => not part.letters.is_empty())
-    is_numbered = company.count(other => first_four(other) == first_four(parts)) > 1
+    is_numbered = company.count(other => beginning_of(other) == beginning_of(parts)) > 1
       or letters_in(parts) == ['y', 'o', 'u']
       or last is none | some(:number | :spaced_number | :number_sign)
     expect shown == if is_numbered { "{names[seat]} ({seat + 1})" } else { names[seat] }
@@ -209,14 +209,15 @@ test "no character but a letter or a digit sets a name apart" {
   set_time_limit(5m)
   for code in List.filled_by(0x20000, it => it) + List.filled_by(0x1000, it => 0xe0000 + it) {
     added = Char.of(code) else continue
-    is_read = unicode.nfkc("{added}").chars.any(it => unicode.is_letter(it) or unicode.is_digit(it))
+    plain = unicode.upper(unicode.nfkc("{added}"))
+    is_read = plain.chars.any(it => unicode.is_letter(it) or unicode.is_digit(it))
     if is_read and not unicode.is_default_ignorable(added) { continue }
 
     // An accent would make another letter of some, but none goes with a q.
     shown = told_apart(["Jaq", "{added}Jaq{added}", "{added}You", "{added}", "Bo {added}(2)"])
     expect seat_numbers(shown) == [1, 2, 3, 4, 5]
-    is_bracket = unicode.nfkc("{added}").chars.any(it => it is '(' | ')')
-    if not is_bracket { expect seat_numbers(told_apart(["Bo (2){added}"])) == [1] }
+    has_bracket = plain.has('(') or plain.has(')')
+    if not has_bracket { expect seat_numbers(told_apart(["Bo (2){added}"])) == [1] }
   }
 }
 
