@@ -1,10 +1,10 @@
 // That a seat's number shows wherever its name does. These measure the page, in Chromium.
 import test_tabs { BrowserTab, css }
-import server/scenarios
+import server/scenarios { wait }
 import ../share/setup { Setup }
-import ./lobby { friday }
+import ./lobby { code_of, friday, gathered }
 import ./main { play }
-import ./moves { begun, write_all }
+import ./moves { beginning, begun, write_all }
 import ./player_names { called }
 
 with scenarios, test_tabs
@@ -51,5 +51,52 @@ test "a long name's number shows in the tables of points, and on a long line" {
     }
 
     expect_numbers_uncut(tab, each("tbody tr", ".tile"))
+  })
+}
+
+// A table of points may scroll sideways, but its names have to be in the window to begin with.
+fn expect_every_number_to_show(tab: BrowserTab, width: Int) {
+  outside_rows = "body *:not(:has(tr), tr)"
+  expect tab.count(css(outside_rows, showing: "(2)")) > 0
+  for number in 1..=6 {
+    numbered = css(outside_rows, showing: "({number})")
+    if tab.count(numbered) == 0 { continue }
+    expect not tab.overflows_horizontally(numbered)
+    expect tab.bounding_boxes(numbered).all(box => box.x >= 0.0 and box.x + box.width <= F64(width))
+  }
+}
+
+test "on every screen that names a player, nothing cuts their number off" {
+  set_time_limit(5m)
+  play(() => {
+    name = each("W".repeat(30), "Maria Garcia Lopez de la Vega", "\u{5d3}".repeat(30))
+    (width, height) = each((320, 640), (844, 390), (1280, 800))
+    people = called(List.filled(6, name))
+    id = gathered(people, Setup { ..friday, rounds: 1, format: :whole_match })
+    tab = people[0].open_tab("/join/{code_of(people[0], id)}")
+    tab.resize(width, height)
+    expect_every_number_to_show(tab, width)
+
+    tab.click("Go to your seat")
+    tab.click(css(".seats li:nth-child(2) button"))
+    expect_every_number_to_show(tab, width)
+
+    // The second seat leads the second game, and runs out of time.
+    people[0].send(beginning(people[0], id))
+    write_all(people, id, [32, 27, 17, 13, 12, 44])
+    wait(3m)
+    for address in ["/", "/games/{id}"] {
+      tab.visit(address)
+      expect_every_number_to_show(tab, width)
+    }
+
+    tab.click("Replay game 1")
+    expect_every_number_to_show(tab, width)
+
+    for loser in [0, 2, 3, 4, 5] { people[loser].send(Server.moves.resign(id)) }
+    for address in ["/", "/games/{id}"] {
+      tab.visit(address)
+      expect_every_number_to_show(tab, width)
+    }
   })
 }
