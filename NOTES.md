@@ -37,6 +37,9 @@
 - **Anyone else** sees nothing of a game or a match, not even that it exists.
 - Nobody sees another person's email address.
 
+### What a screen shows
+- Wherever a game's screen shows a numbered player's name, the number can be read. The rest of the name may be cut short.
+
 ## Other rules that a player would notice
 - A game has 2 to 6 players, 1 to 6 opening digits and 1 to 10 rounds. A claim's count is one digit, from 0 to 9, so no claim is true of a digit that appears ten times.
 - The opening digits are counted, but they aren't a pair, so 3 2 may be written on a line that begins 3 2. The pairs 3 2 and 2 3 are different.

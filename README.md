@@ -85,6 +85,7 @@ share/paper.tests keeps a game or a match as friends would with a pencil, and ca
 - That "Change settings" starts from the saved settings, keeps what was typed when it's refused and fits a phone, that other screens follow a save, and that the page sends which settings a host or a guest saw.
 - That Enter after typed digits writes the pair or does nothing, and that a hidden tab's title keeps up.
 - That names which look alike are numbered, on their avatars too, and that none turns round the digits beside it. Only `--browser` measures that, and that each screen fits a phone.
+- That a seat's number is never cut off a name, from the invitation to the finished game. That's measured in Chromium, at widths from 320 to 1280. A browser may still cut a tab's title.
 - That at 390 by 800 a game opens on its scores, and a match on its totals too, and that two taps bring the keys, the preview, "Write it" and the time left into view. That's measured in Chromium, with lines of up to 59 pairs and names of 30 Ws. Names made of far wider symbols could still overfill the screen.
 - The lists of games in play and finished, and that they give each player their own points and result, with a match listed once.
 - That hosting, taking a seat, calling off and a rematch work when they should, that a rematch is offered just when it can be joined, the limit of ten waiting games, and how long each pace is.

@@ -23,7 +23,7 @@
 fieldset[name=code] { display: contents }
 
 /* Any of these may have a name or a title that is one long word. */
-h1, p, .name { overflow-wrap: anywhere }
+h1, h2, p, .name { overflow-wrap: anywhere }
 .room { width: 100%; max-width: 36rem; margin-inline: auto; --gap: 1.25rem }
 .seats > li { align-items: center; gap: 0.75rem }
 .seats .name { flex: 1 }

@@ -1,6 +1,6 @@
 // That a seat's number shows wherever its name does. These measure the page, in Chromium.
 import test_tabs { BrowserTab, css }
-import server/scenarios { wait }
+import server/scenarios { move_clock }
 import ../share/setup { Setup }
 import ./lobby { code_of, friday, gathered }
 import ./main { play }
@@ -9,13 +9,10 @@ import ./player_names { called }
 
 with scenarios, test_tabs
 
-// Something that's cut off is still in the page's text, so this looks at each of these elements,
-// and at each part of one, that has a number in its text.
+// A number that's cut off is still in the page's text, so this measures each of these elements, and
+// each part of one, that has a number in it. Nothing else here has brackets.
 fn expect_numbers_uncut(tab: BrowserTab, selector: Str) {
-  for number in 1..=6 {
-    numbered = css(":is({selector}), :is({selector}) *", showing: "({number})")
-    if tab.count(numbered) > 0 { expect not tab.overflows_horizontally(numbered) }
-  }
+  expect not tab.overflows_horizontally(css(":is({selector}), :is({selector}) *", showing: "("))
 }
 
 test "the claims and places of players with like names show their numbers" {
@@ -44,26 +41,22 @@ test "a long name's number shows in the tables of points, and on a long line" {
     ])
     tab = people[0].open_tab("/games/{id}")
     tab.resize(each(390, 1280), 800)
-    for name in ["Maria Garcia Lopez (2)", "Maria Garcia Lopez (3)"] {
-      expect tab.count(css(".claim", showing: name)) == 4
-      expect tab.count(css(".claim.exact", showing: name)) == 1
-      expect tab.count(css("tbody tr", showing: name)) == 2
+    for number in ["(2)", "(3)"] {
+      expect tab.count(css(".claim", showing: number)) == 4
+      expect tab.count(css(".claim.exact", showing: number)) == 1
+      expect tab.count(css("tbody tr", showing: number)) == 2
     }
 
-    expect_numbers_uncut(tab, each("tbody tr", ".tile"))
+    expect_numbers_uncut(tab, "tbody tr, .tile")
   })
 }
 
 // A table of points may scroll sideways, but its names have to be in the window to begin with.
 fn expect_every_number_to_show(tab: BrowserTab, width: Int) {
-  outside_rows = "body *:not(:has(tr), tr)"
-  expect tab.count(css(outside_rows, showing: "(2)")) > 0
-  for number in 1..=6 {
-    numbered = css(outside_rows, showing: "({number})")
-    if tab.count(numbered) == 0 { continue }
-    expect not tab.overflows_horizontally(numbered)
-    expect tab.bounding_boxes(numbered).all(box => box.x >= 0.0 and box.x + box.width <= F64(width))
-  }
+  // In one column, a game's <aside> has no box of its own to measure.
+  numbered = css("body *:not(:has(tr), tr, aside)", showing: "(")
+  expect not tab.overflows_horizontally(numbered)
+  expect tab.bounding_boxes(numbered).all(box => box.x >= 0.0 and box.x + box.width <= F64(width))
 }
 
 test "on every screen that names a player, nothing cuts their number off" {
@@ -84,12 +77,13 @@ test "on every screen that names a player, nothing cuts their number off" {
     // The second seat leads the second game, and runs out of time.
     people[0].send(beginning(people[0], id))
     write_all(people, id, [32, 27, 17, 13, 12, 44])
-    wait(3m)
+    move_clock(3m)
     for address in ["/", "/games/{id}"] {
       tab.visit(address)
       expect_every_number_to_show(tab, width)
     }
 
+    expect tab.is_visible(css(".skip"))
     tab.click("Replay game 1")
     expect_every_number_to_show(tab, width)
 

@@ -1,5 +1,6 @@
 .tile {
   display: grid;
+  grid-template-columns: 1fr;
   justify-items: center;
   align-content: space-between;
   gap: 0.1rem;
@@ -20,7 +21,7 @@
 .verdict :global(svg) { width: 0.75rem; height: 0.75rem }
 
 /* A long name is cut short, so that every pair's tile is the same width. */
-.caption { width: 0; min-width: 100%; overflow: hidden; text-overflow: ellipsis; white-space: nowrap; text-align: center }
+.caption { width: 0; min-width: 100%; text-align: center }
 .caption { font-size: 0.75rem; line-height: 1.25; color: var(--muted-foreground) }
 .opening .caption { width: auto }
 .mine .caption { border-radius: 1rem; background: var(--primary); color: var(--primary-foreground); font-weight: 600 }

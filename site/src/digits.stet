@@ -2,6 +2,7 @@
 import icons { Icon }
 import ../../share/setup { Digit }
 import ./claims { Claim }
+import ./player_name { PlayerName }
 
 pub view OpeningDigits(digits: [Digit], lit: Digit? = none) {
   <div class="tile opening">
@@ -27,7 +28,7 @@ pub view ClaimTile(shown: Claim, writer: Str, lit: Digit? = none, ...button) {
       }
       {shown.verdict()}
     </span>
-    <span class="caption">{writer}</span>
+    <span class="caption"><PlayerName name={writer}/></span>
   </button>
 }
 
@@ -44,7 +45,7 @@ pub view EmptyTile(writer: Str, is_next: Bool, count: Digit? = none, digit: Digi
     <span class="verdict">
       if is_next { "now" } else { "then" }
     </span>
-    <span class="caption">{writer}</span>
+    <span class="caption"><PlayerName name={writer}/></span>
   </div>
 }
 

@@ -3,8 +3,8 @@
 .game-card.my-turn { border-color: var(--ring); box-shadow: 0 0 0 3px var(--selected) }
 
 .top { display: flex; align-items: start; justify-content: space-between; gap: 0.75rem }
-.top .badge { flex: none; display: block; max-width: 50%; overflow: hidden; text-overflow: ellipsis }
-h2 { margin: 0; font-size: 1.2rem; overflow-wrap: anywhere }
+.top .badge { flex: none; display: block; max-width: 50%; white-space: normal; overflow-wrap: anywhere }
+h2 { margin: 0; font-size: 1.2rem }
 h2 a { color: inherit; text-decoration: none }
 
 /* The link covers the whole card. */

@@ -3,7 +3,7 @@ import router
 import ../../share/duel { max_seats }
 import ../../src/lobby
 import ./layout { LiveLayout }
-import ./player_avatar { PlayerAvatar }
+import ./player_name { PlayerAvatar }
 import ./waiting_room { GameSummary }
 
 view InvitationScreen(code: Text) at "/join/{code}" in LiveLayout {

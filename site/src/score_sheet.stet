@@ -3,6 +3,7 @@ import fields
 import extra/data_table { Column }
 import ../../share/scoring
 import ../../share/series { Series }
+import ./player_name { PlayerName }
 import ./seating { Seating }
 
 data SheetRow { seat: Int, player: Text, points: List<Int>, total: Int }
@@ -53,6 +54,7 @@ view Sheet(label: Str, rows: List<SheetRow>, headings: [Text], sum_label: Str, .
     view cell(row, field) {
       match field.to_int() {
         some(index) => if row.points.get(index) is some(points) { "{points}" } else { "·" }
+        none if field == "player" => <b><PlayerName name={row.player}/></b>
         none => <b>{@sheet.cell_text(row, field)}</b>
       }
     }

@@ -3,7 +3,7 @@ import icons { Icon }
 import ../../share/scoring
 import ../../share/series { Series }
 import ./claims
-import ./player_avatar { PlayerAvatar }
+import ./player_name { PlayerAvatar }
 import ./seating { Seating }
 
 pub view Standings(played: Series, seats: Seating) {

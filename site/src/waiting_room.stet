@@ -9,7 +9,7 @@ import ../../src/games { GameView, Player }
 import ../../src/lobby
 import ../../src/moves
 import ./digits { OpeningDigits }
-import ./player_avatar { PlayerAvatar }
+import ./player_name { PlayerAvatar }
 import ./setup_form { SetupForm }
 
 pub view WaitingRoom(game: GameView) {
