@@ -117,15 +117,15 @@ fn expect_taps_to_show_turn(tab: BrowserTab, written: Int) {
   }
 }
 
-const widest = Setup { ..friday, title: "W".repeat(60), rounds: 10 }
+pub const widest = Setup { ..friday, title: "W".repeat(60), rounds: 10 }
 
 // Their names are the same, so each is shown with a number too.
-fn six_with_widest_names() -> List<TestClient> {
+pub fn six_with_widest_names() -> List<TestClient> {
   List.filled_by(6, i => joined("p{i}", name: "W".repeat(30)))
 }
 
 // After these, 2 5 changes four claims of other players, which makes the longest preview of all.
-const all_but_one_turn: List<Int> = [
+pub const all_but_one_turn: List<Int> = [
   67, 14, 78, 45, 65, 83, 91, 63, 39, 9, 62, 1, 86, 70, 98, 15, 37, 89, 87, 18, 68, 93, 5, 6, 73,
   48, 81, 61, 40, 64, 49, 36, 80, 42, 35, 75, 11, 85, 74, 44, 88, 47, 30, 7, 79, 82, 96, 46, 34, 72,
   69, 38, 60, 13, 8, 77, 41, 0, 97,

@@ -1,10 +1,13 @@
 // What a player can see at once in a window that's wider than a phone. These run in Chromium.
 import test_tabs { BrowserTab, css }
-import server/scenarios { TestClient }
+import server/scenarios { TestClient, becomes_true }
+import ../share/setup { Setup }
 import ./board { choose, headline }
 import ./lobby { gathered }
 import ./main { play }
-import ./moves { begun }
+import ./match_board { write }
+import ./moves { beginning, begun, write_all }
+import ./phone_turn { all_but_one_turn, six_with_widest_names, widest }
 import ./player_names { called }
 
 with scenarios, test_tabs
@@ -60,5 +63,55 @@ test "the time left is in view with Write it, on a laptop and on a phone that's 
 
     screen.tab.visit("/practice")
     expect screen.tab.is_visible("Write it") and screen.tab.count(css(".clock")) == 0
+  })
+}
+
+// The narrowest, a phone on its side, the first with two columns, and a low monitor.
+fn each_size() -> (Int, Int) { each((641, 500), (844, 390), (897, 600), (1920, 500)) }
+
+test "however a game opens, and wherever the page was scrolled to, its headline is in view" {
+  set_time_limit(5m)
+  play(() => {
+    (people, size) = (six_with_widest_names(), each_size())
+    id = gathered(people, Setup { ..widest, rounds: 1, format: :whole_match })
+    screen = Screen(people[5], "/games/{id}", size)
+    screen.scroll_by(2000.0)
+    people[0].send(beginning(people[0], id))
+    expect becomes_true(5s, () => screen.tab.is_visible("Game 1 of 6")) and screen.shows(css("h1"))
+
+    // The second game opens on this player's own pair, and the third on a rival's.
+    write_all(people, id, all_but_one_turn[..5])
+    screen.scroll_to("Write it")
+    write(screen.tab, 25)
+    expect screen.tab.is_visible("Game 2 of 6") and screen.shows(css("h1"))
+
+    screen.scroll_by(2000.0)
+    write_all(people, id, all_but_one_turn[..6])
+    expect becomes_true(5s, () => screen.tab.is_visible("Game 3 of 6")) and screen.shows(css("h1"))
+
+    // Someone who's replaying an earlier game is left where they are.
+    screen.tab.click("Replay game 1")
+    replay = screen.tab.bounding_box(css(".replay"))
+    write_all(people, id, all_but_one_turn[..6])
+    expect becomes_true(5s, () => screen.tab.is_visible("Back to game 4"))
+    expect screen.tab.bounding_box(css(".replay")) == replay
+  })
+}
+
+test "at any size, the time left is beside Write it, with the longest preview and clock" {
+  set_time_limit(5m)
+  play(() => {
+    people = six_with_widest_names()
+    id = begun(people, Setup { ..widest, pace: :leisurely })
+    write_all(people, id, all_but_one_turn)
+    screen = Screen(people[0], "/games/{id}", each_size())
+    choose(screen.tab, 25)
+    screen.scroll_to("Write it")
+    expect screen.tab.is_visible(css(".composer .clock"))
+    expect screen.shows("Write it") and screen.shows(css(".composer .clock"))
+    clock = screen.tab.bounding_box(css(".composer .clock"))
+    button = screen.tab.bounding_box("Write it")
+    expect (clock.y, clock.height) == (button.y, button.height) and not clock.overlaps(button)
+    expect not screen.tab.overflows_horizontally(css("html, .composer, .composer .clock"))
   })
 }
