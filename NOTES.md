@@ -70,6 +70,8 @@
 - A restart doesn't reset the count of hosted games. Games that were saved before there was a limit don't count.
 - Nobody can host more than 10 games that are waiting to begin. Someone who is at both limits is told of the one on 24 hours.
 - A practice game isn't saved, and doesn't count toward anyone's record.
-- On a phone, which is a window up to 640 pixels wide, a game opens on every player's points, and a match on their totals too. The turn's time left is beside "Write it". Once a count and a digit are tapped, the page scrolls to show both sets of keys, the whole preview and "Write it" together. It keeps them in view as rivals write, unless the player has scrolled away from the keys.
+- The turn's time left is beside "Write it" at every size of window, as well as by the headline. A practice game has no clock.
+- In a window wider than a phone, a game opens with its headline in view. So does a match's next game, unless the player is replaying an earlier one.
+- On a phone, which is a window up to 640 pixels wide, a game opens on every player's points, and a match on their totals too. Once a count and a digit are tapped, the page scrolls to show both sets of keys, the whole preview and "Write it" together. It keeps them in view as rivals write, unless the player has scrolled away from the keys.
 - A tab's title says when it's your turn. While the tab is hidden, it's brought up to date every 15 seconds, or as often as the browser allows.
 - A player is shown with their seat's number, as in Sam (2), if the first four letters and digits of their name, or all of them if there are fewer, are the same as another player's in that game. Case and every other character are ignored, so Christopher and Christine are numbered, and Sam and Samantha aren't. A name is also numbered if it spells "you", has no letters or digits, or ends like a numbered one, in (1) to (6). Their avatar has the number too, as in S2.

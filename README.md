@@ -87,6 +87,7 @@ share/paper.tests keeps a game or a match as friends would with a pencil, and ca
 - That names which look alike are numbered, on their avatars too, and that none turns round the digits beside it. Only `--browser` measures that, and that each screen fits a phone.
 - That a seat's number is never cut off a name, from the invitation to the finished game. That's measured in Chromium, at widths from 320 to 1280. A browser may still cut a tab's title.
 - That at 390 by 800 a game opens on its scores, and a match on its totals too, and that two taps bring the keys, the preview, "Write it" and the time left into view. That's measured in Chromium, with lines of up to 59 pairs and names of 30 Ws. Names made of far wider symbols could still overfill the screen.
+- That in a wider window a game opens on its headline, and the time left is beside "Write it". That's measured in Chromium, from 641 by 500 and 844 by 390 up to 1920 wide.
 - The lists of games in play and finished, and that they give each player their own points and result, with a match listed once.
 - That hosting, taking a seat, calling off and a rematch work when they should, that a rematch is offered just when it can be joined, the limit of ten waiting games, and how long each pace is.
 - That the limit of 100 games refuses nothing but a new game that's over it, and what the page then says. Generated runs of hosting, rematches, waits and restarts are compared with a plain list of games.

@@ -82,12 +82,10 @@ test "the turn's time left is beside Write it, and counts down there" {
     (clock, button) = (tab.bounding_box(css(".composer .clock")), tab.bounding_box("Write it"))
     expect (clock.y, clock.height) == (button.y, button.height) and not clock.overlaps(button)
 
-    tab.resize(640, 800)
-    expect tab.is_visible(css(".composer .clock"))
-
-    // A wider screen has just the clock by the headline.
-    tab.resize(641, 800)
-    expect tab.is_visible(css("header .clock")) and not tab.is_visible(css(".composer .clock"))
+    for width in [640, 641] {
+      tab.resize(width, 800)
+      expect tab.is_visible(css("header .clock")) and tab.is_visible(css(".composer .clock"))
+    }
   })
 }
 

@@ -8,7 +8,10 @@
 .outcome { display: flex; align-items: center; gap: 1rem; margin-top: 0.4rem }
 .send { display: flex; flex: none; gap: 0.5rem }
 .send > button { flex: 1; height: 2.75rem; padding-inline: 1.5rem }
-.send :global(.clock) { display: none }
+
+/* The clock is as tall as the button, so neither is ever in view without the other. */
+.send :global(.clock) { display: flex; min-width: 7rem; justify-content: center; border-radius: var(--radius) }
+
 .preview { flex: 1; min-height: 3rem }
 .preview p { margin: 0 }
 
@@ -18,7 +21,4 @@
   .keys > span { grid-column: 1 / -1 }
   .keys button { height: 2.5rem }
   .outcome { flex-direction: column; align-items: stretch; gap: 0.5rem }
-
-  /* The clock is as tall as the button, so neither is ever in view without the other. */
-  .send :global(.clock) { display: flex; min-width: 7rem; justify-content: center; border-radius: var(--radius) }
 }

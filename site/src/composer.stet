@@ -86,7 +86,7 @@ pub view Composer(
       <div class="send">
         // A button that's `disabled` couldn't hold the focus until the player's turn comes.
         <button id="write" class="primary" aria-disabled={not @is_ready}>"Write it"</button>
-        // On a phone, the clock by the headline is out of sight from here.
+        // The clock by the headline may be out of sight from here.
         if time_left is some(left) {
           <TurnClock time_left={left}/>
         }

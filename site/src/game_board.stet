@@ -34,7 +34,9 @@ pub view GameBoard(
     restart on played.earlier.size
 
     @choice = Choice {}
-    if @earlier_game is none { phone.bring_into_view("scores") }
+    if @earlier_game is none {
+      Window.scroll_into_view(if phone.is_phone() { "scores" } else { "headline" })
+    }
   }
 
   fn go_to_game(chosen: Size) {
@@ -56,7 +58,7 @@ pub view GameBoard(
       if Digit.of(event.key.to_int() else return) is some(typed) { type_digit(typed) }
     }
   >
-    <header>
+    <header id="headline">
       <hgroup>
         <p class="eyebrow">"{title} · {seating.stage(played)}"</p>
         <h1 aria-live="polite">{seats.headline(played)}</h1>
