@@ -1,0 +1,73 @@
+// Scenes of whom a replay shows as resigned, and whom it waits for. Every line here begins 2 7 2.
+import test_tabs { BrowserTab, css }
+import server/scenarios
+import ../share/setup { Format, Setup }
+import ./board { scores }
+import ./lobby { friday }
+import ./main { play }
+import ./match_board { line_on, totals }
+import ./moves { begun, write_all }
+import ./player_names { called }
+
+with scenarios, test_tabs
+
+// The places that are waiting on the line, as in "now You".
+pub fn places(tab: BrowserTab) -> List<Text> {
+  if tab.count(css(".slot")) == 0 { return [] }
+  names = tab.texts(css(".slot .caption"))
+  List.filled_by(names.size, i => "{tab.texts(css(".slot .verdict"))[i]} {names[i]}")
+}
+
+pub fn lit_up(tab: BrowserTab) -> List<Text> { tab.texts(css(".to-move .name")) }
+
+pub fn marked_resigned(tab: BrowserTab) -> List<Bool> {
+  tab.texts(css(".standings small")).map(note => note == "Resigned")
+}
+
+// Opens Ann's screen after a game or two, in the first of which Cy resigned before his turn.
+fn after_cy_resigned(format: Format) -> BrowserTab {
+  people = called(["Ann", "Bo", "Cy"])
+  id = begun(people, Setup { ..friday, rounds: 2, format })
+  write_all(people, id, [32])
+  people[2].send(Server.moves.resign(id))
+  write_all(people, id, [27, 13, 41])
+  if format is :whole_match { write_all(people, id, [17, 32, 55, 19]) }
+  people[0].open_tab("/games/{id}")
+}
+
+test "a player who resigned in an earlier game is out at every step of a later one" {
+  play(() => {
+    tab = after_cy_resigned(:whole_match)
+    tab.click("Replay game 2")
+    for turn, expected in [
+      "now Bo, then You", "now You", "now You", "now You, then Bo", "now You, then Bo", "now Bo",
+      "",
+    ] {
+      tab.type("Turns shown", "{turn}")
+      expect tab.is_visible("Turn {turn} of 6") and marked_resigned(tab) == [false, false, true]
+      expect places(tab).join(", ") == expected
+    }
+
+    tab.type("Turns shown", "1")
+    expect line_on(tab) == "27217" and lit_up(tab) == ["You"]
+    tab.type("Turns shown", "3")
+    expect line_on(tab) == "2721732" and tab.texts(css(".claim .caption")) == ["Bo", "You"]
+    expect scores(tab) == ["1", "0", "0"] and totals(tab) == ["1", "2", "0"]
+  })
+}
+
+test "in the game that they resigned from, a player is out from the first turn they sat out" {
+  play(() => {
+    format = each(Format.whole_match, Format.one_game)
+    tab = after_cy_resigned(format)
+    if format is :whole_match { tab.click("Replay game 1") }
+    for turn in 0..=6 {
+      tab.type("Turns shown", "{turn}")
+      expect marked_resigned(tab) == [false, false, turn >= 3]
+    }
+
+    tab.type("Turns shown", "4")
+    expect line_on(tab) == "272322713" and tab.texts(css(".claim .caption")) == ["You", "Bo", "Bo"]
+    expect places(tab) == ["now You"] and lit_up(tab) == ["You"] and scores(tab) == ["0", "1", "0"]
+  })
+}
