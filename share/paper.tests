@@ -7,6 +7,8 @@ import ./setup { Digit, Format, Opening, Rounds }
 
 pub data PaperClaim { writer: Int, pair: Pair }
 
+pub type Entry = wrote(Pair) | skipped | sat_out
+
 pub data Paper {
   line: Text,
   claims: List<PaperClaim> = [],
@@ -16,6 +18,7 @@ pub data Paper {
   queue: List<Int>,  // Those of them who haven't had their turn.
   rounds_left: Int,
   turns: Int = 0,
+  log: List<Entry> = [],  // What became of each turn.
   is_time_up: Bool = false,  // Only a server's tests look at this.
 }
 
@@ -60,13 +63,11 @@ pub fn Paper.play(edit self, step: Step) -> Refusal? {
       if seen != @turns { return :older_line }
       if seat != @queue[0] { return :not_your_turn }
       if @has(pair) { return :repeated_pair }
-      @line.add("{pair.count}{pair.digit}")
-      @claims.push(PaperClaim { writer: seat, pair })
-      @end_turn()
+      @end_turn(:wrote(pair))
     }
     :skip(seen) => {
       if seen != @turns { return :older_line }
-      @end_turn()
+      @end_turn(:skipped)
     }
     :resign(seat) => {
       if not @still_in.has(seat) { return :already_resigned }
@@ -79,10 +80,16 @@ pub fn Paper.play(edit self, step: Step) -> Refusal? {
 }
 
 fn Paper.pass_those_who_are_out(edit self) {
-  while not @is_over() and not @still_in.has(@queue[0]) { @end_turn() }
+  while not @is_over() and not @still_in.has(@queue[0]) { @end_turn(:sat_out) }
 }
 
-fn Paper.end_turn(edit self) {
+fn Paper.end_turn(edit self, entry: Entry) {
+  if entry is :wrote(pair) {
+    @line.add("{pair.count}{pair.digit}")
+    @claims.push(PaperClaim { writer: @queue[0], pair })
+  }
+
+  @log.push(entry)
   @turns += 1
   @is_time_up = false
   @queue.remove(0)
@@ -94,6 +101,27 @@ fn Paper.end_turn(edit self) {
   @rounds_left -= 1
   @order = @order[1..] + [@order[0]]
   @queue = @order
+}
+
+// Every step of a replay, from turn 0. The log is copied onto `blank`, which lacks those who were out
+// already. Anyone else is crossed off when they first sit out, or else at the end.
+pub fn Paper.replayed_on(self, blank: Paper) -> List<Paper> {
+  var sheet = copy blank, steps = List<Paper>()
+  for entry in @log {
+    steps.push(sheet)
+    mover = sheet.queue[0]
+    if entry is :sat_out { sheet.still_in.retain(it => it != mover) }
+    sheet.end_turn(entry)
+  }
+
+  steps + [self]
+}
+
+// The next player who's still in, and then those who follow them in that round.
+pub fn Paper.waiting_for(self) -> List<Int> {
+  var ahead = copy self
+  ahead.pass_those_who_are_out()
+  if ahead.is_over() { [] } else { ahead.queue.filter(seat => @still_in.has(seat)) }
 }
 
 // Most pairs that are drawn blindly are false for good, and then every game is tied at no points.

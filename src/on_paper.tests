@@ -58,6 +58,11 @@ pub fn Sitting.try_step(edit self) {
   expect @send(attempt).starts_with(paper_answer(edit @on_paper, attempt))
 }
 
+pub fn Sitting.try_resigning(edit self, seat: Int) {
+  attempt = Attempt { seat, games_seen: @on_paper.finished.size, step: :resign(seat) }
+  expect @send(attempt).starts_with(paper_answer(edit @on_paper, attempt))
+}
+
 fn Sitting.send(self, attempt: Attempt) -> Text {
   call = match attempt.step {
     :write(_, seen, pair) => Server.moves.write(@id, seen, pair, attempt.games_seen)

@@ -1,13 +1,15 @@
 // Plays generated games in a tab, and compares what it shows with the game on paper.
+import sim
 import test_tabs { BrowserTab, css }
 import server/scenarios { wait }
 import ../share/line { Pair }
 import ../share/paper { Paper, PaperClaim, PaperSeries }
-import ../share/setup { Opening }
+import ../share/setup { Format, Opening }
 import ./board { choose, colored, headline, scores }
 import ./main { play }
 import ./match_board { by_game, game_before, totals }
 import ./on_paper { FewRounds, FewSeats, Sitting }
+import ./replay { lit_up, marked_resigned, places }
 
 with scenarios
 
@@ -168,6 +170,48 @@ test "the screen shows a match as it stands on paper, and replays each game as i
       tab.click("Replay game {index + 1}")
       expect_board(tab, sheet)
       expect_game_before(tab, game.on_paper.finished[..index])
+    }
+  })
+}
+
+fn expect_waiting(tab: BrowserTab, on_paper: Paper) {
+  names = on_paper.waiting_for().map(who)
+  expect places(tab)
+    == List.filled_by(names.size, i => "{if i == 0 { "now" } else { "then" }} {names[i]}")
+  expect lit_up(tab) == names[..min(1, names.size)]
+  expect marked_resigned(tab)
+    == List.filled_by(on_paper.totals.size, seat => not on_paper.still_in.has(seat))
+}
+
+// With two players, a resignation just ends the game.
+type EnoughToPlayOn = Int where 3 <= it <= 4
+
+test "whenever players resign, each step of each replay is as it stands on paper" (
+  opening: Opening,
+  seats: EnoughToPlayOn,
+  format: Format,
+) with test_tabs {
+  set_time_limit(5m)
+  play(() => {
+    rounds = if format is :whole_match { 2 } else { 3 }
+    var game = Sitting(opening, seats, rounds, format: format)
+    blanks = [copy game.on_paper.game] + game.on_paper.blank
+    while not game.on_paper.is_over() {
+      if Sim.below(8) == 0 { game.try_resigning(Sim.below(seats)) } else { game.try_step() }
+    }
+
+    tab = game.people[0].open_tab("/games/{game.id}")
+    sheets = game.on_paper.games()
+    for index, sheet in sheets {
+      if sheet.turns == 0 { continue }
+      if format is :whole_match { tab.click("Replay game {index + 1}") }
+      still_in = if index == 0 { blanks[0].still_in } else { sheets[index - 1].still_in }
+      for turn, step in sheet.replayed_on(Paper { ..blanks[index], still_in }) {
+        tab.type("Turns shown", "{turn}")
+        expect tab.is_visible("Turn {turn} of {sheet.turns}")
+        expect_board(tab, step)
+        expect_waiting(tab, step)
+      }
     }
   })
 }

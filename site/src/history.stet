@@ -96,10 +96,26 @@ pub fn series_as_it_was(played: Series, index: Size, turn_count: Size?) -> Serie
   claim result.duel
     == as_it_was(played.games()[index], turn_count else played.games()[index].turns.size)
 
+  // Before the end, those who are out are those who'd left an earlier game, or have sat out a turn.
+  spec whole = played.games()[index]
+  claim if turn_count is some(count) and count < whole.turns.size {
+    every seat: Int {
+      result.duel.resigned.has(seat)
+        == (resigned_in_play(whole, seat)
+          and ((index > 0 and played.earlier[index - 1].resigned.has(seat))
+            or any turn in 0..count { whole.turns[turn] is :sat_out and whole.seat_at(turn) == seat }))
+    }
+  }
+
   game = played.game(index)
   Series {
     ..played,
     earlier: played.earlier[..index],
     duel: as_it_was(game, turn_count else game.turns.size),
   }
+}
+
+// Whether this player resigned and left two or more to play on. If not, that was the game's end.
+spec fn resigned_in_play(game: Duel, seat: Int) -> Bool {
+  any i, it in game.resigned { it == seat and game.seats - (i + 1) >= 2 }
 }
