@@ -39,6 +39,7 @@
 
 ### What a screen shows
 - Wherever a game's screen shows a numbered player's name, the number can be read. The rest of the name may be cut short.
+- A replay never waits for someone whom it has shown to be out.
 
 ## Other rules that a player would notice
 - A game has 2 to 6 players, 1 to 6 opening digits and 1 to 10 rounds. A claim's count is one digit, from 0 to 9, so no claim is true of a digit that appears ten times.
@@ -62,6 +63,7 @@
 - Resigning is from the whole match, and the page says so first. The games that the player would have led are still played. If just one player is left, no further game begins.
 - A match's screen says which game it is, and has a table of each player's points by game, with totals. A player keeps one name and color throughout.
 - Any finished game of a match can be replayed, even during a later one. Meanwhile the page says when it's the player's turn, and has a way back. The scores beside a replay are as they stood then, and the table is always up to date.
+- A replay shows a player as "Resigned", with no place waiting on the line, throughout every game after the one that they resigned from. In that game, single or not, it begins at the step which shows their first turn sat out, or else at the end. Every turn has its step, and the next player who's still in is the one to move. If they're in the next round, the line has that round's places, and if only sat-out turns are left, it has none.
 - A match has one address and one entry in "Your games", and then one row of "Finished games", with the player's total. It counts once toward "Played" and "Won", and "Best score" takes its best single game.
 - A rematch is a new game that starts out with the same settings and fresh opening digits. A match's rematch starts out as a match, and is offered only once the whole match is over. Whoever asks first hosts it, and the others can join it from the finished game until it begins. A player who has missed it, been removed from it or finds it full is told that it has no seat for them.
 - A rematch's host can correct it like any other game. If its name, what to play, rounds or time for a turn then differ from the finished game's, asking to join opens its invitation and seats nobody, even if the button still read "Rematch". Otherwise one press seats a player, whatever the opening digits. A player who's already seated goes straight to their seat.

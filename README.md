@@ -58,10 +58,12 @@ The same is proved of these rules of a match:
 - If it's played to its end, every player has had each place in the order exactly once, from the same opening digits.
 - Its finished games never change, and no total ever falls.
 
-What the page works out, in site/src/claims.stet and history.stet:
+What the page works out, in site/src/claims.stet, history.stet and upcoming.stet:
 - The list of claims has every pair in order, each with its writer, the count of its digit, and whether it's true, short or over.
 - A preview says how the new pair would stand, and lists just the claims that it would ruin or make true.
-- A step of the replay has the line as it was after that turn, and no winner before the last turn. In a match, it has just the games before that one too. Whom a step credits with each pair and point isn't proved, and in a match's later games it isn't tested either.
+- A step of the replay has the line as it was after that turn, and no winner before the last turn. In a match, it has just the games before that one too. Whom a step credits with each pair and point is only tested.
+- Before a replay's last step, a player who resigned is out exactly when they had left an earlier game or have sat out a turn by then. A resignation that left one player shows only at the end.
+- Someone who's out at a step is never its player to move, and has no place waiting on its line. That everyone else has their place is only tested.
 
 Code can get at a saved game in only two ways. One needs the id of one of its players, and the other needs its code, and works only while it's waiting. The exceptions are the server's own rules and checks, and its indexes of players and codes.
 
@@ -80,7 +82,7 @@ The server won't start on another release's games if one has a repeated pair, se
 ## What's only tested
 share/paper.tests keeps a game or a match as friends would with a pencil, and calls none of the game's code. Generated games are compared with it in share/, through the server, and in a tab. Through the server they have up to three rounds, and in a tab up to four players too. A match has up to four players in both, and in a tab one or two rounds. One game and one match of the largest size are played on the built server.
 
-- Everything that the page draws, including the words for verdicts and previews, and that it sends which game and turn the writer saw. The tab's games read back the colors, scores, previews, history and replay, and a match's table.
+- Everything that the page draws, including the words for verdicts and previews, and that it sends which game and turn the writer saw. The tab's games read back the colors, scores, previews, history and replay, and a match's table. Games with many resignations are read back at every step of every replay, with who's out and who's waited for.
 - That a screen follows a match to its next game and clears the chosen pair, that "Moves" says how the game before ended, and that a replay says when it's your turn.
 - That "Change settings" starts from the saved settings, keeps what was typed when it's refused and fits a phone, that other screens follow a save, and that the page sends which settings a host or a guest saw.
 - That Enter after typed digits writes the pair or does nothing, and that a hidden tab's title keeps up.

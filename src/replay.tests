@@ -71,3 +71,18 @@ test "in the game that they resigned from, a player is out from the first turn t
     expect places(tab) == ["now You"] and lit_up(tab) == ["You"] and scores(tab) == ["0", "1", "0"]
   })
 }
+
+// Ann has the sixth turn, which is the last of round 2.
+test "before a round's last turn is sat out, a replay waits for the next round, if there is one" {
+  play(() => {
+    (rounds, expected) = each((2, ""), (3, "now Cy, then You"))
+    people = called(["Ann", "Bo", "Cy"])
+    id = begun(people, Setup { ..friday, rounds })
+    people[0].send(Server.moves.resign(id))
+    write_all(people, id, [32, 27, 13, 41, 55, 19][..rounds * 2])
+    tab = people[1].open_tab("/games/{id}")
+    tab.type("Turns shown", "5")
+    expect places(tab).join(", ") == expected and lit_up(tab).size == rounds - 2
+    expect tab.count(css(".trophy")) == 0
+  })
+}

@@ -72,9 +72,9 @@ fn game_summary(finished: Duel, seats: Seating, number: Size) -> Text {
   "Game {number} {ending}. Points: {points.join(", ")}."
 }
 
-// The game after this many turns. It isn't known when a player resigned, so only the end shows
-// that.
-pub fn as_it_was(game: Duel, turn_count: Size) -> Duel {
+// The game after this many turns. It isn't known just when a player resigned, so unless they were
+// `already_out` as it began, that shows from the first turn that they sat out, or else at the end.
+pub fn as_it_was(game: Duel, turn_count: Size, already_out: [Int] = []) -> Duel {
   claim if turn_count >= game.turns.size { result == game }
   claim if turn_count < game.turns.size {
     result.turns == game.turns[..turn_count]
@@ -86,18 +86,31 @@ pub fn as_it_was(game: Duel, turn_count: Size) -> Duel {
   claim if turn_count < game.turns.size <= game.seats * game.rounds { not result.is_over() }
 
   if turn_count >= game.turns.size { return game }
-  Duel { ..game, turns: game.turns[..turn_count], resigned: [] }
+
+  // A resignation that leaves one player is the end of the game, so no step before that shows it.
+  in_play = game.resigned[..min(game.resigned.size, game.seats - 2)]
+  resigned = in_play.filter(seat => already_out.has(seat) or has_sat_out(game, seat, turn_count))
+  Duel { ..game, turns: game.turns[..turn_count], resigned }
+}
+
+fn has_sat_out(game: Duel, seat: Int, turn_count: Size) -> Bool {
+  require turn_count <= game.turns.size
+
+  for turn in 0..turn_count {
+    if game.turns[turn] is :sat_out and game.seat_at(turn) == seat { return true }
+  }
+
+  false
 }
 
 // A match as it stood after this many turns of the game that has `index` others before it.
 pub fn series_as_it_was(played: Series, index: Size, turn_count: Size?) -> Series {
   require index <= played.earlier.size
   claim result.format == played.format and result.earlier == played.earlier[..index]
-  claim result.duel
-    == as_it_was(played.games()[index], turn_count else played.games()[index].turns.size)
+  spec whole = played.games()[index]
+  claim result.duel == as_it_was(whole, turn_count else whole.turns.size, out_before(played, index))
 
   // Before the end, those who are out are those who'd left an earlier game, or have sat out a turn.
-  spec whole = played.games()[index]
   claim if turn_count is some(count) and count < whole.turns.size {
     every seat: Int {
       result.duel.resigned.has(seat)
@@ -111,8 +124,14 @@ pub fn series_as_it_was(played: Series, index: Size, turn_count: Size?) -> Serie
   Series {
     ..played,
     earlier: played.earlier[..index],
-    duel: as_it_was(game, turn_count else game.turns.size),
+    duel: as_it_was(game, turn_count else game.turns.size, out_before(played, index)),
   }
+}
+
+fn out_before(played: Series, index: Size) -> List<Int> {
+  require index <= played.earlier.size
+
+  played.earlier[..index].last()?.resigned else []
 }
 
 // Whether this player resigned and left two or more to play on. If not, that was the game's end.

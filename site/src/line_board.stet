@@ -5,6 +5,7 @@ import ./claims
 import ./composer { Choice }
 import ./digits { ClaimTile, EmptyTile, OpeningDigits }
 import ./seating { Seating }
+import ./upcoming
 
 pub view LineBoard(game: Duel, seats: Seating, choice: Choice = Choice {}) {
   live current = game.line()
@@ -26,11 +27,11 @@ pub view LineBoard(game: Duel, seats: Seating, choice: Choice = Choice {}) {
           on.click={toggle(shown.pair.digit)}
         />
       }
-      for turn in turns_to_come(game) key turn {
+      for place, turn in upcoming.turns(game) key turn {
         seat = game.seat_at(turn)
         <EmptyTile
           writer={seats.who(seat)}
-          is_next={turn == game.turns.size}
+          is_next={place == 0}
           count={if seat == seats.my_seat { choice.count } else { none }}
           digit={if seat == seats.my_seat { choice.digit } else { none }}
         />
@@ -53,13 +54,4 @@ pub view LineBoard(game: Duel, seats: Seating, choice: Choice = Choice {}) {
     </div>
     <p class="muted hint">"Press a claim or a digit to see what's being counted."</p>
   </section>
-}
-
-// The turns that are left in this round, apart from those of players who have resigned.
-fn turns_to_come(game: Duel) -> List<Int> {
-  if game.is_over() { return [] }
-  left = game.seats - game.turns.size % game.seats
-  List
-    .filled_by(left, i => game.turns.size + i)
-    .filter(turn => not game.resigned.has(game.seat_at(turn)))
 }

@@ -5,6 +5,7 @@ import ../../share/series { Series }
 import ./claims
 import ./player_name { PlayerAvatar }
 import ./seating { Seating }
+import ./upcoming
 
 pub view Standings(played: Series, seats: Seating) {
   live true_claims = claims.claims_of(played.duel).filter(it => it.standing is :exact)
@@ -23,7 +24,7 @@ pub view Standings(played: Series, seats: Seating) {
     }
     <ul>
       for seat, name in seats.names key seat {
-        <li class.to-move={played.duel.seat_to_move() == seat} class.winner={@winners.has(seat)}>
+        <li class.to-move={upcoming.seat(played.duel) == seat} class.winner={@winners.has(seat)}>
           <PlayerAvatar name={name}/>
           <div>
             <span class="name">{seats.who(seat)}</span>
