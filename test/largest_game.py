@@ -2,7 +2,8 @@
 """Plays the largest game and match on the built server, which starts with no data and logs its mail.
 
 The host first corrects the settings. Six people then join and play ten rounds, and the server is
-killed halfway through each game. Their final points have to match a count that's kept here.
+killed halfway through each game. Their final points have to match a count that's kept here. They
+then ask for a rematch, whose host has corrected it.
 """
 import json
 import os
@@ -106,6 +107,20 @@ def play_game(server, players, game, lead):
     return points
 
 
+def join_rematch(players, game):
+    host = players[-1]
+    seat = host.call("rematch/ask", id=game)
+    again = host.call("games/mine")[0]
+    corrected = dict(again["setup"], pace="brisk")
+    host.call("lobby/change_settings", id=again["id"], setup_seen=again["setup"], chosen=corrected)
+    for guest in players[:-1]:
+        answer = guest.call("rematch/ask", id=game)
+        assert again["code"] in str(answer), f"{answer} isn't the invitation"
+        assert again["id"] not in [listed["id"] for listed in guest.call("games/mine")]
+        guest.call("lobby/take_seat", code=again["code"], setup_seen=corrected)
+        assert guest.call("rematch/ask", id=game) == seat
+
+
 def play(server):
     players = [Player(server, f"player{seat}") for seat in range(SEATS)]
     for game_format, game_count in [("one_game", 1), ("whole_match", SEATS)]:
@@ -115,6 +130,7 @@ def play(server):
         newest = [player.call("games/finished")[0] for player in players]
         scored = [(past["points"], past["best_score"]) for past in newest]
         assert scored == expected and any(by_game[0]), f"the server scored {scored}, and not {expected}"
+        join_rematch(players, game)
 
 
 with tempfile.TemporaryDirectory() as folder:
