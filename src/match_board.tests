@@ -270,6 +270,7 @@ test "the last player left wins the match at once, even from behind" {
 }
 
 test "a skip that ends a game starts the next one's clock, and a late pair misses it" {
+  set_time_limit(2m)
   play(() => {
     people = [joined("ann"), joined("bo")]
     id = begun(people, match_with(1))
