@@ -63,7 +63,7 @@ What the page works out, in site/src/claims.stet, history.stet and upcoming.stet
 - A preview says how the new pair would stand, and lists just the claims that it would ruin or make true.
 - A step of the replay has the line as it was after that turn, and no winner before the last turn. In a match, it has just the games before that one too. Whom a step credits with each pair and point is only tested.
 - Before a replay's last step, a player who resigned is out exactly when they had left an earlier game or have sat out a turn by then. A resignation that left one player shows only at the end.
-- Someone who's out at a step is never its player to move, and has no place waiting on its line. That everyone else has their place is only tested.
+- Someone who's out at a step is never its player to move, and has no place waiting on its line. That the next player who's still in is lit up instead, and that the others have their places, is only tested.
 
 Code can get at a saved game in only two ways. One needs the id of one of its players, and the other needs its code, and works only while it's waiting. The exceptions are the server's own rules and checks, and its indexes of players and codes.
 
