@@ -18,7 +18,7 @@ pub data Paper {
   queue: List<Int>,  // Those of them who haven't had their turn.
   rounds_left: Int,
   turns: Int = 0,
-  log: List<Entry> = [],  // What became of each turn.
+  log: List<Entry> = [],     // What became of each turn.
   is_time_up: Bool = false,  // Only a server's tests look at this.
 }
 
@@ -103,8 +103,8 @@ fn Paper.end_turn(edit self, entry: Entry) {
   @queue = @order
 }
 
-// Every step of a replay, from turn 0. The log is copied onto `blank`, which lacks those who were out
-// already. Anyone else is crossed off when they first sit out, or else at the end.
+// Every step of a replay, from turn 0. The log is copied onto `blank`, which lacks those who were
+// out already. Anyone else is crossed off when they first sit out, or else at the end.
 pub fn Paper.replayed_on(self, blank: Paper) -> List<Paper> {
   var sheet = copy blank, steps = List<Paper>()
   for entry in @log {

@@ -116,7 +116,9 @@ pub fn series_as_it_was(played: Series, index: Size, turn_count: Size?) -> Serie
       result.duel.resigned.has(seat)
         == (resigned_in_play(whole, seat)
           and ((index > 0 and played.earlier[index - 1].resigned.has(seat))
-            or any turn in 0..count { whole.turns[turn] is :sat_out and whole.seat_at(turn) == seat }))
+            or any turn in 0..count {
+              whole.turns[turn] is :sat_out and whole.seat_at(turn) == seat
+            }))
     }
   }
 

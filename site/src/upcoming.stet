@@ -1,5 +1,5 @@
-// Whom the board shows as waited for. A game in play has already passed over those who resigned, but
-// a step of a replay can stop just before a turn that's sat out.
+// Whom the board shows as waited for. A game in play has already passed over those who resigned,
+// but a step of a replay can stop just before a turn that's sat out.
 import ../../share/duel { Duel }
 
 // The player to move.
