@@ -1,10 +1,10 @@
 # The Line Describes Itself
 
-A number duel for two to six friends, as a web app written in Stet. Players take turns adding a pair of digits to a shared line. The pair 3 2 claims that the whole line has exactly three twos, counting the claim itself, so each move can ruin old claims or make them come true. After every round, you collect a point for each of your claims that's true.
+A number duel for two to six friends, as a web app written in Stet. Players take turns adding a pair of digits to a shared line. The pair 3 2 claims that the whole line has exactly three twos, counting the claim itself, so each move can ruin old claims or make them come true. After every round, you collect a point for each of your claims that's true. Whoever has the most points after the last round wins, and a tie is a shared win.
 
 A host invites friends by a link or a code, and everyone's screen follows the game as it's played. Until a guest sits down, the host can correct the settings and keep the link. You can preview a pair before you write it, replay a finished game, ask for a rematch, or practice against the computer with no account.
 
-Seats don't have equal chances, so a host can choose a match. It has one game for each player, each leads one, and the highest total wins.
+Seats don't have equal chances, so a host can choose a match. It has one game for each player, each leads one, and the highest total wins or shares the win.
 
 An account may host at most 100 games in any 24 hours, including rematches. A match counts as one, and a game that's called off doesn't count. The limit is for each account, so it doesn't stop someone who has many accounts.
 
