@@ -4,15 +4,14 @@ import server/request_search
 import server/scenarios { Reply, TestClient, anonymous, becomes_true, wait }
 import server/two_worlds
 import ../share/setup { Pace, Setup }
-import ./account { joined }
-import ./lobby { code_of, friday, gathered, player_id }
-import ./matches { match_with }
-import ./moves { begun, write_all, writing }
-import ./main { play }
-import ./rematch
-import ./reset { reset_password }
 import ./games
-import ./reset
+import ./helpers/people { joined, reset_password }
+import ./helpers/requests { begun, code_of, gathered, player_id, write_all, writing }
+import ./helpers/samples { friday, match_with }
+import ./lobby
+import ./main { play }
+import ./moves
+import ./rematch
 
 // This fails if a user can see or change what's another's. It finds each export by itself.
 test "each route keeps users apart" with scenarios {

@@ -2,25 +2,14 @@
 import test_tabs { BrowserTab, css }
 import server/scenarios { becomes_true, wait }
 import ../share/setup { Setup }
-import ./account { joined }
-import ./lobby { friday, gathered }
+import ./helpers/board { choose, colored, headline, scores }
+import ./helpers/people { joined }
+import ./helpers/requests { begun, duel_of, gathered, write_all }
+import ./helpers/samples { friday }
 import ./main { play }
-import ./moves { begun, duel_of, write_all }
+import ./moves
 
 with scenarios
-
-// The digits of each claim that has this color.
-pub fn colored(tab: BrowserTab, standing: Str) -> List<Text> {
-  tab.texts(css(".claim.{standing} .digits")).map(digits => digits.replace(" ", ""))
-}
-
-pub fn headline(tab: BrowserTab) -> Text { tab.texts(css("h1")).join("") }
-pub fn scores(tab: BrowserTab) -> List<Text> { tab.texts(css(".score")) }
-
-pub fn choose(tab: BrowserTab, written: Int) {
-  tab.click("Count {written / 10}")
-  tab.click("Digit {written % 10}")
-}
 
 fn preview(tab: BrowserTab) -> Text { tab.texts(css(".preview p")).join(" / ") }
 

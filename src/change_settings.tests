@@ -2,14 +2,13 @@
 import test_tabs { BrowserTab, css }
 import server/scenarios { TestClient, becomes_true, kill, start, wait }
 import ../share/setup { Setup }
-import ./account { joined }
-import ./board { headline }
-import ./corrections { as_hosted, correcting, guest_is_seated, saturday, setup_of }
 import ./games
-import ./lobby { code_of, friday, gathered }
+import ./helpers/board { headline, line_on, totals, write }
+import ./helpers/people { joined }
+import ./helpers/requests { begun, code_of, correcting, gathered, setup_of, write_all }
+import ./helpers/samples { as_hosted, friday, guest_is_seated, saturday }
+import ./lobby
 import ./main { play }
-import ./match_board { line_on, totals, write }
-import ./moves { begun, write_all }
 
 with scenarios, test_tabs
 

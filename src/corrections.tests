@@ -1,34 +1,15 @@
 // Scenes of how the server corrects a waiting game's settings.
-import calls { ExportCall }
 import test_tabs { css }
-import server/scenarios { TestClient, kill, start, wait }
+import server/scenarios { kill, start, wait }
 import ../share/setup { Setup }
-import ./account { joined }
 import ./games
-import ./lobby { code_of, friday, gathered }
+import ./helpers/people { joined }
+import ./helpers/requests { beginning, code_of, correcting, gathered, setup_of }
+import ./helpers/samples { as_hosted, guest_is_seated, saturday }
+import ./lobby
 import ./main { at_once, play }
-import ./moves { beginning }
 
 with scenarios
-
-// These differ in all five settings.
-pub const as_hosted = Setup { ..friday, rounds: 6, pace: :leisurely }
-
-pub const saturday = Setup {
-  title: "Saturday",
-  format: :whole_match,
-  opening: [5, 5],
-  rounds: 1,
-  pace: :brisk,
-}
-
-pub const guest_is_seated = "Someone has sat down to these settings, so they can't be changed."
-
-pub fn setup_of(player: TestClient, id: Str) -> Setup { player.send(Server.games.one(id)).setup }
-
-pub fn correcting(id: Str, chosen: Setup = saturday) -> ExportCall<()> {
-  Server.lobby.change_settings(id, as_hosted, chosen)
-}
 
 test "a correction is saved whole or not at all, even if the server crashes" {
   play(() => {

@@ -1,11 +1,10 @@
 import test_tabs { css, open_tab }
 import server/scenarios { anonymous, wait }
-import ../share/setup { Setup }
-import ./account { join_by_form, joined }
-import ./lobby { friday, gathered }
+import ./helpers/people { join_by_form, joined }
+import ./helpers/requests { beginning, begun, gathered, write_all }
+import ./helpers/samples { friday, match_with }
 import ./main { play }
-import ./matches { match_with }
-import ./moves { beginning, begun, write_all }
+import ./moves
 
 test "a newcomer has no games, and a sign-out clears every tab" with scenarios, test_tabs {
   play(() => {

@@ -1,10 +1,10 @@
 // A player who's waiting looks at another tab, and has only this one's title to call them back.
 import test_tabs
 import server/scenarios { wait }
-import ./account { joined }
-import ./lobby { gathered }
+import ./helpers/people { joined }
+import ./helpers/requests { beginning, begun, gathered, write_all }
 import ./main { play }
-import ./moves { beginning, begun, write_all }
+import ./moves
 
 with scenarios
 

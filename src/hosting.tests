@@ -2,13 +2,17 @@
 import test_tabs { css }
 import server/scenarios { TestClient, becomes_true, checkpoint, kill, move_clock, start, wait }
 import ../share/setup { Setup }
-import ./account { joined }
 import ./games
-import ./lobby { code_of, friday, gathered }
+import ./helpers/people { joined }
+import ./helpers/requests {
+  beginning, begun, code_of, duel_of, finished_game, games_of, gathered, seated_in_rematch,
+  write_all,
+}
+import ./helpers/samples { friday, match_with }
+import ./lobby
 import ./main { at_once, play }
-import ./matches { games_of, match_with }
-import ./moves { beginning, begun, duel_of, write_all }
-import ./rematch { finished_game, seated_in_rematch }
+import ./moves
+import ./rematch
 
 with scenarios
 

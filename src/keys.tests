@@ -2,9 +2,9 @@
 import test_tabs { css }
 import server/scenarios { wait }
 import ../share/line { pair }
-import ./account { joined }
+import ./helpers/people { joined }
+import ./helpers/requests { begun, duel_of, write_all }
 import ./main { play }
-import ./moves { begun, duel_of, write_all }
 
 with scenarios
 

@@ -1,29 +1,12 @@
 import test_tabs { css, open_tab }
-import server/scenarios { TestClient, becomes_true }
-import ./account { join_by_form, joined }
-import ./main { at_once, play }
-import ./moves { begun }
+import server/scenarios { becomes_true }
 import ./games
+import ./helpers/people { join_by_form, joined }
+import ./helpers/requests { begun, code_of, gathered, player_id }
+import ./helpers/samples { friday }
+import ./main { at_once, play }
 
 with scenarios
-
-pub const friday = Setup { title: "Friday", opening: [2, 7, 2], rounds: 3, pace: :brisk }
-
-// Has the first of these people host a game and the rest take seats, and returns its id.
-pub fn gathered(people: [TestClient], chosen: Setup = friday) -> Text {
-  id = people[0].send(Server.lobby.host(chosen))
-  for guest in people[1..] {
-    _ = guest.send(Server.lobby.take_seat(code_of(people[0], id)))
-  }
-
-  id
-}
-
-pub fn code_of(player: TestClient, id: Str) -> Text { player.send(Server.games.one(id)).code }
-
-pub fn player_id(player: TestClient, id: Str, seat: Int) -> Text {
-  player.send(Server.games.one(id)).players[seat].id
-}
 
 test "a host chooses the opening digits, and is told if they won't do" with test_tabs {
   play(() => {

@@ -1,39 +1,17 @@
 // Scenes that read back what a match's screen shows. Every line here begins 2 7 2.
-import test_tabs { BrowserTab, css }
-import server/scenarios { TestClient, becomes_true, kill, start, wait }
+import test_tabs { css }
+import server/scenarios { becomes_true, kill, start, wait }
 import ../share/setup { Setup }
-import ./account { joined }
-import ./board { choose, headline, scores }
 import ./games
-import ./lobby { friday }
+import ./helpers/board { by_game, choose, game_before, headline, line_on, scores, totals, write }
+import ./helpers/people { joined }
+import ./helpers/requests { begun, games_of, seated_in_rematch, write_all, writing }
+import ./helpers/samples { friday, match_with }
 import ./main { play }
-import ./matches { games_of, match_with }
-import ./moves { begun, write_all, writing }
-import ./rematch { seated_in_rematch }
+import ./moves
+import ./rematch
 
 with scenarios, test_tabs
-
-// The table of points by game, with a row for each player that ends in their total.
-pub fn by_game(tab: BrowserTab) -> Text { tab.texts(css(".match-sheet tbody tr > *")).join(" ") }
-
-pub fn totals(tab: BrowserTab) -> List<Text> { tab.texts(css(".standings .total")) }
-
-// What "Moves" says of the game before, which has to be its last entry.
-pub fn game_before(tab: BrowserTab) -> List<Text> {
-  said = tab.texts(css(".history .game-before"))
-  expect tab.texts(css(".history li")).ends_with(said)
-  said
-}
-
-pub fn line_on(tab: BrowserTab) -> Text {
-  tab.texts(css(".line .opening .digit, .line .claim .digit")).join("")
-}
-
-pub fn write(tab: BrowserTab, written: Int) {
-  expect becomes_true(5s, () => headline(tab) == "Your turn")
-  choose(tab, written)
-  tab.click("Write it")
-}
 
 // In two rounds, these give Ann 0 and Bo 2.
 const first_game: List<Int> = [32, 27, 13, 41]

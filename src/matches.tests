@@ -1,21 +1,15 @@
 // Scenes of how the server plays a match. Every line here begins 2 7 2.
-import server/scenarios { TestClient, kill, move_clock, start }
+import server/scenarios { kill, move_clock, start }
 import ../share/duel { Duel }
 import ../share/line { pair }
-import ../share/setup { Rounds, Setup }
-import ./account { joined }
-import ./lobby { friday }
-import ./main { at_once, play }
-import ./moves { begun, duel_of, write_all, writing }
 import ./games
+import ./helpers/people { joined }
+import ./helpers/requests { begun, duel_of, games_of, write_all, writing }
+import ./helpers/samples { match_with }
+import ./main { at_once, play }
+import ./moves
 
 with scenarios
-
-pub fn match_with(rounds: Rounds) -> Setup { Setup { ..friday, rounds, format: :whole_match } }
-
-pub fn games_of(player: TestClient, id: Str) -> List<Duel> {
-  player.send(Server.games.one(id)).earlier + [duel_of(player, id)]
-}
 
 const fresh_second = Duel { opening: [2, 7, 2], seats: 2, rounds: 1, lead: 1 }
 

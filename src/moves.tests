@@ -1,43 +1,15 @@
-import calls { ExportCall }
 import json
-import server/scenarios { TestClient, anonymous, kill, move_clock, start, wait }
+import server/scenarios { anonymous, kill, move_clock, start, wait }
 import ../share/line { pair }
 import ../share/setup { Pace, Setup }
-import ./account { joined }
 import ./games
-import ./lobby { code_of, friday, gathered }
+import ./helpers/people { joined }
+import ./helpers/requests { beginning, begun, code_of, duel_of, gathered, writing }
+import ./helpers/samples { friday }
+import ./lobby
 import ./main { at_once, play }
 
 with scenarios
-
-// Begins a game between these people, of whom the first is the host, and returns its id.
-pub fn begun(people: [TestClient], chosen: Setup = friday) -> Text {
-  id = gathered(people, chosen)
-  people[0].send(beginning(people[0], id))
-  id
-}
-
-pub fn beginning(viewer: TestClient, id: Str) -> ExportCall<()> {
-  Server.moves.begin(id, viewer.send(Server.games.one(id)).players.map(player => player.id))
-}
-
-pub fn writing(id: Str, turns_seen: Int, written: Int, games_seen: Int = 0) -> ExportCall<()> {
-  Server.moves.write(id, turns_seen, pair(written), games_seen)
-}
-
-pub fn duel_of(player: TestClient, id: Str) -> Duel {
-  player.send(Server.games.one(id)).duel else panic("the game hasn't begun")
-}
-
-// Has whoever is to move write each of these pairs.
-pub fn write_all(people: [TestClient], id: Str, pairs: [Int]) {
-  for written in pairs {
-    game = people[0].send(Server.games.one(id))
-    current = game.duel else panic("the game hasn't begun")
-    seat = current.seat_to_move() else panic("the game is over")
-    people[seat].send(writing(id, current.turns.size, written, games_seen: game.earlier.size))
-  }
-}
 
 test "only the host begins, with two players or more, and only those whom they saw" {
   play(() => {

@@ -2,11 +2,12 @@
 import test_tabs { BrowserTab, browser_only, css }
 import server/scenarios { wait }
 import ../share/setup { Setup }
-import ./account { joined }
-import ./board { choose }
-import ./lobby { code_of, friday, gathered }
+import ./helpers/board { choose }
+import ./helpers/people { joined, with_widest_names }
+import ./helpers/requests { begun, code_of, gathered, write_all }
+import ./helpers/samples { friday, widest }
 import ./main { play }
-import ./moves { begun, write_all }
+import ./moves
 
 with scenarios
 
@@ -34,9 +35,8 @@ test "every screen fits a phone, with the widest names that are allowed" with te
   browser_only()
   set_time_limit(2m)
   play(() => {
-    people = ["ann", "bo", "cy"].map(mailbox => joined(mailbox, name: "W".repeat(30)))
-    widest = Setup { ..friday, title: "W".repeat(60), opening: [2, 7, 2, 0, 0, 0], rounds: 10 }
-    (waiting, id) = (gathered(people, widest), begun(people, widest))
+    (people, chosen) = (with_widest_names(3), Setup { ..widest, opening: [2, 7, 2, 0, 0, 0] })
+    (waiting, id) = (gathered(people, chosen), begun(people, chosen))
     write_all(people, id, [32, 19, 18])
     wait(3m)
     tab = people[2].open_tab("/")

@@ -1,13 +1,12 @@
 // What a player can see at once on a phone. These measure the page, so they run in Chromium.
 import test_tabs { BrowserTab, css }
 import server/scenarios { TestClient, anonymous, becomes_true, wait }
-import ../share/setup { Pace, Setup }
-import ./account { joined }
-import ./board { headline, scores }
-import ./lobby { friday, gathered }
+import ../share/setup { Digit, Pace, Setup }
+import ./helpers/board { headline, scores, totals }
+import ./helpers/people { joined, with_widest_names }
+import ./helpers/requests { begun, duel_of, gathered, write_all }
+import ./helpers/samples { all_but_one_turn, friday, widest }
 import ./main { play }
-import ./match_board { totals }
-import ./moves { begun, duel_of, write_all }
 
 with scenarios, test_tabs
 
@@ -115,24 +114,10 @@ fn expect_taps_to_show_turn(tab: BrowserTab, written: Int) {
   }
 }
 
-pub const widest = Setup { ..friday, title: "W".repeat(60), rounds: 10 }
-
-// Their names are the same, so each is shown with a number too.
-pub fn six_with_widest_names() -> List<TestClient> {
-  List.filled_by(6, i => joined("p{i}", name: "W".repeat(30)))
-}
-
-// After these, 2 5 changes four claims of other players, which makes the longest preview of all.
-pub const all_but_one_turn: List<Int> = [
-  67, 14, 78, 45, 65, 83, 91, 63, 39, 9, 62, 1, 86, 70, 98, 15, 37, 89, 87, 18, 68, 93, 5, 6, 73,
-  48, 81, 61, 40, 64, 49, 36, 80, 42, 35, 75, 11, 85, 74, 44, 88, 47, 30, 7, 79, 82, 96, 46, 34, 72,
-  69, 38, 60, 13, 8, 77, 41, 0, 97,
-]
-
 test "however long the line is, a phone shows the scores and then the whole turn" {
   set_time_limit(5m)
   play(() => {
-    people = if each(false, true) { six_with_widest_names() } else { [joined("ann"), joined("bo")] }
+    people = if each(false, true) { with_widest_names(6) } else { [joined("ann"), joined("bo")] }
     id = begun(people, widest)
     turn_count = each(0, people.size * 5, people.size * 10 - 1)
     write_all(people, id, all_but_one_turn[..turn_count])
@@ -159,7 +144,7 @@ test "however long the line is, a phone shows the scores and then the whole turn
 test "on the last turn of the largest match, a phone shows the totals and then the whole turn" {
   set_time_limit(5m)
   play(() => {
-    people = six_with_widest_names()
+    people = with_widest_names(6)
     id = begun(people, Setup { ..widest, format: :whole_match })
     for _ in 0..5 { write_all(people, id, all_but_one_turn + [25]) }
     write_all(people, id, all_but_one_turn)
@@ -184,7 +169,7 @@ test "on the last turn of the largest match, a phone shows the totals and then t
 test "a phone's replay of an earlier game keeps the way back in view, and clear of its controls" {
   set_time_limit(2m)
   play(() => {
-    people = six_with_widest_names()
+    people = with_widest_names(6)
     id = begun(people, Setup { ..widest, rounds: 1, format: :whole_match })
     write_all(people, id, all_but_one_turn[..6])
     tab = open_on_phone(people[2], "/games/{id}")
@@ -209,7 +194,7 @@ test "a phone's replay of an earlier game keeps the way back in view, and clear 
 test "a match's next game opens on its scores too" {
   set_time_limit(2m)
   play(() => {
-    people = six_with_widest_names()
+    people = with_widest_names(6)
     id = begun(people, Setup { ..widest, rounds: 1, format: :whole_match })
     write_all(people, id, all_but_one_turn[..5])
     tab = open_on_phone(people[5], "/games/{id}")
@@ -241,7 +226,7 @@ test "a practice game shows its scores, and the whole of each turn" {
 test "the scores are in view as a game begins, and under the longest headline once it's over" {
   set_time_limit(5m)
   play(() => {
-    people = six_with_widest_names()
+    people = with_widest_names(6)
     id = gathered(people, Setup { ..widest, rounds: 1 })
     tab = open_on_phone(people[0], "/games/{id}")
     scroll_to(tab, "Begin the game", :top)
@@ -257,7 +242,7 @@ test "the scores are in view as a game begins, and under the longest headline on
 test "a pair that's planned stays in view as the line grows, unless its player has scrolled away" {
   set_time_limit(5m)
   play(() => {
-    people = six_with_widest_names()
+    people = with_widest_names(6)
     id = begun(people, widest)
     first = each(0, 48)
     write_all(people, id, all_but_one_turn[..first])

@@ -1,18 +1,16 @@
 import test_tabs { browser_only, css }
 import unicode
-import server/scenarios { TestClient }
+import server/scenarios
 import ../share/setup { Setup }
-import ./account { joined }
-import ./lobby { code_of, friday, gathered }
-import ./main { play }
-import ./moves { beginning, begun, write_all }
 import ./games
+import ./helpers/people { called, joined }
+import ./helpers/requests { beginning, begun, code_of, gathered, write_all }
+import ./helpers/samples { friday }
+import ./lobby
+import ./main { play }
+import ./moves
 
 with scenarios
-
-pub fn called(names: [Text]) -> List<TestClient> {
-  List.filled_by(names.size, seat => joined("p{seat}", name: names[seat]))
-}
 
 // A phone's keyboard puts a space after a name that it completes.
 test "names that only look the same are told apart too" with test_tabs {

@@ -1,6 +1,6 @@
 import test_tabs { css, open_tab }
 import server/scenarios { becomes_true }
-import ./board { choose, colored, headline }
+import ./helpers/board { choose, colored, headline }
 import ./main { play }
 
 test "a visitor plays a whole game against the computer" with scenarios, test_tabs {

@@ -1,27 +1,16 @@
 import test_tabs { css }
 import server/scenarios { TestClient, becomes_true, wait }
-import ./account { joined }
-import ./board { headline }
-import ./corrections { as_hosted, guest_is_seated, saturday, setup_of }
 import ./games
-import ./lobby { code_of, friday, player_id }
+import ./helpers/board { headline }
+import ./helpers/people { joined }
+import ./helpers/requests {
+  beginning, begun, code_of, finished_game, player_id, seated_in_rematch, setup_of,
+}
+import ./helpers/samples { as_hosted, friday, guest_is_seated, saturday }
 import ./main { at_once, play }
-import ./moves { beginning, begun }
+import ./moves
 
 with scenarios
-
-// Returns the id of a game that everyone but its host has resigned from.
-pub fn finished_game(people: [TestClient], chosen: Setup = friday) -> Text {
-  id = begun(people, chosen)
-  for guest in people[1..] { guest.send(Server.moves.resign(id)) }
-  id
-}
-
-// Has this player ask for a rematch of this game, and returns the id of the one they're seated in.
-pub fn seated_in_rematch(player: TestClient, id: Str) -> Text {
-  :seat(again) = player.send(Server.rematch.ask(id)) else panic("they only got its invitation")
-  again
-}
 
 fn names_in(player: TestClient, id: Str) -> List<Text> {
   player.send(Server.games.one(id)).players.map(it => it.name)

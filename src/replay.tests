@@ -2,27 +2,14 @@
 import test_tabs { BrowserTab, css }
 import server/scenarios
 import ../share/setup { Format, Setup }
-import ./board { scores }
-import ./lobby { friday }
+import ./helpers/board { line_on, lit_up, marked_resigned, places, scores, totals }
+import ./helpers/people { called }
+import ./helpers/requests { begun, write_all }
+import ./helpers/samples { friday }
 import ./main { play }
-import ./match_board { line_on, totals }
-import ./moves { begun, write_all }
-import ./player_names { called }
+import ./moves
 
 with scenarios, test_tabs
-
-// The places that are waiting on the line, as in "now You".
-pub fn places(tab: BrowserTab) -> List<Text> {
-  if tab.count(css(".slot")) == 0 { return [] }
-  names = tab.texts(css(".slot .caption"))
-  List.filled_by(names.size, i => "{tab.texts(css(".slot .verdict"))[i]} {names[i]}")
-}
-
-pub fn lit_up(tab: BrowserTab) -> List<Text> { tab.texts(css(".to-move .name")) }
-
-pub fn marked_resigned(tab: BrowserTab) -> List<Bool> {
-  tab.texts(css(".standings small")).map(note => note == "Resigned")
-}
 
 // Opens Ann's screen after a game or two, in the first of which Cy resigned before his turn.
 fn after_cy_resigned(format: Format) -> BrowserTab {

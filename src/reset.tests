@@ -1,14 +1,8 @@
 import test_tabs { open_tab }
 import server/scenarios { anonymous, checkpoint, wait }
-import ./account { joined, mailed_code, sign_in_by_form }
+import ./account
+import ./helpers/people { joined, mailed_code, sign_in_by_form }
 import ./main { at_once, play }
-
-// This signs them out everywhere.
-pub fn reset_password(name: Str, password: Str) {
-  since = checkpoint()
-  anonymous().send(Server.reset.send_link("{name}@example.com"))
-  anonymous().send(Server.reset.set_password(mailed_code(name, since), password))
-}
 
 test "a mailed link replaces a forgotten password, and works once" with scenarios, test_tabs {
   play(() => {

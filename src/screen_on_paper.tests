@@ -5,11 +5,12 @@ import server/scenarios { wait }
 import ../share/line { Pair }
 import ../share/paper { Paper, PaperClaim, PaperSeries }
 import ../share/setup { Format, Opening }
-import ./board { choose, colored, headline, scores }
+import ./helpers/board {
+  by_game, choose, colored, game_before, headline, line_on, lit_up, marked_resigned, places, scores,
+  totals,
+}
+import ./helpers/sitting { FewRounds, FewSeats, Sitting }
 import ./main { play }
-import ./match_board { by_game, game_before, totals }
-import ./on_paper { FewRounds, FewSeats, Sitting }
-import ./replay { lit_up, marked_resigned, places }
 
 with scenarios
 
@@ -30,7 +31,7 @@ fn verdict(on_paper: Paper, pair: Pair) -> Text {
 
 fn expect_board(tab: BrowserTab, on_paper: Paper) {
   (made, seats) = (on_paper.claims, on_paper.totals.size)
-  expect tab.texts(css(".line .opening .digit, .line .claim .digit")).join("") == on_paper.line
+  expect line_on(tab) == on_paper.line
   expect tab.texts(css(".claim .caption")) == made.map(it => who(it.writer))
   expect tab.texts(css(".claim .verdict")) == made.map(it => verdict(on_paper, it.pair))
   for (color, ending) in [("exact", "true"), ("short", "short"), ("over", "over")] {

@@ -2,10 +2,11 @@
 import test_tabs { BrowserTab, css }
 import server/scenarios { move_clock }
 import ../share/setup { Setup }
-import ./lobby { code_of, friday, gathered }
+import ./helpers/people { called }
+import ./helpers/requests { beginning, begun, code_of, gathered, write_all }
+import ./helpers/samples { friday }
 import ./main { play }
-import ./moves { beginning, begun, write_all }
-import ./player_names { called }
+import ./moves
 
 with scenarios, test_tabs
 

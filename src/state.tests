@@ -2,9 +2,9 @@
 // would notice if a rule were weakened or removed.
 import ../share/duel { Duel, Seat, Turn }
 import ../share/line { pair }
-import ./game { Play }
-import ./lobby { friday }
 import ../share/setup { Setup }
+import ./game { Play }
+import ./helpers/samples { friday }
 
 // Ann is the host.
 const waiting = Game {

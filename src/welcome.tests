@@ -1,9 +1,8 @@
 import test_tabs { css, open_tab }
 import server/scenarios { becomes_true }
-import ./account { joined, sign_in_by_form }
-import ./board { colored }
+import ./helpers/board { colored }
+import ./helpers/people { joined, reset_password, sign_in_by_form }
 import ./main { play }
-import ./reset { reset_password }
 
 with scenarios
 

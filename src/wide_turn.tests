@@ -2,13 +2,11 @@
 import test_tabs { BrowserTab, css }
 import server/scenarios { TestClient, becomes_true }
 import ../share/setup { Setup }
-import ./board { choose, headline }
-import ./lobby { gathered }
+import ./helpers/board { choose, headline, write }
+import ./helpers/people { called, with_widest_names }
+import ./helpers/requests { beginning, begun, gathered, write_all }
+import ./helpers/samples { all_but_one_turn, widest }
 import ./main { play }
-import ./match_board { write }
-import ./moves { beginning, begun, write_all }
-import ./phone_turn { all_but_one_turn, six_with_widest_names, widest }
-import ./player_names { called }
 
 with scenarios, test_tabs
 
@@ -72,7 +70,7 @@ fn each_size() -> (Int, Int) { each((641, 500), (844, 390), (897, 600), (1920, 5
 test "however a game opens, and wherever the page was scrolled to, its headline is in view" {
   set_time_limit(5m)
   play(() => {
-    (people, size) = (six_with_widest_names(), each_size())
+    (people, size) = (with_widest_names(6), each_size())
     id = gathered(people, Setup { ..widest, rounds: 1, format: :whole_match })
     screen = Screen(people[5], "/games/{id}", size)
     screen.scroll_by(2000.0)
@@ -101,7 +99,7 @@ test "however a game opens, and wherever the page was scrolled to, its headline 
 test "at any size, the time left is beside Write it, with the longest preview and clock" {
   set_time_limit(5m)
   play(() => {
-    people = six_with_widest_names()
+    people = with_widest_names(6)
     id = begun(people, Setup { ..widest, pace: :leisurely })
     write_all(people, id, all_but_one_turn)
     screen = Screen(people[0], "/games/{id}", each_size())
