@@ -1,40 +1,15 @@
 // What a player can see at once in a window that's wider than a phone. These run in Chromium.
-import test_tabs { BrowserTab, css }
+import test_tabs { css }
 import server/scenarios { TestClient, becomes_true }
 import ../share/setup { Setup }
 import ./helpers/board { choose, headline, write }
 import ./helpers/people { called, with_widest_names }
 import ./helpers/requests { beginning, begun, gathered, write_all }
 import ./helpers/samples { all_but_one_turn, widest }
+import ./helpers/screen { Screen, after_seven_pairs }
 import ./main { play }
 
 with scenarios, test_tabs
-
-data Screen { tab: BrowserTab, width: Int, height: Int }
-
-fn Screen.new(person: TestClient, address: Str, size: (Int, Int)) -> Screen {
-  tab = person.open_tab("/rules")
-  tab.resize(size.0, size.1)
-  tab.visit(address)
-  Screen { tab, width: size.0, height: size.1 }
-}
-
-// Whether all of the target is in the window, and clear of the top bar.
-fn Screen.shows(self, target: Str) -> Bool {
-  (box, bar) = (@tab.bounding_box(target), @tab.bounding_box(css(".shell > header")))
-  box.y >= max(0.0, bar.y + bar.height)
-    and box.y + box.height <= F64(@height)
-    and box.x >= 0.0
-    and box.x + box.width <= F64(@width)
-}
-
-fn Screen.scroll_by(self, distance: F64) { @tab.scroll_by(css(".shell > header"), 0.0, distance) }
-
-// Scrolls until the target is only just above the foot of the window.
-fn Screen.scroll_to(self, target: Str) {
-  box = @tab.bounding_box(target)
-  @scroll_by(box.y + box.height + 2.0 - F64(@height))
-}
 
 fn six_players() -> List<TestClient> { called(["Ann", "Bo", "Cy", "Di", "Ed", "Flo"]) }
 
@@ -55,7 +30,7 @@ test "the time left is in view with Write it, on a laptop and on a phone that's 
     people = six_players()
     screen = Screen(people[0], "/games/{begun(people)}", each((1280, 800), (844, 390)))
     choose(screen.tab, 32)
-    screen.scroll_to("Write it")
+    screen.scroll_to("Write it", :foot)
     expect screen.tab.is_visible(css(".composer .clock"))
     expect screen.shows("Write it") and screen.shows(css(".composer .clock"))
 
@@ -79,7 +54,7 @@ test "however a game opens, and wherever the page was scrolled to, its headline 
 
     // The second game opens on this player's own pair, and the third on a rival's.
     write_all(people, id, all_but_one_turn[..5])
-    screen.scroll_to("Write it")
+    screen.scroll_to("Write it", :foot)
     write(screen.tab, 25)
     expect screen.tab.is_visible("Game 2 of 6") and screen.shows(css("h1"))
 
@@ -104,12 +79,26 @@ test "at any size, the time left is beside Write it, with the longest preview an
     write_all(people, id, all_but_one_turn)
     screen = Screen(people[0], "/games/{id}", each_size())
     choose(screen.tab, 25)
-    screen.scroll_to("Write it")
+    screen.scroll_to("Write it", :foot)
     expect screen.tab.is_visible(css(".composer .clock"))
     expect screen.shows("Write it") and screen.shows(css(".composer .clock"))
     clock = screen.tab.bounding_box(css(".composer .clock"))
     button = screen.tab.bounding_box("Write it")
     expect (clock.y, clock.height) == (button.y, button.height) and not clock.overlaps(button)
     expect not screen.tab.overflows_horizontally(css("html, .composer, .composer .clock"))
+  })
+}
+
+test "on a wide screen, the scores are beside the line, and choosing a pair doesn't scroll" {
+  set_time_limit(2m)
+  play(() => {
+    tab = after_seven_pairs().tab
+    tab.resize(1280, 670)
+    board = tab.bounding_box(css(".board"))
+    expect tab.bounding_box(css(".standings")).x > board.x + board.width
+    for key in ["Count 3", "Digit 5"] { tab.click(key) }
+    expect tab.bounding_box(css(".board")) == board
+    button = tab.bounding_box("Write it")
+    expect button.y + button.height > 670.0
   })
 }
