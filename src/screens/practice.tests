@@ -1,7 +1,8 @@
+// Scenes of a game against the computer.
 import test_tabs { css, open_tab }
 import server/scenarios { becomes_true }
-import ./helpers/board { choose, colored, headline }
-import ./main { play }
+import ../helpers/board { choose, colored, headline }
+import ../main { play }
 
 test "a visitor plays a whole game against the computer" with scenarios, test_tabs {
   play(() => {

@@ -1,10 +1,10 @@
 // A player who's waiting looks at another tab, and has only this one's title to call them back.
 import test_tabs
 import server/scenarios { wait }
-import ./helpers/people { joined }
-import ./helpers/requests { beginning, begun, gathered, write_all }
-import ./main { play }
-import ./moves
+import ../helpers/people { joined }
+import ../helpers/requests { beginning, begun, gathered, write_all }
+import ../main { play }
+import ../moves
 
 with scenarios
 

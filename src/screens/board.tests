@@ -1,13 +1,13 @@
 // Scenes that read back what the game's screen shows. Every line here begins 2 7 2.
 import test_tabs { BrowserTab, css }
 import server/scenarios { becomes_true, wait }
-import ../share/setup { Setup }
-import ./helpers/board { choose, colored, headline, scores }
-import ./helpers/people { joined }
-import ./helpers/requests { begun, duel_of, gathered, write_all }
-import ./helpers/samples { friday }
-import ./main { play }
-import ./moves
+import ../../share/setup { Setup }
+import ../helpers/board { choose, colored, headline, scores }
+import ../helpers/people { joined }
+import ../helpers/requests { begun, duel_of, gathered, write_all }
+import ../helpers/samples { friday }
+import ../main { play }
+import ../moves
 
 with scenarios
 

@@ -1,13 +1,13 @@
 // Scenes of whom a replay shows as resigned, and whom it waits for. Every line here begins 2 7 2.
 import test_tabs { BrowserTab, css }
 import server/scenarios
-import ../share/setup { Format, Setup }
-import ./helpers/board { line_on, lit_up, marked_resigned, places, scores, totals }
-import ./helpers/people { called }
-import ./helpers/requests { begun, write_all }
-import ./helpers/samples { friday }
-import ./main { play }
-import ./moves
+import ../../share/setup { Format, Setup }
+import ../helpers/board { line_on, lit_up, marked_resigned, places, scores, totals }
+import ../helpers/people { called }
+import ../helpers/requests { begun, write_all }
+import ../helpers/samples { friday }
+import ../main { play }
+import ../moves
 
 with scenarios, test_tabs
 

@@ -1,8 +1,9 @@
+// Scenes of what a visitor sees: the example, the rules, and the form for signing in again.
 import test_tabs { css, open_tab }
 import server/scenarios { becomes_true }
-import ./helpers/board { colored }
-import ./helpers/people { joined, reset_password, sign_in_by_form }
-import ./main { play }
+import ../helpers/board { colored }
+import ../helpers/people { joined, reset_password, sign_in_by_form }
+import ../main { play }
 
 with scenarios
 

@@ -1,13 +1,13 @@
 // What a player can see at once in a window that's wider than a phone. These run in Chromium.
 import test_tabs { css }
 import server/scenarios { TestClient, becomes_true }
-import ../share/setup { Setup }
-import ./helpers/board { choose, headline, write }
-import ./helpers/people { called, with_widest_names }
-import ./helpers/requests { beginning, begun, gathered, write_all }
-import ./helpers/samples { all_but_one_turn, widest }
-import ./helpers/screen { Screen, after_seven_pairs }
-import ./main { play }
+import ../../share/setup { Setup }
+import ../helpers/board { choose, headline, write }
+import ../helpers/people { called, with_widest_names }
+import ../helpers/requests { beginning, begun, gathered, write_all }
+import ../helpers/samples { all_but_one_turn, widest }
+import ../helpers/screen { Screen, after_seven_pairs }
+import ../main { play }
 
 with scenarios, test_tabs
 

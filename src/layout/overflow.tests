@@ -1,13 +1,13 @@
-// These measure the page, so they need `stet test --browser`.
+// That no screen is wider than a phone. These measure the page, so they need `stet test --browser`.
 import test_tabs { BrowserTab, browser_only, css }
 import server/scenarios { wait }
-import ../share/setup { Setup }
-import ./helpers/board { choose }
-import ./helpers/people { joined, with_widest_names }
-import ./helpers/requests { begun, code_of, gathered, write_all }
-import ./helpers/samples { friday, widest }
-import ./main { play }
-import ./moves
+import ../../share/setup { Setup }
+import ../helpers/board { choose }
+import ../helpers/people { joined, with_widest_names }
+import ../helpers/requests { begun, code_of, gathered, write_all }
+import ../helpers/samples { friday, widest }
+import ../main { play }
+import ../moves
 
 with scenarios
 

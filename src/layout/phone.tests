@@ -1,13 +1,13 @@
 // What a player can see at once on a phone. These measure the page, so they run in Chromium.
 import test_tabs { css }
 import server/scenarios { anonymous, becomes_true, wait }
-import ../share/setup { Pace, Setup }
-import ./helpers/board { headline, scores, totals }
-import ./helpers/people { joined, with_widest_names }
-import ./helpers/requests { begun, duel_of, gathered, write_all }
-import ./helpers/samples { all_but_one_turn, friday, widest }
-import ./helpers/screen { Edge, Screen, after_seven_pairs, phone }
-import ./main { play }
+import ../../share/setup { Pace, Setup }
+import ../helpers/board { headline, scores, totals }
+import ../helpers/people { joined, with_widest_names }
+import ../helpers/requests { begun, duel_of, gathered, write_all }
+import ../helpers/samples { all_but_one_turn, friday, widest }
+import ../helpers/screen { Edge, Screen, after_seven_pairs, phone }
+import ../main { play }
 
 with scenarios, test_tabs
 

@@ -2,15 +2,15 @@
 import sim
 import test_tabs { BrowserTab, css }
 import server/scenarios { wait }
-import ../share/line { Pair }
-import ../share/paper { Paper, PaperClaim, PaperSeries }
-import ../share/setup { Format, Opening }
-import ./helpers/board {
+import ../../share/line { Pair }
+import ../../share/paper { Paper, PaperClaim, PaperSeries }
+import ../../share/setup { Format, Opening }
+import ../helpers/board {
   by_game, choose, colored, game_before, headline, line_on, lit_up, marked_resigned, places, scores,
   totals,
 }
-import ./helpers/sitting { FewRounds, FewSeats, Sitting }
-import ./main { play }
+import ../helpers/sitting { FewRounds, FewSeats, Sitting }
+import ../main { play }
 
 with scenarios
 

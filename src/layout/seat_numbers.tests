@@ -1,12 +1,12 @@
 // That a seat's number shows wherever its name does. These measure the page, in Chromium.
 import test_tabs { BrowserTab, css }
 import server/scenarios { move_clock }
-import ../share/setup { Setup }
-import ./helpers/people { called }
-import ./helpers/requests { beginning, begun, code_of, gathered, write_all }
-import ./helpers/samples { friday }
-import ./main { play }
-import ./moves
+import ../../share/setup { Setup }
+import ../helpers/people { called }
+import ../helpers/requests { beginning, begun, code_of, gathered, write_all }
+import ../helpers/samples { friday }
+import ../main { play }
+import ../moves
 
 with scenarios, test_tabs
 

@@ -1,10 +1,10 @@
 // Writing a pair with the keyboard alone.
 import test_tabs { css }
 import server/scenarios { wait }
-import ../share/line { pair }
-import ./helpers/people { joined }
-import ./helpers/requests { begun, duel_of, write_all }
-import ./main { play }
+import ../../share/line { pair }
+import ../helpers/people { joined }
+import ../helpers/requests { begun, duel_of, write_all }
+import ../main { play }
 
 with scenarios
 

@@ -1,14 +1,14 @@
 // Scenes of "Change settings", and of what everyone's screen shows afterward.
 import test_tabs { BrowserTab, css }
 import server/scenarios { TestClient, becomes_true, kill, start, wait }
-import ../share/setup { Setup }
-import ./games
-import ./helpers/board { headline, line_on, totals, write }
-import ./helpers/people { joined }
-import ./helpers/requests { begun, code_of, correcting, gathered, setup_of, write_all }
-import ./helpers/samples { as_hosted, friday, guest_is_seated, saturday }
-import ./lobby
-import ./main { play }
+import ../../share/setup { Setup }
+import ../games
+import ../helpers/board { headline, line_on, totals, write }
+import ../helpers/people { joined }
+import ../helpers/requests { begun, code_of, correcting, gathered, setup_of, write_all }
+import ../helpers/samples { as_hosted, friday, guest_is_seated, saturday }
+import ../lobby
+import ../main { play }
 
 with scenarios, test_tabs
 

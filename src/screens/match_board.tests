@@ -1,15 +1,15 @@
 // Scenes that read back what a match's screen shows. Every line here begins 2 7 2.
 import test_tabs { css }
 import server/scenarios { becomes_true, kill, start, wait }
-import ../share/setup { Setup }
-import ./games
-import ./helpers/board { by_game, choose, game_before, headline, line_on, scores, totals, write }
-import ./helpers/people { joined }
-import ./helpers/requests { begun, games_of, seated_in_rematch, write_all, writing }
-import ./helpers/samples { friday, match_with }
-import ./main { play }
-import ./moves
-import ./rematch
+import ../../share/setup { Setup }
+import ../games
+import ../helpers/board { by_game, choose, game_before, headline, line_on, scores, totals, write }
+import ../helpers/people { joined }
+import ../helpers/requests { begun, games_of, seated_in_rematch, write_all, writing }
+import ../helpers/samples { friday, match_with }
+import ../main { play }
+import ../moves
+import ../rematch
 
 with scenarios, test_tabs
 
