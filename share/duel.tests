@@ -1,14 +1,4 @@
-import ./line { pair }
-
-// Plays these pairs in turn, on a line that begins 2 7 2.
-pub fn played(pairs: [Int], seats: Seats = 2, rounds: Rounds = 3) -> Duel {
-  var duel = Duel { opening: [2, 7, 2], seats, rounds }
-  for written in pairs {
-    duel.write(duel.seat_at(duel.turns.size), duel.turns.size, pair(written))
-  }
-
-  duel
-}
+import ./helpers { pair, played }
 
 test "the lead moves on by one seat each round" {
   duel = played([], seats: 3)

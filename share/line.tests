@@ -1,5 +1,4 @@
-// Reads a pair as it's written, so 32 is the claim of three twos.
-pub fn pair(written: Int) -> Pair { Pair { count: written / 10, digit: written % 10 } }
+import ./helpers { pair }
 
 test "a claim counts the opening digits, and its own" {
   line = Line { opening: [2, 7, 2], pairs: [pair(32)] }

@@ -1,9 +1,9 @@
 // A game as friends would keep it with a pencil: the line as text, a queue of who is next, and
 // running totals. It's written from NOTES.md, and calls none of the code that it's compared with.
 import sim
-import ./duel { Duel, Refusal, Seats }
+import ./duel { Refusal }
 import ./line { Pair }
-import ./setup { Digit, Format, Opening, Rounds }
+import ./setup { Digit, Format }
 
 pub data PaperClaim { writer: Int, pair: Pair }
 
@@ -189,23 +189,4 @@ pub fn PaperSeries.likely_step(self) -> (Int, Step) {
   }
 
   (if Sim.below(10) == 0 { Sim.below(@finished.size + 1) } else { @finished.size }, step)
-}
-
-// Takes the step in the real game and on paper, which have to agree on whether it's refused.
-pub fn play_both(edit game: Duel, edit paper: Paper, step: Step) {
-  expect refusal_of(edit game, step) == paper.play(step)
-}
-
-pub fn refusal_of(edit game: Duel, step: Step) -> Refusal? {
-  {
-    match step {
-      :write(seat, seen, pair) => game.write(seat, seen, pair)
-      :skip(seen) => game.skip(seen)
-      :resign(seat) => game.resign(seat)
-    }
-  } catch why {
-    return why
-  }
-
-  none
 }

@@ -1,6 +1,6 @@
-import ./duel { Seats, played }
-import ./paper { Paper, play_both }
-import ./series { match_after, resign }
+import ./duel { Seats }
+import ./helpers { match_after, play_both, played, resign }
+import ./paper { Paper }
 import ./setup { Opening, Rounds }
 
 // The line is 272 32 27 | 37 52 | 19 23. Seat 0 wrote 32, 52 and 19.

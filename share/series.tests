@@ -1,38 +1,8 @@
-import ./duel { Seats, played }
-import ./line { pair }
-import ./paper { PaperSeries, Step, refusal_of }
+import ./duel { Seats }
+import ./helpers { match_after, played, refusal_in, resign, write_all }
+import ./paper { PaperSeries }
 import ./scoring
 import ./setup { Opening, Rounds }
-
-// Plays these pairs in turn, in a match whose lines begin 2 7 2.
-pub fn match_after(pairs: [Int], seats: Seats = 2, rounds: Rounds = 1) -> Series {
-  var series = Series { format: :whole_match, duel: played([], seats: seats, rounds: rounds) }
-  write_all(edit series, pairs)
-  series
-}
-
-fn write_all(edit series: Series, pairs: [Int]) {
-  for written in pairs {
-    turn = series.duel.turns.size
-    step = Step.write(series.duel.seat_at(turn), turn, pair(written))
-    expect refusal_in(edit series, series.earlier.size, step) is none
-  }
-}
-
-pub fn resign(edit series: Series, seat: Int) {
-  expect refusal_in(edit series, series.earlier.size, :resign(seat)) is none
-}
-
-fn refusal_in(edit series: Series, games_seen: Int, step: Step) -> Refusal? {
-  if step is not :resign(_) {
-    series.check_up_to_date(games_seen) catch why { return why }
-  }
-
-  var game = copy series.duel
-  if refusal_of(edit game, step) is some(why) { return why }
-  series = series.after_move(game)
-  none
-}
 
 test "each seat leads a game in turn, and the lead still moves on each round" {
   six: List<Int> = [11, 12, 13, 14, 15, 16]

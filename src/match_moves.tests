@@ -1,7 +1,7 @@
 // Scenes of how the server plays a match. Every line here begins 2 7 2.
 import server/scenarios { kill, move_clock, start }
 import ../share/duel { Duel }
-import ../share/line { pair }
+import ../share/helpers { pair }
 import ./games
 import ./helpers/people { joined }
 import ./helpers/requests { begun, duel_of, games_of, write_all, writing }

@@ -1,6 +1,6 @@
 import json
 import server/scenarios { anonymous, kill, move_clock, start, wait }
-import ../share/line { pair }
+import ../share/helpers { pair }
 import ../share/setup { Pace, Setup }
 import ./games
 import ./helpers/people { joined }

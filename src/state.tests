@@ -1,7 +1,7 @@
 // These tests break each rule in `State.rules` on purpose. The mutations never do, so nothing else
 // would notice if a rule were weakened or removed.
 import ../share/duel { Duel, Seat, Turn }
-import ../share/line { pair }
+import ../share/helpers { pair }
 import ../share/setup { Setup }
 import ./game { Play }
 import ./helpers/samples { friday }

@@ -2,7 +2,7 @@
 import calls { ExportCall }
 import server/scenarios { TestClient }
 import ../../share/duel { Duel }
-import ../../share/line { pair }
+import ../../share/helpers { pair }
 import ../../share/setup { Setup }
 import ../games
 import ../lobby

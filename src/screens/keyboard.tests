@@ -1,7 +1,7 @@
 // Writing a pair with the keyboard alone.
 import test_tabs { css }
 import server/scenarios { wait }
-import ../../share/line { pair }
+import ../../share/helpers { pair }
 import ../helpers/people { joined }
 import ../helpers/requests { begun, duel_of, write_all }
 import ../main { play }
