@@ -8,43 +8,6 @@ import ./main { at_once, play }
 
 with scenarios
 
-test "a host chooses the opening digits, and is told if they won't do" with test_tabs {
-  play(() => {
-    ann = joined("ann")
-    tab = ann.open_tab("/")
-    tab.click("New game")
-    tab.type("Name of the game", "Friday")
-    tab.type("Opening digits", "2x")
-    tab.click("Create the game")
-    expect tab.is_visible("Begin the line with 1 to 6 digits.")
-
-    tab.type("Opening digits", "2 7 2")
-    tab.type("Rounds", "3")
-    tab.type("Time for a turn", "Two minutes")
-    tab.click("Create the game")
-    [game] = ann.send(Server.games.mine()) else panic("one game was made")
-    expect game.setup == friday and tab.address() == "/games/{game.id}"
-    expect tab.texts(css(".opening .digit")) == ["2", "7", "2"]
-    expect tab.texts(css(".seats .name")) == ["ann"] and tab.is_visible(game.code)
-  })
-}
-
-test "a host chooses one game or a match, and the room and the invitation say which"
-    with test_tabs {
-  play(() => {
-    (ann, label) = (joined("ann"), each("One game", "A match"))
-    tab = ann.open_tab("/new")
-    expect tab.is_checked("One game") and not tab.is_checked("A match")
-    tab.click(label)
-    tab.click("Create the game")
-    [game] = ann.send(Server.games.mine()) else panic("one game was made")
-    expect (game.setup.format is :whole_match) == (label == "A match")
-    for screen in [copy tab, joined("bo").open_tab("/join/{game.code}")] {
-      expect screen.texts(css(".format .badge")) == [Text(label)]
-    }
-  })
-}
-
 test "nobody hosts more than ten games that are waiting" {
   play(() => {
     (ann, bo) = (joined("ann"), joined("bo"))

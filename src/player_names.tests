@@ -1,6 +1,6 @@
 import test_tabs { browser_only, css }
 import unicode
-import server/scenarios
+import server/scenarios { becomes_true }
 import ../share/setup { Setup }
 import ./games
 import ./helpers/people { called, joined }
@@ -31,6 +31,34 @@ test "a host can tell which of two namesakes they're removing" with test_tabs {
     tab.click("Remove them")
     expect people[1].send(Server.games.mine()).size == 1
     expect people[2].send(Server.games.mine()).is_empty()
+  })
+}
+
+test "the numbers follow the seats as players leave, and go once nobody is mistakable"
+    with test_tabs {
+  play(() => {
+    people = called(["Ann", "Sam", "Cy", "Sam"])
+    id = gathered(people)
+    tab = people[0].open_tab("/games/{id}")
+    expect tab.texts(css(".seats .name")) == ["Ann", "Sam (2)", "Cy", "Sam (4)"]
+    people[2].send(Server.lobby.leave(id))
+    expect becomes_true(5s, () => tab.texts(css(".seats .name")) == ["Ann", "Sam (2)", "Sam (3)"])
+    expect tab.texts(css(".seats .avatar")) == ["A", "S2", "S3"]
+    people[1].send(Server.lobby.leave(id))
+    expect becomes_true(5s, () => tab.texts(css(".seats .name")) == ["Ann", "Sam"])
+    expect tab.texts(css(".seats .avatar")) == ["A", "S"]
+  })
+}
+
+test "a name that ends in brackets is numbered only if a seat has that number" with test_tabs {
+  play(() => {
+    people = called(["Ann", "Bo (7)", "Cy (6)", "Di(1)"])
+    id = begun(people)
+    write_all(people, id, [32, 27, 17, 13])
+    tab = people[0].open_tab("/games/{id}")
+    for names in [".claim .caption", ".standings .name"] {
+      expect tab.texts(css(names)) == ["You", "Bo (7)", "Cy (6) (3)", "Di(1) (4)"]
+    }
   })
 }
 

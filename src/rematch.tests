@@ -100,6 +100,28 @@ test "a rematch with other settings opens its invitation, and seats nobody" with
   })
 }
 
+test "one press seats a player again once a correction is undone, and a call-off ends the offer"
+    with test_tabs {
+  play(() => {
+    people = [joined("ann"), joined("bo")]
+    id = finished_game(people, as_hosted)
+    again = corrected_rematch(people[1], id, Setup { ..as_hosted, rounds: 2 })
+    ann = people[0].open_tab("/games/{id}")
+    ann.click("Join the rematch")
+    expect ann.address() == "/join/{code_of(people[1], again)}"
+    ann.back()
+    expect names_in(people[1], again) == ["bo"]
+
+    people[1].send(Server.lobby.change_settings(again, setup_of(people[1], again), as_hosted))
+    ann.click("Join the rematch")
+    expect ann.address() == "/games/{again}" and names_in(people[1], again) == ["bo", "ann"]
+
+    people[1].send(Server.lobby.call_off(again))
+    ann.visit("/games/{id}")
+    expect ann.is_visible("Rematch") and not ann.is_visible("Join the rematch")
+  })
+}
+
 test "a press on Rematch that a corrected rematch overtakes opens its invitation" with test_tabs {
   play(() => {
     people = [joined("ann"), joined("bo")]

@@ -1,4 +1,4 @@
-// Scenes that read back what the game's screen shows. Every line here begins 2 7 2.
+// Scenes that read back what the game's screen shows. A line begins 2 7 2 unless it says otherwise.
 import test_tabs { BrowserTab, css }
 import server/scenarios { becomes_true, wait }
 import ../../share/setup { Setup }
@@ -63,6 +63,30 @@ test "pressing a claim lights up every digit that it counts" with test_tabs {
     expect tab.texts(css(".lit")) == ["2", "2", "2", "2"]
     tab.click("The digit 7 appears 2 times")
     expect tab.texts(css(".lit")) == ["7", "7"]
+  })
+}
+
+test "a digit that appears ten times ruins every claim of it, and its points are kept"
+    with test_tabs {
+  play(() => {
+    people = [joined("ann"), joined("bo")]
+    id = begun(people, Setup { ..friday, opening: [2, 2, 2, 2, 2, 2] })
+    tab = people[0].open_tab("/games/{id}")
+    for (written, verdicts, point) in [
+      (92, "2 short", "0"),
+      (22, "true, 7 over", "1"),
+      (25, "1 over, 8 over, 1 short", "1"),
+    ] {
+      write_all(people, id, [written])
+      expect becomes_true(5s, () => tab.texts(css(".claim .verdict")).join(", ") == verdicts)
+      expect scores(tab) == [Text(point), "0"]
+    }
+
+    expect tab.texts(css(".tally span"))[2] == "×10"
+    tab.click("9 2 by You: 1 over")
+    expect tab.count(css(".lit")) == 10
+    tab.click("The digit 2 appears 10 times")
+    expect tab.count(css(".lit")) == 0
   })
 }
 

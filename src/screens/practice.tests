@@ -1,7 +1,8 @@
 // Scenes of a game against the computer.
 import test_tabs { css, open_tab }
 import server/scenarios { becomes_true }
-import ../helpers/board { choose, colored, headline }
+import ../helpers/board { choose, colored, headline, line_on, write }
+import ../helpers/people { joined }
 import ../main { play }
 
 test "a visitor plays a whole game against the computer" with scenarios, test_tabs {
@@ -37,5 +38,22 @@ test "Enter after a pair that's taken doesn't throw the game away" with scenario
     tab.focus("New line")
     for key in ["0", "1", "enter"] { tab.press(key) }
     expect tab.count(css(".claim")) == 3
+  })
+}
+
+test "a practice game outlasts a look at the rules, and isn't one of your games"
+    with scenarios, test_tabs {
+  play(() => {
+    tab = joined("ann").open_tab("/practice")
+    tab.click("Sharp")
+    write(tab, 32)
+    expect becomes_true(5s, () => tab.count(css(".claim")) == 3)
+    as_left = line_on(tab)
+    tab.click("How to play")
+    tab.click("Practice")
+    expect line_on(tab) == as_left and headline(tab) == "Your turn"
+    expect tab.texts(css(".segmented [aria-pressed=true]")) == ["Sharp"]
+    tab.click("Games")
+    expect tab.is_visible("You have no games yet.")
   })
 }

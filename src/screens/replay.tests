@@ -2,7 +2,7 @@
 import test_tabs { BrowserTab, css }
 import server/scenarios
 import ../../share/setup { Format, Setup }
-import ../helpers/board { line_on, lit_up, marked_resigned, places, scores, totals }
+import ../helpers/board { headline, line_on, lit_up, marked_resigned, places, scores, totals }
 import ../helpers/people { called }
 import ../helpers/requests { begun, write_all }
 import ../helpers/samples { friday }
@@ -71,5 +71,25 @@ test "before a round's last turn is sat out, a replay waits for the next round, 
     tab.type("Turns shown", "5")
     expect places(tab).join(", ") == expected and lit_up(tab).size == rounds - 2
     expect tab.count(css(".trophy")) == 0
+  })
+}
+
+test "a resignation that ends the game shows only at the last step, but the headline stays" {
+  play(() => {
+    people = called(["Ann", "Bo"])
+    id = begun(people)
+    write_all(people, id, [32, 19, 18])
+    people[1].send(Server.moves.resign(id))
+    tab = people[0].open_tab("/games/{id}")
+    expect headline(tab) == "You won"
+      and tab.is_visible("Turn 3 of 3")
+      and scores(tab) == ["1", "1"]
+    expect marked_resigned(tab) == [false, true] and tab.name_of(css(".trophy")) == "Ann won"
+    expect places(tab).is_empty()
+
+    tab.click("Previous turn")
+    expect headline(tab) == "You won" and tab.count(css(".trophy")) == 0
+    expect tab.texts(css(".standings small")) == ["1 true claim", "1 true claim"]
+    expect lit_up(tab) == ["Bo"] and places(tab) == ["now Bo", "then You"]
   })
 }
