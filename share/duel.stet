@@ -62,24 +62,24 @@ pub fn Duel.seat_at(self, turn: Size) -> Int {
 }
 
 // `lead` has the first turn, the others follow by seat, and the next seat leads the next round.
-pub proof fn turns_go_by_seat(game: Duel, round: u32, place: u8) {
-  require place < game.seats
+pub proof fn turns_go_by_seat(duel: Duel, round: u32, place: u8) {
+  require place < duel.seats
 
-  spec turn = Int(round) * game.seats + place
-  claim if game.lead < game.seats { game.seat_at(0) == game.lead }
+  spec turn = Int(round) * duel.seats + place
+  claim if duel.lead < duel.seats { duel.seat_at(0) == duel.lead }
   claim if place > 0 {
-    game.seat_at(turn) == (game.seat_at(turn - 1) + 1) % game.seats
+    duel.seat_at(turn) == (duel.seat_at(turn - 1) + 1) % duel.seats
   }
 
   claim if place == 0 {
-    game.seat_at(turn + game.seats) == (game.seat_at(turn) + 1) % game.seats
+    duel.seat_at(turn + duel.seats) == (duel.seat_at(turn) + 1) % duel.seats
   }
 }
 
 // A round has as many turns as seats, so if nobody has two of them, everybody has one.
-pub proof fn nobody_has_two_turns_in_a_round(game: Duel, first: Size, second: Size) {
-  require first != second and first / game.seats == second / game.seats
-  claim game.seat_at(first) != game.seat_at(second)
+pub proof fn nobody_has_two_turns_in_a_round(duel: Duel, first: Size, second: Size) {
+  require first != second and first / duel.seats == second / duel.seats
+  claim duel.seat_at(first) != duel.seat_at(second)
 }
 
 // Whether the resignations are by different players. `State.rules` keeps that true of saved games.
@@ -157,7 +157,7 @@ pub fn Duel.resign(edit self, seat: Int) {
 }
 
 // The game that follows this one in a match.
-pub fn Duel.next_game(self) -> Duel {
+pub fn Duel.next_duel(self) -> Duel {
   require @lead + 1 < @seats and @seats - @resigned.size >= 2
   claim result.comes_after(self)
 
@@ -168,13 +168,13 @@ pub fn Duel.next_game(self) -> Duel {
 }
 
 // So a fresh game can't be over before anyone has moved.
-proof fn someone_plays_each_round(game: Duel) {
-  require game.resigned.size < game.seats
-  claim any turn in 0..game.seats { not game.resigned.has(game.seat_at(turn)) }
+proof fn someone_plays_each_round(duel: Duel) {
+  require duel.resigned.size < duel.seats
+  claim any turn in 0..duel.seats { not duel.resigned.has(duel.seat_at(turn)) }
 
-  first_round = range_list(0, game.seats)
-  if every turn in first_round { game.resigned.has(game.seat_at(turn)) } {
-    pigeonhole(first_round, turn => game.seat_at(turn), game.resigned)
+  first_round = range_list(0, duel.seats)
+  if every turn in first_round { duel.resigned.has(duel.seat_at(turn)) } {
+    pigeonhole(first_round, turn => duel.seat_at(turn), duel.resigned)
   }
 }
 

@@ -42,23 +42,23 @@ pub fn refusal_in(edit series: Series, games_seen: Int, step: Step) -> Refusal? 
     series.check_up_to_date(games_seen) catch why { return why }
   }
 
-  var game = copy series.duel
-  if refusal_of(edit game, step) is some(why) { return why }
-  series = series.after_move(game)
+  var duel = copy series.duel
+  if refusal_of(edit duel, step) is some(why) { return why }
+  series = series.after_move(duel)
   none
 }
 
 // Takes the step in the real game and on paper, which have to agree on whether it's refused.
-pub fn play_both(edit game: Duel, edit paper: Paper, step: Step) {
-  expect refusal_of(edit game, step) == paper.play(step)
+pub fn play_both(edit duel: Duel, edit paper: Paper, step: Step) {
+  expect refusal_of(edit duel, step) == paper.play(step)
 }
 
-fn refusal_of(edit game: Duel, step: Step) -> Refusal? {
+fn refusal_of(edit duel: Duel, step: Step) -> Refusal? {
   {
     match step {
-      :write(seat, seen, pair) => game.write(seat, seen, pair)
-      :skip(seen) => game.skip(seen)
-      :resign(seat) => game.resign(seat)
+      :write(seat, seen, pair) => duel.write(seat, seen, pair)
+      :skip(seen) => duel.skip(seen)
+      :resign(seat) => duel.resign(seat)
     }
   } catch why {
     return why

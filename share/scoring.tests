@@ -6,16 +6,16 @@ import ./setup { Opening, Rounds }
 // The line is 272 32 27 | 37 52 | 19 23. Seat 0 wrote 32, 52 and 19.
 const whole_game: List<Int> = [32, 27, 37, 52, 19, 23]
 
-fn winners_of(game: Duel) -> List<Int> { winners(Series.of_one(game)) }
+fn winners_of(duel: Duel) -> List<Int> { winners(Series.of_one(duel)) }
 
 test "each true claim scores for its writer, after every round" {
-  game = played(whole_game)
+  duel = played(whole_game)
 
   // Round 1 leaves four 2s and two 7s, so 27 is true. Round 2 leaves five 2s and three 7s, so 52
   // and 37 are. Round 3 leaves six 2s, three 7s, one 9 and three 3s, so 19 and 37 are.
-  expect points_by_round(game, 0) == [0, 1, 1]
-  expect points_by_round(game, 1) == [1, 1, 1]
-  expect winners_of(game) == [1]
+  expect points_by_round(duel, 0) == [0, 1, 1]
+  expect points_by_round(duel, 1) == [1, 1, 1]
+  expect winners_of(duel) == [1]
 }
 
 test "a round isn't scored until everyone has had their turn" {
@@ -29,9 +29,9 @@ test "a tie is a shared win, even at no points" {
 }
 
 test "a player who resigns can't win, even from the lead" {
-  var game = played([32, 88])
-  game.resign(0)
-  expect score(game, 0) == 1 and winners_of(game) == [1]
+  var duel = played([32, 88])
+  duel.resign(0)
+  expect score(duel, 0) == 1 and winners_of(duel) == [1]
 }
 
 test "the highest total wins a match, once its last game is over, though each won a game" {
@@ -39,7 +39,7 @@ test "the highest total wins a match, once its last game is over, though each wo
   first: List<Int> = [32, 99, 88, 15]
   expect winners(match_after(first, rounds: 2)).is_empty()
   finished = match_after(first + [32, 99, 15, 88], rounds: 2)
-  expect finished.games().map(game => (score(game, 0), score(game, 1))) == [(3, 0), (1, 2)]
+  expect finished.duels().map(duel => (score(duel, 0), score(duel, 1))) == [(3, 0), (1, 2)]
   expect (total(finished, 0), total(finished, 1)) == (4, 2) and winners(finished) == [0]
 }
 
@@ -54,16 +54,16 @@ test "a whole game matches one that's played on paper" (
   seats: Seats,
   rounds: Rounds,
 ) {
-  var game = Duel { opening, seats, rounds }, on_paper = Paper(opening, seats, rounds)
+  var duel = Duel { opening, seats, rounds }, on_paper = Paper(opening, seats, rounds)
   while not on_paper.is_over() {
-    play_both(edit game, edit on_paper, on_paper.likely_step())
-    expect (game.turns.size, game.seat_to_move()) == (on_paper.turns, on_paper.to_move())
-    expect List.filled_by(seats, seat => score(game, seat)) == on_paper.totals
-    expect winners_of(game) == on_paper.winners()
+    play_both(edit duel, edit on_paper, on_paper.likely_step())
+    expect (duel.turns.size, duel.seat_to_move()) == (on_paper.turns, on_paper.to_move())
+    expect List.filled_by(seats, seat => score(duel, seat)) == on_paper.totals
+    expect winners_of(duel) == on_paper.winners()
   }
 
-  expect not winners_of(game).is_empty()
-  finished = copy game
-  play_both(edit game, edit on_paper, on_paper.likely_step())
-  expect game == finished
+  expect not winners_of(duel).is_empty()
+  finished = copy duel
+  play_both(edit duel, edit on_paper, on_paper.likely_step())
+  expect duel == finished
 }

@@ -1,16 +1,16 @@
 // The games that players sit down to: just one, or a match of one for each of them. A player has
-// the same seat in every game, and it's the lead that moves.
+// the same seat in every game, and it's the lead that moves. Each of those games is a `Duel`.
 import ./duel { Duel, Refusal }
 import ./setup { Format }
 
 // `duel` is the game in play, or else the last that was played. `earlier` has those before it.
 pub data Series { format: Format, earlier: List<Duel> = [], duel: Duel }
 
-pub fn Series.of_one(game: Duel) -> Series { Series { format: :one_game, duel: game } }
+pub fn Series.of_one(duel: Duel) -> Series { Series { format: :one_game, duel } }
 
 pub fn Series.is_match(self) -> Bool { @format is :whole_match }
 
-pub fn Series.games(self) -> List<Duel> { @earlier + [@duel] }
+pub fn Series.duels(self) -> List<Duel> { @earlier + [@duel] }
 
 // Whether there's a game to come once this one's rounds are played.
 pub fn Series.has_next(self) -> Bool {
@@ -25,28 +25,28 @@ pub fn Series.check_up_to_date(self, games_seen: Int) {
   if games_seen != @earlier.size { fail Refusal.older_line }
 }
 
-// The series once a move has left its game as `played`. If that's over, any next one has begun.
-pub fn Series.after_move(self, played: Duel) -> Series {
-  claim result.continues(self, played)
+// The series once a move has left its game as `moved`. If that's over, any next one has begun.
+pub fn Series.after_move(self, moved: Duel) -> Series {
+  claim result.continues(self, moved)
 
-  moved = Series { ..self, duel: played }
-  if not played.is_over() or not moved.has_next() { return moved }
-  Series { ..self, earlier: @earlier + [played], duel: played.next_game() }
+  same_game = Series { ..self, duel: moved }
+  if not moved.is_over() or not same_game.has_next() { return same_game }
+  Series { ..self, earlier: @earlier + [moved], duel: moved.next_duel() }
 }
 
-// Whether this is `was` with its game left as `played`, and with the next one begun if that's due.
-pub spec fn Series.continues(self, was: Series, played: Duel) -> Bool {
+// Whether this is `was` with its game left as `moved`, and with the next one begun if that's due.
+pub spec fn Series.continues(self, was: Series, moved: Duel) -> Bool {
   is_due = was.format is :whole_match
-    and played.is_over()
-    and played.lead < played.seats - 1
-    and played.resigned.size < played.seats - 1
+    and moved.is_over()
+    and moved.lead < moved.seats - 1
+    and moved.resigned.size < moved.seats - 1
   @format == was.format
     and if is_due {
-      @earlier == was.earlier + [played] and @duel.comes_after(played)
+      @earlier == was.earlier + [moved] and @duel.comes_after(moved)
     } else {
-      identical(@earlier, was.earlier) and identical(@duel, played)
+      identical(@earlier, was.earlier) and identical(@duel, moved)
     }
 }
 
 // The game that has this many before it, or else the latest.
-pub fn Series.game(self, index: Size) -> Duel { @earlier.get(index) else @duel }
+pub fn Series.duel_at(self, index: Size) -> Duel { @earlier.get(index) else @duel }

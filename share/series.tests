@@ -8,15 +8,15 @@ test "each seat leads a game in turn, and the lead still moves on each round" {
   six: List<Int> = [11, 12, 13, 14, 15, 16]
   series = match_after(six + six + six, seats: 3, rounds: 2)
   expect series.is_over()
-  expect series.games().map(game => List.filled_by(6, turn => game.seat_at(turn)))
+  expect series.duels().map(duel => List.filled_by(6, turn => duel.seat_at(turn)))
     == [[0, 1, 2, 1, 2, 0], [1, 2, 0, 2, 0, 1], [2, 0, 1, 0, 1, 2]]
 }
 
 test "the next game is a fresh line, and a single game has none" {
   finished = played([32, 14], rounds: 1)
-  expect match_after([32, 14]).games()
+  expect match_after([32, 14]).duels()
     == [copy finished, Duel { opening: [2, 7, 2], seats: 2, rounds: 1, lead: 1 }]
-  expect Series.of_one(played([], rounds: 1)).after_move(finished).games() == [finished]
+  expect Series.of_one(played([], rounds: 1)).after_move(finished).duels() == [finished]
 }
 
 test "a game that a resigned player would have led is played, and they sit out" {
@@ -44,8 +44,8 @@ test "a whole match or game goes as it does on paper" (
   while not on_paper.is_over() {
     (games_seen, step) = on_paper.likely_step()
     expect refusal_in(edit series, games_seen, step) == on_paper.play(games_seen, step)
-    expect series.games().map(game => (game.line().pairs, game.turns.size, game.seat_to_move()))
-      == on_paper.games().map(game => (game.claims.map(it => it.pair), game.turns, game.to_move()))
+    expect series.duels().map(duel => (duel.line().pairs, duel.turns.size, duel.seat_to_move()))
+      == on_paper.games().map(it => (it.claims.map(made => made.pair), it.turns, it.to_move()))
     expect series.is_over() == on_paper.is_over()
     expect List.filled_by(seats, seat => scoring.total(series, seat)) == on_paper.totals()
     expect scoring.winners(series) == on_paper.winners()

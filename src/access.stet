@@ -97,7 +97,7 @@ pub fn invited_game(db: State, user_id: Str, typed_code: Str) -> (Text, Game) {
 }
 
 // Only a rival who is still in the game may skip the player to move.
-pub fn check_may_skip(current: Duel, seat: Int) {
-  if current.resigned.has(seat) { fail calls.forbidden("You've resigned from this game.") }
-  if current.seat_to_move() == seat { fail calls.forbidden("You can't skip your own turn.") }
+pub fn check_may_skip(duel: Duel, seat: Int) {
+  if duel.resigned.has(seat) { fail calls.forbidden("You've resigned from this game.") }
+  if duel.seat_to_move() == seat { fail calls.forbidden("You can't skip your own turn.") }
 }

@@ -108,8 +108,8 @@ test "of a correction and a seat that are asked for at once, just one is accepte
     sitting = Server.lobby.take_seat(code_of(ann, id), as_hosted)
     replies =
       at_once(2, i => if i == 0 { ann.post_call(correcting(id)) } else { bo.post_call(sitting) })
-    game = ann.send(Server.games.one(id))
-    outcome = (replies[0].status(), replies[1].status(), game.setup, game.players.size)
+    game_view = ann.send(Server.games.one(id))
+    outcome = (replies[0].status(), replies[1].status(), game_view.setup, game_view.players.size)
     expect outcome == (200, 400, saturday, 1) or outcome == (400, 200, as_hosted, 2)
   })
 }

@@ -22,8 +22,8 @@ pub fn Game.has_begun(self) -> Bool { @play is not none }
 pub fn Game.has_guests(self) -> Bool { @players.size > 1 }
 
 pub fn Game.series(self) -> Series? {
-  current = try @play
-  Series { format: @setup.format, earlier: current.earlier, duel: current.duel }
+  play = try @play
+  Series { format: @setup.format, earlier: play.earlier, duel: play.duel }
 }
 
 // A match is never left between games, so this is true of one only after its last.
@@ -42,6 +42,6 @@ pub fn Game.seat_of(self, user_id: Str) -> Int {
 
 // How long the player to move has before they may be skipped.
 pub fn Game.time_left(self, now: Moment) -> Duration {
-  current = @play else return @setup.pace.limit
-  max(0s, current.turn_began + @setup.pace.limit - now)
+  play = @play else return @setup.pace.limit
+  max(0s, play.turn_began + @setup.pace.limit - now)
 }

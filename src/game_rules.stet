@@ -63,16 +63,16 @@ pub fn same_duel(was: Game?, now: Game?) -> Duel? {
 // A game begins with just its opening digits, and its turns are then added to until it's over.
 pub fn line_only_grows(was: Game?, now: Game?) -> Bool {
   before = was else return true
-  earlier = before.play?.duel else return now?.play is none or begins_cleanly(now)
+  old_duel = before.play?.duel else return now?.play is none or begins_cleanly(now)
   after = now else return false
-  later = same_duel(was, now) else return false
+  new_duel = same_duel(was, now) else return false
   after.players == before.players
     and after.setup == before.setup
-    and (later.opening, later.seats) == (earlier.opening, earlier.seats)
-    and (later.rounds, later.lead) == (earlier.rounds, earlier.lead)
-    and later.turns.starts_with(earlier.turns)
-    and (later == earlier or not earlier.is_over())
-    and (later.turns.size == earlier.turns.size or is_last_turn_in_play(later))
+    and (new_duel.opening, new_duel.seats) == (old_duel.opening, old_duel.seats)
+    and (new_duel.rounds, new_duel.lead) == (old_duel.rounds, old_duel.lead)
+    and new_duel.turns.starts_with(old_duel.turns)
+    and (new_duel == old_duel or not old_duel.is_over())
+    and (new_duel.turns.size == old_duel.turns.size or is_last_turn_in_play(new_duel))
 }
 
 // A change can end the game and then add turns, so it isn't enough that it wasn't over before.
@@ -114,8 +114,8 @@ fn is_next_due(game: Game, latest: Duel) -> Bool {
 // The next seat leads, and all that has happened is that those who resigned have sat out.
 fn is_fresh_after(finished: Duel, next: Duel) -> Bool {
   if next != (Duel { ..finished, turns: next.turns, lead: next.lead }) { return false }
-  for turn, played in next.turns {
-    if played is not :sat_out or not next.resigned.has(next.seat_at(turn)) { return false }
+  for turn, taken in next.turns {
+    if taken is not :sat_out or not next.resigned.has(next.seat_at(turn)) { return false }
   }
 
   next.lead == finished.lead + 1
@@ -126,12 +126,12 @@ fn is_fresh_after(finished: Duel, next: Duel) -> Bool {
 // A change adds at most one pair. It's a new one, and it's by the player whose turn it was.
 pub fn pairs_are_fair(was: Game?, now: Game?, user_id: Str) -> Bool {
   before = was else return true
-  earlier = before.play?.duel else return true
-  later = same_duel(was, now) else return true
-  for turn in earlier.turns.size..later.turns.size {
-    pair = later.turns[turn].pair() else continue
-    if turn != earlier.turns.size or earlier.has_pair(pair) { return false }
-    if before.players[earlier.seat_at(turn)] != user_id { return false }
+  old_duel = before.play?.duel else return true
+  new_duel = same_duel(was, now) else return true
+  for turn in old_duel.turns.size..new_duel.turns.size {
+    pair = new_duel.turns[turn].pair() else continue
+    if turn != old_duel.turns.size or old_duel.has_pair(pair) { return false }
+    if before.players[old_duel.seat_at(turn)] != user_id { return false }
   }
 
   true
@@ -140,14 +140,14 @@ pub fn pairs_are_fair(was: Game?, now: Game?, user_id: Str) -> Bool {
 // A turn passes without a pair only if its time ran out, or if its player has resigned.
 pub fn turns_are_kept(was: Game?, now: Game?, time: Moment) -> Bool {
   before = was else return true
-  Play { duel: earlier, turn_began, .. } = before.play else return true
-  later = same_duel(was, now) else return true
+  Play { duel: old_duel, turn_began, .. } = before.play else return true
+  new_duel = same_duel(was, now) else return true
   is_time_up = time >= turn_began + before.setup.pace.limit
-  for turn in earlier.turns.size..later.turns.size {
-    is_fair = match later.turns[turn] {
+  for turn in old_duel.turns.size..new_duel.turns.size {
+    is_fair = match new_duel.turns[turn] {
       :wrote(_) => true
-      :skipped => turn == earlier.turns.size and is_time_up
-      :sat_out => later.resigned.has(later.seat_at(turn))
+      :skipped => turn == old_duel.turns.size and is_time_up
+      :sat_out => new_duel.resigned.has(new_duel.seat_at(turn))
     }
 
     if not is_fair { return false }
@@ -158,11 +158,11 @@ pub fn turns_are_kept(was: Game?, now: Game?, time: Moment) -> Bool {
 
 pub fn rivals_skip(was: Game?, now: Game?, user_id: Str) -> Bool {
   before = was else return true
-  earlier = before.play?.duel else return true
-  later = same_duel(was, now) else return true
-  if later.turns.get(earlier.turns.size) is not some(:skipped) { return true }
+  old_duel = before.play?.duel else return true
+  new_duel = same_duel(was, now) else return true
+  if new_duel.turns.get(old_duel.turns.size) is not some(:skipped) { return true }
   seat = before.players.find(user_id) else return false
-  seat != earlier.seat_at(earlier.turns.size) and not earlier.resigned.has(seat)
+  seat != old_duel.seat_at(old_duel.turns.size) and not old_duel.resigned.has(seat)
 }
 
 // A turn's clock starts when the turn does, and nothing else moves it.
@@ -177,20 +177,22 @@ pub fn clock_is_honest(was: Game?, now: Game?, time: Moment) -> Bool {
 // `Duel.is_over` counts resignations, so a second one by the same player could end the game.
 pub fn resigns_for_self(was: Game?, now: Game?, user_id: Str) -> Bool {
   before = was else return true
-  earlier = before.play?.duel else return true
-  later = same_duel(was, now) else return true
-  if later.resigned == earlier.resigned { return true }
+  old_duel = before.play?.duel else return true
+  new_duel = same_duel(was, now) else return true
+  if new_duel.resigned == old_duel.resigned { return true }
   seat = before.players.find(user_id) else return false
-  later.resigned.starts_with(earlier.resigned)
-    and later.resigned[earlier.resigned.size..] == [seat]
-    and not earlier.resigned.has(seat)
+  new_duel.resigned.starts_with(old_duel.resigned)
+    and new_duel.resigned[old_duel.resigned.size..] == [seat]
+    and not old_duel.resigned.has(seat)
 }
 
 // Otherwise a player who had resigned could write again, or hold up the others.
 pub fn resigned_sit_out(was: Game?, now: Game?) -> Bool {
-  earlier = was?.play?.duel else return true
-  later = same_duel(was, now) else return true
-  later == earlier or later.is_over() or not later.resigned.has(later.seat_at(later.turns.size))
+  old_duel = was?.play?.duel else return true
+  new_duel = same_duel(was, now) else return true
+  new_duel == old_duel
+    or new_duel.is_over()
+    or not new_duel.resigned.has(new_duel.seat_at(new_duel.turns.size))
 }
 
 // A rematch's code gives every player a way into another game, so only one of them may set it.
@@ -226,16 +228,16 @@ pub proof fn no_change_is_fair(game: Game?, user_id: Str, time: Moment) {
 // What's true of a game whenever it's looked at, however it came to be saved.
 pub fn is_sound(game: Game) -> Bool {
   if not are_distinct(game.players) { return false }
-  Play { duel: current, earlier, .. } = game.play else return true
+  Play { duel, earlier, .. } = game.play else return true
   for index, finished in earlier {
     if finished.lead != index or not is_next_due(game, finished) { return false }
-    if not is_sound_duel(finished) or not is_carried_on(finished, current) { return false }
+    if not is_sound_duel(finished) or not is_carried_on(finished, duel) { return false }
   }
 
-  current.lead == earlier.size
-    and current.lead < current.seats
-    and not is_next_due(game, current)
-    and is_sound_duel(current)
+  duel.lead == earlier.size
+    and duel.lead < duel.seats
+    and not is_next_due(game, duel)
+    and is_sound_duel(duel)
 }
 
 // Whether a later game has the same settings as this one, and nobody has come back for it.
@@ -244,21 +246,21 @@ fn is_carried_on(finished: Duel, later: Duel) -> Bool {
     and later.resigned.starts_with(finished.resigned)
 }
 
-fn is_sound_duel(current: Duel) -> Bool {
-  are_distinct(current.resigned)
-    and current.resigned.all(seat => 0 <= seat < current.seats)
-    and current.resigned.size < current.seats
-    and current.turns.size <= current.seats * current.rounds
-    and (current.is_over() or not current.resigned.has(current.seat_at(current.turns.size)))
-    and repeats_no_pair(current.turns)
+fn is_sound_duel(duel: Duel) -> Bool {
+  are_distinct(duel.resigned)
+    and duel.resigned.all(seat => 0 <= seat < duel.seats)
+    and duel.resigned.size < duel.seats
+    and duel.turns.size <= duel.seats * duel.rounds
+    and (duel.is_over() or not duel.resigned.has(duel.seat_at(duel.turns.size)))
+    and repeats_no_pair(duel.turns)
 }
 
 fn are_distinct<T: Equal + Copy>(items: [T]) -> Bool {
   claim result == items.all_distinct(item => item)
 
-  for later in 0..items.size {
-    for earlier in 0..later {
-      if items[earlier] == items[later] { return false }
+  for second in 0..items.size {
+    for first in 0..second {
+      if items[first] == items[second] { return false }
     }
   }
 
@@ -266,15 +268,15 @@ fn are_distinct<T: Equal + Copy>(items: [T]) -> Bool {
 }
 
 fn repeats_no_pair(turns: [Turn]) -> Bool {
-  claim result == every later in 0..turns.size {
-    every earlier in 0..later {
-      turns[later] is not :wrote(_) or turns[earlier] != turns[later]
+  claim result == every second in 0..turns.size {
+    every first in 0..second {
+      turns[second] is not :wrote(_) or turns[first] != turns[second]
     }
   }
 
-  for later in 0..turns.size {
-    for earlier in 0..later {
-      if turns[later] is :wrote(_) and turns[earlier] == turns[later] { return false }
+  for second in 0..turns.size {
+    for first in 0..second {
+      if turns[second] is :wrote(_) and turns[first] == turns[second] { return false }
     }
   }
 

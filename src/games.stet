@@ -34,7 +34,7 @@ export query one(user: User, db: State, now: Now, id: Text) -> GameView {
   claim if succeeds {
     db.game(id) is some(saved)
       and result.duel == saved.play?.duel
-      and (if saved.play is some(current) { result.earlier == current.earlier })
+      and (if saved.play is some(play) { result.earlier == play.earlier })
       and result.setup == saved.setup
       and saved.players.get(result.my_seat) == user.id
   }
@@ -84,17 +84,17 @@ pub data PastGame {
 export query finished(user: User, db: State) -> List<PastGame> {
   var past = List<PastGame>()
   for (id, game) in access.own_games(db, user.id) {
-    (some(played), some(Play { turn_began, .. })) = (game.series(), game.play) else continue
-    if not played.is_over() { continue }
+    (some(series), some(Play { turn_began, .. })) = (game.series(), game.play) else continue
+    if not series.is_over() { continue }
     (seat, names) = (game.seat_of(user.id), player_names.in_game(db, game))
     past.push(PastGame {
       id,
       title: game.setup.title,
       rivals: names[..seat] + names[seat + 1..],
-      outcome: outcome_for(played, seat),
-      is_match: played.is_match(),
-      points: scoring.total(played, seat),
-      best_score: scoring.best_score(played, seat),
+      outcome: outcome_for(series, seat),
+      is_match: series.is_match(),
+      points: scoring.total(series, seat),
+      best_score: scoring.best_score(series, seat),
       last_turn: turn_began,
     })
   }
@@ -102,18 +102,18 @@ export query finished(user: User, db: State) -> List<PastGame> {
   past
 }
 
-fn outcome_for(played: Series, seat: Int) -> Outcome {
-  require 0 <= seat < played.duel.seats
-  spec is_winner = scoring.is_winner(played, seat)
-  spec is_shared = any rival in 0..played.duel.seats {
-    rival != seat and scoring.is_winner(played, rival)
+fn outcome_for(series: Series, seat: Int) -> Outcome {
+  require 0 <= seat < series.duel.seats
+  spec is_winner = scoring.is_winner(series, seat)
+  spec is_shared = any rival in 0..series.duel.seats {
+    rival != seat and scoring.is_winner(series, rival)
   }
 
-  claim (result is :resigned) == played.duel.resigned.has(seat)
+  claim (result is :resigned) == series.duel.resigned.has(seat)
   claim (result is :won) == (is_winner and not is_shared)
   claim (result is :tied) == (is_winner and is_shared)
 
-  if played.duel.resigned.has(seat) { return :resigned }
-  winners = scoring.winners(played)
+  if series.duel.resigned.has(seat) { return :resigned }
+  winners = scoring.winners(series)
   if not winners.has(seat) { :lost } else if winners.size > 1 { :tied } else { :won }
 }

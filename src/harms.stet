@@ -18,13 +18,13 @@ pub proof fn no_point_is_lost(was: Game, now: Game?, user_id: Str, time: Moment,
   require is_fair(was, now, user_id, time)
   claim if was.series() is some(before) {
     now?.series() is some(after)
-      and scoring.points_collected(after.game(before.earlier.size), seat)
+      and scoring.points_collected(after.duel_at(before.earlier.size), seat)
         >= scoring.points_collected(before.duel, seat)
       and scoring.total_collected(after, seat) >= scoring.total_collected(before, seat)
   }
 
   if was.series() is some(before) and now?.series() is some(after) {
-    scoring.scores_never_fall(before.duel, after.game(before.earlier.size), seat)
+    scoring.scores_never_fall(before.duel, after.duel_at(before.earlier.size), seat)
   }
 }
 
@@ -72,8 +72,8 @@ pub proof fn settings_are_safe(was: Game, now: Game, user_id: Str, time: Moment)
 // Someone who has resigned, or who has no seat, can't write, skip or resign for anyone.
 pub proof fn onlookers_change_no_turn(was: Game, now: Game?, user_id: Str, time: Moment) {
   require is_fair(was, now, user_id, time) and is_sound(was)
-  claim if was.play?.duel is some(earlier)
-      and every seat, player in was.players { player != user_id or earlier.resigned.has(seat) } {
+  claim if was.play?.duel is some(old_duel)
+      and every seat, player in was.players { player != user_id or old_duel.resigned.has(seat) } {
     now?.play == was.play
   }
 }
@@ -81,47 +81,47 @@ pub proof fn onlookers_change_no_turn(was: Game, now: Game?, user_id: Str, time:
 // A game only ends when its rounds are played or one player is left, and then it has a winner.
 pub proof fn games_end_fairly(game: Game) {
   require is_sound(game)
-  claim if game.series() is some(played) and game.is_over() {
-    (played.duel.turns.size == played.duel.seats * played.duel.rounds
-        or played.duel.players_left() == 1)
-      and any seat in 0..played.duel.seats { scoring.is_winner(played, seat) }
+  claim if game.series() is some(series) and game.is_over() {
+    (series.duel.turns.size == series.duel.seats * series.duel.rounds
+        or series.duel.players_left() == 1)
+      and any seat in 0..series.duel.seats { scoring.is_winner(series, seat) }
   }
 
-  if game.series() is some(played) and game.is_over() {
-    duel.each_resignation_frees_a_seat(played.duel.resigned, played.duel.seats)
-    scoring.someone_wins(played)
+  if game.series() is some(series) and game.is_over() {
+    duel.each_resignation_frees_a_seat(series.duel.resigned, series.duel.seats)
+    scoring.someone_wins(series)
   }
 }
 
 // A match is never left between games, and never has two going. It's only over once it has had a
 // game for each player, or has one player left.
-pub proof fn one_game_is_in_play(game: Game, played: Series) {
-  require is_sound(game) and game.series() == played
+pub proof fn one_game_is_in_play(game: Game, series: Series) {
+  require is_sound(game) and game.series() == series
 
-  spec all = if played.is_match() { game.players.size } else { 1 }
-  claim every finished in played.earlier { finished.turns.size == finished.seats * finished.rounds }
-  claim played.games().count(it => not it.is_over()) == if game.is_over() { 0 } else { 1 }
-  claim played.games().size <= all and played.is_over() == game.is_over()
+  spec all = if series.is_match() { game.players.size } else { 1 }
+  claim every finished in series.earlier { finished.turns.size == finished.seats * finished.rounds }
+  claim series.duels().count(it => not it.is_over()) == if game.is_over() { 0 } else { 1 }
+  claim series.duels().size <= all and series.is_over() == game.is_over()
   claim if game.is_over() {
-    played.games().size == all or played.duel.players_left() == 1
+    series.duels().size == all or series.duel.players_left() == 1
   }
 
-  duel.each_resignation_frees_a_seat(played.duel.resigned, played.duel.seats)
+  duel.each_resignation_frees_a_seat(series.duel.resigned, series.duel.seats)
 }
 
 // In a match that's played to its end, each turn falls to each player in just one of the games, and
 // all of them have the same opening digits and rounds.
-pub proof fn everyone_has_each_place_once(game: Game, played: Series, seat: Int, turn: Size) {
-  require is_sound(game) and game.series() == played and 0 <= seat < game.players.size
-  require played.is_match() and game.is_over() and played.duel.players_left() > 1
-  claim played.games().count(it => it.seat_at(turn) == seat) == 1
-  claim every it in played.games() {
-    (it.opening, it.rounds) == (played.duel.opening, played.duel.rounds)
+pub proof fn everyone_has_each_place_once(game: Game, series: Series, seat: Int, turn: Size) {
+  require is_sound(game) and game.series() == series and 0 <= seat < game.players.size
+  require series.is_match() and game.is_over() and series.duel.players_left() > 1
+  claim series.duels().count(it => it.seat_at(turn) == seat) == 1
+  claim every it in series.duels() {
+    (it.opening, it.rounds) == (series.duel.opening, series.duel.rounds)
   }
 
-  one_game_is_in_play(game, played)
-  (games, seats) = (played.games(), played.duel.seats)
+  one_game_is_in_play(game, series)
+  (duels, seats) = (series.duels(), series.duel.seats)
   lead = (seat + seats - (turn / seats + turn % seats) % seats) % seats
-  prove every i, it in games { (it.seat_at(turn) == seat) == (i == lead) }
-  count_differs_at(games, lead, it => it.seat_at(turn) == seat, _ => false)
+  prove every i, it in duels { (it.seat_at(turn) == seat) == (i == lead) }
+  count_differs_at(duels, lead, it => it.seat_at(turn) == seat, _ => false)
 }

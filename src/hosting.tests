@@ -5,7 +5,7 @@ import ../share/setup { Setup }
 import ./games
 import ./helpers/people { joined }
 import ./helpers/requests {
-  beginning, begun, code_of, duel_of, finished_game, games_of, gathered, seated_in_rematch,
+  beginning, begun, code_of, duel_of, duels_of, finished_game, gathered, seated_in_rematch,
   write_all,
 }
 import ./helpers/samples { friday, match_with }
@@ -60,7 +60,7 @@ test "a match counts as one game, and the limit doesn't stop its later games" {
       write_all(people, id, [32, 14, 27])
     }
 
-    expect games_of(people[0], id).map(game => game.is_over()) == [true, true, true]
+    expect duels_of(people[0], id).map(duel => duel.is_over()) == [true, true, true]
   })
 }
 
@@ -187,7 +187,7 @@ test "of a game and a rematch that are asked for at once, just one is the hundre
 
     expect replies.count(reply => reply.status() == 200) == 1
     expect replies.count(reply => reply.contains(too_many)) == 1
-    expect people[0].send(Server.games.mine()).count(game => game.duel is none) == 1
+    expect people[0].send(Server.games.mine()).count(it => it.duel is none) == 1
   })
 }
 
@@ -267,7 +267,7 @@ test "whatever has happened, a game is hosted just when a list of the games has 
         }
         :half_a_day => {
           move_clock(12h)
-          for edit game in noted { game.half_days_old += 1 }
+          for edit note in noted { note.half_days_old += 1 }
         }
         :restart => {
           kill()

@@ -4,7 +4,7 @@ import ../share/duel { Duel }
 import ../share/helpers { pair }
 import ./games
 import ./helpers/people { joined }
-import ./helpers/requests { begun, duel_of, games_of, write_all, writing }
+import ./helpers/requests { begun, duel_of, duels_of, write_all, writing }
 import ./helpers/samples { match_with }
 import ./main { at_once, play }
 import ./moves
@@ -23,7 +23,7 @@ test "of two skips that end a game at once, one is taken, and the next game has 
     move_clock(2m)
     replies = at_once(2, _ => ann.post_call(Server.moves.skip(id, 1, 0)))
     expect replies.map(reply => reply.status()).sorted() == [200, 400]
-    expect games_of(bo, id).size == 2 and duel_of(bo, id) == fresh_second
+    expect duels_of(bo, id).size == 2 and duel_of(bo, id) == fresh_second
     expect bo.send(Server.games.one(id)).time_left > 119s
   })
 }
@@ -50,10 +50,10 @@ test "a game's last move and the next game are saved together, even if the serve
     ann.send(writing(id, 0, 32))
     same_call = bo.with_header("idempotency-key", "last-move")
     _ = simulate(() => same_call.post_call(writing(id, 1, 14)))
-    expect games_of(ann, id).count(game => not game.is_over()) == 1
+    expect duels_of(ann, id).count(duel => not duel.is_over()) == 1
     same_call.send(writing(id, 1, 14))
     kill()
     start([])
-    expect games_of(ann, id).map(game => game.line().pairs) == [[pair(32), pair(14)], []]
+    expect duels_of(ann, id).map(duel => duel.line().pairs) == [[pair(32), pair(14)], []]
   })
 }

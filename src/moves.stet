@@ -61,9 +61,9 @@ export mutation write(
   }
 
   game = access.own_game(db, user.id, id)
-  var current = duel_seen(game, games_seen)
-  current.write(game.seat_of(user.id), turns_seen, pair) catch why { fail refused(why) }
-  save_duel(edit db, tx, id, game, current)
+  var duel = duel_seen(game, games_seen)
+  duel.write(game.seat_of(user.id), turns_seen, pair) catch why { fail refused(why) }
+  save_duel(edit db, tx, id, game, duel)
 }
 
 // Passes over another player whose time is up, so that nobody can hold up a game for good.
@@ -87,12 +87,12 @@ export mutation skip(
   claim if succeeds { took_turn(old db, db, id, :skipped, tx.now) }
 
   game = access.own_game(db, user.id, id)
-  var current = duel_seen(game, games_seen)
-  current.check_up_to_date(turns_seen) catch why { fail refused(why) }
-  access.check_may_skip(current, game.seat_of(user.id))
+  var duel = duel_seen(game, games_seen)
+  duel.check_up_to_date(turns_seen) catch why { fail refused(why) }
+  access.check_may_skip(duel, game.seat_of(user.id))
   if game.time_left(tx.now) > 0s { fail calls.invalid("Their time isn't up yet.") }
-  current.skip(turns_seen) catch why { fail refused(why) }
-  save_duel(edit db, tx, id, game, current)
+  duel.skip(turns_seen) catch why { fail refused(why) }
+  save_duel(edit db, tx, id, game, duel)
 }
 
 // A player who resigns from a game of a match is out of the rest too.
@@ -104,15 +104,15 @@ export mutation resign(user: User, edit db: State, edit tx: Tx, id: Text) {
   claim if succeeds {
     seated(old db, id, user.id) is some((was, seat))
       and db.game(id)?.series() is some(now)
-      and now.game(was.earlier.size).follows_resignation(was.duel, seat)
+      and now.duel_at(was.earlier.size).follows_resignation(was.duel, seat)
       and goes_on(old db, db, id)
       and only_play_changed(old db, db, id, tx.now)
   }
 
   game = access.own_game(db, user.id, id)
-  var current = series_of(game).duel
-  current.resign(game.seat_of(user.id)) catch why { fail refused(why) }
-  save_duel(edit db, tx, id, game, current)
+  var duel = series_of(game).duel
+  duel.resign(game.seat_of(user.id)) catch why { fail refused(why) }
+  save_duel(edit db, tx, id, game, duel)
 }
 
 fn series_of(game: Game) -> Series {
@@ -121,22 +121,22 @@ fn series_of(game: Game) -> Series {
 
 // The game in play, so long as it's the one that the player saw.
 fn duel_seen(game: Game, games_seen: Int) -> Duel {
-  current = series_of(game)
-  current.check_up_to_date(games_seen) catch why { fail refused(why) }
-  current.duel
+  series = series_of(game)
+  series.check_up_to_date(games_seen) catch why { fail refused(why) }
+  series.duel
 }
 
 // If the move has ended a game of a match, this saves the next with it. The clock starts over
 // whenever the turn passes.
-fn save_duel(edit db: State, tx: Tx, id: Str, game: Game, played: Duel) {
-  Series { earlier, duel: current, .. } = series_of(game).after_move(played)
+fn save_duel(edit db: State, tx: Tx, id: Str, game: Game, moved: Duel) {
+  Series { earlier, duel, .. } = series_of(game).after_move(moved)
   turn_began = match game.play {
-    some(was) if was.earlier.size == earlier.size and was.duel.turns.size == current.turns.size =>
+    some(was) if was.earlier.size == earlier.size and was.duel.turns.size == duel.turns.size =>
       was.turn_began
     else => tx.now
   }
 
-  db.save_game(id, Game { ..game, play: Play { duel: current, turn_began, earlier } })
+  db.save_game(id, Game { ..game, play: Play { duel, turn_began, earlier } })
 }
 
 fn refused(why: Refusal) -> calls.CallError { calls.invalid(explanation(why)) }
@@ -159,7 +159,7 @@ spec fn seated(db: State, id: Str, user_id: Str) -> (Play, Int)? {
 spec fn took_turn(before: State, after: State, id: Str, turn: Turn, time: Moment) -> Bool {
   before.game(id)?.play is some(was)
     and after.game(id)?.series() is some(now)
-    and now.game(was.earlier.size).follows(was.duel, turn)
+    and now.duel_at(was.earlier.size).follows(was.duel, turn)
     and goes_on(before, after, id)
     and only_play_changed(before, after, id, time)
 }
@@ -168,7 +168,7 @@ spec fn took_turn(before: State, after: State, id: Str, turn: Turn, time: Moment
 spec fn goes_on(before: State, after: State, id: Str) -> Bool {
   before.game(id)?.series() is some(was)
     and after.game(id)?.series() is some(now)
-    and now.continues(was, now.game(was.earlier.size))
+    and now.continues(was, now.duel_at(was.earlier.size))
 }
 
 // Whether nothing has changed but this game's play, whose clock has restarted if the turn passed.

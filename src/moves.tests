@@ -30,15 +30,15 @@ test "once a game has begun, nobody comes or goes, and it can't be restarted or 
   play(() => {
     (ann, bo, cy) = (joined("ann"), joined("bo"), joined("cy"))
     id = begun([copy ann, copy bo])
-    game = bo.send(Server.games.one(id))
-    removing = Server.lobby.remove_player(id, game.players[1].id)
+    game_view = bo.send(Server.games.one(id))
+    removing = Server.lobby.remove_player(id, game_view.players[1].id)
     for call in [beginning(ann, id), Server.lobby.call_off(id), removing] {
       expect ann.send(call) fails e and e.message == "The game has already begun."
     }
 
     expect bo.send(Server.lobby.leave(id)) fails e and e.message == "The game has already begun."
-    expect cy.send(Server.lobby.take_seat(game.code)) fails e and e.kind is :not_found
-    expect bo.send(Server.lobby.invitation(game.code)).game_id == id
+    expect cy.send(Server.lobby.take_seat(game_view.code)) fails e and e.kind is :not_found
+    expect bo.send(Server.lobby.invitation(game_view.code)).game_id == id
   })
 }
 
@@ -171,9 +171,9 @@ test "a game that begins as friends come and go has just the players that its ho
       else => di.post_call(sit)
     })
 
-    game = ann.send(Server.games.one(id))
-    (names, statuses) = (game.players.map(it => it.name), replies.map(reply => reply.status()))
-    if game.duel is some(first) {
+    game_view = ann.send(Server.games.one(id))
+    (names, statuses) = (game_view.players.map(it => it.name), replies.map(reply => reply.status()))
+    if game_view.duel is some(first) {
       expect statuses == [200, 400, 404] and names == ["ann", "bo", "cy"] and first.seats == 3
     } else {
       expect statuses == [400, 200, 200] and names == ["ann", "bo", "di"]

@@ -5,7 +5,7 @@ import ../share/duel { Duel, Seats }
 import ../share/paper { Paper, PaperSeries }
 import ../share/setup { Opening }
 import ./games { Outcome }
-import ./helpers/requests { games_of }
+import ./helpers/requests { duels_of }
 import ./helpers/sitting { Attempt, FewRounds, FewSeats, Sitting, paper_answer }
 import ./main { at_once, play }
 
@@ -30,26 +30,26 @@ fn outcome_on(on_paper: PaperSeries, seat: Int) -> Outcome {
   if on_paper.winners().has(seat) { :tied } else { :lost }
 }
 
-fn play_to_the_end(edit game: Sitting) {
-  seats = game.people.size
-  while not game.on_paper.is_over() {
-    viewer = copy game.people[Sim.below(seats)]
+fn play_to_the_end(edit sitting: Sitting) {
+  seats = sitting.people.size
+  while not sitting.on_paper.is_over() {
+    viewer = copy sitting.people[Sim.below(seats)]
     expect viewer.send(Server.games.finished()).is_empty()
-    game.try_step()
+    sitting.try_step()
     if Sim.below(20) == 0 {
       kill()
       start([])
     }
 
-    expect agrees(games_of(viewer, game.id), game.on_paper)
+    expect agrees(duels_of(viewer, sitting.id), sitting.on_paper)
   }
 
-  game.try_step()
-  for seat, person in game.people {
+  sitting.try_step()
+  for seat, person in sitting.people {
     [past] = person.send(Server.games.finished()) else panic("they've finished one game")
-    expect past.outcome == outcome_on(game.on_paper, seat)
-    expect past.points == game.on_paper.totals()[seat]
-    expect past.best_score == game.on_paper.games().map(sheet => sheet.totals[seat]).max()
+    expect past.outcome == outcome_on(sitting.on_paper, seat)
+    expect past.points == sitting.on_paper.totals()[seat]
+    expect past.best_score == sitting.on_paper.games().map(sheet => sheet.totals[seat]).max()
     expect past.rivals == List.filled_by(seats, it => "p{it}").filter(name => name != "p{seat}")
     expect person.send(Server.games.mine()).is_empty()
   }
@@ -62,8 +62,8 @@ test "the server plays a game as it's played on paper, and records each player's
 ) {
   set_time_limit(2m)
   play(() => {
-    var game = Sitting(opening, seats, rounds)
-    play_to_the_end(edit game)
+    var sitting = Sitting(opening, seats, rounds)
+    play_to_the_end(edit sitting)
   })
 }
 
@@ -74,33 +74,33 @@ test "the server plays a match as it's played on paper, and records each player'
 ) {
   set_time_limit(5m)
   play(() => {
-    var game = Sitting(opening, seats, rounds, format: :whole_match)
-    play_to_the_end(edit game)
+    var sitting = Sitting(opening, seats, rounds, format: :whole_match)
+    play_to_the_end(edit sitting)
   })
 }
 
 // The late player writes as two rivals try to skip them and someone resigns. The last pair is only
 // right if it comes after one of those.
-fn race(edit game: Sitting) {
-  game.let_time_run_out()
-  (sheet, games_seen) = (game.on_paper.game, game.on_paper.finished.size)
+fn race(edit sitting: Sitting) {
+  sitting.let_time_run_out()
+  (sheet, games_seen) = (sitting.on_paper.game, sitting.on_paper.finished.size)
   (turns, mover) = (sheet.turns, sheet.queue[0])
   var attempts: List<Attempt> = [
     Attempt { seat: mover, games_seen, step: :write(mover, turns, sheet.likely_pair()) },
     Attempt { seat: (mover + 1) % 3, games_seen, step: :skip(turns) },
     Attempt { seat: (mover + 2) % 3, games_seen, step: :skip(turns + Sim.below(2)) },
-    game.attempt_at(games_seen, :resign(Sim.below(3))),
-    game.attempt_at(games_seen, :write((mover + 1) % 3, turns + 1, sheet.likely_pair())),
+    sitting.attempt_at(games_seen, :resign(Sim.below(3))),
+    sitting.attempt_at(games_seen, :write((mover + 1) % 3, turns + 1, sheet.likely_pair())),
   ]
 
   // This one is only right once the next game has begun.
-  if game.on_paper.blank.first() is some(next) {
-    attempts.push(game.attempt_at(games_seen + 1, :write(next.queue[0], 0, next.likely_pair())))
+  if sitting.on_paper.blank.first() is some(next) {
+    attempts.push(sitting.attempt_at(games_seen + 1, :write(next.queue[0], 0, next.likely_pair())))
   }
 
-  racing = copy game
+  racing = copy sitting
   answers = at_once(attempts.size, i => racing.send(attempts[i]))
-  expect has_order(game.on_paper, attempts, answers, games_of(game.people[0], game.id))
+  expect has_order(sitting.on_paper, attempts, answers, duels_of(sitting.people[0], sitting.id))
 }
 
 test "writes, skips and resignations that are sent at once act as if they came in some order" (
@@ -108,19 +108,22 @@ test "writes, skips and resignations that are sent at once act as if they came i
 ) {
   set_time_limit(2m)
   play(() => {
-    var game = Sitting([2, 7, 2], 3, 2)
-    for _ in 0..Sim.below(5) { game.try_step() }
-    race(edit game)
+    var sitting = Sitting([2, 7, 2], 3, 2)
+    for _ in 0..Sim.below(5) { sitting.try_step() }
+    race(edit sitting)
   })
 }
 
 test "those that are sent at once on the last turn of a match's game do too" (_order: u32) {
   set_time_limit(2m)
   play(() => {
-    var game = Sitting([2, 7, 2], 3, 1, format: :whole_match)
-    for _ in 0..Sim.below(7) { game.try_step() }
-    while not game.on_paper.is_over() and game.on_paper.game.queue.size > 1 { game.try_step() }
-    race(edit game)
+    var sitting = Sitting([2, 7, 2], 3, 1, format: :whole_match)
+    for _ in 0..Sim.below(7) { sitting.try_step() }
+    while not sitting.on_paper.is_over() and sitting.on_paper.game.queue.size > 1 {
+      sitting.try_step()
+    }
+
+    race(edit sitting)
   })
 }
 

@@ -33,8 +33,8 @@ fn seating(players: List<Text>) -> Game { Game { ..waiting, players } }
 
 // The game after these turns. They go Ann, Bo, Cy, and then Bo, Cy, Ann.
 fn after_turns(turns: List<Turn>, resigned: List<Int> = [], at: Moment = Moment.epoch()) -> Game {
-  current = Duel { opening: friday.opening, seats: 3, rounds: friday.rounds, turns, resigned }
-  Game { ..waiting, play: Play { duel: current, turn_began: at } }
+  duel = Duel { opening: friday.opening, seats: 3, rounds: friday.rounds, turns, resigned }
+  Game { ..waiting, play: Play { duel, turn_began: at } }
 }
 
 fn after_pairs(pairs: [Int]) -> Game { after_turns(pairs.map(it => Turn.wrote(pair(it)))) }
@@ -94,7 +94,7 @@ test "nothing that has been played is changed or deleted" {
   expect broken_rule("ann", game, Game { ..game, players: ["bo", "ann", "cy"] }) is not none
 
   var reopened = copy game
-  if edit reopened.play is some(current) { current.duel.opening = [9] }
+  if edit reopened.play is some(play) { play.duel.opening = [9] }
   expect broken_rule("ann", game, reopened) == rule
 
   whole_game: List<Int> = [11, 12, 13, 14, 15, 16, 17, 18, 19]
@@ -213,12 +213,12 @@ test "a game keeps the time at which it was hosted" {
 const match_setup = Setup { ..friday, rounds: 1, format: :whole_match }
 
 // A match of one round, in which these games have been played or begun.
-fn match_of(games: List<Duel>, at: Moment = Moment.epoch()) -> Game {
-  last = games.size - 1
+fn match_of(duels: List<Duel>, at: Moment = Moment.epoch()) -> Game {
+  last = duels.size - 1
   Game {
     ..waiting,
     setup: match_setup,
-    play: Play { duel: games[last], turn_began: at, earlier: games[..last] },
+    play: Play { duel: duels[last], turn_began: at, earlier: duels[..last] },
   }
 }
 
@@ -230,16 +230,16 @@ fn wrote(pairs: [Int]) -> List<Turn> { pairs.map(it => Turn.wrote(pair(it))) }
 
 // Cy's pair ends the first game.
 const nearly_over = led_by(0, wrote([32, 14]))
-const first_game = led_by(0, wrote([32, 14, 27]))
-const second_game = led_by(1, [])
+const first_duel = led_by(0, wrote([32, 14, 27]))
+const second_duel = led_by(1, [])
 
 test "a match goes straight on to a fresh line, which the next seat leads" {
   rule = "a match keeps its finished games, and goes straight on to the next"
   was = match_of([nearly_over])
-  expect broken_rule("cy", was, match_of([first_game, second_game])) is none
-  expect broken_rule("cy", was, match_of([first_game])) == rule
-  expect broken_rule("cy", was, match_of([nearly_over, second_game])) == rule
-  expect broken_rule("cy", was, match_of([first_game, second_game, led_by(2, [])])) == rule
+  expect broken_rule("cy", was, match_of([first_duel, second_duel])) is none
+  expect broken_rule("cy", was, match_of([first_duel])) == rule
+  expect broken_rule("cy", was, match_of([nearly_over, second_duel])) == rule
+  expect broken_rule("cy", was, match_of([first_duel, second_duel, led_by(2, [])])) == rule
   next = each(
     led_by(0, []),
     led_by(2, []),
@@ -247,20 +247,20 @@ test "a match goes straight on to a fresh line, which the next seat leads" {
     led_by(1, [:skipped]),
     led_by(1, [:sat_out]),
     led_by(1, [], resigned: [0]),
-    Duel { ..second_game, opening: [9] },
-    Duel { ..second_game, rounds: 2 },
+    Duel { ..second_duel, opening: [9] },
+    Duel { ..second_duel, rounds: 2 },
   )
 
-  expect broken_rule("cy", was, match_of([first_game, next])) == rule
+  expect broken_rule("cy", was, match_of([first_duel, next])) == rule
 }
 
 test "no game follows a single one, a match's last, or one that has one player left" {
   rule = "a match keeps its finished games, and goes straight on to the next"
   single = Setup { ..match_setup, format: :one_game }
-  (was, now) = (match_of([nearly_over]), match_of([first_game, second_game]))
+  (was, now) = (match_of([nearly_over]), match_of([first_duel, second_duel]))
   expect broken_rule("cy", Game { ..was, setup: single }, Game { ..now, setup: single }) == rule
 
-  two: List<Duel> = [first_game, led_by(1, wrote([32, 14, 27]))]
+  two: List<Duel> = [first_duel, led_by(1, wrote([32, 14, 27]))]
   (last_turn, last) = (match_of(two + [led_by(2, wrote([32, 14]))]), led_by(2, wrote([32, 14, 27])))
   expect broken_rule("bo", last_turn, match_of(two + [last])) is none
   expect broken_rule("bo", last_turn, match_of(two + [last, led_by(3, [])])) == rule
@@ -272,32 +272,32 @@ test "no game follows a single one, a match's last, or one that has one player l
 
 test "a match's finished game never changes, and nor does who leads" {
   rule = "a match keeps its finished games, and goes straight on to the next"
-  was = match_of([first_game, second_game])
-  expect broken_rule("bo", was, match_of([led_by(0, wrote([32, 14, 99])), second_game])) == rule
-  expect broken_rule("bo", was, match_of([second_game])) == rule
+  was = match_of([first_duel, second_duel])
+  expect broken_rule("bo", was, match_of([led_by(0, wrote([32, 14, 99])), second_duel])) == rule
+  expect broken_rule("bo", was, match_of([second_duel])) == rule
 
   rewritten = "nothing that has been played is changed or deleted"
-  expect broken_rule("bo", was, match_of([first_game, led_by(2, [])])) == rewritten
+  expect broken_rule("bo", was, match_of([first_duel, led_by(2, [])])) == rewritten
   expect broken_rule(
     "ann",
     Game { ..waiting, setup: match_setup },
-    match_of(each([second_game], [first_game, led_by(0, [])])),
+    match_of(each([second_duel], [first_duel, led_by(0, [])])),
   ) == rewritten
 }
 
 test "the move that ends a match's game follows the same rules as any other" {
   (was, now, later) =
-    (match_of([nearly_over]), match_of([first_game, second_game]), Moment.epoch() + 1m)
+    (match_of([nearly_over]), match_of([first_duel, second_duel]), Moment.epoch() + 1m)
   expect broken_rule("bo", was, now) == "a pair is new, and written by the player whose turn it is"
   expect broken_rule("cy", was, now, at: later) == "a turn's clock starts when the turn does"
-  expect broken_rule("bo", was, match_of([led_by(0, wrote([32, 14]) + [:skipped]), second_game]))
+  expect broken_rule("bo", was, match_of([led_by(0, wrote([32, 14]) + [:skipped]), second_duel]))
     == "nobody loses their turn before their time is up"
 
   resigned = led_by(0, wrote([32, 14]) + [:sat_out], resigned: [2])
   without_cy_now = match_of([resigned, led_by(1, [], resigned: [2])])
   expect broken_rule("cy", was, without_cy_now) is none
   expect broken_rule("bo", was, without_cy_now) == "nobody resigns for someone else, or twice"
-  expect broken_rule("cy", was, match_of([resigned, second_game])) is not none
+  expect broken_rule("cy", was, match_of([resigned, second_duel])) is not none
 }
 
 fn with_copies(game: Game, count: Int) -> State {
@@ -366,17 +366,17 @@ test "a game that no play could have made is refused, whoever saved it" {
 }
 
 test "a match that no play could have made is refused, whoever saved it" {
-  expect is_kept(match_of([first_game, second_game]))
+  expect is_kept(match_of([first_duel, second_duel]))
   expect not is_kept(
     each(
-      match_of([first_game]),
-      match_of([second_game]),
-      match_of([nearly_over, second_game]),
-      match_of([first_game, led_by(2, [])]),
-      match_of([led_by(0, wrote([32, 14, 32])), second_game]),
-      match_of([first_game, Duel { ..second_game, opening: [9] }]),
-      match_of([Duel { ..first_game, resigned: [0] }, second_game]),
-      Game { ..match_of([first_game, second_game]), setup: friday },
+      match_of([first_duel]),
+      match_of([second_duel]),
+      match_of([nearly_over, second_duel]),
+      match_of([first_duel, led_by(2, [])]),
+      match_of([led_by(0, wrote([32, 14, 32])), second_duel]),
+      match_of([first_duel, Duel { ..second_duel, opening: [9] }]),
+      match_of([Duel { ..first_duel, resigned: [0] }, second_duel]),
+      Game { ..match_of([first_duel, second_duel]), setup: friday },
     )
   )
 }

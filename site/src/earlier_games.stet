@@ -6,7 +6,7 @@ import ./seating { Seating }
 
 // The value is how many games came before the one that's chosen.
 pub view ReplayButtons(played: Series, on.choose: Size) {
-  live finished = played.games().count(game => replay.can_replay(game))
+  live finished = played.duels().count(game => replay.can_replay(game))
 
   if @finished > 0 {
     <div class="row" role="group" aria-label="Replays">

@@ -25,7 +25,7 @@ pub view GameBoard(
   var earlier_game: Size? = none
   var replayed_turns: Size? = none
   live index = @earlier_game else played.earlier.size
-  live game = played.game(@index)
+  live game = played.duel_at(@index)
   live is_playing = not @game.is_over() and not @game.resigned.has(seats.my_seat)
   live shown = history.series_as_it_was(played, @index, @replayed_turns)
 
@@ -42,7 +42,9 @@ pub view GameBoard(
   fn go_to_game(chosen: Size) {
     @earlier_game = if chosen < played.earlier.size { chosen } else { none }
     @replayed_turns = none
-    Window.scroll_into_view(if replay.can_replay(played.game(chosen)) { "replay" } else { "line" })
+    Window.scroll_into_view(
+      if replay.can_replay(played.duel_at(chosen)) { "replay" } else { "line" }
+    )
   }
 
   // Two digits and then Enter write a pair, so the focus can't stay on another button.

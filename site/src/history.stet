@@ -107,7 +107,7 @@ fn has_sat_out(game: Duel, seat: Int, turn_count: Size) -> Bool {
 pub fn series_as_it_was(played: Series, index: Size, turn_count: Size?) -> Series {
   require index <= played.earlier.size
   claim result.format == played.format and result.earlier == played.earlier[..index]
-  spec whole = played.games()[index]
+  spec whole = played.duels()[index]
   claim result.duel == as_it_was(whole, turn_count else whole.turns.size, out_before(played, index))
 
   // Before the end, those who are out are those who'd left an earlier game, or have sat out a turn.
@@ -122,7 +122,7 @@ pub fn series_as_it_was(played: Series, index: Size, turn_count: Size?) -> Serie
     }
   }
 
-  game = played.game(index)
+  game = played.duel_at(index)
   Series {
     ..played,
     earlier: played.earlier[..index],

@@ -34,7 +34,7 @@ pub view MatchSheet(played: Series, seats: Seating) {
   live rows = List.filled_by(played.duel.seats, seat => SheetRow {
     seat,
     player: seats.who(seat),
-    points: played.games().map(game => scoring.score(game, seat)),
+    points: played.duels().map(game => scoring.score(game, seat)),
     total: scoring.total(played, seat),
   })
 

@@ -30,10 +30,10 @@ pub fn begun(people: [TestClient], chosen: Setup = friday) -> Text {
 // Has whoever is to move write each of these pairs.
 pub fn write_all(people: [TestClient], id: Str, pairs: [Int]) {
   for written in pairs {
-    game = people[0].send(Server.games.one(id))
-    current = game.duel else panic("the game hasn't begun")
-    seat = current.seat_to_move() else panic("the game is over")
-    people[seat].send(writing(id, current.turns.size, written, games_seen: game.earlier.size))
+    game_view = people[0].send(Server.games.one(id))
+    duel = game_view.duel else panic("the game hasn't begun")
+    seat = duel.seat_to_move() else panic("the game is over")
+    people[seat].send(writing(id, duel.turns.size, written, games_seen: game_view.earlier.size))
   }
 }
 
@@ -75,6 +75,6 @@ pub fn duel_of(player: TestClient, id: Str) -> Duel {
   player.send(Server.games.one(id)).duel else panic("the game hasn't begun")
 }
 
-pub fn games_of(player: TestClient, id: Str) -> List<Duel> {
+pub fn duels_of(player: TestClient, id: Str) -> List<Duel> {
   player.send(Server.games.one(id)).earlier + [duel_of(player, id)]
 }

@@ -97,27 +97,27 @@ test "the screen shows a game as it stands on paper, and replays it as it stood"
 ) with test_tabs {
   set_time_limit(2m)
   play(() => {
-    var game = Sitting(opening, seats, rounds)
-    tab = game.people[0].open_tab("/games/{game.id}")
+    var sitting = Sitting(opening, seats, rounds)
+    tab = sitting.people[0].open_tab("/games/{sitting.id}")
 
     // A turn that's sat out passes with the step before it, so the replay isn't read there.
     var earlier = List<Paper>(), reports = List<Text>()
-    while not game.on_paper.is_over() {
-      before = copy game.on_paper.game
+    while not sitting.on_paper.is_over() {
+      before = copy sitting.on_paper.game
       earlier.push(before)
       if before.still_in.has(0) { expect_preview(tab, before, before.likely_pair()) }
-      game.try_step()
+      sitting.try_step()
       wait(2s)
-      expect_board(tab, game.on_paper.game)
-      expect_standings(tab, game.on_paper.game)
-      if game.on_paper.game.claims.get(before.claims.size) is some(made) {
-        reports.push(consequences(before, game.on_paper.game))
+      expect_board(tab, sitting.on_paper.game)
+      expect_standings(tab, sitting.on_paper.game)
+      if sitting.on_paper.game.claims.get(before.claims.size) is some(made) {
+        reports.push(consequences(before, sitting.on_paper.game))
       }
     }
 
     expect tab.texts(css(".history small")) == reports.reversed()
     for stood in earlier {
-      if stood.turns == game.on_paper.game.turns { continue }
+      if stood.turns == sitting.on_paper.game.turns { continue }
       tab.type("Turns shown", "{stood.turns}")
       expect_board(tab, stood)
       expect tab.count(css(".trophy")) == 0
@@ -157,20 +157,20 @@ test "the screen shows a match as it stands on paper, and replays each game as i
 ) with test_tabs {
   set_time_limit(5m)
   play(() => {
-    var game = Sitting(opening, seats, if seats == 2 { 2 } else { 1 }, format: :whole_match)
-    tab = game.people[0].open_tab("/games/{game.id}")
-    while not game.on_paper.is_over() {
-      game.try_step()
+    var sitting = Sitting(opening, seats, if seats == 2 { 2 } else { 1 }, format: :whole_match)
+    tab = sitting.people[0].open_tab("/games/{sitting.id}")
+    while not sitting.on_paper.is_over() {
+      sitting.try_step()
       wait(2s)
-      expect_board(tab, game.on_paper.game)
-      expect_match(tab, game.on_paper)
-      expect_game_before(tab, game.on_paper.finished)
+      expect_board(tab, sitting.on_paper.game)
+      expect_match(tab, sitting.on_paper)
+      expect_game_before(tab, sitting.on_paper.finished)
     }
 
-    for index, sheet in game.on_paper.finished {
+    for index, sheet in sitting.on_paper.finished {
       tab.click("Replay game {index + 1}")
       expect_board(tab, sheet)
-      expect_game_before(tab, game.on_paper.finished[..index])
+      expect_game_before(tab, sitting.on_paper.finished[..index])
     }
   })
 }
@@ -195,14 +195,14 @@ test "whenever players resign, each step of each replay is as it stands on paper
   set_time_limit(5m)
   play(() => {
     rounds = if format is :whole_match { 2 } else { 3 }
-    var game = Sitting(opening, seats, rounds, format: format)
-    blanks = [copy game.on_paper.game] + game.on_paper.blank
-    while not game.on_paper.is_over() {
-      if Sim.below(8) == 0 { game.try_resigning(Sim.below(seats)) } else { game.try_step() }
+    var sitting = Sitting(opening, seats, rounds, format: format)
+    blanks = [copy sitting.on_paper.game] + sitting.on_paper.blank
+    while not sitting.on_paper.is_over() {
+      if Sim.below(8) == 0 { sitting.try_resigning(Sim.below(seats)) } else { sitting.try_step() }
     }
 
-    tab = game.people[0].open_tab("/games/{game.id}")
-    sheets = game.on_paper.games()
+    tab = sitting.people[0].open_tab("/games/{sitting.id}")
+    sheets = sitting.on_paper.games()
     for index, sheet in sheets {
       if sheet.turns == 0 { continue }
       if format is :whole_match { tab.click("Replay game {index + 1}") }

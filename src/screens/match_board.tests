@@ -5,7 +5,7 @@ import ../../share/setup { Setup }
 import ../games
 import ../helpers/board { by_game, choose, game_before, headline, line_on, scores, totals, write }
 import ../helpers/people { joined }
-import ../helpers/requests { begun, games_of, seated_in_rematch, write_all, writing }
+import ../helpers/requests { begun, duels_of, seated_in_rematch, write_all, writing }
 import ../helpers/samples { friday, match_with }
 import ../main { play }
 import ../moves
@@ -261,7 +261,7 @@ test "a skip that ends a game starts the next one's clock, and a late pair misse
     ann.click("Skip bo")
     expect headline(ann) == "bo's turn" and ann.is_visible("2:00 left")
     expect becomes_true(10s, () => bo.has_text(css("body"), "The game has moved on"))
-    expect games_of(people[0], id)[1].turns.is_empty()
+    expect duels_of(people[0], id)[1].turns.is_empty()
 
     expect becomes_true(2m, () => ann.is_visible("0:01 left")) and not ann.is_visible("Skip bo")
     expect people[0].send(Server.moves.skip(id, 0, 1)) fails e

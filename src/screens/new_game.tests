@@ -71,10 +71,10 @@ test "a host chooses the opening digits, and is told if they won't do" {
     tab.type("Rounds", "3")
     tab.type("Time for a turn", "Two minutes")
     tab.click("Create the game")
-    [game] = ann.send(Server.games.mine()) else panic("one game was made")
-    expect game.setup == friday and tab.address() == "/games/{game.id}"
+    [game_view] = ann.send(Server.games.mine()) else panic("one game was made")
+    expect game_view.setup == friday and tab.address() == "/games/{game_view.id}"
     expect tab.texts(css(".opening .digit")) == ["2", "7", "2"]
-    expect tab.texts(css(".seats .name")) == ["ann"] and tab.is_visible(game.code)
+    expect tab.texts(css(".seats .name")) == ["ann"] and tab.is_visible(game_view.code)
   })
 }
 
@@ -85,9 +85,9 @@ test "a host chooses one game or a match, and the room and the invitation say wh
     expect tab.is_checked("One game") and not tab.is_checked("A match")
     tab.click(label)
     tab.click("Create the game")
-    [game] = ann.send(Server.games.mine()) else panic("one game was made")
-    expect (game.setup.format is :whole_match) == (label == "A match")
-    for screen in [copy tab, joined("bo").open_tab("/join/{game.code}")] {
+    [game_view] = ann.send(Server.games.mine()) else panic("one game was made")
+    expect (game_view.setup.format is :whole_match) == (label == "A match")
+    for screen in [copy tab, joined("bo").open_tab("/join/{game_view.code}")] {
       expect screen.texts(css(".format .badge")) == [Text(label)]
     }
   })
