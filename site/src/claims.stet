@@ -7,24 +7,24 @@ import ../../share/setup { Digit }
 pub data Claim { key turn: Int, seat: Int, pair: Pair, standing: Standing, found: Int }
 
 // Every pair that has been written, in order, as it stands on the whole line.
-pub fn claims_of(game: Duel) -> List<Claim> {
-  claim lists_pairs(result, game, _ => true)
+pub fn claims_of(duel: Duel) -> List<Claim> {
+  claim lists_pairs(result, duel, _ => true)
 
-  current = game.line()
+  line = duel.line()
   var claims = List<Claim>()
-  for turn, played in game.turns {
-    pair = played.pair() else continue
-    claims.push(claim_on(current, turn, game.seat_at(turn), pair))
+  for turn, taken in duel.turns {
+    pair = taken.pair() else continue
+    claims.push(claim_on(line, turn, duel.seat_at(turn), pair))
   }
 
   claims
 }
 
-fn claim_on(current: Line, turn: Int, seat: Int, pair: Pair) -> Claim {
+fn claim_on(line: Line, turn: Int, seat: Int, pair: Pair) -> Claim {
   claim (result.turn, result.seat, result.pair) == (turn, seat, pair)
-  claim result.is_judged_on(current.spelled_out())
+  claim result.is_judged_on(line.spelled_out())
 
-  Claim { turn, seat, pair, standing: current.standing(pair), found: current.count_of(pair.digit) }
+  Claim { turn, seat, pair, standing: line.standing(pair), found: line.count_of(pair.digit) }
 }
 
 pub fn Claim.verdict(self) -> Text {
@@ -38,19 +38,19 @@ pub fn Claim.verdict(self) -> Text {
 // What the next pair would do: how it would stand itself, and which claims it would change.
 pub data Effect { added: Claim, ruined: List<Claim>, fulfilled: List<Claim> }
 
-pub fn effect_of(game: Duel, pair: Pair) -> Effect {
-  spec was = game.digits_after(game.turns.size)
+pub fn effect_of(duel: Duel, pair: Pair) -> Effect {
+  spec was = duel.digits_after(duel.turns.size)
   spec now = was + [pair.count, pair.digit]
-  claim result.added.pair == pair and result.added.seat == game.seat_at(game.turns.size)
+  claim result.added.pair == pair and result.added.seat == duel.seat_at(duel.turns.size)
   claim result.added.is_judged_on(now)
-  claim lists_pairs(result.ruined, game, it => is_true_of(it, was) and not is_true_of(it, now))
-  claim lists_pairs(result.fulfilled, game, it => is_true_of(it, now) and not is_true_of(it, was))
+  claim lists_pairs(result.ruined, duel, it => is_true_of(it, was) and not is_true_of(it, now))
+  claim lists_pairs(result.fulfilled, duel, it => is_true_of(it, now) and not is_true_of(it, was))
 
-  before = claims_of(game)
-  after = game.line().followed_by(pair)
-  turn = game.turns.size
+  before = claims_of(duel)
+  after = duel.line().followed_by(pair)
+  turn = duel.turns.size
   Effect {
-    added: claim_on(after, turn, game.seat_at(turn), pair),
+    added: claim_on(after, turn, duel.seat_at(turn), pair),
     ruined: before.filter(it => it.standing is :exact and not after.is_true(it.pair)),
     fulfilled: before.filter(it => it.standing is not :exact and after.is_true(it.pair)),
   }
@@ -70,16 +70,16 @@ spec fn Claim.is_judged_on(self, digits: [Digit]) -> Bool {
 
 // Whether these are just the wanted pairs of the game, in order, each with its writer and its
 // color.
-spec fn lists_pairs(shown: [Claim], game: Duel, is_wanted: fn(Pair) -> Bool) -> Bool {
+spec fn lists_pairs(shown: [Claim], duel: Duel, is_wanted: fn(Pair) -> Bool) -> Bool {
   (every it in shown {
-    0 <= it.turn < game.turns.size
-      and game.turns[it.turn] == :wrote(it.pair)
+    0 <= it.turn < duel.turns.size
+      and duel.turns[it.turn] == :wrote(it.pair)
       and is_wanted(it.pair)
-      and it.seat == game.seat_at(it.turn)
-      and it.is_judged_on(game.digits_after(game.turns.size))
+      and it.seat == duel.seat_at(it.turn)
+      and it.is_judged_on(duel.digits_after(duel.turns.size))
   })
-    and (every turn, played in game.turns {
-      if played is :wrote(pair) and is_wanted(pair) {
+    and (every turn, taken in duel.turns {
+      if taken is :wrote(pair) and is_wanted(pair) {
         any it in shown { it.turn == turn }
       }
     })

@@ -24,15 +24,15 @@ pub fn Choice.type_digit(edit self, typed: Digit) {
 
 // A player can try out pairs while they wait, but can only write on their turn.
 pub view Composer(
-  game: Duel,
+  duel: Duel,
   seats: Seating,
   time_left: Duration?,
   edit choice: Choice,
   on.write: Pair,
 ) {
-  live is_my_turn = game.seat_to_move() == seats.my_seat
+  live is_my_turn = duel.seat_to_move() == seats.my_seat
   live chosen = @choice.pair()
-  live is_ready = @is_my_turn and @chosen is some(pair) and not game.has_pair(pair)
+  live is_ready = @is_my_turn and @chosen is some(pair) and not duel.has_pair(pair)
 
   fn write() {
     if not @is_ready { return }
@@ -49,7 +49,7 @@ pub view Composer(
   // A rival's pair can push this down, or lengthen its preview. Someone who has scrolled away from
   // the keys is left where they are.
   task stay_in_view {
-    restart on game
+    restart on duel
 
     if not phone.is_phone() { return }
     (some(whole), some(preview)) = (page.rect("#composer"), page.rect(".preview")) else return
@@ -73,7 +73,7 @@ pub view Composer(
     <div class="outcome">
       <div class="preview" role="status">
         if @chosen is some(pair) {
-          <Preview game={game} seats={seats} pair={pair}/>
+          <Preview duel={duel} seats={seats} pair={pair}/>
         } else {
           <p>
             <b>
@@ -114,12 +114,12 @@ view DigitKeys(label: Str, name: Str, edit chosen: Digit?, on.choose) {
   </div>
 }
 
-view Preview(game: Duel, seats: Seating, pair: Pair) {
-  if game.has_pair(pair) {
+view Preview(duel: Duel, seats: Seating, pair: Pair) {
+  if duel.has_pair(pair) {
     <p><b>"{claims.written(pair)} is already on the line."</b></p>
     <p class="muted">"Nobody may repeat a pair."</p>
   } else {
-    effect = claims.effect_of(game, pair)
+    effect = claims.effect_of(duel, pair)
     <p>
       <b>"“The line has exactly {claims.spoken(pair)}.” "</b>
       <span class="badge tone-{effect.added.standing.name}">{effect.added.verdict()}</span>

@@ -9,17 +9,17 @@ pub table Level | label: Str {
 }
 
 // The pairs that the computer likes best, any of which it may write.
-pub fn best_pairs(game: Duel, level: Level) -> List<Pair> {
+pub fn best_pairs(duel: Duel, level: Level) -> List<Pair> {
   free = List
     .filled_by(100, n => Pair { count: n / 10, digit: n % 10 })
-    .filter(pair => not game.has_pair(pair))
-  best = free.map(pair => worth(game, level, pair)).max()
-  free.filter(pair => worth(game, level, pair) == best)
+    .filter(pair => not duel.has_pair(pair))
+  best = free.map(pair => worth(duel, level, pair)).max()
+  free.filter(pair => worth(duel, level, pair) == best)
 }
 
 // A gentle opponent only wants its new claim to be true. A sharp one counts what else changes.
-fn worth(game: Duel, level: Level, pair: Pair) -> Int {
-  effect = claims.effect_of(game, pair)
+fn worth(duel: Duel, level: Level, pair: Pair) -> Int {
+  effect = claims.effect_of(duel, pair)
   own_point = if effect.added.standing is :exact { 1 } else { 0 }
   if level is :gentle { return own_point }
 

@@ -5,8 +5,8 @@ import ./replay
 import ./seating { Seating }
 
 // The value is how many games came before the one that's chosen.
-pub view ReplayButtons(played: Series, on.choose: Size) {
-  live finished = played.duels().count(game => replay.can_replay(game))
+pub view ReplayButtons(series: Series, on.choose: Size) {
+  live finished = series.duels().count(duel => replay.can_replay(duel))
 
   if @finished > 0 {
     <div class="row" role="group" aria-label="Replays">
@@ -21,8 +21,8 @@ pub view ReplayButtons(played: Series, on.choose: Size) {
 }
 
 // The match goes on meanwhile, so this stays in view wherever the page is scrolled to.
-pub view ReplayNotice(played: Series, seats: Seating, replayed: Size, on.back) {
-  live is_my_turn = played.duel.seat_to_move() == seats.my_seat
+pub view ReplayNotice(series: Series, seats: Seating, replayed: Size, on.back) {
+  live is_my_turn = series.duel.seat_to_move() == seats.my_seat
 
   <div class="card row replay-notice" class.my-turn={@is_my_turn}>
     <p role="status">
@@ -30,7 +30,7 @@ pub view ReplayNotice(played: Series, seats: Seating, replayed: Size, on.back) {
       "Replaying game {replayed + 1}."
     </p>
     <button class.primary={@is_my_turn} on.click={on.back()}>
-      "Back to game {played.earlier.size + 1}"
+      "Back to game {series.earlier.size + 1}"
     </button>
   </div>
 }

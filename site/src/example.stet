@@ -27,7 +27,7 @@ const steps: List<Step> = [
   },
 ]
 
-fn game_at(step: Size) -> Duel {
+fn duel_at(step: Size) -> Duel {
   Duel {
     opening: [2, 7, 2],
     seats: 2,
@@ -38,13 +38,13 @@ fn game_at(step: Size) -> Duel {
 
 pub view Example() {
   var step: Size = 0
-  live game = game_at(@step)
+  live duel = duel_at(@step)
   live lit = steps[@step].pair.digit
 
   <section class="card stack example" aria-label="An example">
     <div class="tiles">
-      <OpeningDigits digits={@game.opening} lit={@lit}/>
-      for shown in claims.claims_of(@game) {
+      <OpeningDigits digits={@duel.opening} lit={@lit}/>
+      for shown in claims.claims_of(@duel) {
         <ClaimTile
           shown={shown}
           writer={writers[shown.seat]}

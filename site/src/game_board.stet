@@ -15,7 +15,7 @@ import ./standings { Standings }
 // `children` are the controls beside the headline. A practice game has no `time_left`.
 pub view GameBoard(
   title: Str,
-  played: Series,
+  series: Series,
   seats: Seating,
   time_left: Duration? = none,
   on.write: Pair,
@@ -24,14 +24,14 @@ pub view GameBoard(
   var choice = Choice {}
   var earlier_game: Size? = none
   var replayed_turns: Size? = none
-  live index = @earlier_game else played.earlier.size
-  live game = played.duel_at(@index)
-  live is_playing = not @game.is_over() and not @game.resigned.has(seats.my_seat)
-  live shown = history.series_as_it_was(played, @index, @replayed_turns)
+  live index = @earlier_game else series.earlier.size
+  live duel = series.duel_at(@index)
+  live is_playing = not @duel.is_over() and not @duel.resigned.has(seats.my_seat)
+  live shown = history.series_as_it_was(series, @index, @replayed_turns)
 
   // The page is still scrolled to wherever "Begin the game", "New line" or the last "Write it" was.
   task open_game {
-    restart on played.earlier.size
+    restart on series.earlier.size
 
     @choice = Choice {}
     if @earlier_game is none {
@@ -40,10 +40,10 @@ pub view GameBoard(
   }
 
   fn go_to_game(chosen: Size) {
-    @earlier_game = if chosen < played.earlier.size { chosen } else { none }
+    @earlier_game = if chosen < series.earlier.size { chosen } else { none }
     @replayed_turns = none
     Window.scroll_into_view(
-      if replay.can_replay(played.duel_at(chosen)) { "replay" } else { "line" }
+      if replay.can_replay(series.duel_at(chosen)) { "replay" } else { "line" }
     )
   }
 
@@ -62,49 +62,49 @@ pub view GameBoard(
   >
     <header id="headline">
       <hgroup>
-        <p class="eyebrow">"{title} · {seating.stage(played)}"</p>
-        <h1 aria-live="polite">{seats.headline(played)}</h1>
+        <p class="eyebrow">"{title} · {seating.stage(series)}"</p>
+        <h1 aria-live="polite">{seats.headline(series)}</h1>
       </hgroup>
       <div class="row">children()</div>
     </header>
     <div class="stack">
       if @earlier_game is some(replayed) {
         <ReplayNotice
-          played={played}
+          series={series}
           seats={seats}
           replayed={replayed}
-          on.back={go_to_game(played.earlier.size)}
+          on.back={go_to_game(series.earlier.size)}
         />
       }
       // This is above the line, so that it stays under the pointer as the line grows and shrinks.
-      if replay.can_replay(@game) {
-        <Replay turn_count={@game.turns.size} shown={edit @replayed_turns}/>
+      if replay.can_replay(@duel) {
+        <Replay turn_count={@duel.turns.size} shown={edit @replayed_turns}/>
       }
       <LineBoard
-        game={@shown.duel}
+        duel={@shown.duel}
         seats={seats}
         choice={if @is_playing { @choice } else { Choice {} }}
       />
       if @is_playing {
         <Composer
-          game={@game}
+          duel={@duel}
           seats={seats}
           time_left={time_left}
           choice={edit @choice}
           on.write={await on.write(value)}
         />
       }
-      if played.is_match() {
+      if series.is_match() {
         <div class="stack match">
-          <MatchSheet played={played} seats={seats}/>
-          <ReplayButtons played={played} on.choose={go_to_game(value)}/>
+          <MatchSheet series={series} seats={seats}/>
+          <ReplayButtons series={series} on.choose={go_to_game(value)}/>
         </div>
       }
-      <ScoreSheet played={@shown} seats={seats}/>
+      <ScoreSheet series={@shown} seats={seats}/>
     </div>
     <aside class="stack">
-      <Standings played={@shown} seats={seats}/>
-      <History played={@shown} seats={seats}/>
+      <Standings series={@shown} seats={seats}/>
+      <History series={@shown} seats={seats}/>
     </aside>
   </div>
 }

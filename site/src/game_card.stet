@@ -5,41 +5,43 @@ import ./claims
 import ./seating { Seating }
 import ../../share/setup
 
-pub fn is_my_turn(game: GameView) -> Bool { game.duel?.seat_to_move() == game.my_seat }
+pub fn is_my_turn(game_view: GameView) -> Bool {
+  game_view.duel?.seat_to_move() == game_view.my_seat
+}
 
-pub view GameCard(game: GameView) {
-  live seats = Seating.of(game)
+pub view GameCard(game_view: GameView) {
+  live seats = Seating.of(game_view)
 
-  <li class="card stack game-card" class.my-turn={is_my_turn(game)}>
+  <li class="card stack game-card" class.my-turn={is_my_turn(game_view)}>
     <div class="top">
-      <h2><a href="/games/{game.id}">{game.setup.title}</a></h2>
-      <span class="badge" class.primary={is_my_turn(game)}>
-        if seating.series_of(game) is some(played) {
-          {@seats.headline(played)}
+      <h2><a href="/games/{game_view.id}">{game_view.setup.title}</a></h2>
+      <span class="badge" class.primary={is_my_turn(game_view)}>
+        if seating.series_of(game_view) is some(series) {
+          {@seats.headline(series)}
         } else {
           "Waiting for players"
         }
       </span>
     </div>
     <p class="small-line">
-      <span>{setup.spell(game.setup.opening)}</span>
-      if game.duel is some(current) {
-        for shown in claims.claims_of(current) {
+      <span>{setup.spell(game_view.setup.opening)}</span>
+      if game_view.duel is some(duel) {
+        for shown in claims.claims_of(duel) {
           <span class="tone-{shown.standing.name}">"{shown.pair.count}{shown.pair.digit}"</span>
         }
       }
     </p>
-    <p class="muted progress">{progress(game, @seats)}</p>
+    <p class="muted progress">{progress(game_view, @seats)}</p>
   </li>
 }
 
-fn progress(game: GameView, seats: Seating) -> Text {
-  played = seating.series_of(game) else {
+fn progress(game_view: GameView, seats: Seating) -> Text {
+  series = seating.series_of(game_view) else {
     seated = seating.listed(List.filled_by(seats.names.size, seat => seats.who(seat)))
-    return if game.setup.format is :whole_match { "A match · {seated}" } else { seated }
+    return if game_view.setup.format is :whole_match { "A match · {seated}" } else { seated }
   }
 
   totals =
-    List.filled_by(played.duel.seats, seat => "{seats.who(seat)} {scoring.total(played, seat)}")
-  "{seating.stage(played)} · {totals.join(", ")}"
+    List.filled_by(series.duel.seats, seat => "{seats.who(seat)} {scoring.total(series, seat)}")
+  "{seating.stage(series)} · {totals.join(", ")}"
 }

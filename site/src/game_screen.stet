@@ -13,9 +13,9 @@ import ./turn_controls { TurnControls }
 import ./waiting_room { WaitingRoom }
 
 view GameScreen(id: Text) at "/games/{id}" in LiveLayout {
-  live game = await Server.games.one(id)
-  live seats = Seating.of(@game)
-  live clock = turn_clock.countdown(@game)
+  live game_view = await Server.games.one(id)
+  live seats = Seating.of(@game_view)
+  live clock = turn_clock.countdown(@game_view)
 
   fn play_again() {
     match await Server.rematch.ask(id) {
@@ -24,37 +24,37 @@ view GameScreen(id: Text) at "/games/{id}" in LiveLayout {
     }
   }
 
-  if seating.series_of(@game) is some(played) {
-    <title>"{@seats.headline(played)} · {@game.setup.title}"</title>
+  if seating.series_of(@game_view) is some(series) {
+    <title>"{@seats.headline(series)} · {@game_view.setup.title}"</title>
     <GameBoard
-      title={direction.contained(@game.setup.title)}
-      played={played}
+      title={direction.contained(@game_view.setup.title)}
+      series={series}
       seats={@seats}
       time_left={@clock.time_left}
-      on.write={await Server.moves.write(id, played.duel.turns.size, value, played.earlier.size)}
+      on.write={await Server.moves.write(id, series.duel.turns.size, value, series.earlier.size)}
     >
-      if not played.is_over() {
+      if not series.is_over() {
         <TurnControls
           key={id}
-          game={@game}
-          current={played.duel}
+          game_view={@game_view}
+          duel={series.duel}
           seats={@seats}
           time_left={@clock.time_left}
         />
-      } else if @game.rematch is :closed {
+      } else if @game_view.rematch is :closed {
         <p class="muted">"The rematch has no seat for you."</p>
       } else {
         // A form shows a refusal under its button, and not at the foot of the window.
         <form class="rematch" on.submit={await play_again()}>
           <button class="primary">
             <Icon name={icons.repeat}/>
-            if @game.rematch is :open { "Join the rematch" } else { "Rematch" }
+            if @game_view.rematch is :open { "Join the rematch" } else { "Rematch" }
           </button>
         </form>
       }
     </GameBoard>
   } else {
-    <title>{@game.setup.title}</title>
-    <WaitingRoom game={@game}/>
+    <title>{@game_view.setup.title}</title>
+    <WaitingRoom game_view={@game_view}/>
   }
 }

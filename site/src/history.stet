@@ -5,38 +5,38 @@ import ../../share/series { Series }
 import ./claims
 import ./seating { Seating }
 
-pub view History(played: Series, seats: Seating) {
-  game = played.duel
+pub view History(series: Series, seats: Seating) {
+  duel = series.duel
 
   <section class="card history" aria-label="Moves" tabindex="0">
     <h2>"Moves"</h2>
     <p class="muted note">
-      if game.turns.is_empty() {
+      if duel.turns.is_empty() {
         "Nothing has been written yet."
       } else {
         "Each as it stood when it was written"
       }
     </p>
     <ol reversed>
-      for turn in reverse 0..game.turns.size {
-        if (turn + 1) % game.seats == 0 {
-          <li class="round">{round_summary(game, seats, turn / game.seats)}</li>
+      for turn in reverse 0..duel.turns.size {
+        if (turn + 1) % duel.seats == 0 {
+          <li class="round">{round_summary(duel, seats, turn / duel.seats)}</li>
         }
-        <li class="turn"><TurnReport game={game} seats={seats} turn={turn}/></li>
+        <li class="turn"><TurnReport duel={duel} seats={seats} turn={turn}/></li>
       }
-      if played.earlier.last() is some(finished) {
-        <li class="game-before">{game_summary(finished, seats, played.earlier.size)}</li>
+      if series.earlier.last() is some(finished) {
+        <li class="game-before">{game_summary(finished, seats, series.earlier.size)}</li>
       }
     </ol>
   </section>
 }
 
-view TurnReport(game: Duel, seats: Seating, turn: Size) {
-  live who = seats.who(game.seat_at(turn))
+view TurnReport(duel: Duel, seats: Seating, turn: Size) {
+  live who = seats.who(duel.seat_at(turn))
 
-  match game.turns[turn] {
+  match duel.turns[turn] {
     :wrote(pair) => {
-      effect = claims.effect_of(as_it_was(game, turn), pair)
+      effect = claims.effect_of(as_it_was(duel, turn), pair)
       <p>
         "{@who} wrote "
         <b>{claims.written(pair)}</b>
@@ -50,10 +50,10 @@ view TurnReport(game: Duel, seats: Seating, turn: Size) {
   }
 }
 
-fn round_summary(game: Duel, seats: Seating, round: Size) -> Text {
+fn round_summary(duel: Duel, seats: Seating, round: Size) -> Text {
   var gains = List<Text>()
-  for seat in 0..game.seats {
-    points = scoring.round_points(game, seat, round)
+  for seat in 0..duel.seats {
+    points = scoring.round_points(duel, seat, round)
     if points > 0 { gains.push("{seats.who(seat)} +{points}") }
   }
 
@@ -74,69 +74,69 @@ fn game_summary(finished: Duel, seats: Seating, number: Size) -> Text {
 
 // The game after this many turns. It isn't known just when a player resigned, so unless they were
 // `already_out` as it began, that shows from the first turn that they sat out, or else at the end.
-pub fn as_it_was(game: Duel, turn_count: Size, already_out: [Int] = []) -> Duel {
-  claim if turn_count >= game.turns.size { result == game }
-  claim if turn_count < game.turns.size {
-    result.turns == game.turns[..turn_count]
-      and (result.opening, result.seats, result.rounds) == (game.opening, game.seats, game.rounds)
-      and result.digits_after(turn_count) == game.digits_after(turn_count)
+pub fn as_it_was(duel: Duel, turn_count: Size, already_out: [Int] = []) -> Duel {
+  claim if turn_count >= duel.turns.size { result == duel }
+  claim if turn_count < duel.turns.size {
+    result.turns == duel.turns[..turn_count]
+      and (result.opening, result.seats, result.rounds) == (duel.opening, duel.seats, duel.rounds)
+      and result.digits_after(turn_count) == duel.digits_after(turn_count)
   }
 
   // A replay doesn't give away the end, or name a winner, before its last turn.
-  claim if turn_count < game.turns.size <= game.seats * game.rounds { not result.is_over() }
+  claim if turn_count < duel.turns.size <= duel.seats * duel.rounds { not result.is_over() }
 
-  if turn_count >= game.turns.size { return game }
+  if turn_count >= duel.turns.size { return duel }
 
   // A resignation that leaves one player is the end of the game, so no step before that shows it.
-  in_play = game.resigned[..min(game.resigned.size, game.seats - 2)]
-  resigned = in_play.filter(seat => already_out.has(seat) or has_sat_out(game, seat, turn_count))
-  Duel { ..game, turns: game.turns[..turn_count], resigned }
+  in_play = duel.resigned[..min(duel.resigned.size, duel.seats - 2)]
+  resigned = in_play.filter(seat => already_out.has(seat) or has_sat_out(duel, seat, turn_count))
+  Duel { ..duel, turns: duel.turns[..turn_count], resigned }
 }
 
-fn has_sat_out(game: Duel, seat: Int, turn_count: Size) -> Bool {
-  require turn_count <= game.turns.size
+fn has_sat_out(duel: Duel, seat: Int, turn_count: Size) -> Bool {
+  require turn_count <= duel.turns.size
 
   for turn in 0..turn_count {
-    if game.turns[turn] is :sat_out and game.seat_at(turn) == seat { return true }
+    if duel.turns[turn] is :sat_out and duel.seat_at(turn) == seat { return true }
   }
 
   false
 }
 
 // A match as it stood after this many turns of the game that has `index` others before it.
-pub fn series_as_it_was(played: Series, index: Size, turn_count: Size?) -> Series {
-  require index <= played.earlier.size
-  claim result.format == played.format and result.earlier == played.earlier[..index]
-  spec whole = played.duels()[index]
-  claim result.duel == as_it_was(whole, turn_count else whole.turns.size, out_before(played, index))
+pub fn series_as_it_was(series: Series, index: Size, turn_count: Size?) -> Series {
+  require index <= series.earlier.size
+  claim result.format == series.format and result.earlier == series.earlier[..index]
+  spec whole = series.duels()[index]
+  claim result.duel == as_it_was(whole, turn_count else whole.turns.size, out_before(series, index))
 
   // Before the end, those who are out are those who'd left an earlier game, or have sat out a turn.
   claim if turn_count is some(count) and count < whole.turns.size {
     every seat: Int {
       result.duel.resigned.has(seat)
         == (resigned_in_play(whole, seat)
-          and ((index > 0 and played.earlier[index - 1].resigned.has(seat))
+          and ((index > 0 and series.earlier[index - 1].resigned.has(seat))
             or any turn in 0..count {
               whole.turns[turn] is :sat_out and whole.seat_at(turn) == seat
             }))
     }
   }
 
-  game = played.duel_at(index)
+  duel = series.duel_at(index)
   Series {
-    ..played,
-    earlier: played.earlier[..index],
-    duel: as_it_was(game, turn_count else game.turns.size, out_before(played, index)),
+    ..series,
+    earlier: series.earlier[..index],
+    duel: as_it_was(duel, turn_count else duel.turns.size, out_before(series, index)),
   }
 }
 
-fn out_before(played: Series, index: Size) -> List<Int> {
-  require index <= played.earlier.size
+fn out_before(series: Series, index: Size) -> List<Int> {
+  require index <= series.earlier.size
 
-  played.earlier[..index].last()?.resigned else []
+  series.earlier[..index].last()?.resigned else []
 }
 
 // Whether this player resigned and left two or more to play on. If not, that was the game's end.
-spec fn resigned_in_play(game: Duel, seat: Int) -> Bool {
-  any i, it in game.resigned { it == seat and game.seats - (i + 1) >= 2 }
+spec fn resigned_in_play(duel: Duel, seat: Int) -> Bool {
+  any i, it in duel.resigned { it == seat and duel.seats - (i + 1) >= 2 }
 }

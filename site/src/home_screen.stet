@@ -10,7 +10,7 @@ import ./past_games { PastGames }
 view HomeScreen() at "/" in LiveLayout {
   live open_games = await Server.games.mine()
   live past = await Server.games.finished()
-  live my_turns = @open_games.count(game => game_card.is_my_turn(game))
+  live my_turns = @open_games.count(game_view => game_card.is_my_turn(game_view))
 
   if @my_turns > 0 { <title>"({@my_turns}) Your turn"</title> }
   <header>
@@ -33,8 +33,8 @@ view HomeScreen() at "/" in LiveLayout {
     </div>
   } else {
     <ul class="cards">
-      for game in @open_games.sorted_by(it => not game_card.is_my_turn(it)) {
-        <GameCard game={game}/>
+      for game_view in @open_games.sorted_by(it => not game_card.is_my_turn(it)) {
+        <GameCard game_view={game_view}/>
       }
     </ul>
   }

@@ -7,8 +7,8 @@ import ./digits { ClaimTile, EmptyTile, OpeningDigits }
 import ./seating { Seating }
 import ./upcoming
 
-pub view LineBoard(game: Duel, seats: Seating, choice: Choice = Choice {}) {
-  live current = game.line()
+pub view LineBoard(duel: Duel, seats: Seating, choice: Choice = Choice {}) {
+  live line = duel.line()
   var lit: Digit? = none
 
   fn toggle(digit: Digit) {
@@ -16,9 +16,9 @@ pub view LineBoard(game: Duel, seats: Seating, choice: Choice = Choice {}) {
   }
 
   <section id="line" class="card stack board" aria-label="The line">
-    <div class="line" class.long={game.turns.size > 20}>
-      <OpeningDigits digits={game.opening} lit={@lit}/>
-      for shown in claims.claims_of(game) {
+    <div class="line" class.long={duel.turns.size > 20}>
+      <OpeningDigits digits={duel.opening} lit={@lit}/>
+      for shown in claims.claims_of(duel) {
         <ClaimTile
           shown={shown}
           writer={seats.who(shown.seat)}
@@ -27,8 +27,8 @@ pub view LineBoard(game: Duel, seats: Seating, choice: Choice = Choice {}) {
           on.click={toggle(shown.pair.digit)}
         />
       }
-      for place, turn in upcoming.turns(game) key turn {
-        seat = game.seat_at(turn)
+      for place, turn in upcoming.turns(duel) key turn {
+        seat = duel.seat_at(turn)
         <EmptyTile
           writer={seats.who(seat)}
           is_next={place == 0}
@@ -39,7 +39,7 @@ pub view LineBoard(game: Duel, seats: Seating, choice: Choice = Choice {}) {
     </div>
     <div class="tally" role="group" aria-label="How many of each digit">
       for digit in 0..=9 {
-        count = @current.count_of(digit)
+        count = @line.count_of(digit)
         <button
           class="plain"
           class.absent={count == 0}

@@ -25,14 +25,14 @@ table wording(outcome: Outcome) -> Str {
 }
 
 pub view PastGames(past: List<PastGame>) {
-  live rows = past.map(game => PastRow {
-    id: game.id,
-    title: game.title,
-    rivals: seating.listed(game.rivals),
-    is_match: game.is_match,
-    outcome: game.outcome,
-    points: game.points,
-    day: game.last_turn,
+  live rows = past.map(it => PastRow {
+    id: it.id,
+    title: it.title,
+    rivals: seating.listed(it.rivals),
+    is_match: it.is_match,
+    outcome: it.outcome,
+    points: it.points,
+    day: it.last_turn,
   })
 
   live columns = [
@@ -49,8 +49,8 @@ pub view PastGames(past: List<PastGame>) {
     <h2>"Finished games"</h2>
     <dl class="stats">
       <div><dt>"Played"</dt><dd>"{past.size}"</dd></div>
-      <div><dt>"Won"</dt><dd>"{past.count(game => game.outcome is :won | :tied)}"</dd></div>
-      <div><dt>"Best score"</dt><dd>"{past.map(game => game.best_score).max() else 0}"</dd></div>
+      <div><dt>"Won"</dt><dd>"{past.count(it => it.outcome is :won | :tied)}"</dd></div>
+      <div><dt>"Best score"</dt><dd>"{past.map(it => it.best_score).max() else 0}"</dd></div>
     </dl>
     <data_table.Table table={@listing} label="Finished games">
       view cell(row, field) {

@@ -12,10 +12,10 @@ import ./seating { Seating }
 const you_and_computer = Seating { names: ["You", "Quine"], my_seat: 0 }
 const computer_seat = 1
 
-fn new_game(opening: Opening) -> Duel { Duel { opening, seats: 2, rounds: 6 } }
+fn new_duel(opening: Opening) -> Duel { Duel { opening, seats: 2, rounds: 6 } }
 
 // These outlast the screen, so that a look at the rules doesn't end the game.
-var game = new_game([2, 7, 2])
+var duel = new_duel([2, 7, 2])
 var level = Level.gentle
 
 // The board starts over with each game, even if the same opening digits are drawn twice running.
@@ -23,20 +23,20 @@ var game_number = 1
 
 view PracticeScreen() at "/practice" in Layout {
   task take_computers_turns {
-    restart on @game
+    restart on @duel
 
-    if @game.seat_to_move() != computer_seat { return }
+    if @duel.seat_to_move() != computer_seat { return }
     await sleep(1200ms)
-    pairs = computer.best_pairs(@game, @level)
+    pairs = computer.best_pairs(@duel, @level)
     write(computer_seat, pairs[Random.below(pairs.size)])
   }
 
   fn write(seat: Int, pair: Pair) {
-    @game.write(seat, @game.turns.size, pair) catch _ { panic("only allowed moves are offered") }
+    @duel.write(seat, @duel.turns.size, pair) catch _ { panic("only allowed moves are offered") }
   }
 
   fn start_over() {
-    @game = new_game(setup.random_opening())
+    @duel = new_duel(setup.random_opening())
     @game_number += 1
   }
 
@@ -44,7 +44,7 @@ view PracticeScreen() at "/practice" in Layout {
   <GameBoard
     key={@game_number}
     title="Practice"
-    played={Series.of_one(@game)}
+    series={Series.of_one(@duel)}
     seats={you_and_computer}
     on.write={write(you_and_computer.my_seat, value)}
   >
@@ -53,7 +53,7 @@ view PracticeScreen() at "/practice" in Layout {
         <button aria-pressed={@level == choice} on.click={@level = choice}>{choice.label}</button>
       }
     </div>
-    <button class.primary={@game.is_over()} on.click={start_over()}>
+    <button class.primary={@duel.is_over()} on.click={start_over()}>
       <Icon name={icons.repeat}/>
       "New line"
     </button>

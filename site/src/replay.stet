@@ -2,7 +2,7 @@
 import icons { Icon }
 import ../../share/duel { Duel }
 
-pub fn can_replay(game: Duel) -> Bool { game.is_over() and not game.turns.is_empty() }
+pub fn can_replay(duel: Duel) -> Bool { duel.is_over() and not duel.turns.is_empty() }
 
 // `shown` is how many turns are on the board, and is none at the end of the game.
 pub view Replay(turn_count: Size, edit shown: Size?) {

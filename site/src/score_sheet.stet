@@ -10,38 +10,38 @@ data SheetRow { seat: Int, player: Text, points: List<Int>, total: Int }
 
 SheetRow is fields.Fields
 
-pub view ScoreSheet(played: Series, seats: Seating) {
-  live rows = List.filled_by(played.duel.seats, seat => SheetRow {
+pub view ScoreSheet(series: Series, seats: Seating) {
+  live rows = List.filled_by(series.duel.seats, seat => SheetRow {
     seat,
     player: seats.who(seat),
-    points: scoring.points_by_round(played.duel, seat),
-    total: scoring.score(played.duel, seat),
+    points: scoring.points_by_round(series.duel, seat),
+    total: scoring.score(series.duel, seat),
   })
 
   // In a match, a total is of all its games.
-  live sum_label: Text = if played.is_match() { "Game {played.earlier.size + 1}" } else { "Total" }
+  live sum_label: Text = if series.is_match() { "Game {series.earlier.size + 1}" } else { "Total" }
 
   <Sheet
     label="Points by round"
     rows={@rows}
-    headings={List.filled_by(played.duel.rounds, round => "R{round + 1}")}
+    headings={List.filled_by(series.duel.rounds, round => "R{round + 1}")}
     sum_label={@sum_label}
     class="sheet"
   />
 }
 
-pub view MatchSheet(played: Series, seats: Seating) {
-  live rows = List.filled_by(played.duel.seats, seat => SheetRow {
+pub view MatchSheet(series: Series, seats: Seating) {
+  live rows = List.filled_by(series.duel.seats, seat => SheetRow {
     seat,
     player: seats.who(seat),
-    points: played.duels().map(game => scoring.score(game, seat)),
-    total: scoring.total(played, seat),
+    points: series.duels().map(duel => scoring.score(duel, seat)),
+    total: scoring.total(series, seat),
   })
 
   <Sheet
     label="Points by game"
     rows={@rows}
-    headings={List.filled_by(played.duel.seats, game => "G{game + 1}")}
+    headings={List.filled_by(series.duel.seats, index => "G{index + 1}")}
     sum_label="Total"
     class="match-sheet"
   />

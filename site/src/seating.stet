@@ -6,13 +6,13 @@ import ./claims { Claim, Effect }
 
 pub data Seating { names: List<Text>, my_seat: Int }
 
-pub fn Seating.of(game: GameView) -> Seating {
-  Seating { names: game.players.map(player => player.name), my_seat: game.my_seat }
+pub fn Seating.of(game_view: GameView) -> Seating {
+  Seating { names: game_view.players.map(player => player.name), my_seat: game_view.my_seat }
 }
 
 // This is none until the game begins.
-pub fn series_of(game: GameView) -> Series? {
-  Series { format: game.setup.format, earlier: game.earlier, duel: try game.duel }
+pub fn series_of(game_view: GameView) -> Series? {
+  Series { format: game_view.setup.format, earlier: game_view.earlier, duel: try game_view.duel }
 }
 
 pub fn Seating.who(self, seat: Int) -> Text {
@@ -43,17 +43,17 @@ pub fn Seating.name_claim(self, made: Claim) -> Text {
 }
 
 // Says whose turn it is, or who won.
-pub fn Seating.headline(self, played: Series) -> Text {
-  if played.duel.seat_to_move() is some(seat) {
+pub fn Seating.headline(self, series: Series) -> Text {
+  if series.duel.seat_to_move() is some(seat) {
     return if seat == @my_seat { "Your turn" } else { "{@names[seat]}'s turn" }
   }
 
-  outcome = match scoring.winners(played) {
+  outcome = match scoring.winners(series) {
     [winner] => if winner == @my_seat { "You won" } else { "{@names[winner]} won" }
     tied => "{listed(tied.map(seat => @who(seat)))} tied"
   }
 
-  if played.is_match() { "{outcome} the match" } else { outcome }
+  if series.is_match() { "{outcome} the match" } else { outcome }
 }
 
 // Joins items as in "Ann, Bo and Cy".
@@ -63,16 +63,16 @@ pub fn listed(items: [Text]) -> Text {
 }
 
 // Says how far play has come, as in "Game 2 of 3 · Round 1 of 6".
-pub fn stage(played: Series) -> Text {
-  round: Text = if played.duel.is_over() {
-    if played.is_match() { "Match over" } else { "Game over" }
+pub fn stage(series: Series) -> Text {
+  round: Text = if series.duel.is_over() {
+    if series.is_match() { "Match over" } else { "Game over" }
   } else {
-    "Round {scoring.rounds_scored(played.duel) + 1} of {played.duel.rounds}"
+    "Round {scoring.rounds_scored(series.duel) + 1} of {series.duel.rounds}"
   }
 
-  if played.is_match() { "{game_number(played)} · {round}" } else { round }
+  if series.is_match() { "{game_number(series)} · {round}" } else { round }
 }
 
-pub fn game_number(played: Series) -> Text {
-  "Game {played.earlier.size + 1} of {played.duel.seats}"
+pub fn game_number(series: Series) -> Text {
+  "Game {series.earlier.size + 1} of {series.duel.seats}"
 }

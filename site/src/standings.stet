@@ -7,29 +7,29 @@ import ./player_name { PlayerAvatar }
 import ./seating { Seating }
 import ./upcoming
 
-pub view Standings(played: Series, seats: Seating) {
-  live true_claims = claims.claims_of(played.duel).filter(it => it.standing is :exact)
-  live winners = scoring.winners(played)
+pub view Standings(series: Series, seats: Seating) {
+  live true_claims = claims.claims_of(series.duel).filter(it => it.standing is :exact)
+  live winners = scoring.winners(series)
 
   <section
     id="scores"
     class="card standings"
-    class.in-match={played.is_match()}
+    class.in-match={series.is_match()}
     aria-label="Scores"
   >
-    if played.is_match() {
+    if series.is_match() {
       <p class="legend muted">
-        <b>{seating.game_number(played)}</b><span>"Points"</span><span>"Total"</span>
+        <b>{seating.game_number(series)}</b><span>"Points"</span><span>"Total"</span>
       </p>
     }
     <ul>
       for seat, name in seats.names key seat {
-        <li class.to-move={upcoming.seat(played.duel) == seat} class.winner={@winners.has(seat)}>
+        <li class.to-move={upcoming.seat(series.duel) == seat} class.winner={@winners.has(seat)}>
           <PlayerAvatar name={name}/>
           <div>
             <span class="name">{seats.who(seat)}</span>
             <small class="muted">
-              if played.duel.resigned.has(seat) {
+              if series.duel.resigned.has(seat) {
                 "Resigned"
               } else {
                 {@true_claims.count(it => it.seat == seat).with_noun("true claim", "true claims")}
@@ -41,10 +41,10 @@ pub view Standings(played: Series, seats: Seating) {
               <Icon name={icons.trophy}/>
             </span>
           }
-          <b class="score">"{scoring.score(played.duel, seat)}"</b>
+          <b class="score">"{scoring.score(series.duel, seat)}"</b>
           <span class="sr-only">"points"</span>
-          if played.is_match() {
-            <b class="total">"{scoring.total(played, seat)}"</b>
+          if series.is_match() {
+            <b class="total">"{scoring.total(series, seat)}"</b>
             <span class="sr-only">"in total"</span>
           }
         </li>

@@ -3,14 +3,14 @@ import icons { Icon }
 import ../../src/games { GameView }
 
 // This counts down from what the server last said, so a wrong clock on the device does no harm.
-pub helper countdown(game: GameView) {
-  pub var time_left: Duration = game.time_left
+pub helper countdown(game_view: GameView) {
+  pub var time_left: Duration = game_view.time_left
 
   task count_down {
-    run while game.duel?.is_over() == false
-    restart on game.time_left, game.earlier.size, game.duel?.turns.size
+    run while game_view.duel?.is_over() == false
+    restart on game_view.time_left, game_view.earlier.size, game_view.duel?.turns.size
 
-    due = Clock.now() + game.time_left
+    due = Clock.now() + game_view.time_left
     loop {
       @time_left = max(0s, due - Clock.now())
       if @time_left == 0s { return }

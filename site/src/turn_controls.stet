@@ -7,32 +7,32 @@ import ../../src/moves
 import ./seating { Seating }
 import ./turn_clock { TurnClock }
 
-pub view TurnControls(game: GameView, current: Duel, seats: Seating, time_left: Duration) {
-  live is_playing = not current.resigned.has(seats.my_seat)
+pub view TurnControls(game_view: GameView, duel: Duel, seats: Seating, time_left: Duration) {
+  live is_playing = not duel.resigned.has(seats.my_seat)
 
   fn resign() {
-    detail: Text = if game.setup.format is :whole_match {
+    detail: Text = if game_view.setup.format is :whole_match {
       "This resigns from the whole match. You'll sit out the rest of its games, and can't win it."
     } else {
       "You'll sit out the rest of the game, and can't win it."
     }
 
     is_sure = await dialog.confirm(
-      "Resign from {game.setup.title}?",
+      "Resign from {game_view.setup.title}?",
       detail: detail,
       accept: "Yes, resign",
       is_destructive: true,
     )
 
-    if is_sure { await Server.moves.resign(game.id) }
+    if is_sure { await Server.moves.resign(game_view.id) }
   }
 
   <TurnClock time_left={time_left}/>
   if @is_playing {
-    if time_left == 0s and current.seat_to_move() is some(seat) and seat != seats.my_seat {
+    if time_left == 0s and duel.seat_to_move() is some(seat) and seat != seats.my_seat {
       <button
         class="skip"
-        on.click={await Server.moves.skip(game.id, current.turns.size, game.earlier.size)}
+        on.click={await Server.moves.skip(game_view.id, duel.turns.size, game_view.earlier.size)}
       >
         "Skip {seats.who(seat)}"
       </button>

@@ -3,39 +3,39 @@
 import ../../share/duel { Duel }
 
 // The player to move.
-pub fn seat(game: Duel) -> Int? {
-  claim if result is some(mover) { not game.resigned.has(mover) }
-  claim if game.seat_to_move() is some(mover) and not game.resigned.has(mover) { result == mover }
+pub fn seat(duel: Duel) -> Int? {
+  claim if result is some(mover) { not duel.resigned.has(mover) }
+  claim if duel.seat_to_move() is some(mover) and not duel.resigned.has(mover) { result == mover }
 
-  game.seat_at(try next_turn(game))
+  duel.seat_at(try next_turn(duel))
 }
 
 // The turn of the player to move, and those after it in its round, apart from any that are sat out.
-pub fn turns(game: Duel) -> List<Int> {
-  claim every turn in result { turn >= 0 and not game.resigned.has(game.seat_at(turn)) }
+pub fn turns(duel: Duel) -> List<Int> {
+  claim every turn in result { turn >= 0 and not duel.resigned.has(duel.seat_at(turn)) }
 
-  first = next_turn(game) else return []
+  first = next_turn(duel) else return []
   List
-    .filled_by(game.seats - first % game.seats, i => first + i)
-    .filter(turn => not game.resigned.has(game.seat_at(turn)))
+    .filled_by(duel.seats - first % duel.seats, i => first + i)
+    .filter(turn => not duel.resigned.has(duel.seat_at(turn)))
 }
 
 // The first turn to come of a player who's still in.
-fn next_turn(game: Duel) -> Size? {
-  spec end = game.seats * game.rounds
+fn next_turn(duel: Duel) -> Size? {
+  spec end = duel.seats * duel.rounds
   claim if result is some(turn) {
-    not game.is_over()
-      and game.turns.size <= turn < end
-      and not game.resigned.has(game.seat_at(turn))
+    not duel.is_over()
+      and duel.turns.size <= turn < end
+      and not duel.resigned.has(duel.seat_at(turn))
   }
 
-  claim game.is_over() or every passed in game.turns.size..(result else end) {
-    game.resigned.has(game.seat_at(passed))
+  claim duel.is_over() or every passed in duel.turns.size..(result else end) {
+    duel.resigned.has(duel.seat_at(passed))
   }
 
-  if game.is_over() { return none }
-  for turn in game.turns.size..game.seats * game.rounds {
-    if not game.resigned.has(game.seat_at(turn)) { return turn }
+  if duel.is_over() { return none }
+  for turn in duel.turns.size..duel.seats * duel.rounds {
+    if not duel.resigned.has(duel.seat_at(turn)) { return turn }
   }
 
   none

@@ -12,12 +12,12 @@ import ./digits { OpeningDigits }
 import ./player_name { PlayerAvatar }
 import ./setup_form { SetupForm }
 
-pub view WaitingRoom(game: GameView) {
+pub view WaitingRoom(game_view: GameView) {
   // While the host is changing the settings, this is what they were when the form was opened.
   var setup_seen: Setup? = none
 
   fn open_form() {
-    @setup_seen = game.setup
+    @setup_seen = game_view.setup
     Window.focus("settings-heading")
   }
 
@@ -27,15 +27,15 @@ pub view WaitingRoom(game: GameView) {
   }
 
   if @setup_seen is some(seen) {
-    <ChangeSettings game={game} seen={seen} on.done={close_form()}/>
+    <ChangeSettings game_view={game_view} seen={seen} on.done={close_form()}/>
   } else {
-    <Room game={game} on.change_settings={open_form()}/>
+    <Room game_view={game_view} on.change_settings={open_form()}/>
   }
 }
 
-view ChangeSettings(game: GameView, seen: Setup, on.done) {
+view ChangeSettings(game_view: GameView, seen: Setup, on.done) {
   fn save(chosen: Setup) {
-    await Server.lobby.change_settings(game.id, seen, chosen)
+    await Server.lobby.change_settings(game_view.id, seen, chosen)
     await on.done()
   }
 
@@ -50,7 +50,7 @@ view ChangeSettings(game: GameView, seen: Setup, on.done) {
     on.cancel={on.done()}
   >
     <h1 id="settings-heading" tabindex="-1">"Change settings"</h1>
-    if game.players.size > 1 {
+    if game_view.players.size > 1 {
       <p class="alert" role="status">
         "These can't change while a guest is seated. Ask your guests to leave, and to come back by the same link once you've saved."
       </p>
@@ -58,24 +58,24 @@ view ChangeSettings(game: GameView, seen: Setup, on.done) {
   </SetupForm>
 }
 
-view Room(game: GameView, on.change_settings) {
+view Room(game_view: GameView, on.change_settings) {
   fn leave() {
-    await Server.lobby.leave(game.id)
+    await Server.lobby.leave(game_view.id)
     router.replace("/")
   }
 
   fn call_off() {
-    question = "Call off {game.setup.title}?"
+    question = "Call off {game_view.setup.title}?"
     if await dialog.confirm(question, accept: "Call it off", is_destructive: true) {
-      await Server.lobby.call_off(game.id)
+      await Server.lobby.call_off(game_view.id)
       router.replace("/")
     }
   }
 
   <div class="card stack room">
     <p class="eyebrow">"Waiting for players"</p>
-    <GameSummary chosen={game.setup}/>
-    if game.is_host {
+    <GameSummary chosen={game_view.setup}/>
+    if game_view.is_host {
       <div>
         <button id="change-settings" on.click={on.change_settings()}>
           <Icon name={icons.pencil}/>
@@ -83,23 +83,27 @@ view Room(game: GameView, on.change_settings) {
         </button>
       </div>
     }
-    <InviteBox code={game.code}/>
+    <InviteBox code={game_view.code}/>
     <ul class="list seats" aria-label="Players" tabindex="-1">
-      for seat, player in game.players { <SeatRow game={game} seat={seat} player={player}/> }
+      for seat, player in game_view.players {
+        <SeatRow game_view={game_view} seat={seat} player={player}/>
+      }
     </ul>
     <div class="row">
-      if game.is_host {
+      if game_view.is_host {
         <button
           class="primary"
-          disabled={game.players.size < 2}
-          on.click={await Server.moves.begin(game.id, game.players.map(player => player.id))}
+          disabled={game_view.players.size < 2}
+          on.click={
+            await Server.moves.begin(game_view.id, game_view.players.map(player => player.id))
+          }
         >
           "Begin the game"
         </button>
-        if game.players.size < 2 { <p class="muted">"It takes at least two."</p> }
+        if game_view.players.size < 2 { <p class="muted">"It takes at least two."</p> }
         <button class="ghost end" on.click={await call_off()}>"Call off"</button>
       } else {
-        <p class="muted">"{game.players[0].name} will begin the game."</p>
+        <p class="muted">"{game_view.players[0].name} will begin the game."</p>
         <button class="ghost end" on.click={await leave()}>"Leave"</button>
       }
     </div>
@@ -137,7 +141,7 @@ view InviteBox(code: Str) {
   </div>
 }
 
-view SeatRow(game: GameView, seat: Int, player: Player) {
+view SeatRow(game_view: GameView, seat: Int, player: Player) {
   fn remove() {
     is_sure = await dialog.confirm(
       "Remove {player.name}?",
@@ -146,7 +150,7 @@ view SeatRow(game: GameView, seat: Int, player: Player) {
       is_destructive: true,
     )
 
-    if is_sure { await Server.lobby.remove_player(game.id, player.id) }
+    if is_sure { await Server.lobby.remove_player(game_view.id, player.id) }
   }
 
   <li>
@@ -154,7 +158,7 @@ view SeatRow(game: GameView, seat: Int, player: Player) {
     <span class="name">{player.name}</span>
     if seat == 0 {
       <span class="badge">"Host"</span>
-    } else if game.is_host {
+    } else if game_view.is_host {
       <button class="ghost small" aria-label="Remove {player.name}" on.click={await remove()}>
         "Remove"
       </button>
