@@ -11,6 +11,7 @@ import ./replay { Replay }
 import ./score_sheet { MatchSheet, ScoreSheet }
 import ./seating { Seating }
 import ./standings { Standings }
+import ./status
 
 // `children` are the controls beside the headline. A practice game has no `time_left`.
 pub view GameBoard(
@@ -62,8 +63,8 @@ pub view GameBoard(
   >
     <header id="headline">
       <hgroup>
-        <p class="eyebrow">"{title} · {seating.stage(series)}"</p>
-        <h1 aria-live="polite">{seats.headline(series)}</h1>
+        <p class="eyebrow">"{title} · {status.stage(series)}"</p>
+        <h1 aria-live="polite">{status.headline(series, seats)}</h1>
       </hgroup>
       <div class="row">children()</div>
     </header>

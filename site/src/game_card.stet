@@ -1,23 +1,22 @@
 // A game that's waiting or in play, as the first screen lists it.
 import ../../share/scoring
+import ../../share/setup
 import ../../src/games { GameView }
 import ./claims
+import ./game_views
 import ./seating { Seating }
-import ../../share/setup
-
-pub fn is_my_turn(game_view: GameView) -> Bool {
-  game_view.duel?.seat_to_move() == game_view.my_seat
-}
+import ./status
+import ./words
 
 pub view GameCard(game_view: GameView) {
   live seats = Seating.of(game_view)
 
-  <li class="card stack game-card" class.my-turn={is_my_turn(game_view)}>
+  <li class="card stack game-card" class.my-turn={game_views.is_my_turn(game_view)}>
     <div class="top">
       <h2><a href="/games/{game_view.id}">{game_view.setup.title}</a></h2>
-      <span class="badge" class.primary={is_my_turn(game_view)}>
-        if seating.series_of(game_view) is some(series) {
-          {@seats.headline(series)}
+      <span class="badge" class.primary={game_views.is_my_turn(game_view)}>
+        if game_views.series_of(game_view) is some(series) {
+          {status.headline(series, @seats)}
         } else {
           "Waiting for players"
         }
@@ -36,12 +35,12 @@ pub view GameCard(game_view: GameView) {
 }
 
 fn progress(game_view: GameView, seats: Seating) -> Text {
-  series = seating.series_of(game_view) else {
-    seated = seating.listed(List.filled_by(seats.names.size, seat => seats.who(seat)))
+  series = game_views.series_of(game_view) else {
+    seated = words.listed(List.filled_by(seats.names.size, seat => seats.who(seat)))
     return if game_view.setup.format is :whole_match { "A match · {seated}" } else { seated }
   }
 
   totals =
     List.filled_by(series.duel.seats, seat => "{seats.who(seat)} {scoring.total(series, seat)}")
-  "{seating.stage(series)} · {totals.join(", ")}"
+  "{status.stage(series)} · {totals.join(", ")}"
 }

@@ -6,8 +6,10 @@ import ../../src/games
 import ../../src/moves
 import ../../src/rematch
 import ./game_board { GameBoard }
+import ./game_views
 import ./layout { LiveLayout }
 import ./seating { Seating }
+import ./status
 import ./turn_clock
 import ./turn_controls { TurnControls }
 import ./waiting_room { WaitingRoom }
@@ -24,8 +26,8 @@ view GameScreen(id: Text) at "/games/{id}" in LiveLayout {
     }
   }
 
-  if seating.series_of(@game_view) is some(series) {
-    <title>"{@seats.headline(series)} · {@game_view.setup.title}"</title>
+  if game_views.series_of(@game_view) is some(series) {
+    <title>"{status.headline(series, @seats)} · {@game_view.setup.title}"</title>
     <GameBoard
       title={direction.contained(@game_view.setup.title)}
       series={series}
@@ -36,8 +38,9 @@ view GameScreen(id: Text) at "/games/{id}" in LiveLayout {
       if not series.is_over() {
         <TurnControls
           key={id}
-          game_view={@game_view}
-          duel={series.duel}
+          id={id}
+          title={@game_view.setup.title}
+          series={series}
           seats={@seats}
           time_left={@clock.time_left}
         />

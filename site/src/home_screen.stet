@@ -4,13 +4,14 @@ import router
 import ../../share/invite_code
 import ../../src/games
 import ./game_card { GameCard }
+import ./game_views
 import ./layout { LiveLayout }
 import ./past_games { PastGames }
 
 view HomeScreen() at "/" in LiveLayout {
   live open_games = await Server.games.mine()
   live past = await Server.games.finished()
-  live my_turns = @open_games.count(game_view => game_card.is_my_turn(game_view))
+  live my_turns = @open_games.count(game_view => game_views.is_my_turn(game_view))
 
   if @my_turns > 0 { <title>"({@my_turns}) Your turn"</title> }
   <header>
@@ -33,7 +34,7 @@ view HomeScreen() at "/" in LiveLayout {
     </div>
   } else {
     <ul class="cards">
-      for game_view in @open_games.sorted_by(it => not game_card.is_my_turn(it)) {
+      for game_view in @open_games.sorted_by(it => not game_views.is_my_turn(it)) {
         <GameCard game_view={game_view}/>
       }
     </ul>

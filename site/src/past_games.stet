@@ -3,7 +3,7 @@ import fields
 import locale
 import extra/data_table
 import ../../src/games { Outcome, PastGame }
-import ./seating
+import ./words
 
 data PastRow {
   id: Text,
@@ -28,7 +28,7 @@ pub view PastGames(past: List<PastGame>) {
   live rows = past.map(it => PastRow {
     id: it.id,
     title: it.title,
-    rivals: seating.listed(it.rivals),
+    rivals: words.listed(it.rivals),
     is_match: it.is_match,
     outcome: it.outcome,
     points: it.points,

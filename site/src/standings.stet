@@ -5,6 +5,7 @@ import ../../share/series { Series }
 import ./claims
 import ./player_name { PlayerAvatar }
 import ./seating { Seating }
+import ./status
 import ./upcoming
 
 pub view Standings(series: Series, seats: Seating) {
@@ -19,7 +20,7 @@ pub view Standings(series: Series, seats: Seating) {
   >
     if series.is_match() {
       <p class="legend muted">
-        <b>{seating.game_number(series)}</b><span>"Points"</span><span>"Total"</span>
+        <b>{status.game_number(series)}</b><span>"Points"</span><span>"Total"</span>
       </p>
     }
     <ul>
