@@ -56,6 +56,14 @@ pub fn effect_of(duel: Duel, pair: Pair) -> Effect {
   }
 }
 
+// What the pair of this turn did to the line as it was then.
+pub fn effect_when_written(duel: Duel, turn: Size, pair: Pair) -> Effect {
+  require turn < duel.turns.size
+  claim result.added.is_judged_on(duel.digits_after(turn) + [pair.count, pair.digit])
+
+  effect_of(Duel { ..duel, turns: duel.turns[..turn] }, pair)
+}
+
 spec fn is_true_of(pair: Pair, digits: [Digit]) -> Bool {
   digits.count(it => it == pair.digit) == pair.count
 }

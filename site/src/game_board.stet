@@ -3,11 +3,11 @@ import ../../share/line { Pair }
 import ../../share/series { Series }
 import ../../share/setup { Digit }
 import ./composer { Choice, Composer }
-import ./earlier_games { ReplayButtons, ReplayNotice }
 import ./history { History }
 import ./line_board { LineBoard }
 import ./phone
-import ./replay { Replay }
+import ./replay { Position }
+import ./replay_controls { ReplayButtons, ReplayNotice, ReplaySlider }
 import ./score_sheet { MatchSheet, ScoreSheet }
 import ./seating { Seating }
 import ./standings { Standings }
@@ -23,26 +23,26 @@ pub view GameBoard(
   children: view(),
 ) {
   var choice = Choice {}
-  var earlier_game: Size? = none
-  var replayed_turns: Size? = none
-  live index = @earlier_game else series.earlier.size
-  live duel = series.duel_at(@index)
-  live is_playing = not @duel.is_over() and not @duel.resigned.has(seats.my_seat)
-  live shown = history.series_as_it_was(series, @index, @replayed_turns)
+  var position = Position {}
+
+  // `series` is always up to date. `shown` is the same, unless the player has stepped back from it.
+  live shown = replay.step_at(series, @position)
+  live is_playing = @position.earlier_game is none
+    and not series.duel.is_over()
+    and not series.duel.resigned.has(seats.my_seat)
 
   // The page is still scrolled to wherever "Begin the game", "New line" or the last "Write it" was.
   task open_game {
     restart on series.earlier.size
 
     @choice = Choice {}
-    if @earlier_game is none {
+    if @position.earlier_game is none {
       Window.scroll_into_view(if phone.is_phone() { "scores" } else { "headline" })
     }
   }
 
   fn go_to_game(chosen: Size) {
-    @earlier_game = if chosen < series.earlier.size { chosen } else { none }
-    @replayed_turns = none
+    @position = Position.at_end_of(series, chosen)
     Window.scroll_into_view(
       if replay.can_replay(series.duel_at(chosen)) { "replay" } else { "line" }
     )
@@ -69,7 +69,7 @@ pub view GameBoard(
       <div class="row">children()</div>
     </header>
     <div class="stack">
-      if @earlier_game is some(replayed) {
+      if @position.earlier_game is some(replayed) {
         <ReplayNotice
           series={series}
           seats={seats}
@@ -78,17 +78,16 @@ pub view GameBoard(
         />
       }
       // This is above the line, so that it stays under the pointer as the line grows and shrinks.
-      if replay.can_replay(@duel) {
-        <Replay turn_count={@duel.turns.size} shown={edit @replayed_turns}/>
-      }
+      <ReplaySlider series={series} position={edit @position}/>
       <LineBoard
-        duel={@shown.duel}
+        duel={@shown.series.duel}
+        places={@shown.places}
         seats={seats}
         choice={if @is_playing { @choice } else { Choice {} }}
       />
       if @is_playing {
         <Composer
-          duel={@duel}
+          duel={series.duel}
           seats={seats}
           time_left={time_left}
           choice={edit @choice}
@@ -101,11 +100,11 @@ pub view GameBoard(
           <ReplayButtons series={series} on.choose={go_to_game(value)}/>
         </div>
       }
-      <ScoreSheet series={@shown} seats={seats}/>
+      <ScoreSheet series={@shown.series} seats={seats}/>
     </div>
     <aside class="stack">
-      <Standings series={@shown} seats={seats}/>
-      <History series={@shown} seats={seats}/>
+      <Standings series={@shown.series} to_move={@shown.to_move} seats={seats}/>
+      <History series={@shown.series} seats={seats}/>
     </aside>
   </div>
 }

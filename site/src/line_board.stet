@@ -5,9 +5,9 @@ import ./claims
 import ./composer { Choice }
 import ./digits { ClaimTile, EmptyTile, OpeningDigits }
 import ./seating { Seating }
-import ./upcoming
 
-pub view LineBoard(duel: Duel, seats: Seating, choice: Choice = Choice {}) {
+// `places` are the turns that it has an empty tile for.
+pub view LineBoard(duel: Duel, places: [Int], seats: Seating, choice: Choice = Choice {}) {
   live line = duel.line()
   var lit: Digit? = none
 
@@ -27,7 +27,7 @@ pub view LineBoard(duel: Duel, seats: Seating, choice: Choice = Choice {}) {
           on.click={toggle(shown.pair.digit)}
         />
       }
-      for place, turn in upcoming.turns(duel) key turn {
+      for place, turn in places key turn {
         seat = duel.seat_at(turn)
         <EmptyTile
           writer={seats.who(seat)}

@@ -6,9 +6,8 @@ import ./claims
 import ./player_name { PlayerAvatar }
 import ./seating { Seating }
 import ./status
-import ./upcoming
 
-pub view Standings(series: Series, seats: Seating) {
+pub view Standings(series: Series, to_move: Int?, seats: Seating) {
   live true_claims = claims.claims_of(series.duel).filter(it => it.standing is :exact)
   live winners = scoring.winners(series)
 
@@ -25,7 +24,7 @@ pub view Standings(series: Series, seats: Seating) {
     }
     <ul>
       for seat, name in seats.names key seat {
-        <li class.to-move={upcoming.seat(series.duel) == seat} class.winner={@winners.has(seat)}>
+        <li class.to-move={to_move == seat} class.winner={@winners.has(seat)}>
           <PlayerAvatar name={name}/>
           <div>
             <span class="name">{seats.who(seat)}</span>
