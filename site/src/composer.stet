@@ -1,10 +1,9 @@
 // Where a player chooses a pair, and sees what it would do before they write it.
-import page
 import ../../share/duel { Duel }
 import ../../share/line { Pair }
 import ../../share/setup { Digit }
 import ./claims
-import ./phone
+import ./scrolling
 import ./seating { Seating }
 import ./turn_clock { TurnClock }
 
@@ -43,18 +42,14 @@ pub view Composer(
 
   // This waits for both keys, so that the second doesn't move from under the finger.
   fn show_preview() {
-    if @choice.pair() is not none { phone.bring_into_view("composer") }
+    if @choice.pair() is not none { scrolling.to_composer() }
   }
 
-  // A rival's pair can push this down, or lengthen its preview. Someone who has scrolled away from
-  // the keys is left where they are.
+  // A rival's pair can push this down, or lengthen its preview.
   task stay_in_view {
     restart on duel
 
-    if not phone.is_phone() { return }
-    (some(whole), some(preview)) = (page.rect("#composer"), page.rect(".preview")) else return
-    are_keys_in_window = whole.y > 0.0 and preview.y < F64(Window.size().1)
-    if are_keys_in_window { show_preview() }
+    if @chosen is not none { scrolling.keep_composer_in_view() }
   }
 
   <form id="composer" class="card composer" class.my-turn={@is_my_turn} on.submit={await write()}>

@@ -5,10 +5,10 @@ import ../../share/setup { Digit }
 import ./composer { Choice, Composer }
 import ./history { History }
 import ./line_board { LineBoard }
-import ./phone
 import ./replay { Position }
 import ./replay_controls { ReplayButtons, ReplayNotice, ReplaySlider }
 import ./score_sheet { MatchSheet, ScoreSheet }
+import ./scrolling
 import ./seating { Seating }
 import ./standings { Standings }
 import ./status
@@ -36,16 +36,12 @@ pub view GameBoard(
     restart on series.earlier.size
 
     @choice = Choice {}
-    if @position.earlier_game is none {
-      Window.scroll_into_view(if phone.is_phone() { "scores" } else { "headline" })
-    }
+    if @position.earlier_game is none { scrolling.to_new_game() }
   }
 
   fn go_to_game(chosen: Size) {
     @position = Position.at_end_of(series, chosen)
-    Window.scroll_into_view(
-      if replay.can_replay(series.duel_at(chosen)) { "replay" } else { "line" }
-    )
+    scrolling.to_chosen_game(replay.can_replay(series.duel_at(chosen)))
   }
 
   // Two digits and then Enter write a pair, so the focus can't stay on another button.
