@@ -29,6 +29,9 @@ h1, h2, p, .name { overflow-wrap: anywhere }
 .seats .name { flex: 1 }
 .eyebrow { font-size: 0.75rem; font-weight: 600; letter-spacing: 0.08em; text-transform: uppercase; color: var(--primary-text) }
 
+/* The ring around whatever is waiting for you to move. */
+.card.my-turn { border-color: var(--ring); box-shadow: 0 0 0 3px var(--selected) }
+
 .tone-exact { background: var(--success-soft); color: var(--success) }
 .tone-short { background: var(--warning-soft); color: var(--warning) }
 .tone-over { background: var(--destructive-soft); color: var(--destructive) }

@@ -1,5 +1,4 @@
 .composer { gap: 0.6rem }
-.composer.my-turn { border-color: var(--ring); box-shadow: 0 0 0 3px var(--selected) }
 
 .keys { display: grid; grid-template-columns: 6.5rem repeat(10, minmax(0, 1fr)); gap: 0.3rem; align-items: center }
 .keys button { min-width: 0; height: 2.75rem; padding: 0; font: 700 1.25rem var(--font-digits) }

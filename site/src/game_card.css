@@ -1,6 +1,5 @@
 .game-card { position: relative; margin: 0; --gap: 0.75rem }
-.game-card:hover { border-color: var(--input) }
-.game-card.my-turn { border-color: var(--ring); box-shadow: 0 0 0 3px var(--selected) }
+.game-card:not(.my-turn):hover { border-color: var(--input) }
 
 .top { display: flex; align-items: start; justify-content: space-between; gap: 0.75rem }
 .top .badge { flex: none; display: block; max-width: 50%; white-space: normal; overflow-wrap: anywhere }
