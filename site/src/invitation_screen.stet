@@ -2,9 +2,9 @@
 import router
 import ../../share/duel { max_seats }
 import ../../src/lobby
+import ./game_summary { GameSummary }
 import ./layout { LiveLayout }
 import ./player_name { PlayerAvatar }
-import ./waiting_room { GameSummary }
 
 view InvitationScreen(code: Text) at "/join/{code}" in LiveLayout {
   live invitation = await Server.lobby.invitation(code)

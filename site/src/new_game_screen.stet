@@ -8,6 +8,7 @@ import ./setup_form { SetupForm }
 
 view NewGameScreen() at "/new" in Layout {
   live name = await Server.account.my_name()
+  live suggested = Setup { title: "{@name}'s line", opening: [0], rounds: 6, pace: :leisurely }
 
   fn create(chosen: Setup) {
     id = await Server.lobby.host(chosen)
@@ -16,7 +17,8 @@ view NewGameScreen() at "/new" in Layout {
 
   <title>"New game"</title>
   <SetupForm
-    title="{@name}'s line"
+    start={@suggested}
+    draws_opening
     save_label="Create the game"
     on.save={await create(value)}
     on.cancel={router.push("/")}

@@ -1,39 +1,37 @@
 // The form for a game's settings.
 import calls
 import icons { Icon }
-import ../../share/setup { Digit, Format, Pace, Rounds, Setup, Title }
+import ../../share/setup { Format, Pace, Rounds, Setup, Title }
 import ./layout { Field }
 
-// The first parameters are what the fields start with, and some digits are drawn if there's no
-// `opening`. `children` go above the fields.
+// The fields begin with the settings in `start`, except that `draws_opening` has random digits take
+// the place of its own. `children` go above the fields.
 pub view SetupForm(
-  title: Str,
-  format: Format = :one_game,
-  opening: [Digit] = [],
-  rounds: Rounds = 6,
-  pace: Pace = :leisurely,
+  start: Setup,
+  draws_opening: Bool = false,
   save_label: Str,
   on.save: Setup,
   on.cancel,
   children: view(),
 ) {
-  var digits = setup.spell(opening)
+  var digits: Text = if draws_opening { "" } else { setup.spell(start.opening) }
 
   fn shuffle() { @digits = setup.spell(setup.random_opening()) }
 
-  task suggest_digits {
-    if @digits.is_empty() { shuffle() }
+  // This is a task, since the server couldn't draw a form whose first values were random.
+  task draw_opening {
+    if draws_opening and @digits.is_empty() { shuffle() }
   }
 
   // allow(unchecked-edit): `change_settings` is sent what these began with, and checks that.
   <form class="card setup" on.submit={await on.save(read_fields(form))}>
     children()
-    <Field label="Name of the game" name="title" value={title} required/>
+    <Field label="Name of the game" name="title" value={start.title} required/>
     <fieldset class="row formats">
       <legend>"What to play"</legend>
       for choice in Format.all {
         <label>
-          <input type="radio" name="format" value={choice.name} checked={choice == format}/>
+          <input type="radio" name="format" value={choice.name} checked={choice == start.format}/>
           {choice.label}
         </label>
       }
@@ -55,10 +53,18 @@ pub view SetupForm(
     </div>
     <p class="muted">"These begin the line. They count toward every claim, but claim nothing."</p>
     <div class="columns">
-      <Field label="Rounds" name="rounds" type="number" min="1" max="10" value={rounds} required/>
+      <Field
+        label="Rounds"
+        name="rounds"
+        type="number"
+        min="1"
+        max="10"
+        value={start.rounds}
+        required
+      />
       <label>
         "Time for a turn"
-        <select name="pace" value={pace.name}>
+        <select name="pace" value={start.pace.name}>
           for choice in Pace.all { <option value={choice.name}>{choice.label}</option> }
         </select>
       </label>

@@ -8,9 +8,9 @@ import ../../share/setup { Setup }
 import ../../src/games { GameView, Player }
 import ../../src/lobby
 import ../../src/moves
-import ./digits { OpeningDigits }
+import ./change_settings { ChangeSettings }
+import ./game_summary { GameSummary }
 import ./player_name { PlayerAvatar }
-import ./setup_form { SetupForm }
 
 pub view WaitingRoom(game_view: GameView) {
   // While the host is changing the settings, this is what they were when the form was opened.
@@ -26,39 +26,6 @@ pub view WaitingRoom(game_view: GameView) {
     Window.focus("change-settings")
   }
 
-  if @setup_seen is some(seen) {
-    <ChangeSettings game_view={game_view} seen={seen} on.done={close_form()}/>
-  } else {
-    <Room game_view={game_view} on.change_settings={open_form()}/>
-  }
-}
-
-view ChangeSettings(game_view: GameView, seen: Setup, on.done) {
-  fn save(chosen: Setup) {
-    await Server.lobby.change_settings(game_view.id, seen, chosen)
-    await on.done()
-  }
-
-  <SetupForm
-    title={seen.title}
-    format={seen.format}
-    opening={seen.opening}
-    rounds={seen.rounds}
-    pace={seen.pace}
-    save_label="Save"
-    on.save={await save(value)}
-    on.cancel={on.done()}
-  >
-    <h1 id="settings-heading" tabindex="-1">"Change settings"</h1>
-    if game_view.players.size > 1 {
-      <p class="alert" role="status">
-        "These can't change while a guest is seated. Ask your guests to leave, and to come back by the same link once you've saved."
-      </p>
-    }
-  </SetupForm>
-}
-
-view Room(game_view: GameView, on.change_settings) {
   fn leave() {
     await Server.lobby.leave(game_view.id)
     router.replace("/")
@@ -72,56 +39,46 @@ view Room(game_view: GameView, on.change_settings) {
     }
   }
 
-  <div class="card stack room">
-    <p class="eyebrow">"Waiting for players"</p>
-    <GameSummary chosen={game_view.setup}/>
-    if game_view.is_host {
-      <div>
-        <button id="change-settings" on.click={on.change_settings()}>
-          <Icon name={icons.pencil}/>
-          "Change settings"
-        </button>
-      </div>
-    }
-    <InviteBox code={game_view.code}/>
-    <ul class="list seats" aria-label="Players" tabindex="-1">
-      for seat, player in game_view.players {
-        <SeatRow game_view={game_view} seat={seat} player={player}/>
-      }
-    </ul>
-    <div class="row">
+  if @setup_seen is some(seen) {
+    <ChangeSettings game_view={game_view} seen={seen} on.done={close_form()}/>
+  } else {
+    <div class="card stack room">
+      <p class="eyebrow">"Waiting for players"</p>
+      <GameSummary chosen={game_view.setup}/>
       if game_view.is_host {
-        <button
-          class="primary"
-          disabled={game_view.players.size < 2}
-          on.click={
-            await Server.moves.begin(game_view.id, game_view.players.map(player => player.id))
-          }
-        >
-          "Begin the game"
-        </button>
-        if game_view.players.size < 2 { <p class="muted">"It takes at least two."</p> }
-        <button class="ghost end" on.click={await call_off()}>"Call off"</button>
-      } else {
-        <p class="muted">"{game_view.players[0].name} will begin the game."</p>
-        <button class="ghost end" on.click={await leave()}>"Leave"</button>
+        <div>
+          <button id="change-settings" on.click={open_form()}>
+            <Icon name={icons.pencil}/>
+            "Change settings"
+          </button>
+        </div>
       }
+      <InviteBox code={game_view.code}/>
+      <ul class="list seats" aria-label="Players" tabindex="-1">
+        for seat, player in game_view.players {
+          <SeatRow game_view={game_view} seat={seat} player={player}/>
+        }
+      </ul>
+      <div class="row">
+        if game_view.is_host {
+          <button
+            class="primary"
+            disabled={game_view.players.size < 2}
+            on.click={
+              await Server.moves.begin(game_view.id, game_view.players.map(player => player.id))
+            }
+          >
+            "Begin the game"
+          </button>
+          if game_view.players.size < 2 { <p class="muted">"It takes at least two."</p> }
+          <button class="ghost end" on.click={await call_off()}>"Call off"</button>
+        } else {
+          <p class="muted">"{game_view.players[0].name} will begin the game."</p>
+          <button class="ghost end" on.click={await leave()}>"Leave"</button>
+        }
+      </div>
     </div>
-  </div>
-}
-
-pub view GameSummary(chosen: Setup) {
-  <hgroup>
-    <h1>{chosen.title}</h1>
-    <p>"{chosen.rounds.with_noun("round", "rounds")} · {chosen.pace.label} for a turn"</p>
-  </hgroup>
-  <p class="format">
-    <span class="badge primary">{chosen.format.label}</span>
-    if chosen.format is :whole_match {
-      <span class="muted">" Everyone leads one game, and the highest total wins."</span>
-    }
-  </p>
-  <OpeningDigits digits={chosen.opening}/>
+  }
 }
 
 view InviteBox(code: Str) {
