@@ -40,7 +40,7 @@ pub fn host_stays(was: Game?, now: Game?) -> Bool {
 
 // Guests keep the settings that they sat down to, so those change only while the host is alone. A
 // link goes on working, and a rematch is found by its code.
-pub fn invitation_stays(was: Game?, now: Game?) -> Bool {
+pub fn code_and_agreed_settings_stay(was: Game?, now: Game?) -> Bool {
   before = was else return true
   after = now else return true
   after.code == before.code
@@ -217,7 +217,7 @@ pub fn is_fair(was: Game?, now: Game?, user_id: Str, time: Moment) -> Bool {
     and resigns_for_self(was, now, user_id)
     and resigned_sit_out(was, now)
     and players_offer_rematches(was, now, user_id)
-    and invitation_stays(was, now)
+    and code_and_agreed_settings_stay(was, now)
     and hosting_time_is_honest(was, now, time)
 }
 

@@ -153,11 +153,11 @@ pub State is saved_state.Stored {
     )
     proved require fair_rematch
 
-    same_invitation = tx.keeps_rule(
+    same_code_and_settings = tx.keeps_rule(
       "a game keeps its code, and the settings that its guests sat down to",
-      all_games(before, after, (was, now) => game_rules.invitation_stays(was, now)),
+      all_games(before, after, (was, now) => game_rules.code_and_agreed_settings_stay(was, now)),
     )
-    proved require same_invitation
+    proved require same_code_and_settings
 
     honest_hosting = tx.keeps_rule(
       "a game keeps the time at which it was hosted",

@@ -1,13 +1,11 @@
 // Scenes of how the server corrects a waiting game's settings.
 import test_tabs { css }
 import server/scenarios { kill, start, wait }
-import ../share/setup { Setup }
-import ./games
-import ./helpers/people { joined }
-import ./helpers/requests { beginning, code_of, correcting, gathered, setup_of }
-import ./helpers/samples { as_hosted, guest_is_seated, saturday }
-import ./lobby
-import ./main { at_once, play }
+import ../games
+import ../helpers/people { joined }
+import ../helpers/requests { beginning, code_of, correcting, gathered, setup_of }
+import ../helpers/samples { as_hosted, guest_is_seated, saturday }
+import ../main { at_once, play }
 
 with scenarios
 

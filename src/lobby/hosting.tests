@@ -1,18 +1,16 @@
-// Scenes of the limit on the games that one account hosts.
+// Scenes of the two limits on the games that one account hosts: 100 a day, and 10 waiting.
 import test_tabs { css }
 import server/scenarios { TestClient, becomes_true, checkpoint, kill, move_clock, start, wait }
-import ../share/setup { Setup }
-import ./games
-import ./helpers/people { joined }
-import ./helpers/requests {
+import ../games
+import ../helpers/people { joined }
+import ../helpers/requests {
   beginning, begun, code_of, duel_of, duels_of, finished_game, gathered, seated_in_rematch,
   write_all,
 }
-import ./helpers/samples { friday, match_with }
-import ./lobby
-import ./main { at_once, play }
-import ./moves
-import ./rematch
+import ../helpers/samples { friday, match_with }
+import ../main { at_once, play }
+import ../moves
+import ../rematch
 
 with scenarios
 
@@ -123,6 +121,18 @@ test "a correction is accepted at the limit, and the game still counts from when
     set_clock(monday_at_nine, 24h)
     expect refusal_to_host(ann) is none
     expect refusal_to_host(ann) == too_many
+  })
+}
+
+test "nobody hosts more than ten games that are waiting" {
+  play(() => {
+    (ann, bo) = (joined("ann"), joined("bo"))
+
+    // Neither a game that has begun nor someone else's counts toward the limit.
+    _ = (begun([copy ann, copy bo]), gathered([copy bo, copy ann]))
+    for _ in 0..10 { _ = ann.send(Server.lobby.host(friday)) }
+    expect ann.send(Server.lobby.host(friday)) fails e and e.message == too_many_waiting
+    _ = bo.send(Server.lobby.host(friday))
   })
 }
 

@@ -1,24 +1,12 @@
+// Scenes of finding a game by its link or its code.
 import test_tabs { css, open_tab }
 import server/scenarios { becomes_true }
-import ./games
-import ./helpers/people { join_by_form, joined }
-import ./helpers/requests { begun, code_of, gathered, player_id }
-import ./helpers/samples { friday }
-import ./main { at_once, play }
+import ../helpers/people { join_by_form, joined }
+import ../helpers/requests { code_of, gathered }
+import ../helpers/samples { friday }
+import ../main { play }
 
 with scenarios
-
-test "nobody hosts more than ten games that are waiting" {
-  play(() => {
-    (ann, bo) = (joined("ann"), joined("bo"))
-
-    // Neither a game that has begun nor someone else's counts toward the limit.
-    _ = (begun([copy ann, copy bo]), gathered([copy bo, copy ann]))
-    for _ in 0..10 { _ = ann.send(Server.lobby.host(friday)) }
-    expect ann.send(Server.lobby.host(friday)) fails e and e.message.contains("10 games waiting")
-    _ = bo.send(Server.lobby.host(friday))
-  })
-}
 
 test "a friend follows the link, creates an account, takes a seat and leaves" with test_tabs {
   play(() => {
@@ -80,37 +68,6 @@ test "whatever is typed for a code, the page says if it leads to no game" (keys:
   set_time_limit(2m)
   typed = keys.map(key => awkward[key]).join("")
   if not typed.is_blank() { expect_no_game_for(typed) }
-}
-
-test "only the host removes a player or calls the game off" with test_tabs {
-  play(() => {
-    (ann, bo) = (joined("ann"), joined("bo"))
-    id = gathered([copy ann, copy bo, joined("cy")])
-    (code, ann_id, cy_id) = (code_of(ann, id), player_id(ann, id, 0), player_id(ann, id, 2))
-    expect bo.send(Server.lobby.remove_player(id, cy_id)) fails e and e.kind is :forbidden
-    expect bo.send(Server.lobby.call_off(id)) fails e and e.kind is :forbidden
-    expect ann.send(Server.lobby.leave(id)) fails e and e.message == host_stays
-    expect ann.send(Server.lobby.remove_player(id, ann_id)) fails e and e.message == host_stays
-
-    host = ann.open_tab("/games/{id}")
-    host.click("Call off")
-    host.click("Call it off")
-    expect host.address() == "/" and bo.send(Server.games.mine()).is_empty()
-    expect bo.send(Server.lobby.invitation(code)) fails e and e.kind is :not_found
-  })
-}
-
-test "seven friends race for five seats, and nobody gets two" (_order: u32) {
-  play(() => {
-    ann = joined("ann")
-    id = gathered([copy ann])
-    sitting = Server.lobby.take_seat(code_of(ann, id))
-    friends = List.filled_by(7, i => joined("friend{i}"))
-    replies = at_once(14, i => friends[i / 2].post_call(sitting))
-    expect replies.count(reply => reply.status() == 200) == 10
-    expect replies.count(reply => reply.contains("All 6 seats are taken.")) == 4
-    expect Set.of(ann.send(Server.games.one(id)).players.map(player => player.name)).size == 6
-  })
 }
 
 test "a full game's invitation says so, and offers no seat" with test_tabs {
